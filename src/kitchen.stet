@@ -1,0 +1,134 @@
+// What the command knows about a restaurant, and how it's read from a kitchen file.
+import json { Json }
+import time { TimeOfDay }
+import ./hours { Hours }
+
+pub type Label = Text where is_label(it), "must be one line, with no spaces at its ends"
+
+// A typed order is a list with commas, so no name may have one.
+pub type Name = Text
+  where is_label(it) and not it.contains(","), "must be one line, with no comma or outer spaces"
+
+// No night is longer than a day, and the other ranges are far beyond any kitchen's.
+pub type Minutes = Int where 1 <= it <= 1440
+pub type Celsius = Int where -273 <= it <= 10_000
+pub type Liters = Int where 0 <= it <= 1_000_000
+pub type Rate = Int where 1 <= it <= 1_000_000
+
+pub data Kitchen {
+  hours: Hours,
+  sinks: Size,
+  hot_water: HotWater,
+  crew: List<Worker>,
+  machines: List<Machine>,
+  menu: List<Item>,
+}
+
+pub data HotWater { liters: Liters, refill_per_minute: Rate }
+
+// A worker is free to clean between these times, which default to the whole night.
+pub data Worker { name: Name, from: TimeOfDay? = none, until: TimeOfDay? = none }
+
+pub data Machine {
+  name: Name,
+  working_c: Celsius,
+  safe_c: Celsius,
+  cools_per_minute: Rate = 5,
+  steps: List<Step>,
+  morning: List<Label> = [],  // These are always left for the morning crew.
+}
+
+// A worker does a `hand` step, and the machine runs a `cycle` by itself. Cooling isn't a step, so
+// that a file can't leave it out: it comes before every `hand` step.
+pub type StepKind = hand | cycle | dry
+
+pub data Step {
+  kind: StepKind,
+  name: Label,
+  minutes: Minutes,
+  liters: Liters = 0,
+  uses_sink: Bool = false,
+  heats_to_c: Celsius? = none,
+}
+
+// An item takes one machine from each list in `needs`.
+pub data Item { name: Name, core: Bool, minutes: Minutes, needs: List<List<Name>> }
+
+Kitchen is Json
+
+pub data InvalidFile { message: Text }
+
+fn is_label(text: Str) -> Bool {
+  not text.is_empty()
+    and text == text.trim()
+    and not text.chars.any(c => c.is_unsafe_to_print() or c is '\n' | '\t')
+}
+
+pub fn Step.duration(self) -> Duration { @minutes * 1m }
+
+pub fn Worker.free_from(self, hours: Hours) -> Duration {
+  hours.elapsed_at(@from else hours.starts)
+}
+
+pub fn Worker.leaves_at(self, hours: Hours) -> Duration { hours.elapsed_at(@until else hours.ends) }
+
+pub fn Kitchen.machine(self, name: Str) -> read Machine? {
+  @machines.first_where(machine => machine.name == name)
+}
+
+pub fn Kitchen.item(self, name: Str) -> read Item? { @menu.first_where(item => item.name == name) }
+
+// Reads a kitchen file, and refuses one that contradicts itself.
+pub fn parse(source: [u8]) -> Kitchen {
+  kitchen = json.decode_strict<Kitchen>(source) catch e { fail InvalidFile { message: "{e}" } }
+  hours = kitchen.hours
+  check(hours.includes(hours.closes), "closing time is outside the night, {hours.span()}")
+  check_unique("workers", kitchen.crew.map(worker => copy worker.name))
+  check_unique("machines", kitchen.machines.map(machine => copy machine.name))
+  check_unique("menu items", kitchen.menu.map(item => copy item.name))
+  for worker in kitchen.crew {
+    check_period(hours, worker.from, worker.until, "{worker.name}'s shift")
+  }
+
+  for machine in kitchen.machines {
+    for step in machine.steps { check_step(kitchen, step, "{machine.name}: {step.name}") }
+  }
+
+  for item in kitchen.menu { check_item(kitchen, item) }
+  kitchen
+}
+
+pub fn check(is_fine: Bool, take message: Text) {
+  if not is_fine { fail InvalidFile { message } }
+}
+
+// Checks a period whose ends default to the night's own.
+pub fn check_period(hours: Hours, from: TimeOfDay?, until: TimeOfDay?, what: Str) {
+  first = from else hours.starts
+  last = until else hours.ends
+  is_inside = hours.includes(first) and hours.includes(last)
+  check(is_inside, "{what} is outside the night, {hours.span()}")
+  check(hours.elapsed_at(first) <= hours.elapsed_at(last), "{what} ends before it begins")
+}
+
+fn check_unique(what: Str, names: [Name]) {
+  var seen = Set<Text>()
+  for name in names { check(seen.add(name), "two {what} are called {name}") }
+}
+
+fn check_step(kitchen: Kitchen, step: Step, place: Str) {
+  check(step.liters <= kitchen.hot_water.liters, "{place} needs more hot water than the tank holds")
+  check(kitchen.sinks > 0 or not step.uses_sink, "{place} needs a sink, and there's none")
+  check(step.kind is :cycle or step.heats_to_c is none, "{place}: only a cycle can heat")
+  is_wet = step.uses_sink or step.liters > 0
+  check(step.kind is not :dry or not is_wet, "{place}: drying can't use the sink or hot water")
+}
+
+fn check_item(kitchen: Kitchen, item: Item) {
+  for choices in item.needs {
+    check(not choices.is_empty(), "{item.name} has a need that no machine meets")
+    for name in choices {
+      check(kitchen.machine(name) is not none, "{item.name} needs {name}, which isn't a machine")
+    }
+  }
+}

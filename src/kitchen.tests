@@ -1,0 +1,40 @@
+import ./samples { kitchen_file }
+
+test "the sample kitchen is read" {
+  kitchen = parse(kitchen_file)
+  expect kitchen.crew.map(worker => worker.free_from(kitchen.hours)) == [0m, 0m, 75m]
+  expect kitchen.crew.map(worker => worker.leaves_at(kitchen.hours)) == [120m, 90m, 120m]
+  expect kitchen.machine("toaster")?.safe_c == 45 and kitchen.item("shake")?.core == false
+}
+
+// Returns what's wrong with the sample kitchen after a piece of it is replaced.
+fn complaint(piece: Str, replacement: Str) -> Text {
+  _ = parse(kitchen_file.replace(piece, replacement)) catch e { return e.message }
+  "nothing"
+}
+
+test complaint {
+  "22:00", "23:00"                      => "closing time is outside the night, 20:45 to 22:45"
+  "22:15", "20:00"                      => "Ben's shift is outside the night, 20:45 to 22:45"
+  `"until"`, `"from": "22:20", "until"` => "Ben's shift ends before it begins"
+  "Ben", "Ana"                          => "two workers are called Ana"
+  "small grill", "toaster"              => "two machines are called toaster"
+  "cola", "fries"                       => "two menu items are called fries"
+  `"liters": 40`, `"liters": 24`        => "big fryer: boil-out needs more hot water than the tank holds"
+  `"sinks": 1`, `"sinks": 0`            => "big fryer: wash the baskets needs a sink, and there's none"
+  `"cycle"`, `"hand"`                   => "big fryer: boil-out: only a cycle can heat"
+  ": 90", `: 90, "liters": 1`           => "shake machine: air-dry: drying can't use the sink or hot water"
+  `["toaster"]`, "[]"                   => "burger has a need that no machine meets"
+  `["toaster"]`, `["oven"]`             => "burger needs oven, which isn't a machine"
+}
+
+test "a safety field can't be left out or misspelled" {
+  expect complaint(`"safe_c": 45, `, "").contains("safe_c")
+  expect complaint(`"core": true, `, "").contains("core")
+  expect complaint("uses_sink", "use_sink").contains("use_sink")
+}
+
+test "a name can't forge a line of output" {
+  name = each(`A\nna`, `A\u001bna`, "A,na", " Ana", "")
+  expect complaint("Ana", name).contains("must be one line")
+}

@@ -1,0 +1,11 @@
+// Values that several modules' tests share.
+import time { TimeOfDay }
+import ./kitchen { Kitchen }
+
+pub const kitchen_file: Str = embed "../examples/kitchen.json"
+
+pub fn sample_kitchen() -> Kitchen {
+  kitchen.parse(kitchen_file) catch e { panic("{e.message}") }
+}
+
+pub fn clock(text: Str) -> TimeOfDay { TimeOfDay.parse(text) else panic("not a time of day") }
