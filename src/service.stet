@@ -1,0 +1,188 @@
+// The rules about customers: which orders are accepted, and when a machine can be spared.
+//
+// A machine leaves in two moves. Once it's retired it takes no new orders, and once the orders that
+// it already has are served it can be shut down.
+import ./kitchen { Item, Kitchen, Name }
+
+// One machine's share of an order.
+pub data Part { item: Name, machine: Name, takes: Duration }
+
+// `uncooked` has positions in `parts`.
+pub data Order { parts: List<Part>, uncooked: List<Int> }
+
+pub type Service {
+  pub readonly menu: List<Item>,
+  pub readonly closes: Duration,
+  pub readonly now: Duration = 0s,
+  pub readonly in_service: Set<Text>,
+  pub readonly switched_on: Set<Text>,
+  pub readonly open_orders: Map<Int, Order> = Map(),
+  pub readonly accepted: Int = 0,           // This is also the latest order's number.
+  busy_until: Map<Text, Duration> = Map(),  // An estimate, for sharing out the orders.
+}
+  // Rule 1: until closing time, every core item can be made on machines that take orders.
+  claim if @now < @closes {
+    every item in @menu {
+      if item.core { is_makeable(item, @in_service) }
+    }
+  }
+  claim every machine in @in_service { @switched_on.has(machine) }
+  // Rule 2: every machine that an open order depends on is still on.
+  claim every _, order in @open_orders {
+    every part in order.parts { @switched_on.has(part.machine) }
+  }
+  // An order is only closed by cooking it, and no later order takes its number.
+  claim every number, _ in @open_orders { number <= @accepted }
+  claim every method except [mark_cooked] {
+    every number, order in old @open_orders { @open_orders.get(number) == order }
+  }
+  claim every method { @menu == old @menu and @closes == old @closes }
+
+spec fn is_makeable(item: Item, machines: Set<Text>) -> Bool {
+  every choices in item.needs {
+    any machine in choices { machines.has(machine) }
+  }
+}
+
+fn can_make(item: Item, machines: Set<Text>) -> Bool {
+  claim result == is_makeable(item, machines)
+
+  item.needs.all(choices => choices.any(machine => machines.has(machine)))
+}
+
+fn can_make_core(menu: [Item], machines: Set<Text>) -> Bool {
+  menu.all(item => not item.core or can_make(item, machines))
+}
+
+pub fn Service.new(kitchen: Kitchen) -> Service {
+  claim result.menu == kitchen.menu and result.closes == kitchen.hours.closing_time()
+
+  var machines = Set<Text>()
+  for machine in kitchen.machines { machines.add(machine.name) }
+  if not can_make_core(kitchen.menu, machines) { panic("a checked menu names only real machines") }
+  Service {
+    menu: kitchen.menu,
+    closes: kitchen.hours.closing_time(),
+    in_service: machines,
+    switched_on: machines,
+  }
+}
+
+// Time never goes back, or the restaurant could reopen with its machines off.
+pub fn Service.advance_to(edit self, now: Duration) {
+  claim @now == max(old @now, now)
+
+  if now > @now { @now = now }
+}
+
+pub fn Service.is_open(self) -> Bool { @now < @closes }
+
+pub fn Service.offers(self, item: Item) -> Bool { @is_open() and can_make(item, @in_service) }
+
+// Returns the new order's number, or none if it's refused.
+pub fn Service.accept(edit self, items: [Item]) -> Int? {
+  claim (result is not none)
+    == (@now < @closes and every item in items { is_makeable(item, @in_service) })
+
+  // Nobody who asks for core items before closing is turned away.
+  claim if @now < @closes and every item in items { item.core and @menu.has(item) } {
+    result is not none
+  }
+
+  // An accepted order is on record, with a machine for all that it needs.
+  claim if result is some(number) {
+    @open_orders.get(number) is some(order) and covers(order.parts, items)
+  }
+
+  if not @is_open() or not items.all(item => can_make(item, @in_service)) { return none }
+  parts = share_out(items, @in_service, edit @busy_until, @now)
+  @accepted += 1
+  @open_orders[@accepted] = Order { uncooked: List.filled_by(parts.size, at => at), parts }
+  @accepted
+}
+
+spec fn meets(parts: [Part], item: Name, choices: [Name]) -> Bool {
+  any part in parts { part.item == item and choices.has(part.machine) }
+}
+
+spec fn covers(parts: [Part], items: [Item]) -> Bool {
+  every item in items {
+    every choices in item.needs { meets(parts, item.name, choices) }
+  }
+}
+
+// Gives each need to the machine that will be free first.
+fn share_out(
+  items: [Item],
+  machines: Set<Text>,
+  edit busy_until: Map<Text, Duration>,
+  now: Duration,
+) -> List<Part> {
+  claim every part in result { machines.has(part.machine) }
+  claim covers(result, items)
+
+  var parts = List<Part>()
+  for item in items {
+    for choices in item.needs {
+      usable = choices.filter(name => machines.has(name))
+      machine = usable.min_by(name => max(busy_until.get(name) else now, now))
+        else panic("accept has checked that each need can be met")
+      takes = item.minutes * 1m
+      busy_until[machine] = max(busy_until.get(machine) else now, now) + takes
+      parts.push(Part { item: item.name, machine, takes })
+    }
+  }
+
+  parts
+}
+
+// Notes that a part is cooked. Returns true if it was the last one, so that the order is served.
+pub fn Service.mark_cooked(edit self, number: Int, part: Int) -> Bool {
+  // An order stays open for as long as any other part of it is uncooked.
+  claim every other, order in old @open_orders {
+    if other != number or any at in order.uncooked { at != part } {
+      @open_orders.get(other) is some(kept)
+        and kept.parts == order.parts
+        and every at in order.uncooked { kept.uncooked.has(at) or (other, at) == (number, part) }
+    }
+  }
+
+  edit order = @open_orders.get(number) else return false
+  order.uncooked.retain(at => at != part)
+  if not order.uncooked.is_empty() { return false }
+  @open_orders.swap_remove(number)
+  true
+}
+
+// Stops giving orders to a machine, unless the core menu needs it.
+pub fn Service.retire(edit self, machine: Str) -> Bool {
+  claim if result { not @in_service.has(machine) } else { @in_service == old @in_service }
+  claim if @now >= @closes { result == (old @in_service).has(machine) }
+
+  if not @in_service.has(machine) { return false }
+  var rest = copy @in_service
+  rest.swap_remove(machine)
+  if @is_open() and not can_make_core(@menu, rest) { return false }
+  @in_service = rest
+  true
+}
+
+// Returns true, just once, when a retired machine may be switched off.
+pub fn Service.shut_down(edit self, machine: Str) -> Bool {
+  claim result
+    == ((old @switched_on).has(machine)
+      and not @in_service.has(machine)
+      and every _, order in @open_orders {
+        every part in order.parts { part.machine != machine }
+      })
+
+  claim if result { not @switched_on.has(machine) }
+
+  if @in_service.has(machine) or not @switched_on.has(machine) { return false }
+  if @open_orders.any((_, order) => order.parts.any(part => part.machine == machine)) {
+    return false
+  }
+
+  @switched_on.swap_remove(machine)
+  true
+}
