@@ -1,0 +1,143 @@
+// The rules about cleaning: which job may start, given the readings, the sinks and the hot water.
+import ./kitchen { Kitchen, Machine, Name, Step }
+import ./station { Reading, Station }
+import ./tank { Tank }
+
+// A step that's under way. Only a `hand` step has a worker.
+pub data Job { number: Int, machine: Name, step: Step, worker: Name?, started_at: Duration }
+
+pub type Outcome =
+  | done
+  | declined     // It was never begun.
+  | failed       // It stopped short, and any heat is off.
+  | unconfirmed  // Nobody knows how far it got.
+
+// What keeps a machine's next step from starting.
+pub table Obstacle | awaited: Str {
+  not_off          | "its heat to go off"
+  busy             | "its last job to end"
+  no_reading       | "a fresh reading"
+  too_hot          | "it to cool"
+  no_sink          | "a sink"
+  no_hot_water     | "hot water"
+}
+
+pub type Cleaning {
+  pub readonly sinks: Size,
+  // A job's water stays in the tank, set aside, until the job ends. Taking it at the start would
+  // count on the heater refilling a tank that may really still be full.
+  pub readonly tank: Tank,
+  pub readonly stations: Map<Text, Station> = Map(),
+  pub readonly jobs: List<Job> = [],
+  started: Int = 0,
+}
+  claim every name, station in @stations { station.machine.name == name }
+  // Rule 4: there's a sink and enough hot water for all of the jobs that are under way.
+  claim @jobs.count(job => job.step.uses_sink) <= @sinks
+  claim @jobs.sum(job => job.step.liters) <= @tank.liters
+  // Rule 5: no two jobs share a machine or a worker.
+  claim every i in 0..@jobs.size {
+    every j in 0..i { are_apart(@jobs[i], @jobs[j]) }
+  }
+
+spec fn are_apart(a: Job, b: Job) -> Bool {
+  a.machine != b.machine and (a.worker is none or a.worker != b.worker)
+}
+
+// Rule 3, in the brief's words.
+pub spec fn has_cooled(station: Station, now: Duration) -> Bool {
+  station.reading is some(reading)
+    and reading.celsius <= station.machine.safe_c
+    and reading.taken_at <= now
+    and now - reading.taken_at <= 60s
+    and station.cooling_since is some(heat_off)
+    and heat_off < reading.taken_at
+}
+
+pub fn Cleaning.new(kitchen: Kitchen) -> Cleaning {
+  Cleaning { sinks: kitchen.sinks, tank: Tank.new(kitchen.hot_water) }
+}
+
+pub fn Cleaning.heat_water_until(edit self, now: Duration) { @tank.refill_until(now) }
+
+// Takes over a machine that has said that it's off.
+pub fn Cleaning.add_machine(edit self, machine: Machine, now: Duration) {
+  if not @stations.has(machine.name) { @stations[machine.name] = Station.new(machine, now) }
+}
+
+pub fn Cleaning.note_reading(edit self, machine: Str, reading: Reading, now: Duration) {
+  if edit @stations.get(machine) is some(station) { station.note(reading, now) }
+}
+
+pub fn Cleaning.job_at(self, machine: Str) -> read Job? {
+  @jobs.first_where(job => job.machine == machine)
+}
+
+pub fn Cleaning.is_busy(self, worker: Str) -> Bool { @jobs.any(job => job.worker == worker) }
+
+pub fn Cleaning.obstacle(self, station: Station, step: Step, now: Duration) -> Obstacle? {
+  if @jobs.any(job => job.machine == station.machine.name) { return :busy }
+  if station.cooling_since is none { return :not_off }
+  if step.kind is :hand {
+    reading = station.fresh_reading(now) else return :no_reading
+    if reading.celsius > station.machine.safe_c { return :too_hot }
+  }
+
+  if step.uses_sink and @jobs.count(job => job.step.uses_sink) >= @sinks { return :no_sink }
+  if step.liters > @tank.liters - @jobs.sum(job => job.step.liters) { return :no_hot_water }
+  none
+}
+
+// Starts a machine's next step, if nothing is in the way. Name a worker just for a `hand` step.
+pub fn Cleaning.start(edit self, machine: Str, worker: Name?, now: Duration) -> Job? {
+  // Rule 3: nobody is sent to a machine until a fresh reading shows that it has cooled enough.
+  claim if result is some(job) and job.worker is not none {
+    @stations.get(job.machine) is some(station) and has_cooled(station, now)
+  }
+
+  // Nobody is sent into a running cycle, and no cycle starts while somebody is there.
+  claim if result is some(job) {
+    every other in old @jobs { other.machine != job.machine }
+  }
+
+  claim if result is some(job) {
+    @jobs == old @jobs + [job]
+      and job.worker == worker
+      and job.started_at == now
+      and (job.step.kind is :hand) == (worker is not none)
+      and @stations.get(machine) is some(station)
+      and job.machine == machine
+      and station.machine.steps.get(station.steps_done) == job.step
+  } else {
+    @jobs == old @jobs
+  }
+
+  station = try @stations.get(machine)
+  step = copy try station.steps_left().first()
+  if @obstacle(station, step, now) is not none { return none }
+  if (step.kind is :hand) != (worker is not none) { return none }
+  if worker is some(name) and @is_busy(name) { return none }
+
+  @started += 1
+  job = Job { number: @started, machine: station.machine.name, step, worker, started_at: now }
+  if step.kind is :cycle { @stations[machine].heat_on() }
+  @jobs.push(job)
+  job
+}
+
+// Ends a job and returns it, or returns none if no job of that number is under way.
+pub fn Cleaning.end(edit self, number: Int, outcome: Outcome, now: Duration) -> Job? {
+  // Rule 6: a step only counts once it's confirmed.
+  claim every name, before in old @stations {
+    is_confirmed = outcome is :done and result is some(job) and job.machine == name
+    @stations.get(name) is some(station)
+      and station.steps_done == before.steps_done + if is_confirmed { 1 } else { 0 }
+  }
+
+  job = @jobs.remove(try @jobs.find_where(each => each.number == number))
+  if outcome is not :declined { @tank.draw(job.step.liters) }
+  edit station = @stations.get(job.machine) else panic("a job is only started at a station")
+  if job.step.kind is :cycle and outcome is not :unconfirmed { station.heat_off(now) }
+  if outcome is :done { station.finish_step() }
+  job
+}

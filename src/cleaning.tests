@@ -1,0 +1,73 @@
+import ./samples { sample_kitchen }
+
+// Returns the sample kitchen with every machine off, and with a reading of 30°C at 1m.
+fn all_cool() -> Cleaning {
+  kitchen = sample_kitchen()
+  var cleaning = Cleaning.new(kitchen)
+  for machine in kitchen.machines {
+    cleaning.add_machine(machine, 0s)
+    cleaning.note_reading(machine.name, Reading { celsius: 30, taken_at: 1m }, 1m)
+  }
+
+  cleaning
+}
+
+fn Cleaning.blocker(self, machine: Str, now: Duration) -> Obstacle? {
+  station = @stations[machine]
+  @obstacle(station, station.steps_left()[0], now)
+}
+
+fn Cleaning.do_step(edit self, machine: Str, worker: Name?, outcome: Outcome, now: Duration) {
+  job = @start(machine, worker, now) else panic("the step didn't start")
+  expect @end(job.number, outcome, now) == job
+}
+
+test "a worker waits for a reading that's fresh and at most the safe temperature" {
+  var cleaning = all_cool()
+  expect cleaning.blocker("toaster", 3m) == :no_reading
+  expect cleaning.start("toaster", "Ana", 3m) is none
+  cleaning.note_reading("toaster", Reading { celsius: 46, taken_at: 4m }, 4m)
+  expect cleaning.blocker("toaster", 4m) == :too_hot
+  expect cleaning.start("toaster", "Ana", 4m) is none
+  cleaning.note_reading("toaster", Reading { celsius: 45, taken_at: 5m }, 5m)
+  expect cleaning.start("toaster", "Ana", 6m)?.step.name == "brush out the crumbs"
+}
+
+test "a machine that's still on can't be cleaned" {
+  var cleaning = Cleaning.new(sample_kitchen())
+  cleaning.note_reading("toaster", Reading { celsius: 30, taken_at: 1m }, 1m)
+  expect cleaning.start("toaster", "Ana", 1m) is none
+}
+
+test "a cycle spoils the readings before it, and one that never ends keeps everyone away" {
+  var cleaning = all_cool()
+  cleaning.do_step("shake machine", none, :done, 1m)
+  expect cleaning.blocker("shake machine", 1m) == :no_reading
+  cleaning.do_step("small fryer", "Ana", :done, 1m)
+  cleaning.do_step("small fryer", none, :unconfirmed, 1m)
+  expect cleaning.blocker("small fryer", 1h) == :not_off
+}
+
+test "jobs take turns with a worker, a machine and the sink" {
+  var cleaning = all_cool()
+  cleaning.do_step("big grill", "Ana", :done, 1m)
+  expect cleaning.start("soda dispenser", "Ana", 1m)?.number == 2
+  expect cleaning.start("toaster", "Ana", 1m) is none
+  expect cleaning.start("soda dispenser", "Ben", 1m) is none
+  expect cleaning.blocker("big grill", 1m) == :no_sink
+  expect cleaning.end(2, :done, 1m) is not none and cleaning.end(2, :done, 1m) is none
+  expect cleaning.start("big grill", "Ana", 1m) is not none
+}
+
+test "hot water is set aside for a job, and used up unless the job is declined" {
+  var cleaning = all_cool()
+  cleaning.do_step("soda dispenser", "Ana", :declined, 1m)
+  cleaning.do_step("big fryer", "Ana", :done, 1m)
+  expect cleaning.start("shake machine", none, 1m)?.number == 3 and cleaning.tank.liters == 40
+  expect cleaning.blocker("big fryer", 1m) == :no_hot_water
+  expect cleaning.end(3, :failed, 1m) is not none and cleaning.tank.liters == 20
+  cleaning.heat_water_until(2m)
+  expect cleaning.blocker("big fryer", 2m) == :no_hot_water
+  cleaning.heat_water_until(3m)
+  expect cleaning.start("big fryer", none, 3m)?.step.name == "boil-out"
+}
