@@ -3,6 +3,7 @@ import cli
 import io
 import system
 import ./kitchen { InvalidFile, Kitchen }
+import ./plan
 
 // Schedules a restaurant's nightly cleaning around its last customers.
 data Closeup { command: Command }
@@ -24,10 +25,7 @@ fn print(text: Str) {
   io.write_stdout(text) catch e { fail Failure.lost_output("the output is incomplete: {e}") }
 }
 
-fn show_plan(file: cli.File) {
-  restaurant: Kitchen = load(file, source => kitchen.parse(source))
-  print("{restaurant.machines.size} machines to clean, {restaurant.hours.span()}\n")
-}
+fn load_kitchen(file: cli.File) -> Kitchen { load(file, source => kitchen.parse(source)) }
 
 fn report(failure: Failure) -> u8 {
   match failure {
@@ -39,7 +37,7 @@ fn report(failure: Failure) -> u8 {
 fn main() -> u8 {
   options = cli.read<Closeup>("closeup") catch e { return cli.report(e) }
   match options.command {
-    :plan(file) => show_plan(file) catch e { return report(e) }
+    :plan(file) => print(plan.describe(load_kitchen(file))) catch e { return report(e) }
   }
 
   0

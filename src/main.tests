@@ -6,10 +6,20 @@ fn with_samples(scene: fn()) {
   scenarios.run(main, autostart: false, files: [("kitchen.json", kitchen_file)], scene)
 }
 
-test "plan reads the kitchen" with scenarios {
+test "plan shows when each machine stops" with scenarios {
+  stdout = """
+    Stops  Machine         Takes about
+    20:45  shake machine       123 min
+    20:59  big fryer            54 min
+    21:25  big grill            35 min
+    22:00  soda dispenser       65 min
+    22:00  small fryer          43 min
+    22:00  small grill          24 min
+    22:00  toaster               8 min
+
+    """
   with_samples(() => {
-    expect run_command("plan kitchen.json")
-      == CommandResult { stdout: "7 machines to clean, 20:45 to 22:45\n" }
+    expect run_command("plan kitchen.json") == CommandResult { stdout }
   })
 }
 

@@ -1,0 +1,68 @@
+// Chooses when each machine should stop taking orders. This is only a proposal: Service decides
+// whether a machine can really be spared, so a poor plan costs time and can't break a rule.
+import unicode
+import ./kitchen { Kitchen, Machine, Name }
+import ./service { Service }
+
+pub data Stop { machine: Name, at: Duration }
+
+// Estimates how long a machine takes to cool and clean, if it never has to wait its turn.
+fn minutes_to_clean(machine: Machine) -> Int {
+  var total = 0, celsius: Int = machine.working_c
+  for step in machine.steps {
+    cooling = max(celsius - machine.safe_c, 0).ceil_div(machine.cools_per_minute)
+    minutes = step.minutes + if step.kind is :hand { cooling } else { 0 }
+    total += minutes
+    celsius = step.heats_to_c else (celsius - minutes * machine.cools_per_minute)
+  }
+
+  total
+}
+
+// Estimates how long a machine holds the others up, by whichever is scarcest for it: workers
+// before closing, sinks or hot water.
+fn minutes_of_shared_work(kitchen: Kitchen, machine: Machine) -> Int {
+  hours = kitchen.hours
+  workers = kitchen.crew.count(worker => worker.free_from(hours) < hours.closing_time())
+  by_hand = machine.steps.filter(step => step.kind is :hand).sum(step => Int(step.minutes))
+  at_sink = machine.steps.filter(step => step.uses_sink).sum(step => Int(step.minutes))
+  liters = machine.steps.sum(step => Int(step.liters))
+  max(
+    max(by_hand.ceil_div(max(workers, 1)), at_sink.ceil_div(max(kitchen.sinks, 1))),
+    liters.ceil_div(kitchen.hot_water.refill_per_minute),
+  )
+}
+
+// Returns every machine's stop, earliest first. The slowest machines that the core menu can spare
+// go early, but only as early as they must to be clean at about closing time.
+pub fn stops(kitchen: Kitchen) -> List<Stop> {
+  closes = kitchen.hours.closing_time()
+  var trial = Service.new(kitchen), result = List<Stop>(), spared = List<Machine>()
+  for machine in kitchen.machines.sorted_by(machine => -minutes_to_clean(machine)) {
+    if trial.retire(machine.name) {
+      spared.push(machine)
+    } else {
+      result.push(Stop { machine: machine.name, at: closes })
+    }
+  }
+
+  // Working back from closing time, each machine leaves room for those that come after it.
+  var clean_by = closes
+  for machine in reverse spared {
+    at = max(clean_by - minutes_to_clean(machine) * 1m, 0s)
+    result.push(Stop { machine: machine.name, at })
+    clean_by -= minutes_of_shared_work(kitchen, machine) * 1m
+  }
+
+  result.sorted_by(stop => stop.at)
+}
+
+pub fn describe(kitchen: Kitchen) -> Text {
+  var rows: List<List<Text>> = [["Stops", "Machine", "Takes about"]]
+  for stop in stops(kitchen) {
+    machine = kitchen.machine(stop.machine) else panic("a stop is for one of the machines")
+    rows.push([kitchen.hours.clock(stop.at), machine.name, "{minutes_to_clean(machine)} min"])
+  }
+
+  unicode.format_table(rows, [:left, :left, :right])
+}

@@ -1,0 +1,24 @@
+import ./samples { clock, sample_kitchen }
+
+test "cooling is counted before a worker's step, and again after a hot cycle" {
+  // 175°C to 45°C takes 17 minutes and 95°C to 45°C takes 7, at 8°C a minute.
+  expect minutes_to_clean(sample_kitchen().machines[0]) == 17 + 4 + 10 + 7 + 6 + 10
+}
+
+test "of two machines that can stand in for each other, the slower to clean goes early" {
+  early = stops(sample_kitchen()).filter(stop => stop.at < 75m).map(stop => "{stop.machine}")
+  expect early == ["shake machine", "big fryer", "big grill"]
+}
+
+test "with no core menu every machine goes early, and none before the night starts" {
+  var kitchen = sample_kitchen()
+  for edit item in kitchen.menu { item.core = false }
+  planned = stops(kitchen)
+  expect planned.size == 7 and planned.all(stop => 0s <= stop.at < 75m)
+}
+
+test "a night that starts at closing time stops everything at once" {
+  var kitchen = sample_kitchen()
+  kitchen.hours.starts = clock("22:00")
+  expect stops(kitchen).map(stop => stop.at) == List.filled(7, 0s)
+}
