@@ -1,0 +1,74 @@
+// The front of house: takes orders, and winds the machines down as the plan and Service allow.
+import ./floor { Floor, Ticket }
+import ./journal { Journal }
+import ./kitchen { Item, Kitchen, Name }
+import ./plan { Stop }
+import ./service { Service }
+
+pub type Front {
+  pub readonly service: Service,
+  pub readonly refused: Int = 0,
+  stops: List<Stop>,
+  has_announced_closing: Bool = false,
+}
+
+pub fn Front.new(kitchen: Kitchen) -> Front {
+  Front { service: Service.new(kitchen), stops: plan.stops(kitchen) }
+}
+
+pub fn Front.advance_to(edit self, now: Duration, edit journal: Journal) {
+  @service.advance_to(now)
+  if not @service.is_open() and not @has_announced_closing {
+    @has_announced_closing = true
+    journal.add(now, "the restaurant is closed")
+  }
+}
+
+pub fn Front.take_order(edit self, names: [Text], edit journal: Journal) {
+  now = @service.now
+  var items = List<Item>()
+  for name in names {
+    item = @service.menu.first_where(each => each.name == name)
+      else return journal.add(now, "there's no {name} on the menu, so that order wasn't taken")
+    items.push(item)
+  }
+
+  number = @service.accept(items) else {
+    @refused += 1
+    return journal.add(now, "order refused ({names.join(", ")}): {@why_refused(items)}")
+  }
+
+  journal.add(now, "order {number} accepted: {names.join(", ")}")
+  parts = @service.open_orders[number].parts
+  for position, part in parts { Floor.cook(Ticket { order: number, position, part }) }
+
+  // No machine will ever report on an order that needs none, such as a bottle of water.
+  if parts.is_empty() { @mark_cooked(number, 0, edit journal) }
+}
+
+fn Front.why_refused(self, items: [Item]) -> Text {
+  if not @service.is_open() { return "we're closed" }
+  gone = items.filter(item => not @service.offers(item)).map(item => copy item.name)
+  "no more {Set.of(gone).keys().join(" or ")} tonight"
+}
+
+pub fn Front.mark_cooked(edit self, order: Int, position: Int, edit journal: Journal) {
+  if @service.mark_cooked(order, position) { journal.add(@service.now, "order {order} served") }
+}
+
+// Retires the machines whose time has come, and switches off those that have finished their orders.
+pub fn Front.wind_down(edit self, edit journal: Journal) {
+  for stop in @stops {
+    if stop.at > @service.now { continue }
+    if @service.in_service.has(stop.machine) { retire(edit @service, stop.machine, edit journal) }
+    if @service.shut_down(stop.machine) { Floor.switch_off(stop.machine) }
+  }
+}
+
+fn retire(edit service: Service, machine: Name, edit journal: Journal) {
+  offered = service.menu.filter(item => service.offers(item))
+  if not service.retire(machine) { return }
+  gone = offered.filter(item => not service.offers(item)).map(item => copy item.name)
+  loss = if gone.is_empty() { "" } else { " (off the menu: {gone.join(", ")})" }
+  journal.add(service.now, "{machine} takes no more orders{loss}")
+}

@@ -1,0 +1,50 @@
+import ./samples { sample_kitchen }
+
+type Scene { front: Front, journal: Journal }
+
+fn Scene.new(kitchen: Kitchen = sample_kitchen()) -> Scene {
+  Scene { front: Front.new(kitchen), journal: Journal.new(kitchen.hours) }
+}
+
+fn Scene.at(edit self, now: Duration) -> Text {
+  @front.advance_to(now, edit @journal)
+  @front.wind_down(edit @journal)
+  @journal.take_lines()
+}
+
+fn Scene.order(edit self, names: List<Text>) -> Text {
+  @front.take_order(names, edit @journal)
+  @journal.take_lines()
+}
+
+fn switched_off() -> List<Text> { Floor.switch_off.calls.map(call => "{call.args.machine}") }
+
+test "a machine is switched off only after its last order is served" {
+  var scene = Scene.new()
+  expect scene.order(["fried chicken"]) == "20:45  order 1 accepted: fried chicken\n"
+  expect Floor.cook.calls.map(call => "{call.args.ticket.part.machine}") == ["big fryer"]
+  expect scene.at(0m) == "20:45  shake machine takes no more orders (off the menu: shake)\n"
+  expect scene.at(14m) == "20:59  big fryer takes no more orders (off the menu: fried chicken)\n"
+  expect switched_off() == ["shake machine"]
+  scene.front.mark_cooked(1, 0, edit scene.journal)
+  expect scene.at(15m) == "20:59  order 1 served\n"
+  expect switched_off() == ["shake machine", "big fryer"]
+}
+
+test "a refusal says why" {
+  var scene = Scene.new()
+  _ = scene.at(0m)
+  expect scene.order(["shake", "cola", "shake"])
+    == "20:45  order refused (shake, cola, shake): no more shake tonight\n"
+  expect scene.order(["pie"]) == "20:45  there's no pie on the menu, so that order wasn't taken\n"
+  expect scene.at(75m).starts_with("22:00  the restaurant is closed\n")
+  expect scene.order(["cola"]) == "22:00  order refused (cola): we're closed\n"
+  expect scene.front.refused == 2 and Floor.cook never called and switched_off().size == 7
+}
+
+test "an order that needs no machine is served at once" {
+  var kitchen = sample_kitchen()
+  kitchen.menu.push(Item { name: "water", core: true, minutes: 1, needs: [] })
+  var scene = Scene.new(kitchen)
+  expect scene.order(["water"]) == "20:45  order 1 accepted: water\n20:45  order 1 served\n"
+}
