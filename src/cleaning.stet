@@ -6,6 +6,11 @@ import ./tank { Tank }
 // A step that's under way. Only a `hand` step has a worker.
 pub data Job { number: Int, machine: Name, step: Step, worker: Name?, started_at: Duration }
 
+// When the job should end, if all goes well.
+pub fn Job.due(self) -> Duration { @started_at + @step.duration() }
+
+pub fn Job.title(self) -> Text { "{@machine}, {@step.name}" }
+
 pub type Outcome =
   | done
   | declined     // It was never begun.
@@ -17,7 +22,7 @@ pub table Obstacle | awaited: Str {
   not_off          | "its heat to go off"
   busy             | "its last job to end"
   no_reading       | "a fresh reading"
-  too_hot          | "it to cool"
+  too_hot          | "a cooler reading"
   no_sink          | "a sink"
   no_hot_water     | "hot water"
 }

@@ -1,0 +1,175 @@
+// Hands out the cleaning: picks the next jobs and their workers, and follows each job to its end.
+// Cleaning has the last word on whether one may start.
+import ./cleaning { Cleaning, Job, Obstacle, Outcome }
+import ./floor { Floor }
+import ./journal { Journal }
+import ./kitchen { Kitchen, Name, Step, StepKind, Worker }
+import ./station { Reading, Station }
+
+// What a machine is waiting for. Most waits are over in moments, and aren't worth a line.
+pub data Wait { what: Text, since: Duration, is_logged: Bool = false }
+
+const quiet_wait = 1m
+
+pub type Dispatch {
+  pub readonly kitchen: Kitchen,
+  pub readonly cleaning: Cleaning,
+  pub readonly now: Duration = 0s,
+  pub readonly waits: Map<Text, Wait> = Map(),
+  pub readonly cleaned_at: Map<Text, Duration> = Map(),
+}
+
+pub fn Dispatch.new(kitchen: Kitchen) -> Dispatch {
+  Dispatch { kitchen, cleaning: Cleaning.new(kitchen) }
+}
+
+pub fn Dispatch.advance_to(edit self, now: Duration) {
+  @now = now
+  @cleaning.heat_water_until(now)
+}
+
+pub fn Dispatch.take_over(edit self, name: Str, edit journal: Journal) {
+  machine = @kitchen.machine(name) else panic("only the kitchen's machines report")
+  @cleaning.add_machine(machine, @now)
+  journal.add(@now, "{name} is off")
+  @note_if_clean(name, edit journal)
+}
+
+pub fn Dispatch.note_reading(edit self, machine: Str, reading: Reading) {
+  @cleaning.note_reading(machine, reading, @now)
+}
+
+// Takes an answer about a job. It has to come from the right source, since a worker who confirmed a
+// cycle by mistake would make a running machine look as if it were off.
+pub fn Dispatch.hear(
+  edit self,
+  kind: StepKind,
+  number: Int,
+  outcome: Outcome,
+  edit journal: Journal,
+) {
+  if not @cleaning.jobs.any(job => job.number == number and job.step.kind == kind) {
+    return journal.add(@now, "job {number} isn't waiting for that answer")
+  }
+
+  @end(number, outcome, edit journal)
+}
+
+// Ends the jobs whose time is up, and starts all that can start.
+pub fn Dispatch.act(edit self, edit journal: Journal) {
+  for job in copy @cleaning.jobs {
+    if job.step.kind is :dry and @now >= job.due() { @end(job.number, :done, edit journal) }
+  }
+
+  // The machine with the most left to do gets the first pick of workers, sinks and water.
+  idle = @cleaning.stations.filter_map((name, station) => {
+    is_idle = not station.steps_left().is_empty() and @cleaning.job_at(name) is none
+    if is_idle {
+      (station.steps_left().sum(step => Int(step.minutes)), "{name}")
+    } else {
+      none
+    }
+  })
+
+  for (_, name) in idle.sorted_by(((minutes, _)) => -minutes) { @try_next_step(name, edit journal) }
+}
+
+fn Dispatch.try_next_step(edit self, machine: Str, edit journal: Journal) {
+  station = @cleaning.stations[machine]
+  step = copy station.steps_left()[0]
+  if not @has_time_for(step, @now) { return }
+  if @cleaning.obstacle(station, step, @now) is some(obstacle) {
+    return @note_wait(machine, obstacle.awaited, edit journal)
+  }
+
+  worker = if step.kind is :hand { @free_worker(step) } else { none }
+  job = @cleaning.start(machine, worker, @now)
+    else return @note_wait(machine, "a worker", edit journal)
+
+  match job.step.kind {
+    :hand => Floor.prompt(job)
+    :cycle => Floor.run_cycle(job)
+    :dry => {}
+  }
+
+  @waits.swap_remove(machine)
+  journal.add(@now, @announcement(job))
+}
+
+// Of the workers who could finish the step, picks the one who leaves first.
+fn Dispatch.free_worker(self, step: Step) -> Name? {
+  hours = @kitchen.hours
+  free = @kitchen.crew.filter(worker => {
+    worker.free_from(hours) <= @now
+      and @now + step.duration() <= worker.leaves_at(hours)
+      and not @cleaning.is_busy(worker.name)
+  })
+
+  copy (try free.min_by(worker => worker.leaves_at(hours))).name
+}
+
+// Says whether a step that's ready at this time could end before those it needs have gone home.
+fn Dispatch.has_time_for(self, step: Step, ready: Duration) -> Bool {
+  hours = @kitchen.hours
+  match step.kind {
+    :hand => @kitchen.crew.any(worker => {
+      max(ready, worker.free_from(hours)) + step.duration() <= worker.leaves_at(hours)
+    })
+    :cycle => ready + step.duration() <= hours.home_time()
+    :dry => true
+  }
+}
+
+// Says whether there's any reason left to stay. Nobody stays just to watch a machine dry.
+pub fn Dispatch.has_work_tonight(self) -> Bool {
+  @cleaning.jobs.any(job => job.step.kind is not :dry)
+    or @cleaning.stations.any((name, station) => @has_work_at(name, station))
+}
+
+fn Dispatch.has_work_at(self, name: Str, station: Station) -> Bool {
+  var ready = @cleaning.job_at(name)?.started_at else @now
+  for step in station.steps_left() {
+    if step.kind is not :dry { return @has_time_for(step, ready) }
+    ready += step.duration()
+  }
+
+  false
+}
+
+fn Dispatch.end(edit self, number: Int, outcome: Outcome, edit journal: Journal) {
+  job = @cleaning.end(number, outcome, @now) else panic("the job was just seen under way")
+  news = match outcome {
+    :done => "done"
+    :declined => "declined"
+    :failed => "failed"
+    :unconfirmed => "never confirmed"
+  }
+
+  journal.add(@now, "job {number} {news}: {job.title()}")
+  @note_if_clean(job.machine, edit journal)
+}
+
+fn Dispatch.note_if_clean(edit self, machine: Str, edit journal: Journal) {
+  if not @cleaning.stations[machine].steps_left().is_empty() { return }
+  @cleaned_at[machine] = @now
+  journal.add(@now, "{machine} is clean")
+}
+
+fn Dispatch.note_wait(edit self, machine: Str, what: Str, edit journal: Journal) {
+  edit wait = @waits.get_or_insert(machine, Wait { what, since: @now })
+  if wait.what != what { wait = Wait { what, since: @now } }
+  if not wait.is_logged and @now - wait.since >= quiet_wait {
+    wait.is_logged = true
+    journal.add(@now, "{machine} is waiting for {what}")
+  }
+}
+
+fn Dispatch.announcement(self, job: Job) -> Text {
+  step = job.step
+  var details = "{step.minutes} min"
+  if step.uses_sink { details.add(", sink") }
+  if step.liters > 0 { details.add(", {step.liters} L hot water") }
+  worker = job.worker else return "job {job.number} started: {job.title()} ({details})"
+  reading = @cleaning.stations[job.machine].reading else panic("nobody is sent without a reading")
+  ">> {worker}, job {job.number}: {job.title()} ({details}, reads {reading.celsius}°C)"
+}

@@ -1,0 +1,78 @@
+import ./samples { sample_kitchen }
+
+type Scene { dispatch: Dispatch, journal: Journal }
+
+// Returns the sample kitchen with these machines off.
+fn Scene.new(machines: [Str]) -> Scene {
+  kitchen = sample_kitchen()
+  var scene = Scene { dispatch: Dispatch.new(kitchen), journal: Journal.new(kitchen.hours) }
+  for machine in machines { scene.dispatch.take_over(machine, edit scene.journal) }
+  _ = scene.journal.take_lines()
+  scene
+}
+
+// Moves to this time, when every machine reads this temperature, and returns the journal's news.
+fn Scene.at(edit self, now: Duration, celsius: Int = 30) -> List<Text> {
+  @dispatch.advance_to(now)
+  for name in @dispatch.cleaning.stations.keys() {
+    @dispatch.note_reading(name, Reading { celsius, taken_at: now })
+  }
+
+  @dispatch.act(edit @journal)
+  @news()
+}
+
+fn Scene.hear(edit self, kind: StepKind, number: Int, outcome: Outcome) -> List<Text> {
+  @dispatch.hear(kind, number, outcome, edit @journal)
+  @news()
+}
+
+fn Scene.news(edit self) -> List<Text> { @journal.take_lines().lines().map(line => "{line}") }
+
+test "a worker is prompted once the machine has cooled" {
+  var scene = Scene.new(["toaster"])
+  expect scene.at(1m, 90) == []
+  expect scene.at(2m, 60) == ["20:47  toaster is waiting for a cooler reading"]
+  expect scene.at(3m, 46) == [] and Floor.prompt never called
+  expect scene.at(4m, 45)
+    == ["20:49  >> Ben, job 1: toaster, brush out the crumbs (3 min, reads 45°C)"]
+  expect Floor.prompt.calls.size == 1 and scene.dispatch.has_work_tonight()
+  expect scene.hear(:hand, 1, :done)
+    == ["20:49  job 1 done: toaster, brush out the crumbs", "20:49  toaster is clean"]
+  expect not scene.dispatch.has_work_tonight()
+}
+
+test "the machines with most left to do go first, to the workers who are free" {
+  var scene = Scene.new(["toaster", "big grill", "big fryer"])
+  expect scene.at(1m) == [
+    "20:46  >> Ben, job 1: big fryer, drain the oil (4 min, reads 30°C)",
+    "20:46  >> Ana, job 2: big grill, scrape the plates (8 min, reads 30°C)",
+  ]
+  expect scene.at(2m) == ["20:47  toaster is waiting for a worker"]
+  expect scene.at(75m)
+    == ["22:00  >> Cam, job 3: toaster, brush out the crumbs (3 min, reads 30°C)"]
+}
+
+test "a worker can't confirm a cycle, or confirm a job twice" {
+  var scene = Scene.new(["shake machine"])
+  expect scene.at(1m) == ["20:46  job 1 started: shake machine, hot rinse (12 min, 20 L hot water)"]
+  expect scene.hear(:hand, 1, :done) == ["20:46  job 1 isn't waiting for that answer"]
+  expect scene.hear(:cycle, 1, :done) == ["20:46  job 1 done: shake machine, hot rinse"]
+  expect scene.at(13m).size == 1 and scene.hear(:hand, 2, :done).size == 1
+  expect scene.hear(:hand, 2, :done) == ["20:58  job 2 isn't waiting for that answer"]
+}
+
+test "drying ends by the clock, and is only waited for if a job can follow it" {
+  var scene = Scene.new(["shake machine"])
+  _ = (scene.at(1m), scene.hear(:cycle, 1, :done), scene.at(2m), scene.hear(:hand, 2, :done))
+  var late = copy scene
+  expect scene.at(25m).size == 1 and scene.dispatch.has_work_tonight()
+  expect scene.at(115m - 1s) == []
+  expect scene.at(115m)[0] == "22:40  job 3 done: shake machine, air-dry"
+  expect late.at(25m + 1s).size == 1 and not late.dispatch.has_work_tonight()
+}
+
+test "nothing starts that would keep the crew late" {
+  var scene = Scene.new(["shake machine", "big grill"])
+  expect scene.at(112m + 1s) == [] and not scene.dispatch.has_work_tonight()
+}
