@@ -3,6 +3,7 @@ import time { TimeOfDay }
 import ./kitchen { Kitchen }
 
 pub const kitchen_file: Str = embed "../examples/kitchen.json"
+pub const night_file: Str = embed "../examples/night.json"
 
 pub fn sample_kitchen() -> Kitchen {
   kitchen.parse(kitchen_file) catch e { panic("{e.message}") }

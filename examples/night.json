@@ -1,0 +1,11 @@
+{
+  "orders": [
+    { "at": "20:50", "items": ["burger", "fries", "cola"] },
+    { "at": "20:57", "items": ["fried chicken", "fries"] },
+    { "at": "21:10", "items": ["shake"] },
+    { "at": "21:23", "items": ["burger", "burger", "burger"] },
+    { "at": "21:45", "items": ["burger", "fries"] },
+    { "at": "21:58", "items": ["burger", "fries", "cola"] },
+    { "at": "22:03", "items": ["fries"] }
+  ]
+}

@@ -1,0 +1,15 @@
+import ./samples { night_file, sample_kitchen }
+
+test "the sample night is read" { expect parse(night_file, sample_kitchen()).orders.size == 7 }
+
+// Returns what's wrong with the sample night after a piece of it is replaced.
+fn complaint(piece: Str, replacement: Str) -> Text {
+  _ = parse(night_file.replace(piece, replacement), sample_kitchen()) catch e { return e.message }
+  "nothing"
+}
+
+test complaint {
+  "20:50", "20:44"  => "the order at 20:44 is outside the night, 20:45 to 22:45"
+  `["shake"]`, "[]" => "the order at 21:10 is empty"
+  "shake", "pie"    => "the order at 21:10 has pie, which isn't on the menu"
+}

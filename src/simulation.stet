@@ -1,0 +1,88 @@
+// The simulated kitchen floor. Each machine and each worker is a task, and so is the line of
+// customers. They all run until they're canceled.
+import tasks
+import ./cleaning { Job }
+import ./hours { Hours }
+import ./kitchen { Kitchen, Machine, Name }
+import ./mail { Mail }
+import ./night { Night }
+import ./pace { Pace }
+import ./station { Reading }
+
+const room_c = 22
+const reading_interval = 20s
+
+pub type Simulation { pub kitchen: Kitchen, pub night: Night, pub pace: Pace }
+
+pub fn Simulation.run(self) {
+  _ = tasks.all(
+    () => @send_customers(),
+    () => {
+      _ = tasks.map(@kitchen.machines, machine => @run_machine(machine))
+    },
+    () => {
+      _ = tasks.map(@kitchen.crew, worker => @run_worker(worker.name))
+    },
+    () => { _ = tasks.sleep(forever) },  // An empty kitchen still has to wait for closing time.
+  )
+}
+
+fn Simulation.send_customers(self) {
+  hours: Hours = @kitchen.hours
+  for arrival in @night.orders.sorted_by(arrival => hours.elapsed_at(arrival.at)) {
+    if not @pace.sleep_until(hours.elapsed_at(arrival.at)) { return }
+    Mail.send(:order(arrival.items.map(name => "{name}")))
+  }
+}
+
+fn Simulation.run_worker(self, name: Name) {
+  while mail.wait_for_prompt(name) is some(job) {
+    if not @pace.sleep(job.step.duration()) { return }
+    Mail.send(:worker_answered(job.number, :done))
+  }
+}
+
+// A machine's true temperature, which falls at a steady rate until it reaches the room's.
+type Heat { peak_c: Int, cools_per_minute: Int, cooled_for: Duration = 0s }
+
+fn Heat.celsius(self) -> Int {
+  max(@peak_c - (@cooled_for * @cools_per_minute) / 1m, min(@peak_c, room_c))
+}
+
+fn Simulation.run_machine(self, machine: Machine) {
+  loop {
+    match mail.wait_for_command(machine.name, forever) else return {
+      :cook(ticket) => if @pace.sleep(ticket.part.takes) { Mail.send(:cooked(ticket)) }
+      :switch_off => break
+      :run_cycle(_) => panic("a machine in service was told to run a cleaning cycle")
+    }
+  }
+
+  Mail.send(:switched_off(machine.name))
+  @cool_and_clean(machine)
+}
+
+fn Simulation.cool_and_clean(self, machine: Machine) {
+  var heat = Heat { peak_c: machine.working_c, cools_per_minute: machine.cools_per_minute }
+  while not tasks.is_canceled() {
+    began = @pace.now()
+    command = mail.wait_for_command(machine.name, @pace.real(reading_interval))
+    now = @pace.now()
+    heat.cooled_for += now - began
+    match command {
+      none => Mail.send(:reading(machine.name, Reading { celsius: heat.celsius(), taken_at: now }))
+      some(:run_cycle(job)) => @run_cycle(job, edit heat)
+      some(:cook(_) | :switch_off) => panic("a machine that's off was treated as if it were on")
+    }
+  }
+}
+
+fn Simulation.run_cycle(self, job: Job, edit heat: Heat) {
+  if not @pace.sleep(job.step.duration()) { return }
+  heat.cooled_for += job.step.duration()
+  if job.step.heats_to_c is some(celsius) and celsius > heat.celsius() {
+    heat = Heat { ..heat, peak_c: celsius, cooled_for: 0s }
+  }
+
+  Mail.send(:cycle_ended(job.number, :done))
+}

@@ -1,0 +1,62 @@
+import sim
+import ./floor { Floor, Report, Ticket }
+import ./mail { Mailboxes }
+import ./samples { clock, sample_kitchen }
+import ./night { Arrival }
+import ./service { Part }
+
+with Floor, Mail = Mailboxes.new()
+
+// Runs the sample kitchen's floor, in real time, beside a scene that stands in for the scheduler.
+fn on_the_floor(night: Night, scene: fn()) {
+  sim.set_max_delay(0ms)
+  simulation = Simulation { kitchen: sample_kitchen(), night, pace: Pace.start(1) }
+  tasks.cancel_when(scene, () => simulation.run())
+}
+
+// Returns what's reported in this time and one second more.
+fn reports_in(time: Duration) -> List<Report> {
+  _ = tasks.sleep(time + 1s)
+  Mail.take_reports()
+}
+
+fn readings_in(time: Duration) -> List<Int> {
+  reports_in(time).filter_map(report => if report is :reading(_, it) { it.celsius } else { none })
+}
+
+fn job_for(machine: Name, step: Int, worker: Name?) -> Job {
+  steps = copy (sample_kitchen().machine(machine) else panic("no such machine")).steps
+  Job { number: 1, machine, step: steps[step], worker, started_at: 0s }
+}
+
+test "customers arrive in order of time, however they're listed" {
+  late = Arrival { at: clock("20:47"), items: ["cola"] }
+  early = Arrival { at: clock("20:46"), items: ["fries"] }
+  on_the_floor(Night { orders: [late, early] }, () => {
+    expect reports_in(1m) == [:order(["fries"])] and reports_in(1m) == [:order(["cola"])]
+  })
+}
+
+test "a machine cooks one ticket at a time, while a worker does something else" {
+  ticket = Ticket {
+    order: 1,
+    position: 0,
+    part: Part { item: "burger", machine: "toaster", takes: 3m },
+  }
+
+  on_the_floor(Night {}, () => {
+    for _ in 0..2 { Floor.cook(ticket) }
+    Floor.prompt(job_for("big fryer", 0, "Ana"))
+    expect reports_in(5m) == [:cooked(ticket), :worker_answered(1, :done)]
+    expect reports_in(1m) == [:cooked(ticket)]
+  })
+}
+
+test "a machine cools to the room's temperature, and a cycle heats it again" {
+  on_the_floor(Night {}, () => {
+    Floor.switch_off("small fryer")
+    expect readings_in(1m) == [172, 169, 165] and readings_in(20m).last() == 22
+    Floor.run_cycle(job_for("small fryer", 1, none))
+    expect reports_in(8m) == [:cycle_ended(1, :done)] and readings_in(1m) == [92, 89, 85]
+  })
+}
