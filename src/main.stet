@@ -1,17 +1,32 @@
 // closeup plan KITCHEN
+// closeup run KITCHEN [--night FILE] [--speed N]
 import cli
 import io
 import system
+import tasks
+import ./closing { Closing }
+import ./floor { Floor }
 import ./kitchen { InvalidFile, Kitchen }
+import ./mail { Mail, Mailboxes }
+import ./night { Night }
+import ./pace { Pace, Speed }
 import ./plan
+import ./simulation { Simulation }
 
 // Schedules a restaurant's nightly cleaning around its last customers.
 data Closeup { command: Command }
 
 type Command =
-  | plan(kitchen: cli.File)  // check a kitchen file, and show the night's plan
+  | plan(kitchen: cli.File)      // check a kitchen file, and show the night's plan
+  | run(kitchen: cli.File, Run)  // close the restaurant, with simulated machines
+
+data Run {
+  night: cli.File?,   // the night's orders
+  speed: Speed = 60,  // how many times faster than real time to run
+}
 
 Closeup is cli.Cli { command as "COMMAND" }
+Run is cli.Cli { night as "--night FILE" }
 
 // The ways that a command can fail. Each one holds the message for the user.
 type Failure = bad_input(Text) | lost_output(Text)
@@ -21,11 +36,30 @@ fn load<T: Owned>(file: cli.File, parse: fn([u8]) -> T fails InvalidFile) -> T {
   parse(source) catch e { fail Failure.bad_input("{file.text()}: {e.message}") }
 }
 
+fn incomplete(error: io.Error) -> Failure { :lost_output("the output is incomplete: {error}") }
+
 fn print(text: Str) {
-  io.write_stdout(text) catch e { fail Failure.lost_output("the output is incomplete: {e}") }
+  io.write_stdout(text) catch e { fail incomplete(e) }
 }
 
 fn load_kitchen(file: cli.File) -> Kitchen { load(file, source => kitchen.parse(source)) }
+
+fn load_night(file: cli.File?, restaurant: Kitchen) -> Night {
+  load(file else return Night {}, source => night.parse(source, restaurant))
+}
+
+fn run(kitchen_file: cli.File, options: Run) {
+  restaurant = load_kitchen(kitchen_file)
+  script = load_night(options.night, restaurant)
+  var closing = Closing.new(restaurant)
+  pace = Pace.start(options.speed)
+  simulation = Simulation { kitchen: restaurant, night: script, pace }
+  with Floor, Mail = Mailboxes.new() {
+    tasks.cancel_when(() => closing.run(pace), () => simulation.run()) catch e {
+      fail incomplete(e)
+    }
+  }
+}
 
 fn report(failure: Failure) -> u8 {
   match failure {
@@ -38,6 +72,7 @@ fn main() -> u8 {
   options = cli.read<Closeup>("closeup") catch e { return cli.report(e) }
   match options.command {
     :plan(file) => print(plan.describe(load_kitchen(file))) catch e { return report(e) }
+    :run(file, run_options) => run(file, run_options) catch e { return report(e) }
   }
 
   0

@@ -1,0 +1,65 @@
+// The scheduler. One task owns all of its state, and works in rounds: it takes in what the floor
+// has reported, and then acts. No round waits, so nothing can change between a check and the
+// command that it allows.
+import io
+import tasks
+import ./dispatch { Dispatch }
+import ./floor { Report }
+import ./front { Front }
+import ./journal { Journal }
+import ./kitchen { Kitchen }
+import ./mail { Mail }
+import ./pace { Pace }
+
+// The longest gap between two rounds.
+const tick = 5s
+
+pub type Closing { pub readonly front: Front, pub readonly dispatch: Dispatch, journal: Journal }
+
+pub fn Closing.new(kitchen: Kitchen) -> Closing {
+  Closing {
+    front: Front.new(kitchen),
+    dispatch: Dispatch.new(kitchen),
+    journal: Journal.new(kitchen.hours),
+  }
+}
+
+// Runs one round, and returns the lines to print.
+pub fn Closing.round(edit self, reports: [Report], now: Duration) -> Text {
+  @front.advance_to(now, edit @journal)
+  @dispatch.advance_to(now)
+  for report in reports { @handle(report) }
+  @front.wind_down(edit @journal)
+  @dispatch.act(edit @journal)
+  @journal.take_lines()
+}
+
+fn Closing.handle(edit self, report: Report) {
+  match report {
+    :order(items) => @front.take_order(items, edit @journal)
+    :cooked(ticket) => @front.mark_cooked(ticket.order, ticket.position, edit @journal)
+    :switched_off(machine) => @dispatch.take_over(machine, edit @journal)
+    :reading(machine, reading) => @dispatch.note_reading(machine, reading)
+    :cycle_ended(job, outcome) => @dispatch.hear(:cycle, job, outcome, edit @journal)
+    :worker_answered(job, outcome) => @dispatch.hear(:hand, job, outcome, edit @journal)
+  }
+}
+
+// Accepted orders are always served and every machine is switched off, even if that runs late.
+pub fn Closing.is_over(self) -> Bool {
+  not @front.service.is_open()
+    and @dispatch.cleaning.stations.size == @dispatch.kitchen.machines.size
+    and not @dispatch.has_work_tonight()
+}
+
+// Runs rounds until the night is over or the task is canceled.
+pub fn Closing.run(edit self, pace: Pace) {
+  while not tasks.is_canceled() {
+    // The clock is read second, so that no report seems to come from the future.
+    reports = Mail.take_reports()
+    lines = @round(reports, pace.now())
+    if not lines.is_empty() { io.write_stdout(lines) }
+    if @is_over() { return }
+    mail.wait_for_reports(pace.real(tick))
+  }
+}
