@@ -16,6 +16,7 @@ pub type Dispatch {
   pub readonly cleaning: Cleaning,
   pub readonly now: Duration = 0s,
   pub readonly waits: Map<Text, Wait> = Map(),
+  pub readonly off_at: Map<Text, Duration> = Map(),
   pub readonly cleaned_at: Map<Text, Duration> = Map(),
 }
 
@@ -31,6 +32,7 @@ pub fn Dispatch.advance_to(edit self, now: Duration) {
 pub fn Dispatch.take_over(edit self, name: Str, edit journal: Journal) {
   machine = @kitchen.machine(name) else panic("only the kitchen's machines report")
   @cleaning.add_machine(machine, @now)
+  @off_at[name] = @now
   journal.add(@now, "{name} is off")
   @note_if_clean(name, edit journal)
 }

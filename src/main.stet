@@ -11,6 +11,7 @@ import ./mail { Mail, Mailboxes }
 import ./night { Night }
 import ./pace { Pace, Speed }
 import ./plan
+import ./record
 import ./simulation { Simulation }
 
 // Schedules a restaurant's nightly cleaning around its last customers.
@@ -59,6 +60,8 @@ fn run(kitchen_file: cli.File, options: Run) {
       fail incomplete(e)
     }
   }
+
+  print("\n{record.write(closing)}")
 }
 
 fn report(failure: Failure) -> u8 {

@@ -43,6 +43,37 @@ fn expect_in_order(text: Str, pieces: [Str]) {
   }
 }
 
+const sample_record = """
+
+  CLOSING RECORD
+  Finished at 22:34, 34 min after closing.
+  Orders: 5 accepted, 5 served, 2 refused.
+  Hot water used: 113 L.
+
+  Machine         Off    Steps   State
+  big fryer       21:04  4 of 4  clean at 21:56
+  small fryer     22:01  3 of 4  drying
+  big grill       21:32  2 of 2  clean at 22:11
+  small grill     22:01  2 of 2  clean at 22:24
+  toaster         22:01  1 of 1  clean at 22:09
+  shake machine   20:45  2 of 4  drying
+  soda dispenser  22:01  1 of 2  drying
+
+  FOR THE MORNING CREW
+  Check a machine's temperature before you touch it.
+  big fryer
+    - fill with oil
+  small fryer
+    - air-dry (left drying: check that it's done, due at 22:44)
+    - fill with oil
+  shake machine
+    - air-dry (left drying: check that it's done, due at 22:43)
+    - put the parts back (5 min)
+  soda dispenser
+    - air-dry (left drying: check that it's done, due at 23:06)
+
+  """
+
 test "the sample night is served and cleaned" with scenarios {
   with_samples(() => {
     result = run_command("run kitchen.json --night night.json --speed 1")
@@ -59,5 +90,6 @@ test "the sample night is served and cleaned" with scenarios {
       "22:03  order refused (fries): we're closed\n",
       "small grill is clean\n",
     ])
+    expect result.stdout.ends_with(sample_record)
   })
 }

@@ -1,0 +1,30 @@
+import ./kitchen { Kitchen }
+import ./samples { sample_kitchen }
+
+test "a night that's cut short says what's still on, and leaves every step" {
+  var closing = Closing.new(sample_kitchen())
+  _ = closing.round([:order(["cola"])], 0s)
+  _ = closing.round([:switched_off("shake machine")], 1m)
+  text = write(closing)
+  expect text.starts_with("CLOSING RECORD\nInterrupted at 20:46.\nOrders: 1 accepted, 0 served,")
+  expect text.contains("toaster         -      0 of 1  STILL ON\n")
+  expect text.contains("shake machine   20:46  0 of 4  MAY STILL BE HEATING\n")
+  expect morning_tasks(closing.dispatch, sample_kitchen().machines[4])
+    == ["switch it off, once its orders are served", "brush out the crumbs (3 min)"]
+  expect morning_tasks(closing.dispatch, sample_kitchen().machines[5])[..2]
+    == ["make sure that its cycle has stopped", "hot rinse (12 min)"]
+}
+
+test "a machine that time ran out for says what it was waiting for" {
+  var closing = Closing.new(sample_kitchen())
+  _ = closing.round([:switched_off("toaster")], 80m)
+  _ = closing.round([:switched_off("big grill")], 119m)
+  expect state(closing.dispatch, "toaster") == "left waiting for a fresh reading"
+  expect state(closing.dispatch, "big grill") == "out of time"
+}
+
+test "an empty kitchen leaves nothing to do" {
+  var closing = Closing.new(Kitchen { ..sample_kitchen(), machines: [], menu: [] })
+  _ = closing.round([], 75m)
+  expect write(closing).ends_with("FOR THE MORNING CREW\nNothing is left to do.\n")
+}
