@@ -14,7 +14,11 @@ import ./pace { Pace }
 // The longest gap between two rounds.
 const tick = 5s
 
-pub type Closing { pub readonly front: Front, pub readonly dispatch: Dispatch, journal: Journal }
+pub type Closing {
+  pub readonly front: Front,
+  pub readonly dispatch: Dispatch,
+  pub readonly journal: Journal,
+}
 
 pub fn Closing.new(kitchen: Kitchen) -> Closing {
   Closing {

@@ -10,6 +10,10 @@ import ./station { Reading, Station }
 pub data Wait { what: Text, since: Duration, is_logged: Bool = false }
 
 const quiet_wait = 1m
+const reminder_interval = 5m
+const grace = 5m  // How long past going-home time a confirmation is still waited for.
+const pause_after_declining = 2m
+const tries_per_step = 2
 
 pub type Dispatch {
   pub readonly kitchen: Kitchen,
@@ -18,6 +22,9 @@ pub type Dispatch {
   pub readonly waits: Map<Text, Wait> = Map(),
   pub readonly off_at: Map<Text, Duration> = Map(),
   pub readonly cleaned_at: Map<Text, Duration> = Map(),
+  failures: Map<Text, Int> = Map(),  // Of each machine's current step.
+  reminded_at: Map<Int, Duration> = Map(),
+  declined_at: Map<Text, Duration> = Map(),
 }
 
 pub fn Dispatch.new(kitchen: Kitchen) -> Dispatch {
@@ -59,13 +66,13 @@ pub fn Dispatch.hear(
 
 // Ends the jobs whose time is up, and starts all that can start.
 pub fn Dispatch.act(edit self, edit journal: Journal) {
-  for job in copy @cleaning.jobs {
-    if job.step.kind is :dry and @now >= job.due() { @end(job.number, :done, edit journal) }
-  }
+  for job in copy @cleaning.jobs { @follow_up(job, edit journal) }
 
   // The machine with the most left to do gets the first pick of workers, sinks and water.
   idle = @cleaning.stations.filter_map((name, station) => {
-    is_idle = not station.steps_left().is_empty() and @cleaning.job_at(name) is none
+    is_idle = not station.steps_left().is_empty()
+      and @cleaning.job_at(name) is none
+      and not @has_given_up_on(name)
     if is_idle {
       (station.steps_left().sum(step => Int(step.minutes)), "{name}")
     } else {
@@ -74,6 +81,34 @@ pub fn Dispatch.act(edit self, edit journal: Journal) {
   })
 
   for (_, name) in idle.sorted_by(((minutes, _)) => -minutes) { @try_next_step(name, edit journal) }
+}
+
+// Only drying ends by the clock. Any other job keeps its worker, sink and water until it's
+// answered for, or until whoever could answer has gone home.
+fn Dispatch.follow_up(edit self, job: Job, edit journal: Journal) {
+  if job.step.kind is :dry {
+    if @now >= job.due() { @end(job.number, :done, edit journal) }
+  } else if @now >= @last_chance(job) {
+    @end(job.number, :unconfirmed, edit journal)
+  } else if job.worker is some(worker) and @is_reminder_due(job) {
+    @reminded_at[job.number] = @now
+    journal.add(@now, ">> {worker}, is job {job.number} done? ({job.title()})")
+  }
+}
+
+fn Dispatch.last_chance(self, job: Job) -> Duration {
+  hours = @kitchen.hours
+  worker =
+    @kitchen.crew.first_where(each => job.worker == each.name) else return hours.home_time() + grace
+  worker.leaves_at(hours) + grace
+}
+
+fn Dispatch.is_reminder_due(self, job: Job) -> Bool {
+  @now >= (@reminded_at.get(job.number) else job.due()) + reminder_interval
+}
+
+pub fn Dispatch.has_given_up_on(self, machine: Str) -> Bool {
+  @failures.get(machine) is some(count) and count >= tries_per_step
 }
 
 fn Dispatch.try_next_step(edit self, machine: Str, edit journal: Journal) {
@@ -105,6 +140,7 @@ fn Dispatch.free_worker(self, step: Step) -> Name? {
     worker.free_from(hours) <= @now
       and @now + step.duration() <= worker.leaves_at(hours)
       and not @cleaning.is_busy(worker.name)
+      and not (@declined_at.get(worker.name) is some(time) and @now < time + pause_after_declining)
   })
 
   copy (try free.min_by(worker => worker.leaves_at(hours))).name
@@ -129,6 +165,7 @@ pub fn Dispatch.has_work_tonight(self) -> Bool {
 }
 
 fn Dispatch.has_work_at(self, name: Str, station: Station) -> Bool {
+  if @has_given_up_on(name) { return false }
   var ready = @cleaning.job_at(name)?.started_at else @now
   for step in station.steps_left() {
     if step.kind is not :dry { return @has_time_for(step, ready) }
@@ -140,15 +177,23 @@ fn Dispatch.has_work_at(self, name: Str, station: Station) -> Bool {
 
 fn Dispatch.end(edit self, number: Int, outcome: Outcome, edit journal: Journal) {
   job = @cleaning.end(number, outcome, @now) else panic("the job was just seen under way")
-  news = match outcome {
-    :done => "done"
-    :declined => "declined"
-    :failed => "failed"
-    :unconfirmed => "never confirmed"
+  match outcome {
+    :done => {
+      @failures.swap_remove(job.machine)
+      journal.add(@now, "job {number} done: {job.title()}")
+      @note_if_clean(job.machine, edit journal)
+    }
+    :declined => {
+      if job.worker is some(worker) { @declined_at[worker] = @now }
+      journal.add(@now, "job {number} declined: {job.title()}")
+    }
+    :failed => {
+      @failures.increment(job.machine)
+      sequel = if @has_given_up_on(job.machine) { " (left for the morning)" } else { "" }
+      journal.add_incident(@now, "job {number} failed: {job.title()}{sequel}")
+    }
+    :unconfirmed => journal.add_incident(@now, "job {number} was never confirmed: {job.title()}")
   }
-
-  journal.add(@now, "job {number} {news}: {job.title()}")
-  @note_if_clean(job.machine, edit journal)
 }
 
 fn Dispatch.note_if_clean(edit self, machine: Str, edit journal: Journal) {

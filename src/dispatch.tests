@@ -49,8 +49,11 @@ test "the machines with most left to do go first, to the workers who are free" {
     "20:46  >> Ana, job 2: big grill, scrape the plates (8 min, reads 30°C)",
   ]
   expect scene.at(2m) == ["20:47  toaster is waiting for a worker"]
-  expect scene.at(75m)
-    == ["22:00  >> Cam, job 3: toaster, brush out the crumbs (3 min, reads 30°C)"]
+  expect scene.at(75m) == [
+    "22:00  >> Ben, is job 1 done? (big fryer, drain the oil)",
+    "22:00  >> Ana, is job 2 done? (big grill, scrape the plates)",
+    "22:00  >> Cam, job 3: toaster, brush out the crumbs (3 min, reads 30°C)",
+  ]
 }
 
 test "a worker can't confirm a cycle, or confirm a job twice" {
@@ -75,4 +78,42 @@ test "drying ends by the clock, and is only waited for if a job can follow it" {
 test "nothing starts that would keep the crew late" {
   var scene = Scene.new(["shake machine", "big grill"])
   expect scene.at(112m + 1s) == [] and not scene.dispatch.has_work_tonight()
+}
+
+test "a declined job goes to someone else, and the first worker is left alone for a while" {
+  var scene = Scene.new(["toaster"])
+  expect scene.at(1m)[0].contains("Ben, job 1")
+  expect scene.hear(:hand, 1, :declined) == ["20:46  job 1 declined: toaster, brush out the crumbs"]
+  expect scene.at(1m)[0].contains("Ana, job 2") and scene.hear(:hand, 2, :declined).size == 1
+  _ = scene.at(3m - 1s)
+  expect Floor.prompt.calls.size == 2 and scene.at(3m)[0].contains("Ben, job 3")
+}
+
+test "a silent worker is reminded, and the job is only taken back after their shift" {
+  var scene = Scene.new(["toaster"])
+  expect scene.at(1m).size == 1 and scene.at(9m - 1s) == []
+  expect scene.at(9m) == ["20:54  >> Ben, is job 1 done? (toaster, brush out the crumbs)"]
+  expect scene.at(14m - 1s) == [] and scene.at(95m - 1s)[0].contains("is job 1 done?")
+  expect scene.at(95m) == [
+    "22:20  job 1 was never confirmed: toaster, brush out the crumbs",
+    "22:20  >> Ana, job 2: toaster, brush out the crumbs (3 min, reads 30°C)",
+  ]
+  expect scene.hear(:hand, 1, :done) == ["22:20  job 1 isn't waiting for that answer"]
+}
+
+test "a cycle that fails is tried once more, and then left for the morning" {
+  var scene = Scene.new(["shake machine"])
+  expect scene.at(1m).size == 1
+  expect scene.hear(:cycle, 1, :failed) == ["20:46  job 1 failed: shake machine, hot rinse"]
+  expect scene.at(2m)[0].contains("job 2 started: shake machine, hot rinse")
+  expect scene.hear(:cycle, 2, :failed)
+    == ["20:47  job 2 failed: shake machine, hot rinse (left for the morning)"]
+  expect scene.at(30m) == [] and not scene.dispatch.has_work_tonight()
+}
+
+test "a cycle that never ends doesn't keep the crew all night" {
+  var scene = Scene.new(["shake machine"])
+  expect scene.at(1m).size == 1 and scene.at(125m - 1s) == [] and scene.dispatch.has_work_tonight()
+  expect scene.at(125m) == ["22:50  job 1 was never confirmed: shake machine, hot rinse"]
+  expect not scene.dispatch.has_work_tonight() and Floor.prompt never called
 }

@@ -5,7 +5,9 @@ import ./dispatch { Dispatch }
 import ./kitchen { Machine, Step }
 
 pub fn write(closing: Closing) -> Text {
+  incidents = closing.journal.incidents
   "CLOSING RECORD\n{summary(closing)}\n{machine_table(closing.dispatch)}\n"
+    + (if incidents.is_empty() { "" } else { "INCIDENTS\n{incidents}\n" })
     + "FOR THE MORNING CREW\n{morning_list(closing.dispatch)}"
 }
 
@@ -55,6 +57,7 @@ fn state(dispatch: Dispatch, machine: Str) -> Text {
     return if job.step.kind is :dry { "drying" } else { "job {job.number} under way" }
   }
 
+  if dispatch.has_given_up_on(machine) { return "a step kept failing" }
   wait = dispatch.waits.get(machine) else return "out of time"
   "left waiting for {wait.what}"
 }

@@ -28,3 +28,12 @@ test "an empty kitchen leaves nothing to do" {
   _ = closing.round([], 75m)
   expect write(closing).ends_with("FOR THE MORNING CREW\nNothing is left to do.\n")
 }
+
+test "failures are repeated in the record" {
+  var closing = Closing.new(sample_kitchen())
+  _ = closing.round([:switched_off("shake machine")], 0m)
+  for job in 1..=2 { _ = closing.round([:cycle_ended(job, :failed)], job * 1m) }
+  expect state(closing.dispatch, "shake machine") == "a step kept failing"
+  expect write(closing)
+    .contains("\nINCIDENTS\n20:46  job 1 failed: shake machine, hot rinse\n20:47")
+}
