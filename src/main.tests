@@ -1,6 +1,6 @@
 // These tests run the real main on a simulated computer.
 import server/scenarios { CommandResult, run_command, write_file }
-import ./samples { kitchen_file, night_file }
+import ./samples { kitchen_file, night_file, rough_night_file }
 
 fn with_samples(scene: fn()) {
   files: [(Str, [u8])] = [("kitchen.json", kitchen_file), ("night.json", night_file)]
@@ -91,5 +91,19 @@ test "the sample night is served and cleaned" with scenarios {
       "small grill is clean\n",
     ])
     expect result.stdout.ends_with(sample_record)
+  })
+}
+
+test "a rough night delays the cleaning, and doesn't hurry anyone" with scenarios {
+  with_samples(() => {
+    write_file("rough.json", rough_night_file)
+    expect_in_order(run_command("run kitchen.json --night rough.json --speed 1").stdout, [
+      "20:57  job 1 failed: shake machine, hot rinse\n",
+      "job 2 started: shake machine, hot rinse",
+      "21:16  big fryer is waiting for a fresh reading\n",
+      "21:25  >> Ana, job 4: big fryer, drain the oil",
+      "Orders: 5 accepted, 5 served, 2 refused.\n",
+      "INCIDENTS\n20:57  job 1 failed",
+    ])
   })
 }

@@ -1,17 +1,41 @@
 // The script for one simulated night. The scheduler never sees it, only what comes of it.
 import json { Json }
 import time { TimeOfDay }
-import ./kitchen { InvalidFile, Kitchen, Name, check }
+import ./hours { Hours }
+import ./kitchen { InvalidFile, Kitchen, Name, check, check_period }
 
-pub data Night { orders: List<Arrival> = [] }
+pub data Night { orders: List<Arrival> = [], troubles: List<Trouble> = [] }
 pub data Arrival { at: TimeOfDay, items: List<Name> }
 
+// With no `from` it's there from the start, and with no `until` it never ends.
+pub data Trouble { who: Name, what: TroubleKind, from: TimeOfDay? = none, until: TimeOfDay? = none }
+
+pub table TroubleKind | is_of_worker: Bool {
+  probe_silent        | false  // It sends no readings.
+  probe_lags          | false  // Its readings arrive two minutes late.
+  stays_hot           | false  // It doesn't cool.
+  cycle_fails         | false  // A cycle that ends now has failed.
+  cycle_hangs         | false  // A cycle can't end.
+  busy                | true   // The worker declines every prompt.
+  distracted          | true   // The worker doesn't confirm a job.
+}
+
 Night is Json
+
+pub fn Night.has_trouble(self, who: Str, what: TroubleKind, hours: Hours, now: Duration) -> Bool {
+  @troubles.any(trouble => {
+    trouble.who == who
+      and trouble.what == what
+      and hours.elapsed_at(trouble.from else hours.starts) <= now
+      and not (trouble.until is some(end) and now >= hours.elapsed_at(end))
+  })
+}
 
 // Reads a night file, and refuses one that doesn't fit the kitchen.
 pub fn parse(source: [u8], kitchen: Kitchen) -> Night {
   night = json.decode_strict<Night>(source) catch e { fail InvalidFile { message: "{e}" } }
   for arrival in night.orders { check_arrival(arrival, kitchen) }
+  for trouble in night.troubles { check_trouble(trouble, kitchen) }
   night
 }
 
@@ -23,4 +47,15 @@ fn check_arrival(arrival: Arrival, kitchen: Kitchen) {
   for name in arrival.items {
     check(kitchen.item(name) is not none, "{order} has {name}, which isn't on the menu")
   }
+}
+
+fn check_trouble(trouble: Trouble, kitchen: Kitchen) {
+  Trouble { who, what, from, until } = trouble
+  if what.is_of_worker {
+    check(kitchen.crew.any(worker => worker.name == who), "{what.name}: {who} isn't in the crew")
+  } else {
+    check(kitchen.machine(who) is not none, "{what.name}: {who} isn't a machine")
+  }
+
+  check_period(kitchen.hours, from, until, "{who}'s {what.name}")
 }

@@ -1,15 +1,23 @@
-import ./samples { night_file, sample_kitchen }
+import ./samples { rough_night_file, sample_kitchen }
 
-test "the sample night is read" { expect parse(night_file, sample_kitchen()).orders.size == 7 }
+test "the sample night is read" {
+  expect parse(rough_night_file, sample_kitchen()).orders.size == 7
+}
 
 // Returns what's wrong with the sample night after a piece of it is replaced.
 fn complaint(piece: Str, replacement: Str) -> Text {
-  _ = parse(night_file.replace(piece, replacement), sample_kitchen()) catch e { return e.message }
+  _ = parse(rough_night_file.replace(piece, replacement), sample_kitchen()) catch e {
+    return e.message
+  }
+
   "nothing"
 }
 
 test complaint {
-  "20:50", "20:44"  => "the order at 20:44 is outside the night, 20:45 to 22:45"
-  `["shake"]`, "[]" => "the order at 21:10 is empty"
-  "shake", "pie"    => "the order at 21:10 has pie, which isn't on the menu"
+  "20:50", "20:44"   => "the order at 20:44 is outside the night, 20:45 to 22:45"
+  `["shake"]`, "[]"  => "the order at 21:10 is empty"
+  "shake", "pie"     => "the order at 21:10 has pie, which isn't on the menu"
+  "Ben", "toaster"   => "busy: toaster isn't in the crew"
+  "big fryer", "Ben" => "probe_silent: Ben isn't a machine"
+  "21:25", "21:14"   => "big fryer's probe_silent ends before it begins"
 }

@@ -3,6 +3,7 @@ import time { TimeOfDay }
 import ./kitchen { Kitchen }
 
 pub const kitchen_file: Str = embed "../examples/kitchen.json"
+pub const rough_night_file: Str = embed "../examples/rough-night.json"
 pub const night_file: Str = embed "../examples/night.json"
 
 pub fn sample_kitchen() -> Kitchen {

@@ -5,12 +5,13 @@ import ./cleaning { Job }
 import ./hours { Hours }
 import ./kitchen { Kitchen, Machine, Name }
 import ./mail { Mail }
-import ./night { Night }
+import ./night { Night, TroubleKind }
 import ./pace { Pace }
 import ./station { Reading }
 
 const room_c = 22
 const reading_interval = 20s
+const probe_lag = 2m
 
 pub type Simulation { pub kitchen: Kitchen, pub night: Night, pub pace: Pace }
 
@@ -27,6 +28,19 @@ pub fn Simulation.run(self) {
   )
 }
 
+fn Simulation.has_trouble(self, who: Str, what: TroubleKind) -> Bool {
+  @night.has_trouble(who, what, @kitchen.hours, @pace.now())
+}
+
+// Returns false if the night was called off first.
+fn Simulation.outlast(self, who: Str, what: TroubleKind) -> Bool {
+  while @has_trouble(who, what) {
+    if not @pace.sleep(10s) { return false }
+  }
+
+  true
+}
+
 fn Simulation.send_customers(self) {
   hours: Hours = @kitchen.hours
   for arrival in @night.orders.sorted_by(arrival => hours.elapsed_at(arrival.at)) {
@@ -37,8 +51,11 @@ fn Simulation.send_customers(self) {
 
 fn Simulation.run_worker(self, name: Name) {
   while mail.wait_for_prompt(name) is some(job) {
-    if not @pace.sleep(job.step.duration()) { return }
-    Mail.send(:worker_answered(job.number, :done))
+    if @has_trouble(name, :busy) {
+      Mail.send(:worker_answered(job.number, :declined))
+    } else if @pace.sleep(job.step.duration()) and @outlast(name, :distracted) {
+      Mail.send(:worker_answered(job.number, :done))
+    }
   }
 }
 
@@ -64,25 +81,49 @@ fn Simulation.run_machine(self, machine: Machine) {
 
 fn Simulation.cool_and_clean(self, machine: Machine) {
   var heat = Heat { peak_c: machine.working_c, cools_per_minute: machine.cools_per_minute }
+  var delayed = Deque<Reading>()
   while not tasks.is_canceled() {
     began = @pace.now()
     command = mail.wait_for_command(machine.name, @pace.real(reading_interval))
     now = @pace.now()
-    heat.cooled_for += now - began
+    @cool(machine.name, edit heat, now - began)
     match command {
-      none => Mail.send(:reading(machine.name, Reading { celsius: heat.celsius(), taken_at: now }))
+      none => @send_reading(
+        machine.name,
+        Reading { celsius: heat.celsius(), taken_at: now },
+        edit delayed,
+      )
       some(:run_cycle(job)) => @run_cycle(job, edit heat)
       some(:cook(_) | :switch_off) => panic("a machine that's off was treated as if it were on")
     }
   }
 }
 
+fn Simulation.cool(self, machine: Name, edit heat: Heat, time: Duration) {
+  if not @has_trouble(machine, :stays_hot) { heat.cooled_for += time }
+}
+
+fn Simulation.send_reading(self, machine: Name, reading: Reading, edit delayed: Deque<Reading>) {
+  if @has_trouble(machine, :probe_silent) { return }
+  if @has_trouble(machine, :probe_lags) {
+    delayed.push_back(reading)
+  } else {
+    Mail.send(:reading(machine, reading))
+  }
+
+  while delayed.first() is some(oldest) and oldest.taken_at + probe_lag <= reading.taken_at {
+    Mail.send(:reading(machine, oldest))
+    _ = delayed.pop_front()
+  }
+}
+
 fn Simulation.run_cycle(self, job: Job, edit heat: Heat) {
-  if not @pace.sleep(job.step.duration()) { return }
-  heat.cooled_for += job.step.duration()
+  if not @pace.sleep(job.step.duration()) or not @outlast(job.machine, :cycle_hangs) { return }
+  @cool(job.machine, edit heat, job.step.duration())
   if job.step.heats_to_c is some(celsius) and celsius > heat.celsius() {
     heat = Heat { ..heat, peak_c: celsius, cooled_for: 0s }
   }
 
-  Mail.send(:cycle_ended(job.number, :done))
+  has_failed = @has_trouble(job.machine, :cycle_fails)
+  Mail.send(:cycle_ended(job.number, if has_failed { :failed } else { :done }))
 }

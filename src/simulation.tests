@@ -2,7 +2,7 @@ import sim
 import ./floor { Floor, Report, Ticket }
 import ./mail { Mailboxes }
 import ./samples { clock, sample_kitchen }
-import ./night { Arrival }
+import ./night { Arrival, Trouble }
 import ./service { Part }
 
 with Floor, Mail = Mailboxes.new()
@@ -58,5 +58,48 @@ test "a machine cools to the room's temperature, and a cycle heats it again" {
     expect readings_in(1m) == [172, 169, 165] and readings_in(20m).last() == 22
     Floor.run_cycle(job_for("small fryer", 1, none))
     expect reports_in(8m) == [:cycle_ended(1, :done)] and readings_in(1m) == [92, 89, 85]
+  })
+}
+
+fn until_2100(who: Name, what: TroubleKind) -> Night {
+  Night { troubles: [Trouble { who, what, until: clock("21:00") }] }
+}
+
+test "a machine may stay hot, and its probe may be silent or late" {
+  (what, first_readings) = each<(TroubleKind, List<Int>)>(
+    (:stays_hot, [175, 175, 175, 175, 175, 175, 175]),
+    (:probe_silent, []),
+    (:probe_lags, [172]),
+  )
+  on_the_floor(until_2100("small fryer", what), () => {
+    Floor.switch_off("small fryer")
+    expect readings_in(140s) == first_readings and readings_in(40m).last() == 22
+  })
+}
+
+test "a cycle may fail or hang" {
+  (what, at_8m, at_15m) = each<(TroubleKind, Report?, Report?)>(
+    (:cycle_fails, :cycle_ended(1, :failed), none),
+    (:cycle_hangs, none, :cycle_ended(1, :done)),
+  )
+  on_the_floor(until_2100("small fryer", what), () => {
+    Floor.switch_off("small fryer")
+    Floor.run_cycle(job_for("small fryer", 1, none))
+    expect reports_in(8m).first_where(report => report is :cycle_ended(_, _)) == at_8m
+    expect reports_in(7m).first_where(report => report is :cycle_ended(_, _)) == at_15m
+  })
+}
+
+test "a busy worker declines" {
+  on_the_floor(until_2100("Ana", :busy), () => {
+    Floor.prompt(job_for("toaster", 0, "Ana"))
+    expect reports_in(0s) == [:worker_answered(1, :declined)]
+  })
+}
+
+test "a distracted worker confirms late" {
+  on_the_floor(until_2100("Ana", :distracted), () => {
+    Floor.prompt(job_for("toaster", 0, "Ana"))
+    expect reports_in(14m) == [] and reports_in(1m) == [:worker_answered(1, :done)]
   })
 }
