@@ -1,7 +1,6 @@
 // The scheduler. One task owns all of its state, and works in rounds: it takes in what the floor
 // has reported, and then acts. No round waits, so nothing can change between a check and the
 // command that it allows.
-import io
 import tasks
 import ./dispatch { Dispatch }
 import ./floor { Report }
@@ -57,12 +56,12 @@ pub fn Closing.is_over(self) -> Bool {
 }
 
 // Runs rounds until the night is over or the task is canceled.
-pub fn Closing.run(edit self, pace: Pace) {
+pub fn Closing.run<E>(edit self, pace: Pace, show: fn(Str) fails E) {
   while not tasks.is_canceled() {
     // The clock is read second, so that no report seems to come from the future.
     reports = Mail.take_reports()
     lines = @round(reports, pace.now())
-    if not lines.is_empty() { io.write_stdout(lines) }
+    if not lines.is_empty() { show(lines) }
     if @is_over() { return }
     mail.wait_for_reports(pace.real(tick))
   }

@@ -37,10 +37,8 @@ fn load<T: Owned>(file: cli.File, parse: fn([u8]) -> T fails InvalidFile) -> T {
   parse(source) catch e { fail Failure.bad_input("{file.text()}: {e.message}") }
 }
 
-fn incomplete(error: io.Error) -> Failure { :lost_output("the output is incomplete: {error}") }
-
 fn print(text: Str) {
-  io.write_stdout(text) catch e { fail incomplete(e) }
+  io.write_stdout(text) catch e { fail Failure.lost_output("the output is incomplete: {e}") }
 }
 
 fn load_kitchen(file: cli.File) -> Kitchen { load(file, source => kitchen.parse(source)) }
@@ -56,9 +54,7 @@ fn run(kitchen_file: cli.File, options: Run) {
   pace = Pace.start(options.speed)
   simulation = Simulation { kitchen: restaurant, night: script, pace }
   with Floor, Mail = Mailboxes.new() {
-    tasks.cancel_when(() => closing.run(pace), () => simulation.run()) catch e {
-      fail incomplete(e)
-    }
+    tasks.cancel_when(() => closing.run(pace, print), () => simulation.run())
   }
 
   print("\n{record.write(closing)}")

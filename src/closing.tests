@@ -1,0 +1,75 @@
+// Whole nights, with every task running and the inspector listening in.
+import random
+import ./floor { Floor }
+import ./generated { any_kitchen, any_night }
+import ./inspector { Inspector }
+import ./kitchen { Worker }
+import ./mail { Mailboxes }
+import ./night { Night }
+import ./record
+import ./samples { clock, rough_night_file, sample_kitchen }
+import ./simulation { Simulation }
+
+fn inspected_night(kitchen: Kitchen, night: Night) -> Closing {
+  var closing = Closing.new(kitchen)
+  pace = Pace.start(1)
+  simulation = Simulation { kitchen, night, pace }
+  with Floor, Mail = Mailboxes.new() {
+    with Floor, Mail = Inspector.new(kitchen, pace) {
+      tasks.cancel_when(() => closing.run(pace, _ => {}), () => simulation.run())
+      expect Floor.uncooked.is_empty() and Floor.off.size == kitchen.machines.size
+      expect_core_orders_made(kitchen, night, Floor.tickets.map(ticket => "{ticket.part.item}"))
+      expect_rest_listed(kitchen, Floor.confirmed, record.write(closing))
+    }
+  }
+
+  closing
+}
+
+fn expect_core_orders_made(kitchen: Kitchen, night: Night, cooked: [Text]) {
+  hours = kitchen.hours
+  in_time = night.orders.filter(order => hours.elapsed_at(order.at) < hours.closing_time())
+  for item in kitchen.menu.filter(item => item.core) {
+    wanted = in_time.sum(order => order.items.count(name => name == item.name))
+    expect cooked.count(name => name == item.name) == wanted * item.needs.size
+  }
+}
+
+fn expect_rest_listed(kitchen: Kitchen, confirmed: Set<Text>, text: Str) {
+  for machine in kitchen.machines {
+    first = machine.steps.find_where(step => step.kind is not :dry and not confirmed.has(step.name))
+      else continue
+    for step in machine.steps[first..] { expect text.contains("\n  - {step.name} (") }
+  }
+}
+
+test "every rule holds in any kitchen, whatever goes wrong" (seed: u32) {
+  var rng = random.new(seed)
+  kitchen = any_kitchen(edit rng)
+  closing = inspected_night(kitchen, any_night(edit rng, kitchen))
+
+  // The crew only stays more than five minutes late to finish the orders.
+  last_off = closing.dispatch.off_at.values().max() else 0s
+  expect closing.dispatch.now <= max(kitchen.hours.home_time() + 5m, last_off) + 10s
+}
+
+test "given time and no trouble, only the last drying is left" (seed: u32) {
+  var rng = random.new(seed)
+  var kitchen = any_kitchen(edit rng)
+  night = Night { orders: any_night(edit rng, kitchen).orders }
+  kitchen.hours.ends = clock("12:00")
+  kitchen.crew.push(Worker { name: "all night" })
+  for _, station in inspected_night(kitchen, night).dispatch.cleaning.stations {
+    expect station.steps_left().all(step => step.kind is :dry)
+  }
+}
+
+test "every rule holds in whatever order the tasks run" {
+  var kitchen = sample_kitchen()
+  for edit machine in kitchen.machines {
+    for edit step in machine.steps { step.name = "{machine.name} {step.name}" }
+  }
+
+  script = night.parse(rough_night_file, kitchen)
+  _ = simulate(only: [], () => inspected_night(kitchen, script))
+}

@@ -1,0 +1,81 @@
+// Small, crowded kitchens and nights, made from a seed.
+import random { Rng }
+import time { TimeOfDay }
+import ./hours { Hours }
+import ./kitchen { HotWater, Item, Kitchen, Machine, Name, Step, StepKind, Worker }
+import ./night { Arrival, Night, Trouble, TroubleKind }
+import ./samples { clock }
+
+// Every night crosses midnight.
+fn after(minutes: Int) -> TimeOfDay { clock("23:40").plus(minutes * 1m) }
+
+fn pick<T: Copy>(edit rng: Rng, items: [T]) -> T { rng.choice(items) else panic("nothing to pick") }
+
+fn any_step(edit rng: Rng, name: Str) -> Step {
+  kind = pick(edit rng, [StepKind.hand, :hand, :cycle, :dry])
+  Step {
+    kind,
+    name,
+    minutes: 1 + rng.below(5),
+    liters: if kind is :dry { 0 } else { rng.below(11) },
+    uses_sink: kind is not :dry and rng.chance(0.5),
+    heats_to_c: if kind is :cycle and rng.chance(0.7) { 90 } else { none },
+  }
+}
+
+fn any_machine(edit rng: Rng, name: Name) -> Machine {
+  var steps = List<Step>()
+  for at in 0..rng.below(5) { steps.push(any_step(edit rng, "{name} step {at}")) }
+  working_c = pick(edit rng, [4, 46, 180])
+  Machine { name, working_c, safe_c: 45, cools_per_minute: 10 + rng.below(30), steps }
+}
+
+pub fn any_kitchen(edit rng: Rng) -> Kitchen {
+  var machines = List<Machine>(), menu = List<Item>(), crew = List<Worker>()
+  for at in 0..1 + rng.below(5) { machines.push(any_machine(edit rng, "machine {at}")) }
+  names = machines.map(machine => copy machine.name)
+  for at in 0..1 + rng.below(3) {
+    var needs = List<List<Name>>()
+    for _ in 0..rng.below(3) { needs.push(rng.sample(names, 1 + rng.below(names.size))) }
+    menu.push(Item { name: "item {at}", core: rng.chance(0.6), minutes: 1 + rng.below(4), needs })
+  }
+
+  for at in 0..rng.below(4) {
+    from = after(rng.below(30))
+    crew.push(Worker { name: "worker {at}", from, until: after(30 + rng.below(31)) })
+  }
+
+  Kitchen {
+    hours: Hours { starts: after(0), closes: after(rng.below(45)), ends: after(60) },
+    sinks: 1 + rng.below(2),
+    hot_water: HotWater { liters: 10 + rng.below(10), refill_per_minute: 1 + rng.below(3) },
+    crew,
+    machines,
+    menu,
+  }
+}
+
+// Each order is for one item.
+pub fn any_night(edit rng: Rng, kitchen: Kitchen) -> Night {
+  var night = Night {}
+  for _ in 0..rng.below(15) {
+    item = pick(edit rng, kitchen.menu)
+    night.orders.push(Arrival { at: after(rng.below(50)), items: [item.name] })
+  }
+
+  for _ in 0..rng.below(8) {
+    what = pick(edit rng, TroubleKind.all)
+    if what.is_of_worker and kitchen.crew.is_empty() { continue }
+    who = if what.is_of_worker {
+      pick(edit rng, kitchen.crew).name
+    } else {
+      pick(edit rng, kitchen.machines).name
+    }
+
+    from = rng.below(40)
+    until: TimeOfDay? = if rng.chance(0.7) { after(from + rng.below(20)) } else { none }
+    night.troubles.push(Trouble { who, what, from: after(from), until })
+  }
+
+  night
+}

@@ -1,0 +1,122 @@
+// Listens to all that passes between the scheduler and the floor, and checks it against NOTES.md's
+// rules. It's written from their words, and calls none of the code that keeps them.
+import ./cleaning { Job }
+import ./floor { Floor, Report, Ticket }
+import ./kitchen { Kitchen, Name }
+import ./mail { Mail }
+import ./pace { Pace }
+import ./station { Reading }
+
+pub shared type Inspector {
+  kitchen: Kitchen,
+  pace: Pace,
+  pub tickets: List<Ticket> = [],
+  pub uncooked: List<Ticket> = [],
+  pub off: Set<Text> = Set(),
+  pub confirmed: Set<Text> = Set(),  // These are steps' names, which have to be unique.
+  heat_off_at: Map<Text, Duration> = Map(),
+  readings: Map<Text, List<Reading>> = Map(),
+  running: List<Job> = [],
+  begun: List<Job> = [],
+}
+
+pub fn Inspector.new(kitchen: Kitchen, pace: Pace) -> Inspector { Inspector { kitchen, pace } }
+
+pub Inspector is Floor {
+  fn cook(edit self, ticket: Ticket) {
+    expect not @off.has(ticket.part.machine)
+    @tickets.push(ticket)
+    @uncooked.push(ticket)
+    Floor.cook(ticket)
+  }
+
+  fn switch_off(edit self, machine: Name) {
+    expect @off.add(machine)
+    for ticket in @tickets.filter(ticket => ticket.part.machine == machine) {
+      expect not @uncooked.any(other => other.order == ticket.order)
+    }
+
+    for item in @kitchen.menu {
+      if not item.core or @pace.now() >= @kitchen.hours.closing_time() { continue }
+      expect item.needs.all(choices => choices.any(name => not @off.has(name)))
+    }
+
+    Floor.switch_off(machine)
+  }
+
+  fn run_cycle(edit self, job: Job) {
+    @check_start(job)
+    expect @pace.now() + job.step.minutes * 1m <= @kitchen.hours.home_time()
+    @heat_off_at.swap_remove(job.machine)
+    Floor.run_cycle(job)
+  }
+
+  fn prompt(edit self, job: Job) {
+    @check_start(job)
+    now = @pace.now()
+    latest = @readings[job.machine].max_by(reading => reading.taken_at) else panic("no reading")
+    expect latest.taken_at > @heat_off_at[job.machine] and now - latest.taken_at <= 60s
+    expect @kitchen.machine(job.machine) is some(machine) and latest.celsius <= machine.safe_c
+    expect @kitchen.crew.first_where(worker => job.worker == worker.name) is some(worker)
+      and worker.free_from(@kitchen.hours) <= now
+      and now + job.step.minutes * 1m <= worker.leaves_at(@kitchen.hours)
+    Floor.prompt(job)
+  }
+}
+
+pub Inspector is Mail {
+  forward next_command, next_prompt, has_reports, take_reports
+
+  fn send(edit self, report: Report) {
+    match report {
+      :order(_) => {}
+      :cooked(ticket) => @uncooked.retain(other => other != ticket)
+      :switched_off(machine) => @heat_off_at[machine] = @pace.now()
+      :reading(machine, reading) => @readings.get_or_insert(machine, []).push(reading)
+      :cycle_ended(number, outcome) | :worker_answered(number, outcome) => {
+        job = copy @begun.first_where(each => each.number == number) else panic("no such job")
+        if report is :cycle_ended(_, _) { @heat_off_at[job.machine] = @pace.now() }
+        if outcome is :done { @confirmed.add(job.step.name) }
+        if outcome is :declined { @begun.retain(other => other.number != number) }
+        @running.retain(other => other.number != number)
+      }
+    }
+
+    Mail.send(report)
+  }
+}
+
+fn Inspector.check_start(edit self, job: Job) {
+  // A worker who never answers has gone home five minutes after their shift.
+  for worker in @kitchen.crew {
+    if @pace.now() >= worker.leaves_at(@kitchen.hours) + 5m {
+      @running.retain(other => other.worker != worker.name)
+    }
+  }
+
+  expect @heat_off_at.has(job.machine)
+  expect not @running.any(other => other.machine == job.machine)
+  expect job.worker is none or not @running.any(other => other.worker == job.worker)
+  machine = @kitchen.machine(job.machine) else panic("no such machine")
+  earlier = machine.steps[..machine.steps.find(job.step) else panic("not one of its steps")]
+  expect earlier.all(step => step.kind is :dry or @confirmed.has(step.name))
+
+  @running.push(job)
+  @begun.push(job)
+  expect @running.count(other => other.step.uses_sink) <= @kitchen.sinks
+  expect @water_lasts()
+}
+
+// Replays the night so far with a tank that each job draws from the moment that it starts.
+fn Inspector.water_lasts(self) -> Bool {
+  heater = @kitchen.hot_water
+  var liters: Int = heater.liters, minute = 0
+  for job in @begun {
+    refill = (job.started_at / 1m - minute) * heater.refill_per_minute
+    liters = min(liters + refill, heater.liters) - job.step.liters
+    minute = job.started_at / 1m
+    if liters < 0 { return false }
+  }
+
+  true
+}
