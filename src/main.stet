@@ -1,5 +1,5 @@
 // closeup plan KITCHEN
-// closeup run KITCHEN [--night FILE] [--speed N]
+// closeup run KITCHEN [--night FILE] [--speed N] [--manual]
 import cli
 import io
 import system
@@ -22,8 +22,9 @@ type Command =
   | run(kitchen: cli.File, Run)  // close the restaurant, with simulated machines
 
 data Run {
-  night: cli.File?,   // the night's orders
+  night: cli.File?,   // the night's orders and troubles
   speed: Speed = 60,  // how many times faster than real time to run
+  manual: Bool,       // type the crew's answers: done JOB, busy JOB, or order ITEM, ITEM
 }
 
 Closeup is cli.Cli { command as "COMMAND" }
@@ -52,7 +53,7 @@ fn run(kitchen_file: cli.File, options: Run) {
   script = load_night(options.night, restaurant)
   var closing = Closing.new(restaurant)
   pace = Pace.start(options.speed)
-  simulation = Simulation { kitchen: restaurant, night: script, pace }
+  simulation = Simulation { kitchen: restaurant, night: script, pace, is_crew_real: options.manual }
   with Floor, Mail = Mailboxes.new() {
     tasks.cancel_when(() => closing.run(pace, print), () => simulation.run())
   }

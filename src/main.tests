@@ -1,5 +1,7 @@
 // These tests run the real main on a simulated computer.
-import server/scenarios { CommandResult, run_command, write_file }
+import server/scenarios {
+  CommandResult, HostProcess, becomes_true, run_command, start_command, write_file,
+}
 import ./samples { kitchen_file, night_file, rough_night_file }
 
 fn with_samples(scene: fn()) {
@@ -105,5 +107,33 @@ test "a rough night delays the cleaning, and doesn't hurry anyone" with scenario
       "Orders: 5 accepted, 5 served, 2 refused.\n",
       "INCIDENTS\n20:57  job 1 failed",
     ])
+  })
+}
+
+fn prints(process: HostProcess, text: Str, limit: Duration = 1s) -> Bool {
+  becomes_true(limit, () => process.stdout().contains(text))
+}
+
+test "with --manual, a job waits for a typed answer" with scenarios {
+  with_samples(() => {
+    process = start_command("run kitchen.json --manual")
+    process.type_text("order burger, cola\nwhat?\n\ndone 1\n")
+    expect prints(process, "order 1 accepted: burger, cola\n")
+    expect prints(process, "job 1 isn't waiting for that answer\n")
+    expect prints(process, ">> Ben, is job 2 done? (shake machine, wash the parts)\n", 40s)
+    process.type_text("busy 2\n")
+    expect prints(process, "job 2 declined")
+    process.type_text("done 3\n")
+    expect prints(process, "job 3 done: big fryer, drain the oil\n")
+    expect process.wait_for_exit(3m) == 0
+    expect process.stderr() == "closeup: type done JOB, busy JOB or order ITEM, ITEM\n"
+  })
+}
+
+test "with --manual and nobody typing, no worker's step is taken as done" with scenarios {
+  with_samples(() => {
+    result = run_command("run kitchen.json --manual")
+    expect result.exit_code == 0 and not result.stdout.contains("is clean")
+    expect_in_order(result.stdout, ["Finished at 22:50", "never confirmed", "- wash the parts"])
   })
 }

@@ -3,6 +3,7 @@
 import tasks
 import ./cleaning { Job }
 import ./hours { Hours }
+import ./keyboard
 import ./kitchen { Kitchen, Machine, Name }
 import ./mail { Mail }
 import ./night { Night, TroubleKind }
@@ -13,18 +14,19 @@ const room_c = 22
 const reading_interval = 20s
 const probe_lag = 2m
 
-pub type Simulation { pub kitchen: Kitchen, pub night: Night, pub pace: Pace }
+pub type Simulation {
+  pub kitchen: Kitchen,
+  pub night: Night,
+  pub pace: Pace,
+  pub is_crew_real: Bool = false,
+}
 
 pub fn Simulation.run(self) {
   _ = tasks.all(
     () => @send_customers(),
-    () => {
-      _ = tasks.map(@kitchen.machines, machine => @run_machine(machine))
-    },
-    () => {
-      _ = tasks.map(@kitchen.crew, worker => @run_worker(worker.name))
-    },
-    () => { _ = tasks.sleep(forever) },  // An empty kitchen still has to wait for closing time.
+    () => @run_machines(),
+    () => @run_crew(),
+    () => tasks.sleep(forever),  // An empty kitchen still has to wait for closing time.
   )
 }
 
@@ -49,6 +51,11 @@ fn Simulation.send_customers(self) {
   }
 }
 
+fn Simulation.run_crew(self) {
+  if @is_crew_real { return keyboard.listen() }
+  _ = tasks.map(@kitchen.crew, worker => @run_worker(worker.name))
+}
+
 fn Simulation.run_worker(self, name: Name) {
   while mail.wait_for_prompt(name) is some(job) {
     if @has_trouble(name, :busy) {
@@ -65,6 +72,8 @@ type Heat { peak_c: Int, cools_per_minute: Int, cooled_for: Duration = 0s }
 fn Heat.celsius(self) -> Int {
   max(@peak_c - (@cooled_for * @cools_per_minute) / 1m, min(@peak_c, room_c))
 }
+
+fn Simulation.run_machines(self) { _ = tasks.map(@kitchen.machines, each => @run_machine(each)) }
 
 fn Simulation.run_machine(self, machine: Machine) {
   loop {

@@ -1,0 +1,49 @@
+// Lets real people answer the prompts and take orders, a line at a time on standard input.
+import io
+import tasks
+import ./floor { Report }
+import ./kitchen { Name }
+import ./mail { Mail }
+
+// An answer names its job and not its worker, so that typing it twice can't confirm the next job.
+fn parse(line: Str) -> Report? {
+  (word, rest) = line.trim().cut(' ')
+  operand = (try rest).trim()
+  match word {
+    "done" => :worker_answered(try operand.to_int(), :done)
+    "busy" => :worker_answered(try operand.to_int(), :declined)
+    "order" => :order(try parse_items(operand))
+    else => none
+  }
+}
+
+fn parse_items(text: Str) -> List<Text>? {
+  var items = List<Text>()
+  for item in text.split(',') { items.push(try Name.of(item.trim())) }
+  items
+}
+
+// Passes on what's typed until the input ends. The night goes on after that, with nobody answering.
+pub fn listen() {
+  io.each_stdin_line(line => {
+    if line.utf8() is some(text) and parse(text) is some(report) {
+      Mail.send(report)
+    } else if not line.trim().is_empty() {
+      Log.line("closeup: type done JOB, busy JOB or order ITEM, ITEM")
+    }
+  }) catch e {
+    if not tasks.is_canceled() { Log.line("closeup: no more answers can be read: {e}") }
+  }
+}
+
+test parse {
+  "done 7"                         => :worker_answered(7, :done)
+  " busy  12 "                     => :worker_answered(12, :declined)
+  "order fried chicken, cola,cola" => :order(["fried chicken", "cola", "cola"])
+  "done"                           => none
+  "done Ana"                       => none
+  "order "                         => none
+  "order cola,"                    => none
+  "order co\tla"                   => none
+  "stop 1"                         => none
+}
