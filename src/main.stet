@@ -1,7 +1,8 @@
 // closeup plan KITCHEN
-// closeup run KITCHEN [--night FILE] [--speed N] [--manual]
+// closeup run KITCHEN [--night FILE] [--speed N] [--manual] [--record FILE]
 import cli
 import io
+import sockets
 import system
 import tasks
 import ./closing { Closing }
@@ -25,10 +26,11 @@ data Run {
   night: cli.File?,   // the night's orders and troubles
   speed: Speed = 60,  // how many times faster than real time to run
   manual: Bool,       // type the crew's answers: done JOB, busy JOB, or order ITEM, ITEM
+  record: cli.File?,  // also save the closing record and the morning's tasks here
 }
 
 Closeup is cli.Cli { command as "COMMAND" }
-Run is cli.Cli { night as "--night FILE" }
+Run is cli.Cli { night as "--night FILE", record as "--record FILE" }
 
 // The ways that a command can fail. Each one holds the message for the user.
 type Failure = bad_input(Text) | lost_output(Text)
@@ -48,17 +50,45 @@ fn load_night(file: cli.File?, restaurant: Kitchen) -> Night {
   load(file else return Night {}, source => night.parse(source, restaurant))
 }
 
+fn check_not_overwritten(input: cli.File, output: cli.File) {
+  is_same = io.is_same_file(input.path(), output.path()) catch e { fail Failure.bad_input("{e}") }
+  if is_same {
+    fail Failure.bad_input("the record would overwrite {input.text()}")
+  }
+}
+
 fn run(kitchen_file: cli.File, options: Run) {
   restaurant = load_kitchen(kitchen_file)
   script = load_night(options.night, restaurant)
-  var closing = Closing.new(restaurant)
+  if options.record is some(output) {
+    check_not_overwritten(kitchen_file, output)
+    if options.night is some(night_file) { check_not_overwritten(night_file, output) }
+  }
+
+  var closing = Closing.new(restaurant), lost: Failure? = none
   pace = Pace.start(options.speed)
   simulation = Simulation { kitchen: restaurant, night: script, pace, is_crew_real: options.manual }
   with Floor, Mail = Mailboxes.new() {
-    tasks.cancel_when(() => closing.run(pace, print), () => simulation.run())
+    // Nobody can be prompted without the output, so losing it ends the night, as a signal does.
+    tasks.cancel_when(() => closing.run(pace, print), () => simulation.run()) catch e {
+      if not tasks.is_canceled() { lost = e }
+    }
   }
 
-  print("\n{record.write(closing)}")
+  as_cleanup(() => hand_over(record.write(closing), options.record))
+  if lost is some(failure) { fail failure }
+}
+
+// Tries both the file and the screen, so that the record survives the loss of either.
+fn hand_over(text: Str, file: cli.File?) {
+  if file is some(output) {
+    io.save(output.path(), text) catch e {
+      print("\n{text}")
+      fail Failure.lost_output("the record wasn't saved: {e}")
+    }
+  }
+
+  print("\n{text}")
 }
 
 fn report(failure: Failure) -> u8 {
@@ -68,12 +98,19 @@ fn report(failure: Failure) -> u8 {
   }
 }
 
-fn main() -> u8 {
-  options = cli.read<Closeup>("closeup") catch e { return cli.report(e) }
-  match options.command {
+fn execute(command: Command) -> u8 {
+  match command {
     :plan(file) => print(plan.describe(load_kitchen(file))) catch e { return report(e) }
-    :run(file, run_options) => run(file, run_options) catch e { return report(e) }
+    :run(file, options) => run(file, options) catch e { return report(e) }
   }
 
   0
+}
+
+fn main() -> u8 {
+  options = cli.read<Closeup>("closeup") catch e { return cli.report(e) }
+  (exit_code, received) =
+    sockets.until_signal([:int, :term, :hup], 5s, () => execute(options.command))
+  if received is some(signal) { Signals.exit_with_signal(signal) }
+  exit_code
 }

@@ -1,6 +1,6 @@
 // These tests run the real main on a simulated computer.
 import server/scenarios {
-  CommandResult, HostProcess, becomes_true, run_command, start_command, write_file,
+  CommandResult, HostProcess, becomes_true, read_file, run_command, start_command, write_file,
 }
 import ./samples { kitchen_file, night_file, rough_night_file }
 
@@ -135,5 +135,53 @@ test "with --manual and nobody typing, no worker's step is taken as done" with s
     result = run_command("run kitchen.json --manual")
     expect result.exit_code == 0 and not result.stdout.contains("is clean")
     expect_in_order(result.stdout, ["Finished at 22:50", "never confirmed", "- wash the parts"])
+  })
+}
+
+test "--record saves what's printed at the end, and never over an input" with scenarios {
+  with_samples(() => {
+    command = "run kitchen.json --night night.json --speed 1 --record"
+    expect run_command("{command} record.txt").exit_code == 0
+    expect read_file("record.txt") == sample_record.trim_start()
+    for input in ["kitchen.json", "./night.json"] {
+      stderr = "closeup: the record would overwrite {input.trim_prefix("./")}\n"
+      expect run_command("{command} {input}") == CommandResult { exit_code: 2, stderr }
+    }
+  })
+}
+
+test "a record that can't be saved is still printed" with scenarios {
+  with_samples(() => {
+    result = run_command("run kitchen.json --record nowhere/record.txt")
+    expect result.exit_code == 3 and result.stdout.contains("FOR THE MORNING CREW")
+    expect result.stderr.starts_with("closeup: the record wasn't saved: ")
+  })
+}
+
+test "Ctrl-C ends the night with a record of where it stood" with scenarios {
+  with_samples(() => {
+    process = start_command("run kitchen.json --manual --record record.txt")
+    expect prints(process, "job 1 started")
+    process.signal(:int)
+    expect process.wait_for_exit(1s) == 130 and process.stderr() == ""
+    expect_in_order(process.stdout(), ["Interrupted at 20:45.", "STILL ON", "FOR THE MORNING CREW"])
+    expect read_file("record.txt") is some(saved) and process.stdout().ends_with(saved)
+  })
+}
+
+test "the record is saved even if nobody is reading the output" with scenarios {
+  with_samples(() => {
+    process = start_command("run kitchen.json --record record.txt")
+    process.close_output()
+    expect process.wait_for_exit(1m) == 3
+    expect read_file("record.txt") is some(saved) and saved.contains("Interrupted at ")
+  })
+}
+
+test "a speed outside the range is refused" with scenarios {
+  with_samples(() => {
+    for speed in [0, 3601] {
+      expect run_command("run kitchen.json --speed {speed}").exit_code == 2
+    }
   })
 }
