@@ -44,6 +44,11 @@ pub type Cleaning {
   claim every i in 0..@jobs.size {
     every j in 0..i { are_apart(@jobs[i], @jobs[j]) }
   }
+  // A machine counts as heating for as long as it runs a cycle.
+  claim every job in @jobs {
+    @stations.get(job.machine) is some(station)
+      and (job.step.kind is not :cycle or station.cooling_since is none)
+  }
 
 spec fn are_apart(a: Job, b: Job) -> Bool {
   a.machine != b.machine and (a.worker is none or a.worker != b.worker)
@@ -137,6 +142,13 @@ pub fn Cleaning.end(edit self, number: Int, outcome: Outcome, now: Duration) -> 
     is_confirmed = outcome is :done and result is some(job) and job.machine == name
     @stations.get(name) is some(station)
       and station.steps_done == before.steps_done + if is_confirmed { 1 } else { 0 }
+  }
+
+  // No reading outlives a cycle, and one that's unconfirmed may still be heating.
+  claim if result is some(job) and job.step.kind is :cycle {
+    @stations.get(job.machine) is some(station)
+      and station.reading is none
+      and station.cooling_since == if outcome is :unconfirmed { none } else { now }
   }
 
   job = @jobs.remove(try @jobs.find_where(each => each.number == number))

@@ -5,6 +5,7 @@ import io
 import sockets
 import system
 import tasks
+import ./cleaning { Cleaning }
 import ./closing { Closing }
 import ./floor { Floor }
 import ./kitchen { InvalidFile, Kitchen }
@@ -13,7 +14,19 @@ import ./night { Night }
 import ./pace { Pace, Speed }
 import ./plan
 import ./record
+import ./service { Service }
 import ./simulation { Simulation }
+
+// The floor is only told to do what the rules have just allowed.
+claim before Floor.switch_off(machine) { last Service.shut_down(_, machine) returned true }
+
+claim before Floor.prompt(job) {
+  last Cleaning.start returned some(allowed) and allowed == job
+}
+
+claim before Floor.run_cycle(job) {
+  last Cleaning.start returned some(allowed) and allowed == job
+}
 
 // Schedules a restaurant's nightly cleaning around its last customers.
 data Closeup { command: Command }
