@@ -1,8 +1,47 @@
 #!/bin/sh
-# Tries the built program, $PROGRAM, from an empty folder.
+# Tries the built program, $PROGRAM, with a real clock, pipes and signals, from an empty folder.
 set -eu
-examples=$(dirname "$0")/../examples
+cp "$(dirname "$0")"/../examples/*.json .
 
-"$PROGRAM" plan "$examples/kitchen.json" > out
-grep -q '20:45' out
-"$PROGRAM" --help | grep -q usage
+expect_text() {
+  grep -qF -- "$2" "$1" || { echo "expected '$2' in $1, but got: $(cat "$1")"; exit 1; }
+}
+
+# Gives the program 20 seconds to print a piece of text.
+wait_for() {
+  for _ in $(seq 200); do
+    if grep -qF -- "$1" out; then return; fi
+    sleep 0.1
+  done
+  expect_text out "$1"
+}
+
+"$PROGRAM" --help > out
+expect_text out usage
+"$PROGRAM" plan kitchen.json > out
+expect_text out '20:59  big fryer'
+
+# The exact times depend on how busy this computer is, so they're left to the simulated tests.
+"$PROGRAM" run kitchen.json --night rough-night.json --speed 600 --record record > out
+expect_text out 'order 1 served'
+expect_text out '>> Ben, job'
+expect_text record 'Finished at 22:'
+expect_text record '  - put the parts back (5 min)'
+
+# A person answers a prompt, and then the program is stopped while it's still reading.
+mkfifo keys
+: > out
+"$PROGRAM" run kitchen.json --manual --speed 200 --record record < keys > out &
+running=$!
+exec 3> keys
+echo 'order fries, cola' >&3
+wait_for 'order 1 served'
+wait_for '>> Ben, job 2'
+echo 'done 2' >&3
+wait_for 'job 2 done'
+kill -TERM $running
+code=0
+wait $running || code=$?
+[ $code = 143 ]
+expect_text record 'Interrupted at'
+expect_text out 'STILL ON'

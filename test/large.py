@@ -1,0 +1,41 @@
+#!/usr/bin/env python3
+# Closes a kitchen far larger than a real one: 300 machines, 100 workers and 20,000 orders.
+import json
+import os
+import subprocess
+
+PAIRS, WORKERS, ORDERS = 150, 100, 20_000
+
+steps = [
+    {"kind": "hand", "name": "drain", "minutes": 3},
+    {"kind": "cycle", "name": "boil-out", "minutes": 8, "liters": 15, "heats_to_c": 95},
+    {"kind": "hand", "name": "wash", "minutes": 4, "liters": 8, "uses_sink": True},
+]
+kitchen = {
+    "hours": {"starts": "21:00", "closes": "23:30", "ends": "20:00"},
+    "sinks": 30,
+    "hot_water": {"liters": 2000, "refill_per_minute": 200},
+    "crew": [{"name": f"worker {n}"} for n in range(WORKERS)],
+    "machines": [
+        {"name": f"fryer {n}{side}", "working_c": 175, "safe_c": 45, "steps": steps}
+        for n in range(PAIRS)
+        for side in "ab"
+    ],
+    "menu": [
+        {"name": f"dish {n}", "core": True, "minutes": 2, "needs": [[f"fryer {n}a", f"fryer {n}b"]]}
+        for n in range(PAIRS)
+    ],
+}
+night = {"orders": [{"at": f"21:{n % 30:02}", "items": [f"dish {n % PAIRS}"]} for n in range(ORDERS)]}
+for name, value in [("kitchen.json", kitchen), ("night.json", night)]:
+    with open(name, "w") as file:
+        json.dump(value, file)
+
+command = "run kitchen.json --night night.json --speed 1200 --record record.txt".split()
+subprocess.run([os.environ["PROGRAM"], *command], check=True, stdout=subprocess.DEVNULL)
+with open("record.txt") as file:
+    record = file.read()
+
+assert f"Orders: {ORDERS} accepted, {ORDERS} served, 0 refused." in record, record
+assert f"Hot water used: {2 * PAIRS * 23} L." in record, record
+assert record.endswith("Nothing is left to do.\n"), record
