@@ -21,15 +21,15 @@ fn minutes_to_clean(machine: Machine) -> Int {
 
 // Estimates how long a machine holds the others up, by whichever is scarcest for it: workers
 // before closing, sinks or hot water.
-fn minutes_of_shared_work(kitchen: Kitchen, machine: Machine) -> Int {
+fn shared_work(kitchen: Kitchen, machine: Machine) -> Duration {
   hours = kitchen.hours
   workers = kitchen.crew.count(worker => worker.free_from(hours) < hours.closing_time())
   by_hand = machine.steps.filter(step => step.kind is :hand).sum(step => Int(step.minutes))
   at_sink = machine.steps.filter(step => step.uses_sink).sum(step => Int(step.minutes))
   liters = machine.steps.sum(step => Int(step.liters))
   max(
-    max(by_hand.ceil_div(max(workers, 1)), at_sink.ceil_div(max(kitchen.sinks, 1))),
-    liters.ceil_div(kitchen.hot_water.refill_per_minute),
+    max(by_hand * 1m / max(workers, 1), at_sink * 1m / max(kitchen.sinks, 1)),
+    liters * 1m / kitchen.hot_water.refill_per_minute,
   )
 }
 
@@ -49,9 +49,9 @@ pub fn stops(kitchen: Kitchen) -> List<Stop> {
   // Working back from closing time, each machine leaves room for those that come after it.
   var clean_by = closes
   for machine in reverse spared {
-    at = max(clean_by - minutes_to_clean(machine) * 1m, 0s)
+    at = max(clean_by - minutes_to_clean(machine) * 1m, 0s).round_down(1m)
     result.push(Stop { machine: machine.name, at })
-    clean_by -= minutes_of_shared_work(kitchen, machine) * 1m
+    clean_by -= shared_work(kitchen, machine)
   }
 
   result.sorted_by(stop => stop.at)

@@ -1,3 +1,4 @@
+import ./kitchen { Worker }
 import ./samples { clock, sample_kitchen }
 
 test "cooling is counted before a worker's step, and again after a hot cycle" {
@@ -21,4 +22,13 @@ test "a night that starts at closing time stops everything at once" {
   var kitchen = sample_kitchen()
   kitchen.hours.starts = clock("22:00")
   expect stops(kitchen).map(stop => stop.at) == List.filled(7, 0s)
+}
+
+test "with plenty of hands, machines don't stop long before they must" {
+  var kitchen = Kitchen { ..sample_kitchen(), menu: [] }
+  kitchen.crew = List.filled_by(30, n => Worker { name: "worker {n}" })
+  kitchen.machines = List.filled_by(11, n => Machine { ..kitchen.machines[4], name: "toaster {n}" })
+
+  // A toaster takes 8 minutes, and the other ten keep 30 workers busy for one more.
+  expect stops(kitchen)[0].at == 75m - 9m
 }
