@@ -65,6 +65,8 @@ pub spec fn has_cooled(station: Station, now: Duration) -> Bool {
 }
 
 pub fn Cleaning.new(kitchen: Kitchen) -> Cleaning {
+  claim result.sinks == kitchen.sinks and result.tank.heater == kitchen.hot_water
+
   Cleaning { sinks: kitchen.sinks, tank: Tank.new(kitchen.hot_water) }
 }
 
@@ -149,6 +151,11 @@ pub fn Cleaning.end(edit self, number: Int, outcome: Outcome, now: Duration) -> 
     @stations.get(job.machine) is some(station)
       and station.reading is none
       and station.cooling_since == if outcome is :unconfirmed { none } else { now }
+  }
+
+  // A job's hot water is gone unless the job was never begun.
+  claim if result is some(job) and outcome is not :declined {
+    @tank.liters == old @tank.liters - job.step.liters
   }
 
   job = @jobs.remove(try @jobs.find_where(each => each.number == number))

@@ -91,7 +91,9 @@ pub fn Service.accept(edit self, items: [Item]) -> Int? {
 
   // An accepted order is on record, with a machine for all that it needs.
   claim if result is some(number) {
-    @open_orders.get(number) is some(order) and covers(order.parts, items)
+    @open_orders.get(number) is some(order)
+      and covers(order.parts, items)
+      and every at in 0..order.parts.size { order.uncooked.has(at) }
   }
 
   if not @is_open() or not items.all(item => can_make(item, @in_service)) { return none }
