@@ -14,3 +14,18 @@ The brief is short, so these are guesses. Each takes the safer side.
 4. No job starts without the sink and the hot water that it needs.
 5. Nobody is given two jobs at once, and no machine has two going on at once.
 6. A machine's steps are done in order, and whatever wasn't confirmed tonight is on the morning list.
+
+## Other rules
+- Of the machines that the core menu can spare, the slowest to clean go first, timed to be clean at about closing. Items that aren't core may go off the menu then.
+- An order is refused whole if any of its items is off the menu, or if it comes at or after closing time.
+- Accepted orders are served and every machine is switched off, even if that runs past `ends`.
+- A job only starts if it should end within its worker's shift, or for a cycle, by `ends`. Nobody stays just for drying.
+- The machine with the most minutes of steps left gets the first pick. Its job goes to the free worker who leaves soonest.
+- A worker who declines a job is left alone for two minutes, and the job's water isn't used.
+- A late worker is reminded every five minutes. The job keeps its sink and water until five minutes after that worker's shift, and is then offered to someone else. A later answer is ignored.
+- A step that fails twice is left for the morning, with the rest of that machine's steps.
+- A cycle that hasn't ended five minutes after `ends` is recorded as possibly still heating. A typed answer can't end a cycle.
+- A machine with no fresh, cool reading is waited for until there's no time left for its next step.
+- A reading that's dated in the future is dropped, along with that machine's earlier ones.
+- A simulated machine cools at a steady rate, down to 22°C, and sends a reading every 20 seconds while it's off and idle.
+- Numbers in a file are whole, and have generous ranges: a step or an item takes 1 to 1,440 minutes, and a night is under 24 hours.
