@@ -49,6 +49,10 @@ pub type Cleaning {
     @stations.get(job.machine) is some(station)
       and (job.step.kind is not :cycle or station.cooling_since is none)
   }
+  // Rule 6: only the end of a job can move a machine on to its next step.
+  claim every method except [end] {
+    every name, before in old @stations { @stations.get(name)?.steps_done == before.steps_done }
+  }
 
 spec fn are_apart(a: Job, b: Job) -> Bool {
   a.machine != b.machine and (a.worker is none or a.worker != b.worker)

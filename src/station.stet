@@ -54,6 +54,11 @@ pub fn Station.note(edit self, reading: Reading, now: Duration) {
     kept.taken_at > before.taken_at
   }
 
+  // No reading can make a machine seem to have stopped heating any earlier.
+  claim if @cooling_since is some(after) {
+    (old @cooling_since) is some(before) and before <= after
+  }
+
   since = @cooling_since else return
 
   // A probe whose clock is ahead casts doubt on all that it has said so far.
