@@ -16,10 +16,11 @@ fn inspected_night(kitchen: Kitchen, night: Night) -> Closing {
   simulation = Simulation { kitchen, night, pace }
   with Floor, Mail = Mailboxes.new() {
     with Floor, Mail = Inspector.new(kitchen, pace) {
-      tasks.cancel_when(() => closing.run(pace, _ => {}), () => simulation.run())
+      tasks.cancel_when(() => closing.run(pace, lines => Floor.read(lines)), () => simulation.run())
       expect Floor.uncooked.is_empty() and Floor.off.size == kitchen.machines.size
       expect_core_orders_made(kitchen, night, Floor.tickets.map(ticket => "{ticket.part.item}"))
       expect_rest_listed(kitchen, Floor.confirmed, record.write(closing))
+      Floor.check_record(record.write(closing))
     }
   }
 

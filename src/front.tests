@@ -31,6 +31,17 @@ test "a machine is switched off only after its last order is served" {
   expect switched_off() == ["shake machine", "big fryer"]
 }
 
+test "a machine stays on for the last item of a long order" {
+  var scene = Scene.new()
+  expect scene.order(["cola", "cola", "cola", "cola", "shake"])
+    == "20:45  order 1 accepted: cola, cola, cola, cola, shake\n"
+  for position in 0..4 { scene.front.mark_cooked(1, position, edit scene.journal) }
+  expect scene.at(4m) == "20:49  shake machine takes no more orders (off the menu: shake)\n"
+  expect Floor.cook.calls.size == 5 and switched_off() == []
+  scene.front.mark_cooked(1, 4, edit scene.journal)
+  expect scene.at(5m) == "20:49  order 1 served\n" and switched_off() == ["shake machine"]
+}
+
 test "a refusal says why" {
   var scene = Scene.new()
   _ = scene.at(0m)

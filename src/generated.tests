@@ -55,13 +55,17 @@ pub fn any_kitchen(edit rng: Rng) -> Kitchen {
   }
 }
 
-// Each order is for one item.
+// Most orders are small, so that the machines usually finish in time to be cleaned.
+fn any_arrival(edit rng: Rng, menu: [Item]) -> Arrival {
+  size = if rng.chance(0.85) { 1 + rng.below(2) } else { 3 + rng.below(6) }
+  var items = List<Name>()
+  for _ in 0..size { items.push(pick(edit rng, menu).name) }
+  Arrival { at: after(rng.below(50)), items }
+}
+
 pub fn any_night(edit rng: Rng, kitchen: Kitchen) -> Night {
   var night = Night {}
-  for _ in 0..rng.below(15) {
-    item = pick(edit rng, kitchen.menu)
-    night.orders.push(Arrival { at: after(rng.below(50)), items: [item.name] })
-  }
+  for _ in 0..rng.below(15) { night.orders.push(any_arrival(edit rng, kitchen.menu)) }
 
   for _ in 0..rng.below(8) {
     what = pick(edit rng, TroubleKind.all)

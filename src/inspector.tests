@@ -2,7 +2,7 @@
 // rules. It's written from their words, and calls none of the code that keeps them.
 import ./cleaning { Job }
 import ./floor { Floor, Report, Ticket }
-import ./kitchen { Kitchen, Name }
+import ./kitchen { Item, Kitchen, Name }
 import ./mail { Mail }
 import ./pace { Pace }
 import ./station { Reading }
@@ -18,13 +18,18 @@ pub shared type Inspector {
   readings: Map<Text, List<Reading>> = Map(),
   running: List<Job> = [],
   begun: List<Job> = [],
+  unanswered: Deque<List<Text>> = Deque(),  // Orders that nothing has been printed about yet.
+  retired: Set<Text> = Set(),
+  accepted: Int = 0,
+  refused: Int = 0,
+  served: Set<Int> = Set(),
 }
 
 pub fn Inspector.new(kitchen: Kitchen, pace: Pace) -> Inspector { Inspector { kitchen, pace } }
 
 pub Inspector is Floor {
   fn cook(edit self, ticket: Ticket) {
-    expect not @off.has(ticket.part.machine)
+    expect not @off.has(ticket.part.machine) and not @retired.has(ticket.part.machine)
     @tickets.push(ticket)
     @uncooked.push(ticket)
     Floor.cook(ticket)
@@ -69,7 +74,7 @@ pub Inspector is Mail {
 
   fn send(edit self, report: Report) {
     match report {
-      :order(_) => {}
+      :order(items) => @unanswered.push_back(items)
       :cooked(ticket) => @uncooked.retain(other => other != ticket)
       :switched_off(machine) => @heat_off_at[machine] = @pace.now()
       :reading(machine, reading) => @readings.get_or_insert(machine, []).push(reading)
@@ -119,4 +124,64 @@ fn Inspector.water_lasts(self) -> Bool {
   }
 
   true
+}
+
+// Checks what a round printed, which is all that people see of it.
+pub fn Inspector.read(edit self, lines: Str) {
+  for line in lines.lines() {
+    news = line["20:45  ".size..]
+    if news.cut_text(" takes no more orders") is (machine, some(_)) { @retired.add(machine) }
+    match news.words().list() {
+      ["order", "refused", ..] => @check_refused(news)
+      ["order", _, "accepted:", ..] => @check_accepted(news)
+      ["order", number, "served"] => @check_served(number.to_int() else panic("not a number"))
+      else => {}
+    }
+  }
+}
+
+fn Inspector.menu_items(self, names: [Text]) -> List<Item> {
+  names.map(name => copy (@kitchen.item(name) else panic("not on the menu")))
+}
+
+fn Inspector.check_refused(edit self, news: Str) {
+  names = @unanswered.pop_front() else panic("nobody ordered that")
+  @refused += 1
+  expect news.starts_with("order refused ({names.join(", ")}): ")
+  expect @pace.now() >= @kitchen.hours.closing_time() or @menu_items(names).any(item => {
+    not item.core and item.needs.any(choices => choices.all(name => @retired.has(name)))
+  })
+}
+
+// Each need of each item has its own ticket.
+fn Inspector.check_accepted(edit self, news: Str) {
+  names = @unanswered.pop_front() else panic("nobody ordered that")
+  @accepted += 1
+  expect news == "order {@accepted} accepted: {names.join(", ")}"
+  expect @pace.now() < @kitchen.hours.closing_time()
+  var parts = @tickets.filter(ticket => ticket.order == @accepted).map(ticket => copy ticket.part)
+  for item in @menu_items(names) {
+    for choices in item.needs {
+      expect not parts.is_empty()
+      part = parts.remove(0)
+      expect part.item == item.name and choices.has(part.machine)
+      expect part.takes == item.minutes * 1m
+    }
+  }
+
+  expect parts.is_empty()
+}
+
+fn Inspector.check_served(edit self, number: Int) {
+  expect number <= @accepted and @served.add(number)
+  expect not @uncooked.any(ticket => ticket.order == number)
+}
+
+// Checks the closing record against what was seen of the night.
+pub fn Inspector.check_record(self, text: Str) {
+  open = Set.of(@uncooked.map(ticket => ticket.order))
+  expect @unanswered.is_empty() and @served.size == @accepted - open.size
+  expect text.contains(
+    "\nOrders: {@accepted} accepted, {@served.size} served, {@refused} refused.\n"
+  )
 }
