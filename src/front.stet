@@ -3,7 +3,7 @@ import ./floor { Floor, Ticket }
 import ./journal { Journal }
 import ./kitchen { Item, Kitchen, Name }
 import ./plan { Stop }
-import ./service { Service }
+import ./service { Service, needs_of, pairs_off }
 
 pub type Front {
   pub readonly service: Service,
@@ -24,10 +24,49 @@ pub fn Front.advance_to(edit self, now: Duration, edit journal: Journal) {
   }
 }
 
+// The menu's item for each name that it has.
+spec fn items_named(menu: [Item], names: [Text]) -> [Item] {
+  claim every item in result { menu.has(item) }
+
+  names.filter_map(name => menu.first_where(item => item.name == name))
+}
+
 pub fn Front.take_order(edit self, names: [Text], edit journal: Journal) {
+  spec wanted = items_named((old @service).menu, names)
+  spec latest = (old @service).accepted
+
+  // Rule 1: nobody who asks for core items before closing is turned away.
+  claim if @service.now < @service.closes
+      and wanted.size == names.size
+      and every item in wanted { item.core } {
+    @service.accepted == latest + 1
+  }
+
+  // An order is taken whole or not at all, with a ticket for each need of each item.
+  claim if @service.accepted == latest {
+    Floor.cook never called
+  } else {
+    wanted.size == names.size and Floor.cook.calls.size == needs_of(wanted).size
+  }
+
+  // Rule 2: the tickets are the parts on record, which keep their machines on until they're cooked.
+  claim if Floor.cook.calls.size > 0 {
+    @service.open_orders.get(latest + 1) is some(order)
+      and pairs_off(order.parts, needs_of(wanted))
+      and every at, call in Floor.cook.calls {
+        ticket = call.args.ticket
+        ticket.order == latest + 1
+          and ticket.position == at
+          and order.parts.get(at) == ticket.part
+          and order.uncooked.has(at)
+      }
+  }
+
   now = @service.now
   var items = List<Item>()
-  for name in names {
+  for at, name in names {
+    invariant items == items_named(@service.menu, names[..at]) and items.size == at
+
     item = @service.menu.first_where(each => each.name == name)
       else return journal.add(now, "there's no {name} on the menu, so that order wasn't taken")
     items.push(item)
@@ -40,7 +79,16 @@ pub fn Front.take_order(edit self, names: [Text], edit journal: Journal) {
 
   journal.add(now, "order {number} accepted: {names.join(", ")}")
   parts = @service.open_orders[number].parts
-  for position, part in parts { Floor.cook(Ticket { order: number, position, part }) }
+  prove items == wanted
+  prove pairs_off(parts, needs_of(wanted))
+  for position, part in parts {
+    invariant Floor.cook.calls.size == position
+    invariant every at, call in Floor.cook.calls {
+      call.args.ticket == Ticket { order: number, position: at, part: parts[at] }
+    }
+
+    Floor.cook(Ticket { order: number, position, part })
+  }
 
   // No machine will ever report on an order that needs none, such as a bottle of water.
   if parts.is_empty() { @mark_cooked(number, 0, edit journal) }

@@ -91,8 +91,11 @@ pub fn Service.accept(edit self, items: [Item]) -> Int? {
 
   // An accepted order is on record, with a machine for all that it needs.
   claim if result is some(number) {
-    @open_orders.get(number) is some(order)
+    number == @accepted
+      and number == old @accepted + 1
+      and @open_orders.get(number) is some(order)
       and covers(order.parts, items)
+      and pairs_off(order.parts, needs_of(items))
       and every at in 0..order.parts.size { order.uncooked.has(at) }
   }
 
@@ -113,6 +116,16 @@ spec fn covers(parts: [Part], items: [Item]) -> Bool {
   }
 }
 
+pub spec fn needs_of(items: [Item]) -> [(Name, [Name])] {
+  items.flat_map(item => item.needs.map(choices => (item.name, choices)))
+}
+
+// Each need has a part of its own, so two burgers aren't cooked as one.
+pub spec fn pairs_off(parts: [Part], needs: [(Name, [Name])]) -> Bool {
+  parts.size == needs.size
+    and every at, part in parts { part.item == needs[at].0 and needs[at].1.has(part.machine) }
+}
+
 // Gives each need to the machine that will be free first.
 fn share_out(
   items: [Item],
@@ -121,11 +134,18 @@ fn share_out(
   now: Duration,
 ) -> List<Part> {
   claim every part in result { machines.has(part.machine) }
-  claim covers(result, items)
+  claim covers(result, items) and pairs_off(result, needs_of(items))
 
   var parts = List<Part>()
-  for item in items {
-    for choices in item.needs {
+  for at, item in items {
+    invariant pairs_off(parts, needs_of(items[..at]))
+
+    for need, choices in item.needs {
+      invariant pairs_off(
+        parts,
+        needs_of(items[..at]) + item.needs[..need].map(each => (item.name, each)),
+      )
+
       usable = choices.filter(name => machines.has(name))
       machine = usable.min_by(name => max(busy_until.get(name) else now, now))
         else panic("accept has checked that each need can be met")
