@@ -18,7 +18,8 @@ fn inspected_night(kitchen: Kitchen, night: Night) -> Closing {
     with Floor, Mail = Inspector.new(kitchen, pace) {
       tasks.cancel_when(() => closing.run(pace, lines => Floor.read(lines)), () => simulation.run())
       expect Floor.uncooked.is_empty() and Floor.off.size == kitchen.machines.size
-      expect_core_orders_made(kitchen, night, Floor.tickets.map(ticket => "{ticket.part.item}"))
+      cooked = Floor.tickets.map(ticket => "{ticket.part.item}")
+      expect_core_orders_made(kitchen, night, cooked, Floor.turned_away)
       expect_rest_listed(kitchen, Floor.confirmed, record.write(closing))
       Floor.check_record(record.write(closing))
     }
@@ -27,11 +28,13 @@ fn inspected_night(kitchen: Kitchen, night: Night) -> Closing {
   closing
 }
 
-fn expect_core_orders_made(kitchen: Kitchen, night: Night, cooked: [Text]) {
+// An order is refused whole if it also has an item that's gone, which the inspector has checked.
+fn expect_core_orders_made(kitchen: Kitchen, night: Night, cooked: [Text], turned_away: [Text]) {
   hours = kitchen.hours
   in_time = night.orders.filter(order => hours.elapsed_at(order.at) < hours.closing_time())
   for item in kitchen.menu.filter(item => item.core) {
     wanted = in_time.sum(order => order.items.count(name => name == item.name))
+      - turned_away.count(name => name == item.name)
     expect cooked.count(name => name == item.name) == wanted * item.needs.size
   }
 }

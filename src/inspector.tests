@@ -12,6 +12,7 @@ pub shared type Inspector {
   pace: Pace,
   pub tickets: List<Ticket> = [],
   pub uncooked: List<Ticket> = [],
+  pub turned_away: List<Text> = [],  // The items of orders that were refused before closing.
   pub off: Set<Text> = Set(),
   pub confirmed: Set<Text> = Set(),  // These are steps' names, which have to be unique.
   heat_off_at: Map<Text, Duration> = Map(),
@@ -148,7 +149,9 @@ fn Inspector.check_refused(edit self, news: Str) {
   names = @unanswered.pop_front() else panic("nobody ordered that")
   @refused += 1
   expect news.starts_with("order refused ({names.join(", ")}): ")
-  expect @pace.now() >= @kitchen.hours.closing_time() or @menu_items(names).any(item => {
+  if @pace.now() >= @kitchen.hours.closing_time() { return }
+  @turned_away.extend(names)
+  expect @menu_items(names).any(item => {
     not item.core and item.needs.any(choices => choices.all(name => @retired.has(name)))
   })
 }
