@@ -1,7 +1,7 @@
 // Whole nights, with every task running and the inspector listening in.
 import random
 import ./floor { Floor }
-import ./generated { any_kitchen, any_night }
+import ./generated { TypedAnswer, any_kitchen, any_night, any_typing }
 import ./inspector { Inspector }
 import ./kitchen { Worker }
 import ./mail { Mailboxes }
@@ -10,13 +10,25 @@ import ./record
 import ./samples { clock, rough_night_file, sample_kitchen }
 import ./simulation { Simulation }
 
-fn inspected_night(kitchen: Kitchen, night: Night) -> Closing {
+fn type_answers(answers: [TypedAnswer], pace: Pace) {
+  for answer in answers {
+    if not pace.sleep(answer.pause) { return }
+    Mail.send(:worker_answered(answer.job, answer.outcome))
+  }
+}
+
+fn inspected_night(kitchen: Kitchen, night: Night, typed: [TypedAnswer] = []) -> Closing {
   var closing = Closing.new(kitchen)
   pace = Pace.start(1)
   simulation = Simulation { kitchen, night, pace }
   with Floor, Mail = Mailboxes.new() {
     with Floor, Mail = Inspector.new(kitchen, pace) {
-      tasks.cancel_when(() => closing.run(pace, lines => Floor.read(lines)), () => simulation.run())
+      tasks.cancel_when(
+        () => closing.run(pace, lines => Floor.read(lines)),
+        () => {
+          _ = tasks.all(() => simulation.run(), () => type_answers(typed, pace))
+        },
+      )
       expect Floor.uncooked.is_empty() and Floor.off.size == kitchen.machines.size
       cooked = Floor.tickets.map(ticket => "{ticket.part.item}")
       expect_core_orders_made(kitchen, night, cooked, Floor.turned_away)
@@ -50,7 +62,7 @@ fn expect_rest_listed(kitchen: Kitchen, confirmed: Set<Text>, text: Str) {
 test "every rule holds in any kitchen, whatever goes wrong" (seed: u32) {
   var rng = random.new(seed)
   kitchen = any_kitchen(edit rng)
-  closing = inspected_night(kitchen, any_night(edit rng, kitchen))
+  closing = inspected_night(kitchen, any_night(edit rng, kitchen), any_typing(edit rng))
 
   // The crew only stays more than five minutes late to finish the orders.
   last_off = closing.dispatch.off_at.values().max() else 0s

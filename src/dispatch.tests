@@ -65,6 +65,18 @@ test "a worker can't confirm a cycle, or confirm a job twice" {
   expect scene.hear(:hand, 2, :done) == ["20:58  job 2 isn't waiting for that answer"]
 }
 
+test "no typed answer ends a cycle or drying" {
+  outcome = each(Outcome.done, :declined)
+  var scene = Scene.new(["shake machine"])
+  _ = scene.at(1m)
+  expect scene.hear(:hand, 1, outcome) == ["20:46  job 1 isn't waiting for that answer"]
+  expect scene.dispatch.cleaning.stations["shake machine"].cooling_since is none
+  _ = (scene.hear(:cycle, 1, :done), scene.at(2m), scene.hear(:hand, 2, :done))
+  expect scene.at(3m) == ["20:48  job 3 started: shake machine, air-dry (90 min)"]
+  expect scene.hear(:hand, 3, outcome) == ["20:48  job 3 isn't waiting for that answer"]
+  expect scene.at(93m - 1s) == [] and scene.at(93m)[0].contains("job 3 done")
+}
+
 test "drying ends by the clock, and is only waited for if a job can follow it" {
   var scene = Scene.new(["shake machine"])
   _ = (scene.at(1m), scene.hear(:cycle, 1, :done), scene.at(2m), scene.hear(:hand, 2, :done))

@@ -1,6 +1,7 @@
 // Small, crowded kitchens and nights, made from a seed.
 import random { Rng }
 import time { TimeOfDay }
+import ./cleaning { Outcome }
 import ./hours { Hours }
 import ./kitchen { HotWater, Item, Kitchen, Machine, Name, Step, StepKind, Worker }
 import ./night { Arrival, Night, Trouble, TroubleKind }
@@ -82,4 +83,17 @@ pub fn any_night(edit rng: Rng, kitchen: Kitchen) -> Night {
   }
 
   night
+}
+
+pub data TypedAnswer { pause: Duration, job: Int, outcome: Outcome }
+
+// Someone types `done` and `busy` at random, whatever kind of job has that number, if any does.
+pub fn any_typing(edit rng: Rng) -> List<TypedAnswer> {
+  var answers = List<TypedAnswer>()
+  for _ in 0..pick(edit rng, [0, 30, 120]) {
+    outcome = pick(edit rng, [Outcome.done, :declined])
+    answers.push(TypedAnswer { pause: rng.below(60) * 1s, job: rng.below(10), outcome })
+  }
+
+  answers
 }

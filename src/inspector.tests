@@ -1,11 +1,24 @@
 // Listens to all that passes between the scheduler and the floor, and checks it against NOTES.md's
 // rules. It's written from their words, and calls none of the code that keeps them.
-import ./cleaning { Job }
+import ./cleaning { Job, Outcome }
 import ./floor { Floor, Report, Ticket }
-import ./kitchen { Item, Kitchen, Name }
+import ./kitchen { Item, Kitchen, Name, Step, StepKind }
 import ./mail { Mail }
 import ./pace { Pace }
 import ./station { Reading }
+
+// How far the cleaning of a machine that's off has got. The failures are those of its next step.
+data Progress { steps_done: Int = 0, failures: Int = 0, dry_at: Duration? = none }
+
+fn Progress.move_on(edit self) { self = Progress { steps_done: @steps_done + 1 } }
+
+// The floor hears nothing of drying, which starts as soon as it's next and takes its full time.
+fn Progress.dry(edit self, steps: [Step], now: Duration) {
+  if @dry_at is some(time) and now >= time { @move_on() }
+  if @dry_at is none and steps.get(@steps_done) is some(step) and step.kind is :dry {
+    @dry_at = now + step.minutes * 1m
+  }
+}
 
 pub shared type Inspector {
   kitchen: Kitchen,
@@ -15,6 +28,7 @@ pub shared type Inspector {
   pub turned_away: List<Text> = [],  // The items of orders that were refused before closing.
   pub off: Set<Text> = Set(),
   pub confirmed: Set<Text> = Set(),  // These are steps' names, which have to be unique.
+  progress: Map<Text, Progress> = Map(),
   heat_off_at: Map<Text, Duration> = Map(),
   readings: Map<Text, List<Reading>> = Map(),
   running: List<Job> = [],
@@ -70,42 +84,71 @@ pub Inspector is Floor {
   }
 }
 
+// Each round begins by taking the reports, so that's when the inspector hears them too.
 pub Inspector is Mail {
-  forward next_command, next_prompt, has_reports, take_reports
+  forward next_command, next_prompt, send, has_reports
 
-  fn send(edit self, report: Report) {
-    match report {
-      :order(items) => @unanswered.push_back(items)
-      :cooked(ticket) => @uncooked.retain(other => other != ticket)
-      :switched_off(machine) => @heat_off_at[machine] = @pace.now()
-      :reading(machine, reading) => @readings.get_or_insert(machine, []).push(reading)
-      :cycle_ended(number, outcome) | :worker_answered(number, outcome) => {
-        job = copy @begun.first_where(each => each.number == number) else panic("no such job")
-        if report is :cycle_ended(_, _) { @heat_off_at[job.machine] = @pace.now() }
-        if outcome is :done { @confirmed.add(job.step.name) }
-        if outcome is :declined { @begun.retain(other => other.number != number) }
-        @running.retain(other => other.number != number)
-      }
-    }
-
-    Mail.send(report)
+  fn take_reports(edit self) -> List<Report> {
+    reports = Mail.take_reports()
+    for report in reports { @hear(report) }
+    @let_time_pass()
+    reports
   }
 }
 
-fn Inspector.check_start(edit self, job: Job) {
+fn Inspector.hear(edit self, report: Report) {
+  match report {
+    :order(items) => @unanswered.push_back(items)
+    :cooked(ticket) => @uncooked.retain(other => other != ticket)
+    :switched_off(machine) => {
+      @heat_off_at[machine] = @pace.now()
+      @progress[machine] = Progress {}
+    }
+    :reading(machine, reading) => @readings.get_or_insert(machine, []).push(reading)
+    :cycle_ended(number, outcome) => @hear_answer(:cycle, number, outcome)
+    :worker_answered(number, outcome) => @hear_answer(:hand, number, outcome)
+  }
+}
+
+// An answer only counts if it's about a job that's under way, and comes from whoever is doing it.
+fn Inspector.hear_answer(edit self, kind: StepKind, number: Int, outcome: Outcome) {
+  at = @running.find_where(job => job.number == number and job.step.kind == kind) else return
+  job = @running.remove(at)
+  if kind is :cycle { @heat_off_at[job.machine] = @pace.now() }
+  match outcome {
+    :done => {
+      @confirmed.add(job.step.name)
+      @progress[job.machine].move_on()
+    }
+    :declined => @begun.retain(other => other.number != number)
+    :failed => @progress[job.machine].failures += 1
+    :unconfirmed => panic("nobody reports that")
+  }
+}
+
+fn Inspector.let_time_pass(edit self) {
+  now = @pace.now()
+
   // A worker who never answers has gone home five minutes after their shift.
   for worker in @kitchen.crew {
-    if @pace.now() >= worker.leaves_at(@kitchen.hours) + 5m {
+    if now >= worker.leaves_at(@kitchen.hours) + 5m {
       @running.retain(other => other.worker != worker.name)
     }
   }
 
+  if now >= @kitchen.hours.home_time() + 5m { @running.clear() }
+  for machine in @kitchen.machines {
+    if edit @progress.get(machine.name) is some(progress) { progress.dry(machine.steps, now) }
+  }
+}
+
+fn Inspector.check_start(edit self, job: Job) {
   expect @heat_off_at.has(job.machine)
   expect not @running.any(other => other.machine == job.machine)
   expect job.worker is none or not @running.any(other => other.worker == job.worker)
   machine = @kitchen.machine(job.machine) else panic("no such machine")
-  earlier = machine.steps[..machine.steps.find(job.step) else panic("not one of its steps")]
-  expect earlier.all(step => step.kind is :dry or @confirmed.has(step.name))
+  progress = @progress[job.machine]
+  expect machine.steps.get(progress.steps_done) == job.step and progress.failures < 2
 
   @running.push(job)
   @begun.push(job)
@@ -184,6 +227,13 @@ fn Inspector.check_served(edit self, number: Int) {
 pub fn Inspector.check_record(self, text: Str) {
   open = Set.of(@uncooked.map(ticket => ticket.order))
   expect @unanswered.is_empty() and @served.size == @accepted - open.size
+  for machine in @kitchen.machines {
+    row = text.lines().first_where(line => line.starts_with("{machine.name}  "))
+      else panic("no row")
+    steps_done = @progress.get(machine.name)?.steps_done else 0
+    expect row.contains("  {steps_done} of {machine.steps.size}  ")
+  }
+
   expect text.contains(
     "\nOrders: {@accepted} accepted, {@served.size} served, {@refused} refused.\n"
   )
