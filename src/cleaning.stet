@@ -44,6 +44,14 @@ pub type Cleaning {
   claim every i in 0..@jobs.size {
     every j in 0..i { are_apart(@jobs[i], @jobs[j]) }
   }
+  // A number names one job, so an answer can't be taken for another's.
+  claim every job in @jobs { job.number <= @started }
+  // A job only stops being under way by ending, and only that can show that the heat is off.
+  claim every method except [end] {
+    every job in old @jobs { @jobs.has(job) } and every name, before in old @stations {
+      before.cooling_since is not none or @stations.get(name)?.cooling_since is none
+    }
+  }
   // A machine counts as heating for as long as it runs a cycle.
   claim every job in @jobs {
     @stations.get(job.machine) is some(station)
@@ -55,7 +63,7 @@ pub type Cleaning {
   }
 
 spec fn are_apart(a: Job, b: Job) -> Bool {
-  a.machine != b.machine and (a.worker is none or a.worker != b.worker)
+  a.number != b.number and a.machine != b.machine and (a.worker is none or a.worker != b.worker)
 }
 
 // Rule 3, in the brief's words.
@@ -143,6 +151,14 @@ pub fn Cleaning.start(edit self, machine: Str, worker: Name?, now: Duration) -> 
 
 // Ends a job and returns it, or returns none if no job of that number is under way.
 pub fn Cleaning.end(edit self, number: Int, outcome: Outcome, now: Duration) -> Job? {
+  // It's the job with that number that ends, and no other.
+  claim if result is some(job) { job.number == number and (old @jobs).has(job) }
+  claim every job in old @jobs {
+    if job.number == number { result == job } else { @jobs.has(job) }
+  }
+
+  claim every job in @jobs { job.number != number and (old @jobs).has(job) }
+
   // Rule 6: a step only counts once it's confirmed.
   claim every name, before in old @stations {
     is_confirmed = outcome is :done and result is some(job) and job.machine == name

@@ -2,7 +2,8 @@
 // has reported, and then acts. No round waits, so nothing can change between a check and the
 // command that it allows.
 import tasks
-import ./dispatch { Dispatch }
+import ./cleaning { Cleaning, Job, Outcome }
+import ./dispatch { Dispatch, is_time_up }
 import ./floor { Report }
 import ./front { Front }
 import ./journal { Journal }
@@ -27,8 +28,26 @@ pub fn Closing.new(kitchen: Kitchen) -> Closing {
   }
 }
 
+// Only a worker answers for a `hand` step, and only the machine for its cycle.
+spec fn is_answered(job: Job, outcome: Outcome, reports: [Report]) -> Bool {
+  match job.step.kind {
+    :hand => reports.has(:worker_answered(job.number, outcome))
+    :cycle => reports.has(:cycle_ended(job.number, outcome))
+    :dry => false
+  }
+}
+
 // Runs one round, and returns the lines to print.
 pub fn Closing.round(edit self, reports: [Report], now: Duration) -> Text {
+  // Rules 4 to 6: a job keeps what it has until it's answered for, or its time is up.
+  claim before Cleaning.end(cleaning, number, outcome, time) {
+    time == now and every job in cleaning.jobs {
+      if job.number == number {
+        is_answered(job, outcome, reports) or is_time_up(job, outcome, (old @dispatch).kitchen, now)
+      }
+    }
+  }
+
   @front.advance_to(now, edit @journal)
   @dispatch.advance_to(now)
   for report in reports { @handle(report) }

@@ -64,9 +64,32 @@ pub fn Dispatch.hear(
   @end(number, outcome, edit journal)
 }
 
+// Drying is done once it has had its full time. Any other job is only ever given up on, five
+// minutes after its worker's shift or the night has ended.
+pub spec fn is_time_up(job: Job, outcome: Outcome, kitchen: Kitchen, now: Duration) -> Bool {
+  if job.step.kind is :dry {
+    return outcome is :done and now >= job.started_at + job.step.minutes * 1m
+  }
+
+  outcome is :unconfirmed
+    and (now >= kitchen.hours.home_time() + 5m or any worker in kitchen.crew {
+      job.worker == worker.name and now >= worker.leaves_at(kitchen.hours) + 5m
+    })
+}
+
 // Ends the jobs whose time is up, and starts all that can start.
 pub fn Dispatch.act(edit self, edit journal: Journal) {
-  for job in copy @cleaning.jobs { @follow_up(job, edit journal) }
+  claim before Cleaning.end(cleaning, number, outcome, time) {
+    time == old @now and every job in cleaning.jobs {
+      if job.number == number { is_time_up(job, outcome, old @kitchen, time) }
+    }
+  }
+
+  for job in copy @cleaning.jobs {
+    invariant every other in @cleaning.jobs { (old @cleaning).jobs.has(other) }
+
+    @follow_up(job, edit journal)
+  }
 
   // The machine with the most left to do gets the first pick of workers, sinks and water.
   idle = @cleaning.stations.filter_map((name, station) => {

@@ -25,6 +25,9 @@ fn parse_items(text: Str) -> List<Text>? {
 
 // Passes on what's typed until the input ends. The night goes on after that, with nobody answering.
 pub fn listen() {
+  // Nothing that's typed can pass for a machine's word.
+  claim before Mail.send(report) { report is :order(_) | :worker_answered(_, :done | :declined) }
+
   io.each_stdin_line(line => {
     if line.utf8() is some(text) and parse(text) is some(report) {
       Mail.send(report)
