@@ -17,7 +17,13 @@ fn type_answers(answers: [TypedAnswer], pace: Pace) {
   }
 }
 
-fn inspected_night(kitchen: Kitchen, night: Night, typed: [TypedAnswer] = []) -> Closing {
+// Plays a night to its end, or until it's interrupted after `cut_at`.
+fn inspected_night(
+  kitchen: Kitchen,
+  night: Night,
+  typed: [TypedAnswer] = [],
+  cut_at: Duration = forever,
+) -> Closing {
   var closing = Closing.new(kitchen)
   pace = Pace.start(1)
   simulation = Simulation { kitchen, night, pace }
@@ -26,14 +32,21 @@ fn inspected_night(kitchen: Kitchen, night: Night, typed: [TypedAnswer] = []) ->
       tasks.cancel_when(
         () => closing.run(pace, lines => Floor.read(lines)),
         () => {
-          _ = tasks.all(() => simulation.run(), () => type_answers(typed, pace))
+          _ = tasks.race(
+            () => tasks.sleep(cut_at),
+            () => tasks.all(() => simulation.run(), () => type_answers(typed, pace)),
+          )
         },
       )
-      expect Floor.uncooked.is_empty() and Floor.off.size == kitchen.machines.size
-      cooked = Floor.tickets.map(ticket => "{ticket.part.item}")
-      expect_core_orders_made(kitchen, night, cooked, Floor.turned_away)
-      expect_rest_listed(kitchen, Floor.confirmed, record.write(closing))
-      Floor.check_record(record.write(closing))
+
+      text = record.write(closing)
+      Floor.check_record(text)
+      if pace.now() < cut_at {
+        expect text.starts_with("CLOSING RECORD\nFinished at ")
+        expect Floor.uncooked.is_empty() and Floor.off.size == kitchen.machines.size
+        cooked = Floor.tickets.map(ticket => "{ticket.part.item}")
+        expect_core_orders_made(kitchen, night, cooked, Floor.turned_away)
+      }
     }
   }
 
@@ -51,14 +64,6 @@ fn expect_core_orders_made(kitchen: Kitchen, night: Night, cooked: [Text], turne
   }
 }
 
-fn expect_rest_listed(kitchen: Kitchen, confirmed: Set<Text>, text: Str) {
-  for machine in kitchen.machines {
-    first = machine.steps.find_where(step => step.kind is not :dry and not confirmed.has(step.name))
-      else continue
-    for step in machine.steps[first..] { expect text.contains("\n  - {step.name} (") }
-  }
-}
-
 test "every rule holds in any kitchen, whatever goes wrong" (seed: u32) {
   var rng = random.new(seed)
   kitchen = any_kitchen(edit rng)
@@ -67,6 +72,13 @@ test "every rule holds in any kitchen, whatever goes wrong" (seed: u32) {
   // The crew only stays more than five minutes late to finish the orders.
   last_off = closing.dispatch.off_at.values().max() else 0s
   expect closing.dispatch.now <= max(kitchen.hours.home_time() + 5m, last_off) + 10s
+}
+
+test "the record is true, and leaves nothing out, whenever the night is interrupted" (seed: u32) {
+  var rng = random.new(seed)
+  kitchen = any_kitchen(edit rng)
+  night = any_night(edit rng, kitchen)
+  _ = inspected_night(kitchen, night, any_typing(edit rng), cut_at: rng.below(3600) * 1s)
 }
 
 test "given time and no trouble, only the last drying is left" (seed: u32) {
@@ -81,11 +93,7 @@ test "given time and no trouble, only the last drying is left" (seed: u32) {
 }
 
 test "every rule holds in whatever order the tasks run" {
-  var kitchen = sample_kitchen()
-  for edit machine in kitchen.machines {
-    for edit step in machine.steps { step.name = "{machine.name} {step.name}" }
-  }
-
+  kitchen = sample_kitchen()
   script = night.parse(rough_night_file, kitchen)
   _ = simulate(only: [], () => inspected_night(kitchen, script))
 }

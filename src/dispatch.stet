@@ -130,7 +130,11 @@ fn Dispatch.is_reminder_due(self, job: Job) -> Bool {
   @now >= (@reminded_at.get(job.number) else job.due()) + reminder_interval
 }
 
+spec fn Dispatch.failures_of(self, machine: Str) -> Int { @failures.get(machine) else 0 }
+
 pub fn Dispatch.has_given_up_on(self, machine: Str) -> Bool {
+  claim result == (@failures_of(machine) >= 2)
+
   @failures.get(machine) is some(count) and count >= tries_per_step
 }
 
@@ -199,6 +203,21 @@ fn Dispatch.has_work_at(self, name: Str, station: Station) -> Bool {
 }
 
 fn Dispatch.end(edit self, number: Int, outcome: Outcome, edit journal: Journal) {
+  // Failures are counted for each step, so the count starts again when one is done.
+  claim every job in (old @cleaning).jobs {
+    before = (old self).failures_of(job.machine)
+    @failures_of(job.machine)
+      == if job.number != number {
+        before
+      } else {
+        match outcome {
+          :done => 0
+          :failed => before.saturating_add(1)
+          :declined | :unconfirmed => before
+        }
+      }
+  }
+
   job = @cleaning.end(number, outcome, @now) else panic("the job was just seen under way")
   match outcome {
     :done => {

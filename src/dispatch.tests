@@ -2,9 +2,8 @@ import ./samples { sample_kitchen }
 
 type Scene { dispatch: Dispatch, journal: Journal }
 
-// Returns the sample kitchen with these machines off.
-fn Scene.new(machines: [Str]) -> Scene {
-  kitchen = sample_kitchen()
+// Returns a kitchen with these machines off.
+fn Scene.new(machines: [Str], kitchen: Kitchen = sample_kitchen()) -> Scene {
   var scene = Scene { dispatch: Dispatch.new(kitchen), journal: Journal.new(kitchen.hours) }
   for machine in machines { scene.dispatch.take_over(machine, edit scene.journal) }
   _ = scene.journal.take_lines()
@@ -121,6 +120,18 @@ test "a cycle that fails is tried once more, and then left for the morning" {
   expect scene.hear(:cycle, 2, :failed)
     == ["20:47  job 2 failed: shake machine, hot rinse (left for the morning)"]
   expect scene.at(30m) == [] and not scene.dispatch.has_work_tonight()
+}
+
+test "each step has its own two tries" {
+  var kitchen = sample_kitchen()
+  kitchen.machines[5].steps.insert(1, Step { kind: :cycle, name: "sanitize", minutes: 1 })
+  var scene = Scene.new(["shake machine"], kitchen)
+  _ = (scene.at(1m), scene.hear(:cycle, 1, :failed), scene.at(11m), scene.hear(:cycle, 2, :done))
+  expect scene.at(12m) == ["20:57  job 3 started: shake machine, sanitize (1 min)"]
+  expect scene.hear(:cycle, 3, :failed) == ["20:57  job 3 failed: shake machine, sanitize"]
+  expect scene.at(13m) == ["20:58  job 4 started: shake machine, sanitize (1 min)"]
+  expect scene.hear(:cycle, 4, :failed)
+    == ["20:58  job 4 failed: shake machine, sanitize (left for the morning)"]
 }
 
 test "a cycle that never ends doesn't keep the crew all night" {

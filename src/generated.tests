@@ -3,7 +3,7 @@ import random { Rng }
 import time { TimeOfDay }
 import ./cleaning { Outcome }
 import ./hours { Hours }
-import ./kitchen { HotWater, Item, Kitchen, Machine, Name, Step, StepKind, Worker }
+import ./kitchen { HotWater, Item, Kitchen, Label, Machine, Name, Step, StepKind, Worker }
 import ./night { Arrival, Night, Trouble, TroubleKind }
 import ./samples { clock }
 
@@ -28,7 +28,10 @@ fn any_machine(edit rng: Rng, name: Name) -> Machine {
   var steps = List<Step>()
   for at in 0..rng.below(5) { steps.push(any_step(edit rng, "{name} step {at}")) }
   working_c = pick(edit rng, [4, 46, 180])
-  Machine { name, working_c, safe_c: 45, cools_per_minute: 10 + rng.below(30), steps }
+  var morning = List<Label>()
+  for at in 0..rng.below(5) { morning.push("{name} morning task {at}") }
+  safe_c = pick(edit rng, [30, 45, 60])
+  Machine { name, working_c, safe_c, cools_per_minute: 10 + rng.below(30), steps, morning }
 }
 
 pub fn any_kitchen(edit rng: Rng) -> Kitchen {

@@ -2,7 +2,7 @@
 // rules. It's written from their words, and calls none of the code that keeps them.
 import ./cleaning { Job, Outcome }
 import ./floor { Floor, Report, Ticket }
-import ./kitchen { Item, Kitchen, Name, Step, StepKind }
+import ./kitchen { Item, Kitchen, Machine, Name, Step, StepKind }
 import ./mail { Mail }
 import ./pace { Pace }
 import ./station { Reading }
@@ -27,7 +27,6 @@ pub shared type Inspector {
   pub uncooked: List<Ticket> = [],
   pub turned_away: List<Text> = [],  // The items of orders that were refused before closing.
   pub off: Set<Text> = Set(),
-  pub confirmed: Set<Text> = Set(),  // These are steps' names, which have to be unique.
   progress: Map<Text, Progress> = Map(),
   heat_off_at: Map<Text, Duration> = Map(),
   readings: Map<Text, List<Reading>> = Map(),
@@ -116,10 +115,7 @@ fn Inspector.hear_answer(edit self, kind: StepKind, number: Int, outcome: Outcom
   job = @running.remove(at)
   if kind is :cycle { @heat_off_at[job.machine] = @pace.now() }
   match outcome {
-    :done => {
-      @confirmed.add(job.step.name)
-      @progress[job.machine].move_on()
-    }
+    :done => @progress[job.machine].move_on()
     :declined => @begun.retain(other => other.number != number)
     :failed => @progress[job.machine].failures += 1
     :unconfirmed => panic("nobody reports that")
@@ -223,18 +219,64 @@ fn Inspector.check_served(edit self, number: Int) {
   expect not @uncooked.any(ticket => ticket.order == number)
 }
 
-// Checks the closing record against what was seen of the night.
+// Checks the closing record against what was seen of the night, which may have been cut short.
 pub fn Inspector.check_record(self, text: Str) {
   open = Set.of(@uncooked.map(ticket => ticket.order))
   expect @unanswered.is_empty() and @served.size == @accepted - open.size
-  for machine in @kitchen.machines {
-    row = text.lines().first_where(line => line.starts_with("{machine.name}  "))
-      else panic("no row")
-    steps_done = @progress.get(machine.name)?.steps_done else 0
-    expect row.contains("  {steps_done} of {machine.steps.size}  ")
-  }
-
   expect text.contains(
     "\nOrders: {@accepted} accepted, {@served.size} served, {@refused} refused.\n"
   )
+  water = @begun.filter(job => not @running.has(job)).sum(job => Int(job.step.liters))
+  expect text.contains("\nHot water used: {water} L.\n")
+  for machine in @kitchen.machines {
+    @check_row(
+      machine,
+      text.lines().first_where(line => line.starts_with("{machine.name}  ")) else panic("no row"),
+    )
+  }
+
+  list = @kitchen.machines.map(machine => @left_for_morning(machine)).join("")
+  opening = if list.is_empty() {
+    "Nothing is left to do."
+  } else {
+    "Check a machine's temperature before you touch it."
+  }
+
+  expect text.cut_text("FOR THE MORNING CREW\n").1 == "{opening}\n{list}"
+}
+
+fn Inspector.check_row(self, machine: Machine, row: Str) {
+  progress = @progress.get(machine.name) else {
+    expect row.contains("  0 of {machine.steps.size}  ") and row.ends_with("STILL ON")
+    return
+  }
+
+  expect row.contains("  {progress.steps_done} of {machine.steps.size}  ")
+  expect row.contains("clean at") == (progress.steps_done == machine.steps.size)
+  expect row.ends_with("MAY STILL BE HEATING") == not @heat_off_at.has(machine.name)
+  expect row.ends_with("a step kept failing") == (progress.failures == 2)
+  expect row.ends_with("drying") == (progress.dry_at is not none)
+}
+
+fn Inspector.left_for_morning(self, machine: Machine) -> Text {
+  var tasks = List<Text>()
+  if not @progress.has(machine.name) {
+    tasks.push("switch it off, once its orders are served")
+  } else if not @heat_off_at.has(machine.name) {
+    tasks.push("make sure that its cycle has stopped")
+  }
+
+  progress = @progress.get(machine.name) else Progress {}
+  for at, step in machine.steps {
+    if at == progress.steps_done and progress.dry_at is some(time) {
+      tasks.push(
+        "{step.name} (left drying: check that it's done, due at {@kitchen.hours.clock(time)})"
+      )
+    } else if at >= progress.steps_done {
+      tasks.push("{step.name} ({step.minutes} min)")
+    }
+  }
+
+  for task in machine.morning { tasks.push(task) }
+  if tasks.is_empty() { "" } else { "{machine.name}\n  - {tasks.join("\n  - ")}\n" }
 }

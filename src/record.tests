@@ -23,6 +23,21 @@ test "a machine that time ran out for says what it was waiting for" {
   expect state(closing.dispatch, "big grill") == "out of time"
 }
 
+test "a step that kept failing is left with all that comes after it" {
+  var kitchen = sample_kitchen()
+  kitchen.machines[5].morning = ["fill with mix"]
+  var closing = Closing.new(kitchen)
+  _ = (closing.round([], 0m), closing.round([:switched_off("shake machine")], 0m))
+  for job in 1..=2 { _ = closing.round([:cycle_ended(job, :failed)], job * 1m) }
+  expect morning_tasks(closing.dispatch, kitchen.machines[5]) == [
+    "hot rinse (12 min)",
+    "wash the parts (10 min)",
+    "air-dry (90 min)",
+    "put the parts back (5 min)",
+    "fill with mix",
+  ]
+}
+
 test "an empty kitchen leaves nothing to do" {
   var closing = Closing.new(Kitchen { ..sample_kitchen(), machines: [], menu: [] })
   _ = closing.round([], 75m)
