@@ -5,6 +5,8 @@ import ./dispatch { Dispatch }
 import ./kitchen { Machine, Step }
 
 pub fn write(closing: Closing) -> Text {
+  claim result.ends_with(morning_list(closing.dispatch))
+
   incidents = closing.journal.incidents
   "CLOSING RECORD\n{summary(closing)}\n{machine_table(closing.dispatch)}\n"
     + (if incidents.is_empty() { "" } else { "INCIDENTS\n{incidents}\n" })
@@ -62,12 +64,35 @@ fn state(dispatch: Dispatch, machine: Str) -> Text {
   "left waiting for {wait.what}"
 }
 
+// One machine's part of the morning list, as it's printed.
+spec fn listed(machine: Str, tasks: [Text]) -> [u8] {
+  if tasks.is_empty() { return [] }
+  machine.bytes + "\n".bytes + tasks.flat_map(task => "  - ".bytes + task.bytes + "\n".bytes)
+}
+
+fn section(machine: Str, tasks: [Text]) -> Text {
+  claim result.bytes == listed(machine, tasks)
+
+  if tasks.is_empty() { return "" }
+  var text = "{machine}\n"
+  for task in tasks { text.add("  - {task}\n") }
+  text
+}
+
 fn morning_list(dispatch: Dispatch) -> Text {
+  spec machines = dispatch.kitchen.machines
+
+  // No machine is left out, and none of its tasks.
+  claim result.bytes.ends_with(
+    machines.flat_map(each => listed(each.name, morning_tasks(dispatch, each)))
+  )
+
   var list = ""
-  for machine in dispatch.kitchen.machines {
-    tasks = morning_tasks(dispatch, machine)
-    if not tasks.is_empty() { list.add("{machine.name}\n") }
-    for task in tasks { list.add("  - {task}\n") }
+  for at, machine in dispatch.kitchen.machines {
+    invariant list.bytes
+      == machines[..at].flat_map(each => listed(each.name, morning_tasks(dispatch, each)))
+
+    list.add(section(machine.name, morning_tasks(dispatch, machine)))
   }
 
   if list.is_empty() { return "Nothing is left to do.\n" }
@@ -75,6 +100,16 @@ fn morning_list(dispatch: Dispatch) -> Text {
 }
 
 fn morning_tasks(dispatch: Dispatch, machine: Machine) -> List<Text> {
+  spec known = dispatch.cleaning.stations.get(machine.name)
+  spec left = machine.steps[(known?.steps_done else 0)..]
+  spec warnings = if known?.cooling_since is none { 1 } else { 0 }
+
+  // Rule 6: after a warning if it may be on, the list has each step that wasn't done, in order,
+  // and then all of the machine's morning tasks.
+  claim result.size == warnings + left.size + machine.morning.size
+  claim every at, step in left { result[warnings + at].starts_with(step.name) }
+  claim every at, task in machine.morning { result[warnings + left.size + at] == task }
+
   var tasks = List<Text>()
   if dispatch.cleaning.stations.get(machine.name) is some(station) {
     if station.cooling_since is none { tasks.push("make sure that its cycle has stopped") }
