@@ -10,6 +10,9 @@ import ./journal { Journal }
 import ./kitchen { Kitchen }
 import ./mail { Mail }
 import ./pace { Pace }
+import ./service { Service }
+import ./station { Station }
+import ./tank { Tank }
 
 // The longest gap between two rounds.
 const tick = 5s
@@ -39,6 +42,14 @@ spec fn is_answered(job: Job, outcome: Outcome, reports: [Report]) -> Bool {
 
 // Runs one round, and returns the lines to print.
 pub fn Closing.round(edit self, reports: [Report], now: Duration) -> Text {
+  // Every rule is judged by the round's own time.
+  claim before Cleaning.start(_, _, _, time) { time == now }
+  claim before Cleaning.add_machine(_, _, time) { time == now }
+  claim before Station.note(_, _, time) { time == now }
+  claim before Tank.refill_until(_, time) { time == now }
+  claim before Service.accept(service, _) { service.now == max((old @front).service.now, now) }
+  claim @front.service.now == max((old @front).service.now, now) and @dispatch.now == now
+
   // Rules 4 to 6: a job keeps what it has until it's answered for, or its time is up.
   claim before Cleaning.end(cleaning, number, outcome, time) {
     time == now and every job in cleaning.jobs {
@@ -76,6 +87,20 @@ pub fn Closing.is_over(self) -> Bool {
 
 // Runs rounds until the night is over or the task is canceled.
 pub fn Closing.run<E>(edit self, pace: Pace, show: fn(Str) fails E) {
+  // A round is given all of the new reports, and a time that was read after the last wait.
+  claim before Closing.round(_, reports, now) {
+    last Mail.take_reports returned taken
+      and taken == reports
+      and last Pace.now returned time
+      and time == now
+      and Mail.take_reports.calls.size == Closing.round.calls.size + 1
+  }
+
+  claim before Closing.round(_, _, _) {
+    after mail.wait_for_reports(_) returned _ { Pace.now called }
+      and after Mail.take_reports returned _ { Pace.now called }
+  }
+
   while not tasks.is_canceled() {
     // The clock is read second, so that no report seems to come from the future.
     reports = Mail.take_reports()

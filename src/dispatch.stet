@@ -26,8 +26,14 @@ pub type Dispatch {
   reminded_at: Map<Int, Duration> = Map(),
   declined_at: Map<Text, Duration> = Map(),
 }
+  // The sinks, the tank, the steps and the safe temperatures are the kitchen file's.
+  claim @cleaning.sinks == @kitchen.sinks and @cleaning.tank.heater == @kitchen.hot_water
+  claim every _, station in @cleaning.stations { @kitchen.machines.has(station.machine) }
+  claim every method { @kitchen == old @kitchen }
 
 pub fn Dispatch.new(kitchen: Kitchen) -> Dispatch {
+  claim result.kitchen == kitchen and result.cleaning.stations.is_empty()
+
   Dispatch { kitchen, cleaning: Cleaning.new(kitchen) }
 }
 

@@ -17,3 +17,11 @@ pub fn Pace.real(self, span: Duration) -> Duration { span.round_up(1us * @speed)
 pub fn Pace.sleep(self, span: Duration) -> Bool { tasks.sleep(@real(span)) is :woke }
 
 pub fn Pace.sleep_until(self, time: Duration) -> Bool { @sleep(max(time - @now(), 0s)) }
+
+test "the night's time is the clock's, multiplied by the speed" {
+  speed: Speed = each(1, 7, 3600)
+  pace = Pace.start(speed)
+  began = Clock.monotonic()
+  _ = tasks.sleep(2s)
+  expect pace.now() == (Clock.monotonic() - began) * speed and pace.now() >= 2s * speed
+}
