@@ -19,6 +19,7 @@ The brief is short, so these are guesses. Each takes the safer side.
 - Of the machines that the core menu can spare, the slowest to clean go first, timed to be clean at about closing. Items that aren't core may go off the menu then.
 - An order is refused whole if any of its items is off the menu, or if it comes at or after closing time.
 - Accepted orders are served and every machine is switched off, even if that runs past `ends`.
+- A machine that says it's off before it has been told to switch off isn't cleaned yet, and the record lists that as an incident.
 - A job only starts if it should end within its worker's shift, or for a cycle, by `ends`. Nobody stays just for drying.
 - The machine with the most minutes of steps left gets the first pick. Its job goes to the free worker who leaves soonest.
 - A worker who declines a job is left alone for two minutes, and the job's water isn't used.

@@ -4,7 +4,7 @@
 import tasks
 import ./cleaning { Cleaning, Job, Outcome }
 import ./dispatch { Dispatch, is_time_up }
-import ./floor { Report }
+import ./floor { Floor, Report }
 import ./front { Front }
 import ./journal { Journal }
 import ./kitchen { Kitchen }
@@ -22,6 +22,8 @@ pub type Closing {
   pub readonly dispatch: Dispatch,
   pub readonly journal: Journal,
 }
+  // No machine is both on for customers and in the cleaners' hands.
+  claim every name, _ in @dispatch.cleaning.stations { not @front.service.switched_on.has(name) }
 
 pub fn Closing.new(kitchen: Kitchen) -> Closing {
   Closing {
@@ -50,6 +52,21 @@ pub fn Closing.round(edit self, reports: [Report], now: Duration) -> Text {
   claim before Service.accept(service, _) { service.now == max((old @front).service.now, now) }
   claim @front.service.now == max((old @front).service.now, now) and @dispatch.now == now
 
+  // Tickets go to machines that are on, and a machine that's told to switch off is never on again.
+  claim before Floor.cook(ticket) {
+    (old @front).service.switched_on.has(ticket.part.machine) and Floor.switch_off never called
+  }
+
+  claim every Floor.switch_off(machine) returned _ { not @front.service.switched_on.has(machine) }
+  claim every machine in @front.service.switched_on {
+    (old @front).service.switched_on.has(machine)
+  }
+
+  // A machine is only taken over for cleaning once it has said that it's off.
+  claim every name, _ in @dispatch.cleaning.stations {
+    (old @dispatch).cleaning.stations.has(name) or reports.has(:switched_off(name))
+  }
+
   // Rules 4 to 6: a job keeps what it has until it's answered for, or its time is up.
   claim before Cleaning.end(cleaning, number, outcome, time) {
     time == now and every job in cleaning.jobs {
@@ -61,17 +78,34 @@ pub fn Closing.round(edit self, reports: [Report], now: Duration) -> Text {
 
   @front.advance_to(now, edit @journal)
   @dispatch.advance_to(now)
-  for report in reports { @handle(report) }
+  for report in reports {
+    invariant every name, _ in @dispatch.cleaning.stations {
+      (old @dispatch).cleaning.stations.has(name) or reports.has(:switched_off(name))
+    }
+
+    @handle(report)
+  }
+
   @front.wind_down(edit @journal)
   @dispatch.act(edit @journal)
   @journal.take_lines()
 }
 
 fn Closing.handle(edit self, report: Report) {
+  claim identical(@front.service.switched_on, (old @front).service.switched_on)
+  claim every name, _ in @dispatch.cleaning.stations {
+    (old @dispatch).cleaning.stations.has(name)
+      or (report is :switched_off(machine) and machine == name)
+  }
+
   match report {
     :order(items) => @front.take_order(items, edit @journal)
     :cooked(ticket) => @front.mark_cooked(ticket.order, ticket.position, edit @journal)
-    :switched_off(machine) => @dispatch.take_over(machine, edit @journal)
+    :switched_off(machine) => if @front.service.switched_on.has(machine) {
+      @journal.add_incident(@dispatch.now, "{machine} says that it's off, but wasn't told to be")
+    } else {
+      @dispatch.take_over(machine, edit @journal)
+    }
     :reading(machine, reading) => @dispatch.note_reading(machine, reading)
     :cycle_ended(job, outcome) => @dispatch.hear(:cycle, job, outcome, edit @journal)
     :worker_answered(job, outcome) => @dispatch.hear(:hand, job, outcome, edit @journal)
@@ -87,6 +121,11 @@ pub fn Closing.is_over(self) -> Bool {
 
 // Runs rounds until the night is over or the task is canceled.
 pub fn Closing.run<E>(edit self, pace: Pace, show: fn(Str) fails E) {
+  // A ticket never goes to a machine that has been told to switch off.
+  claim before Floor.cook(ticket) {
+    every Floor.switch_off(machine) returned _ { machine != ticket.part.machine }
+  }
+
   // A round is given all of the new reports, and a time that was read after the last wait.
   claim before Closing.round(_, reports, now) {
     last Mail.take_reports returned taken
@@ -102,6 +141,10 @@ pub fn Closing.run<E>(edit self, pace: Pace, show: fn(Str) fails E) {
   }
 
   while not tasks.is_canceled() {
+    invariant every Floor.switch_off(machine) returned _ {
+      not @front.service.switched_on.has(machine)
+    }
+
     // The clock is read second, so that no report seems to come from the future.
     reports = Mail.take_reports()
     lines = @round(reports, pace.now())

@@ -9,6 +9,7 @@ import ./night { Night }
 import ./record
 import ./samples { clock, rough_night_file, sample_kitchen }
 import ./simulation { Simulation }
+import ./station { Reading }
 
 fn type_answers(answers: [TypedAnswer], pace: Pace) {
   for answer in answers {
@@ -96,4 +97,12 @@ test "every rule holds in whatever order the tasks run" {
   kitchen = sample_kitchen()
   script = night.parse(rough_night_file, kitchen)
   _ = simulate(only: [], () => inspected_night(kitchen, script))
+}
+
+test "a machine that says it's off while it's still serving isn't cleaned" {
+  var closing = Closing.new(sample_kitchen())
+  expect closing.round([:order(["burger"]), :switched_off("toaster")], 0m)
+    .contains("20:45  toaster says that it's off, but wasn't told to be\n")
+  _ = closing.round([:reading("toaster", Reading { celsius: 22, taken_at: 1m })], 1m)
+  expect Floor.prompt never called
 }

@@ -30,6 +30,9 @@ pub type Dispatch {
   claim @cleaning.sinks == @kitchen.sinks and @cleaning.tank.heater == @kitchen.hot_water
   claim every _, station in @cleaning.stations { @kitchen.machines.has(station.machine) }
   claim every method { @kitchen == old @kitchen }
+  claim every method except [take_over] {
+    every name, _ in @cleaning.stations { (old @cleaning).stations.has(name) }
+  }
 
 pub fn Dispatch.new(kitchen: Kitchen) -> Dispatch {
   claim result.kitchen == kitchen and result.cleaning.stations.is_empty()
@@ -43,6 +46,10 @@ pub fn Dispatch.advance_to(edit self, now: Duration) {
 }
 
 pub fn Dispatch.take_over(edit self, name: Str, edit journal: Journal) {
+  claim every other, _ in @cleaning.stations {
+    other == name or (old @cleaning).stations.has(other)
+  }
+
   machine = @kitchen.machine(name) else panic("only the kitchen's machines report")
   @cleaning.add_machine(machine, @now)
   @off_at[name] = @now

@@ -42,6 +42,9 @@ pub fn Front.take_order(edit self, names: [Text], edit journal: Journal) {
     @service.accepted == latest + 1
   }
 
+  // A ticket only goes to a machine that's on and taking orders.
+  claim before Floor.cook(ticket) { (old @service).in_service.has(ticket.part.machine) }
+
   // An order is taken whole or not at all, with a ticket for each need of each item.
   claim if @service.accepted == latest {
     Floor.cook never called

@@ -28,6 +28,11 @@ claim before Floor.run_cycle(job) {
   last Cleaning.start returned some(allowed) and allowed == job
 }
 
+// Only one scheduler gives commands, and only in its rounds, so their claims cover the whole night.
+claim never uses Floor except [Closing.round]
+claim never uses Closing.round except [Closing.run]
+claim before Closing.run(_, _, _) { Closing.run never called }
+
 // Schedules a restaurant's nightly cleaning around its last customers.
 data Closeup { command: Command }
 

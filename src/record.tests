@@ -17,6 +17,7 @@ test "a night that's cut short says what's still on, and leaves every step" {
 
 test "a machine that time ran out for says what it was waiting for" {
   var closing = Closing.new(sample_kitchen())
+  _ = closing.round([], 75m)
   _ = closing.round([:switched_off("toaster")], 80m)
   _ = closing.round([:switched_off("big grill")], 119m)
   expect state(closing.dispatch, "toaster") == "left waiting for a fresh reading"
@@ -46,7 +47,7 @@ test "an empty kitchen leaves nothing to do" {
 
 test "failures are repeated in the record" {
   var closing = Closing.new(sample_kitchen())
-  _ = closing.round([:switched_off("shake machine")], 0m)
+  _ = (closing.round([], 0m), closing.round([:switched_off("shake machine")], 0m))
   for job in 1..=2 { _ = closing.round([:cycle_ended(job, :failed)], job * 1m) }
   expect state(closing.dispatch, "shake machine") == "a step kept failing"
   expect write(closing)

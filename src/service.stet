@@ -37,6 +37,10 @@ pub type Service {
     every number, order in old @open_orders { @open_orders.get(number) == order }
   }
   claim every method { @menu == old @menu and @closes == old @closes }
+  // A machine never comes back on.
+  claim every method {
+    every machine in @switched_on { (old @switched_on).has(machine) }
+  }
 
 spec fn is_makeable(item: Item, machines: Set<Text>) -> Bool {
   every choices in item.needs {
@@ -95,6 +99,7 @@ pub fn Service.accept(edit self, items: [Item]) -> Int? {
       and number == old @accepted + 1
       and @open_orders.get(number) is some(order)
       and covers(order.parts, items)
+      and (every part in order.parts { @in_service.has(part.machine) })
       and pairs_off(order.parts, needs_of(items))
       and every at in 0..order.parts.size { order.uncooked.has(at) }
   }
