@@ -44,6 +44,11 @@ spec fn is_answered(job: Job, outcome: Outcome, reports: [Report]) -> Bool {
 
 // Runs one round, and returns the lines to print.
 pub fn Closing.round(edit self, reports: [Report], now: Duration) -> Text {
+  // Every report is handled, in order, before any job starts.
+  claim before Closing.handle(_, report) { reports.get(Closing.handle.calls.size) == report }
+  claim before Cleaning.start(_, _, _, _) { Closing.handle.calls.size == reports.size }
+  claim Closing.handle.calls.size == reports.size
+
   // Every rule is judged by the round's own time.
   claim before Cleaning.start(_, _, _, time) { time == now }
   claim before Cleaning.add_machine(_, _, time) { time == now }
@@ -92,6 +97,25 @@ pub fn Closing.round(edit self, reports: [Report], now: Duration) -> Text {
 }
 
 fn Closing.handle(edit self, report: Report) {
+  // An order is passed on as it came.
+  claim if report is :order(names) { Front.take_order(_, names) called }
+
+  // Rule 2: a part only counts as cooked when its own ticket comes back.
+  claim before Service.mark_cooked(service, number, position) {
+    (report is :cooked(ticket) and ticket.order == number and ticket.position == position)
+      or (service.open_orders.get(number) is some(order) and order.parts.is_empty())
+  }
+
+  // Rule 3: a reading goes to its own machine unchanged, and one that's hot is never passed over.
+  claim before Station.note(station, reading, _) {
+    report == :reading(station.machine.name, reading)
+  }
+
+  claim if report is :reading(name, reading)
+      and @dispatch.cleaning.stations.get(name)?.reading is some(kept) {
+    kept.celsius >= reading.celsius or kept.taken_at > reading.taken_at
+  }
+
   claim identical(@front.service.switched_on, (old @front).service.switched_on)
   claim every name, _ in @dispatch.cleaning.stations {
     (old @dispatch).cleaning.stations.has(name)

@@ -8,6 +8,7 @@ import tasks
 import ./cleaning { Cleaning }
 import ./closing { Closing }
 import ./floor { Floor }
+import ./front { Front }
 import ./kitchen { InvalidFile, Kitchen }
 import ./mail { Mail, Mailboxes }
 import ./night { Night }
@@ -16,6 +17,7 @@ import ./plan
 import ./record
 import ./service { Service }
 import ./simulation { Simulation }
+import ./station { Station }
 
 // The floor is only told to do what the rules have just allowed.
 claim before Floor.switch_off(machine) { last Service.shut_down(_, machine) returned true }
@@ -32,6 +34,11 @@ claim before Floor.run_cycle(job) {
 claim never uses Floor except [Closing.round]
 claim never uses Closing.round except [Closing.run]
 claim before Closing.run(_, _, _) { Closing.run never called }
+
+// Orders and readings only get in as reports.
+claim never uses Service.accept except [Front.take_order]
+claim never uses Service.mark_cooked except [Closing.handle]
+claim never uses Station.note except [Closing.handle]
 
 // Schedules a restaurant's nightly cleaning around its last customers.
 data Closeup { command: Command }

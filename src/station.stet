@@ -16,6 +16,7 @@ pub type Station {
   claim @steps_done <= @machine.steps.size
   // A reading from before the heat went off is never kept.
   claim if @reading is some(reading) { @cooling_since is some(since) and reading.taken_at > since }
+  claim every method except [note] { @reading is none or @reading == old @reading }
 
 pub fn Station.new(machine: Machine, now: Duration) -> Station {
   Station { machine, cooling_since: now }
