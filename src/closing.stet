@@ -26,6 +26,10 @@ pub type Closing {
   claim every name, _ in @dispatch.cleaning.stations { not @front.service.switched_on.has(name) }
 
 pub fn Closing.new(kitchen: Kitchen) -> Closing {
+  claim result.dispatch.kitchen == kitchen and result.dispatch.cleaning.stations.is_empty()
+  claim result.front.service.menu == kitchen.menu
+    and result.front.service.closes == kitchen.hours.closing_time()
+
   Closing {
     front: Front.new(kitchen),
     dispatch: Dispatch.new(kitchen),

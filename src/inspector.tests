@@ -32,7 +32,8 @@ pub shared type Inspector {
   readings: Map<Text, List<Reading>> = Map(),
   running: List<Job> = [],
   begun: List<Job> = [],
-  unanswered: Deque<List<Text>> = Deque(),  // Orders that nothing has been printed about yet.
+  unanswered: Deque<List<Text>> = Deque(),     // Orders that nothing has been printed about yet.
+  unprinted: Deque<(Job, Reading)> = Deque(),  // Prompts, each with the reading that allowed it.
   retired: Set<Text> = Set(),
   accepted: Int = 0,
   refused: Int = 0,
@@ -79,6 +80,7 @@ pub Inspector is Floor {
     expect @kitchen.crew.first_where(worker => job.worker == worker.name) is some(worker)
       and worker.free_from(@kitchen.hours) <= now
       and now + job.step.minutes * 1m <= worker.leaves_at(@kitchen.hours)
+    @unprinted.push_back((job, latest))
     Floor.prompt(job)
   }
 }
@@ -172,12 +174,27 @@ pub fn Inspector.read(edit self, lines: Str) {
     news = line["20:45  ".size..]
     if news.cut_text(" takes no more orders") is (machine, some(_)) { @retired.add(machine) }
     match news.words().list() {
+      [">>", ..] => @check_prompt(news)
       ["order", "refused", ..] => @check_refused(news)
       ["order", _, "accepted:", ..] => @check_accepted(news)
       ["order", number, "served"] => @check_served(number.to_int() else panic("not a number"))
       else => {}
     }
   }
+}
+
+// A real crew goes by these lines alone, so each has to match a job that was allowed.
+fn Inspector.check_prompt(edit self, news: Str) {
+  is_reminder = @running.any(job => {
+    job.worker is some(worker)
+      and news == ">> {worker}, is job {job.number} done? ({job.machine}, {job.step.name})"
+  })
+
+  if is_reminder { return }
+  (job, reading) = @unprinted.pop_front() else panic("nobody was to be sent")
+  worker = job.worker else panic("a prompt is for a worker")
+  expect news.starts_with(">> {worker}, job {job.number}: {job.machine}, {job.step.name} (")
+  expect news.ends_with(", reads {reading.celsius}°C)")
 }
 
 fn Inspector.menu_items(self, names: [Text]) -> List<Item> {
@@ -222,6 +239,7 @@ fn Inspector.check_served(edit self, number: Int) {
 // Checks the closing record against what was seen of the night, which may have been cut short.
 pub fn Inspector.check_record(self, text: Str) {
   open = Set.of(@uncooked.map(ticket => ticket.order))
+  expect @unprinted.is_empty()
   expect @unanswered.is_empty() and @served.size == @accepted - open.size
   expect text.contains(
     "\nOrders: {@accepted} accepted, {@served.size} served, {@refused} refused.\n"

@@ -130,6 +130,22 @@ test "with --manual, a job waits for a typed answer" with scenarios {
   })
 }
 
+test "with --manual, typing can't cut a cycle or drying short" with scenarios {
+  with_samples(() => {
+    process = start_command("run kitchen.json --manual")
+    expect prints(process, "job 1 started: shake machine, hot rinse")
+    process.type_text("busy 1\ndone 1\n")
+    expect prints(process, "20:57  job 1 done: shake machine, hot rinse\n", 13s)
+    expect prints(process, ">> Ben, job 2: shake machine, wash the parts", 10s)
+    process.type_text("done 2\n")
+    expect prints(process, "job 3 started: shake machine, air-dry")
+    process.type_text("busy 3\ndone 3\n")
+    expect process.wait_for_exit(3m) == 0
+    expect process.stdout().count("isn't waiting for that answer") == 4
+    expect process.stdout().contains("22:33  job 3 done: shake machine, air-dry\n")
+  })
+}
+
 test "with --manual and nobody typing, no worker's step is taken as done" with scenarios {
   with_samples(() => {
     result = run_command("run kitchen.json --manual")
