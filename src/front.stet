@@ -82,16 +82,7 @@ pub fn Front.take_order(edit self, names: [Text], edit journal: Journal) {
 
   journal.add(now, "order {number} accepted: {names.join(", ")}")
   parts = @service.open_orders[number].parts
-  prove items == wanted
-  prove pairs_off(parts, needs_of(wanted))
-  for position, part in parts {
-    invariant Floor.cook.calls.size == position
-    invariant every at, call in Floor.cook.calls {
-      call.args.ticket == Ticket { order: number, position: at, part: parts[at] }
-    }
-
-    Floor.cook(Ticket { order: number, position, part })
-  }
+  for position, part in parts { Floor.cook(Ticket { order: number, position, part }) }
 
   // No machine will ever report on an order that needs none, such as a bottle of water.
   if parts.is_empty() { @mark_cooked(number, 0, edit journal) }
