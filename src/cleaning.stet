@@ -86,6 +86,15 @@ pub fn Cleaning.heat_water_until(edit self, now: Duration) { @tank.refill_until(
 
 // Takes over a machine that has said that it's off.
 pub fn Cleaning.add_machine(edit self, machine: Machine, now: Duration) {
+  // Nothing counts from before: no step, no reading and no time to cool.
+  claim if not (old @stations).has(machine.name) {
+    @stations.get(machine.name) is some(station)
+      and station.machine == machine
+      and station.steps_done == 0
+      and station.reading is none
+      and station.cooling_since == now
+  }
+
   if not @stations.has(machine.name) { @stations[machine.name] = Station.new(machine, now) }
 }
 

@@ -120,6 +120,7 @@ fn Closing.handle(edit self, report: Report) {
     kept.celsius >= reading.celsius or kept.taken_at > reading.taken_at
   }
 
+  // No report switches a machine on or off, and only its own word hands it over for cleaning.
   claim identical(@front.service.switched_on, (old @front).service.switched_on)
   claim every name, _ in @dispatch.cleaning.stations {
     (old @dispatch).cleaning.stations.has(name)
