@@ -7,7 +7,7 @@ import ./kitchen { Worker }
 import ./mail { Mailboxes }
 import ./night { Night }
 import ./record
-import ./samples { clock, rough_night_file, sample_kitchen }
+import ./samples { clock, night_file, rough_night_file, sample_kitchen }
 import ./simulation { Simulation }
 import ./station { Reading }
 
@@ -105,4 +105,22 @@ test "a machine that says it's off while it's still serving isn't cleaned" {
     .contains("20:45  toaster says that it's off, but wasn't told to be\n")
   _ = closing.round([:reading("toaster", Reading { celsius: 22, taken_at: 1m })], 1m)
   expect Floor.prompt never called
+}
+
+test "orders that came before closing are taken, even if the output is held up until after it" {
+  kitchen = sample_kitchen()
+  pace = Pace.start(1)
+  simulation = Simulation { kitchen, night: night.parse(night_file, kitchen), pace }
+  var closing = Closing.new(kitchen)
+  with Floor, Mail = Mailboxes.new() {
+    // Nobody reads the screen from 21:35 to 22:05.
+    tasks.cancel_when(
+      () => closing.run(pace, _ => {
+        if 50m <= pace.now() < 80m { _ = pace.sleep_until(80m) }
+      }),
+      () => simulation.run(),
+    )
+  }
+
+  expect record.write(closing).contains("Orders: 5 accepted, 5 served, 2 refused.")
 }
