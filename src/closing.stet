@@ -5,12 +5,12 @@ import tasks
 import ./cleaning { Cleaning, Job, Outcome }
 import ./dispatch { Dispatch, is_time_up }
 import ./floor { Floor, Report }
-import ./front { Front }
+import ./front { Front, is_core_order }
 import ./journal { Journal }
 import ./kitchen { Kitchen }
 import ./mail { Mail }
 import ./pace { Pace }
-import ./service { Service }
+import ./service { Service, has_core_machines }
 import ./station { Station }
 import ./tank { Tank }
 
@@ -61,6 +61,13 @@ pub fn Closing.round(edit self, reports: [Report], now: Duration) -> Text {
   claim before Service.accept(service, _) { service.now == max((old @front).service.now, now) }
   claim @front.service.now == max((old @front).service.now, now) and @dispatch.now == now
 
+  // Rule 1: the first round after closing hears the last orders before it gives up a core machine.
+  claim before Closing.handle(closing, _) {
+    if (old @front).service.now < (old @front).service.closes {
+      has_core_machines(closing.front.service)
+    }
+  }
+
   // Tickets go to machines that are on, and a machine that's told to switch off is never on again.
   claim before Floor.cook(ticket) {
     (old @front).service.switched_on.has(ticket.part.machine) and Floor.switch_off never called
@@ -101,8 +108,22 @@ pub fn Closing.round(edit self, reports: [Report], now: Duration) -> Text {
 }
 
 fn Closing.handle(edit self, report: Report) {
+  // Rule 1: core items that were ordered before closing are accepted, however late that's heard,
+  // as long as the machines for them are still taking orders.
+  claim if report is :order(names, placed_at)
+      and placed_at < @front.service.closes
+      and is_core_order(@front.service.menu, names)
+      and has_core_machines((old @front).service) {
+    @front.service.accepted == (old @front).service.accepted + 1
+  }
+
+  // Nothing that's ordered at or after closing is accepted.
+  claim if report is :order(_, placed_at) and placed_at >= @front.service.closes {
+    @front.service.accepted == (old @front).service.accepted
+  }
+
   // An order is passed on as it came.
-  claim if report is :order(names) { Front.take_order(_, names) called }
+  claim if report is :order(names, _) { Front.take_order(_, names) called }
 
   // Rule 2: a part only counts as cooked when its own ticket comes back.
   claim before Service.mark_cooked(service, number, position) {
@@ -128,7 +149,7 @@ fn Closing.handle(edit self, report: Report) {
   }
 
   match report {
-    :order(items) => @front.take_order(items, edit @journal)
+    :order(items, _) => @front.take_order(items, edit @journal)
     :cooked(ticket) => @front.mark_cooked(ticket.order, ticket.position, edit @journal)
     :switched_off(machine) => if @front.service.switched_on.has(machine) {
       @journal.add_incident(@dispatch.now, "{machine} says that it's off, but wasn't told to be")

@@ -1,7 +1,7 @@
 // Whole nights, with every task running and the inspector listening in.
 import random
 import ./floor { Floor }
-import ./generated { TypedAnswer, any_kitchen, any_night, any_typing }
+import ./generated { Stall, TypedAnswer, any_kitchen, any_night, any_stalls, any_typing }
 import ./inspector { Inspector }
 import ./kitchen { Worker }
 import ./mail { Mailboxes }
@@ -18,12 +18,19 @@ fn type_answers(answers: [TypedAnswer], pace: Pace) {
   }
 }
 
+fn wait_out(stalls: [Stall], pace: Pace) {
+  for stall in stalls {
+    if stall.from <= pace.now() < stall.until { _ = pace.sleep_until(stall.until) }
+  }
+}
+
 // Plays a night to its end, or until it's interrupted after `cut_at`.
 fn inspected_night(
   kitchen: Kitchen,
   night: Night,
   typed: [TypedAnswer] = [],
   cut_at: Duration = forever,
+  stalls: [Stall] = [],
 ) -> Closing {
   var closing = Closing.new(kitchen)
   pace = Pace.start(1)
@@ -31,7 +38,10 @@ fn inspected_night(
   with Floor, Mail = Mailboxes.new() {
     with Floor, Mail = Inspector.new(kitchen, pace) {
       tasks.cancel_when(
-        () => closing.run(pace, lines => Floor.read(lines)),
+        () => closing.run(pace, lines => {
+          Floor.read(lines)
+          wait_out(stalls, pace)
+        }),
         () => {
           _ = tasks.race(
             () => tasks.sleep(cut_at),
@@ -82,6 +92,13 @@ test "the record is true, and leaves nothing out, whenever the night is interrup
   _ = inspected_night(kitchen, night, any_typing(edit rng), cut_at: rng.below(3600) * 1s)
 }
 
+test "every rule holds, and no customer is lost, however the output is held up" (seed: u32) {
+  var rng = random.new(seed)
+  kitchen = any_kitchen(edit rng)
+  night = any_night(edit rng, kitchen)
+  _ = inspected_night(kitchen, night, any_typing(edit rng), stalls: any_stalls(edit rng))
+}
+
 test "given time and no trouble, only the last drying is left" (seed: u32) {
   var rng = random.new(seed)
   var kitchen = any_kitchen(edit rng)
@@ -101,7 +118,7 @@ test "every rule holds in whatever order the tasks run" {
 
 test "a machine that says it's off while it's still serving isn't cleaned" {
   var closing = Closing.new(sample_kitchen())
-  expect closing.round([:order(["burger"]), :switched_off("toaster")], 0m)
+  expect closing.round([:order(["burger"], 0m), :switched_off("toaster")], 0m)
     .contains("20:45  toaster says that it's off, but wasn't told to be\n")
   _ = closing.round([:reading("toaster", Reading { celsius: 22, taken_at: 1m })], 1m)
   expect Floor.prompt never called

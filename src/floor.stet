@@ -16,7 +16,7 @@ pub port Floor {
 }
 
 pub type Report =
-  | order(items: List<Text>)
+  | order(items: List<Text>, placed_at: Duration)
   | cooked(Ticket)
   | switched_off(machine: Name)
   | reading(machine: Name, Reading)

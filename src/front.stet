@@ -31,6 +31,11 @@ spec fn items_named(menu: [Item], names: [Text]) -> [Item] {
   names.filter_map(name => menu.first_where(item => item.name == name))
 }
 
+pub spec fn is_core_order(menu: [Item], names: [Text]) -> Bool {
+  wanted = items_named(menu, names)
+  wanted.size == names.size and every item in wanted { item.core }
+}
+
 pub fn Front.take_order(edit self, names: [Text], edit journal: Journal) {
   spec wanted = items_named((old @service).menu, names)
   spec latest = (old @service).accepted

@@ -88,6 +88,19 @@ pub fn any_night(edit rng: Rng, kitchen: Kitchen) -> Night {
   night
 }
 
+// A time when nobody reads the output, so that the scheduler waits as soon as it prints.
+pub data Stall { from: Duration, until: Duration }
+
+pub fn any_stalls(edit rng: Rng) -> List<Stall> {
+  var stalls = List<Stall>()
+  for _ in 0..1 + rng.below(3) {
+    from = rng.below(3600) * 1s
+    stalls.push(Stall { from, until: from + rng.below(1800) * 1s })
+  }
+
+  stalls
+}
+
 pub data TypedAnswer { pause: Duration, job: Int, outcome: Outcome }
 
 // Someone types `done` and `busy` at random, whatever kind of job has that number, if any does.

@@ -20,6 +20,8 @@ fn Progress.dry(edit self, steps: [Step], now: Duration) {
   }
 }
 
+data Placed { names: List<Text>, at: Duration }
+
 pub shared type Inspector {
   kitchen: Kitchen,
   pace: Pace,
@@ -32,7 +34,7 @@ pub shared type Inspector {
   readings: Map<Text, List<Reading>> = Map(),
   running: List<Job> = [],
   begun: List<Job> = [],
-  unanswered: Deque<List<Text>> = Deque(),     // Orders that nothing has been printed about yet.
+  unanswered: Deque<Placed> = Deque(),         // Orders that nothing has been printed about yet.
   unprinted: Deque<(Job, Reading)> = Deque(),  // Prompts, each with the reading that allowed it.
   retired: Set<Text> = Set(),
   accepted: Int = 0,
@@ -99,7 +101,7 @@ pub Inspector is Mail {
 
 fn Inspector.hear(edit self, report: Report) {
   match report {
-    :order(items) => @unanswered.push_back(items)
+    :order(names, at) => @unanswered.push_back(Placed { names, at })
     :cooked(ticket) => @uncooked.retain(other => other != ticket)
     :switched_off(machine) => {
       @heat_off_at[machine] = @pace.now()
@@ -202,10 +204,10 @@ fn Inspector.menu_items(self, names: [Text]) -> List<Item> {
 }
 
 fn Inspector.check_refused(edit self, news: Str) {
-  names = @unanswered.pop_front() else panic("nobody ordered that")
+  Placed { names, at } = @unanswered.pop_front() else panic("nobody ordered that")
   @refused += 1
   expect news.starts_with("order refused ({names.join(", ")}): ")
-  if @pace.now() >= @kitchen.hours.closing_time() { return }
+  if at >= @kitchen.hours.closing_time() { return }
   @turned_away.extend(names)
   expect @menu_items(names).any(item => {
     not item.core and item.needs.any(choices => choices.all(name => @retired.has(name)))
@@ -214,10 +216,10 @@ fn Inspector.check_refused(edit self, news: Str) {
 
 // Each need of each item has its own ticket.
 fn Inspector.check_accepted(edit self, news: Str) {
-  names = @unanswered.pop_front() else panic("nobody ordered that")
+  Placed { names, at } = @unanswered.pop_front() else panic("nobody ordered that")
   @accepted += 1
   expect news == "order {@accepted} accepted: {names.join(", ")}"
-  expect @pace.now() < @kitchen.hours.closing_time()
+  expect at < @kitchen.hours.closing_time()
   var parts = @tickets.filter(ticket => ticket.order == @accepted).map(ticket => copy ticket.part)
   for item in @menu_items(names) {
     for choices in item.needs {

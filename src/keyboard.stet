@@ -4,15 +4,16 @@ import tasks
 import ./floor { Report }
 import ./kitchen { Name }
 import ./mail { Mail }
+import ./pace { Pace }
 
 // An answer names its job and not its worker, so that typing it twice can't confirm the next job.
-fn parse(line: Str) -> Report? {
+fn parse(line: Str, now: Duration) -> Report? {
   (word, rest) = line.trim().cut(' ')
   operand = (try rest).trim()
   match word {
     "done" => :worker_answered(try operand.to_int(), :done)
     "busy" => :worker_answered(try operand.to_int(), :declined)
-    "order" => :order(try parse_items(operand))
+    "order" => :order(try parse_items(operand), now)
     else => none
   }
 }
@@ -24,12 +25,14 @@ fn parse_items(text: Str) -> List<Text>? {
 }
 
 // Passes on what's typed until the input ends. The night goes on after that, with nobody answering.
-pub fn listen() {
+pub fn listen(pace: Pace) {
   // Nothing that's typed can pass for a machine's word.
-  claim before Mail.send(report) { report is :order(_) | :worker_answered(_, :done | :declined) }
+  claim before Mail.send(report) {
+    report is :order(_, _) | :worker_answered(_, :done | :declined)
+  }
 
   io.each_stdin_line(line => {
-    if line.utf8() is some(text) and parse(text) is some(report) {
+    if line.utf8() is some(text) and parse(text, pace.now()) is some(report) {
       Mail.send(report)
     } else if not line.trim().is_empty() {
       Log.line("closeup: type done JOB, busy JOB or order ITEM, ITEM")
@@ -40,13 +43,13 @@ pub fn listen() {
 }
 
 test parse {
-  "done 7"                         => :worker_answered(7, :done)
-  " busy  12 "                     => :worker_answered(12, :declined)
-  "order fried chicken, cola,cola" => :order(["fried chicken", "cola", "cola"])
-  "done"                           => none
-  "done Ana"                       => none
-  "order "                         => none
-  "order cola,"                    => none
-  "order co\tla"                   => none
-  "stop 1"                         => none
+  "done 7", 5m                         => :worker_answered(7, :done)
+  " busy  12 ", 5m                     => :worker_answered(12, :declined)
+  "order fried chicken, cola,cola", 5m => :order(["fried chicken", "cola", "cola"], 5m)
+  "done", 5m                           => none
+  "done Ana", 5m                       => none
+  "order ", 5m                         => none
+  "order cola,", 5m                    => none
+  "order co\tla", 5m                   => none
+  "stop 1", 5m                         => none
 }

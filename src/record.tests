@@ -3,7 +3,7 @@ import ./samples { sample_kitchen }
 
 test "a night that's cut short says what's still on, and leaves every step" {
   var closing = Closing.new(sample_kitchen())
-  _ = closing.round([:order(["cola"])], 0s)
+  _ = closing.round([:order(["cola"], 0s)], 0s)
   _ = closing.round([:switched_off("shake machine")], 1m)
   text = write(closing)
   expect text.starts_with("CLOSING RECORD\nInterrupted at 20:46.\nOrders: 1 accepted, 0 served,")

@@ -48,6 +48,12 @@ spec fn is_makeable(item: Item, machines: Set<Text>) -> Bool {
   }
 }
 
+pub spec fn has_core_machines(service: Service) -> Bool {
+  every item in service.menu {
+    if item.core { is_makeable(item, service.in_service) }
+  }
+}
+
 fn can_make(item: Item, machines: Set<Text>) -> Bool {
   claim result == is_makeable(item, machines)
 

@@ -46,13 +46,14 @@ fn Simulation.outlast(self, who: Str, what: TroubleKind) -> Bool {
 fn Simulation.send_customers(self) {
   hours: Hours = @kitchen.hours
   for arrival in @night.orders.sorted_by(arrival => hours.elapsed_at(arrival.at)) {
-    if not @pace.sleep_until(hours.elapsed_at(arrival.at)) { return }
-    Mail.send(:order(arrival.items.map(name => "{name}")))
+    placed_at = hours.elapsed_at(arrival.at)
+    if not @pace.sleep_until(placed_at) { return }
+    Mail.send(:order(arrival.items.map(name => "{name}"), placed_at))
   }
 }
 
 fn Simulation.run_crew(self) {
-  if @is_crew_real { return keyboard.listen() }
+  if @is_crew_real { return keyboard.listen(@pace) }
   _ = tasks.map(@kitchen.crew, worker => @run_worker(worker.name))
 }
 

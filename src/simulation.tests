@@ -33,7 +33,7 @@ test "customers arrive in order of time, however they're listed" {
   late = Arrival { at: clock("20:47"), items: ["cola"] }
   early = Arrival { at: clock("20:46"), items: ["fries"] }
   on_the_floor(Night { orders: [late, early] }, () => {
-    expect reports_in(1m) == [:order(["fries"])] and reports_in(1m) == [:order(["cola"])]
+    expect reports_in(1m) == [:order(["fries"], 1m)] and reports_in(1m) == [:order(["cola"], 2m)]
   })
 }
 
