@@ -58,7 +58,7 @@ pub fn Closing.round(edit self, reports: [Report], now: Duration) -> Text {
   claim before Cleaning.add_machine(_, _, time) { time == now }
   claim before Station.note(_, _, time) { time == now }
   claim before Tank.refill_until(_, time) { time == now }
-  claim before Service.accept(service, _) { service.now == max((old @front).service.now, now) }
+  claim before Service.accept(service, _, _) { service.now == max((old @front).service.now, now) }
   claim @front.service.now == max((old @front).service.now, now) and @dispatch.now == now
 
   // Rule 1: the first round after closing hears the last orders before it gives up a core machine.
@@ -92,7 +92,7 @@ pub fn Closing.round(edit self, reports: [Report], now: Duration) -> Text {
     }
   }
 
-  @front.advance_to(now, edit @journal)
+  @front.advance_to(now)
   @dispatch.advance_to(now)
   for report in reports {
     invariant every name, _ in @dispatch.cleaning.stations {
@@ -123,7 +123,7 @@ fn Closing.handle(edit self, report: Report) {
   }
 
   // An order is passed on as it came.
-  claim if report is :order(names, _) { Front.take_order(_, names) called }
+  claim if report is :order(names, placed_at) { Front.take_order(_, names, placed_at) called }
 
   // Rule 2: a part only counts as cooked when its own ticket comes back.
   claim before Service.mark_cooked(service, number, position) {
@@ -149,7 +149,7 @@ fn Closing.handle(edit self, report: Report) {
   }
 
   match report {
-    :order(items, _) => @front.take_order(items, edit @journal)
+    :order(items, placed_at) => @front.take_order(items, placed_at, edit @journal)
     :cooked(ticket) => @front.mark_cooked(ticket.order, ticket.position, edit @journal)
     :switched_off(machine) => if @front.service.switched_on.has(machine) {
       @journal.add_incident(@dispatch.now, "{machine} says that it's off, but wasn't told to be")

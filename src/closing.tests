@@ -124,6 +124,24 @@ test "a machine that says it's off while it's still serving isn't cleaned" {
   expect Floor.prompt never called
 }
 
+test "a round that's late takes the last orders, and then closes" {
+  var closing = Closing.new(sample_kitchen())
+  _ = closing.round([], 74m)
+  last_moment = 75m - 1us
+  orders: List<Report> = [
+    :order(["cola"], last_moment),
+    :order(["cola", "shake"], last_moment),
+    :order(["cola"], 75m),
+  ]
+  expect closing.round(orders, 80m).lines()[..4] == [
+    "22:05  order 1 accepted: cola",
+    "22:05  order refused (cola, shake): no more shake tonight",
+    "22:05  order refused (cola): we're closed",
+    "22:05  the restaurant is closed",
+  ]
+  expect Floor.switch_off("soda dispenser") never called
+}
+
 test "orders that came before closing are taken, even if the output is held up until after it" {
   kitchen = sample_kitchen()
   pace = Pace.start(1)

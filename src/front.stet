@@ -3,7 +3,7 @@ import ./floor { Floor, Ticket }
 import ./journal { Journal }
 import ./kitchen { Item, Kitchen, Name }
 import ./plan { Stop }
-import ./service { Service, needs_of, pairs_off }
+import ./service { Service, has_core_machines, needs_of, pairs_off }
 
 pub type Front {
   pub readonly service: Service,
@@ -16,13 +16,7 @@ pub fn Front.new(kitchen: Kitchen) -> Front {
   Front { service: Service.new(kitchen), stops: plan.stops(kitchen) }
 }
 
-pub fn Front.advance_to(edit self, now: Duration, edit journal: Journal) {
-  @service.advance_to(now)
-  if not @service.is_open() and not @has_announced_closing {
-    @has_announced_closing = true
-    journal.add(now, "the restaurant is closed")
-  }
-}
+pub fn Front.advance_to(edit self, now: Duration) { @service.advance_to(now) }
 
 // The menu's item for each name that it has.
 spec fn items_named(menu: [Item], names: [Text]) -> [Item] {
@@ -36,14 +30,14 @@ pub spec fn is_core_order(menu: [Item], names: [Text]) -> Bool {
   wanted.size == names.size and every item in wanted { item.core }
 }
 
-pub fn Front.take_order(edit self, names: [Text], edit journal: Journal) {
+pub fn Front.take_order(edit self, names: [Text], placed_at: Duration, edit journal: Journal) {
   spec wanted = items_named((old @service).menu, names)
   spec latest = (old @service).accepted
 
   // Rule 1: nobody who asks for core items before closing is turned away.
-  claim if @service.now < @service.closes
-      and wanted.size == names.size
-      and every item in wanted { item.core } {
+  claim if placed_at < @service.closes
+      and is_core_order(@service.menu, names)
+      and has_core_machines(old @service) {
     @service.accepted == latest + 1
   }
 
@@ -80,9 +74,9 @@ pub fn Front.take_order(edit self, names: [Text], edit journal: Journal) {
     items.push(item)
   }
 
-  number = @service.accept(items) else {
+  number = @service.accept(items, placed_at) else {
     @refused += 1
-    return journal.add(now, "order refused ({names.join(", ")}): {@why_refused(items)}")
+    return journal.add(now, "order refused ({names.join(", ")}): {@why_refused(items, placed_at)}")
   }
 
   journal.add(now, "order {number} accepted: {names.join(", ")}")
@@ -93,9 +87,9 @@ pub fn Front.take_order(edit self, names: [Text], edit journal: Journal) {
   if parts.is_empty() { @mark_cooked(number, 0, edit journal) }
 }
 
-fn Front.why_refused(self, items: [Item]) -> Text {
-  if not @service.is_open() { return "we're closed" }
-  gone = items.filter(item => not @service.offers(item)).map(item => copy item.name)
+fn Front.why_refused(self, items: [Item], placed_at: Duration) -> Text {
+  if placed_at >= @service.closes { return "we're closed" }
+  gone = items.filter(item => not @service.has_machines_for(item)).map(item => copy item.name)
   "no more {Set.of(gone).keys().join(" or ")} tonight"
 }
 
@@ -105,6 +99,11 @@ pub fn Front.mark_cooked(edit self, order: Int, position: Int, edit journal: Jou
 
 // Retires the machines whose time has come, and switches off those that have finished their orders.
 pub fn Front.wind_down(edit self, edit journal: Journal) {
+  if not @service.is_open() and not @has_announced_closing {
+    @has_announced_closing = true
+    journal.add(@service.now, "the restaurant is closed")
+  }
+
   for stop in @stops {
     if stop.at > @service.now { continue }
     if @service.in_service.has(stop.machine) { retire(edit @service, stop.machine, edit journal) }
@@ -113,9 +112,9 @@ pub fn Front.wind_down(edit self, edit journal: Journal) {
 }
 
 fn retire(edit service: Service, machine: Name, edit journal: Journal) {
-  offered = service.menu.filter(item => service.offers(item))
+  offered = service.menu.filter(item => service.is_open() and service.has_machines_for(item))
   if not service.retire(machine) { return }
-  gone = offered.filter(item => not service.offers(item)).map(item => copy item.name)
+  gone = offered.filter(item => not service.has_machines_for(item)).map(item => copy item.name)
   loss = if gone.is_empty() { "" } else { " (off the menu: {gone.join(", ")})" }
   journal.add(service.now, "{machine} takes no more orders{loss}")
 }

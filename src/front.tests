@@ -7,13 +7,13 @@ fn Scene.new(kitchen: Kitchen = sample_kitchen()) -> Scene {
 }
 
 fn Scene.at(edit self, now: Duration) -> Text {
-  @front.advance_to(now, edit @journal)
+  @front.advance_to(now)
   @front.wind_down(edit @journal)
   @journal.take_lines()
 }
 
 fn Scene.order(edit self, names: List<Text>) -> Text {
-  @front.take_order(names, edit @journal)
+  @front.take_order(names, @front.service.now, edit @journal)
   @journal.take_lines()
 }
 

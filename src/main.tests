@@ -130,6 +130,16 @@ test "with --manual, a job waits for a typed answer" with scenarios {
   })
 }
 
+test "with --manual, an order that's typed after closing is refused" with scenarios {
+  with_samples(() => {
+    process = start_command("run kitchen.json --manual")
+    expect prints(process, "the restaurant is closed", 80s)
+    process.type_text("order cola\n")
+    expect prints(process, "order refused (cola): we're closed\n")
+    expect process.wait_for_exit(3m) == 0
+  })
+}
+
 test "with --manual, typing can't cut a cycle or drying short" with scenarios {
   with_samples(() => {
     process = start_command("run kitchen.json --manual")

@@ -87,15 +87,18 @@ pub fn Service.advance_to(edit self, now: Duration) {
 
 pub fn Service.is_open(self) -> Bool { @now < @closes }
 
-pub fn Service.offers(self, item: Item) -> Bool { @is_open() and can_make(item, @in_service) }
+pub fn Service.has_machines_for(self, item: Item) -> Bool { can_make(item, @in_service) }
 
-// Returns the new order's number, or none if it's refused.
-pub fn Service.accept(edit self, items: [Item]) -> Int? {
+// Returns the new order's number, or none if it's refused. It goes by when the order was placed,
+// since the scheduler may have been held up, and only be hearing of it after closing time.
+pub fn Service.accept(edit self, items: [Item], placed_at: Duration) -> Int? {
   claim (result is not none)
-    == (@now < @closes and every item in items { is_makeable(item, @in_service) })
+    == (placed_at < @closes and every item in items { is_makeable(item, @in_service) })
 
   // Nobody who asks for core items before closing is turned away.
-  claim if @now < @closes and every item in items { item.core and @menu.has(item) } {
+  claim if placed_at < @closes
+      and has_core_machines(old self)
+      and every item in items { item.core and @menu.has(item) } {
     result is not none
   }
 
@@ -110,7 +113,7 @@ pub fn Service.accept(edit self, items: [Item]) -> Int? {
       and every at in 0..order.parts.size { order.uncooked.has(at) }
   }
 
-  if not @is_open() or not items.all(item => can_make(item, @in_service)) { return none }
+  if placed_at >= @closes or not items.all(item => can_make(item, @in_service)) { return none }
   parts = share_out(items, @in_service, edit @busy_until, @now)
   @accepted += 1
   @open_orders[@accepted] = Order { uncooked: List.filled_by(parts.size, at => at), parts }

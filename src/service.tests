@@ -2,7 +2,7 @@ import ./samples { sample_kitchen }
 
 fn Service.order(edit self, names: [Str]) -> Int? {
   kitchen = sample_kitchen()
-  @accept(names.map(name => copy (kitchen.item(name) else panic("not on the menu"))))
+  @accept(names.map(name => copy (kitchen.item(name) else panic("not on the menu"))), @now)
 }
 
 fn Service.machines_of(self, number: Int) -> List<Text> {
