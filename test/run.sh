@@ -45,3 +45,19 @@ wait $running || code=$?
 [ $code = 143 ]
 expect_text record 'Interrupted at'
 expect_text out 'STILL ON'
+
+# The program is paused, as by Ctrl-Z, from before its last two orders until after closing time.
+sed 's/20:45/21:59:30/' kitchen.json > late.json
+echo '{"orders": [{"at": "21:59:50", "items": ["cola"]}, {"at": "21:59:55", "items": ["fries"]}]}' \
+  > last.json
+: > out
+"$PROGRAM" run late.json --night last.json --speed 10 > out &
+running=$!
+wait_for 'shake machine is off'
+kill -STOP $running
+sleep 3.5
+kill -CONT $running
+wait_for 'the restaurant is closed'
+kill -TERM $running
+wait $running || [ $? = 143 ]
+expect_text out 'order 2 accepted: fries'
