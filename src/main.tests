@@ -1,6 +1,7 @@
 // These tests run the real main on a simulated computer.
 import server/scenarios {
-  CommandResult, HostProcess, becomes_true, read_file, run_command, start_command, write_file,
+  CommandResult, HostProcess, becomes_true, main_host, read_file, run_command, start_command,
+  write_file,
 }
 import ./samples { kitchen_file, night_file, rough_night_file }
 
@@ -112,6 +113,21 @@ test "a rough night delays the cleaning, and doesn't hurry anyone" with scenario
 
 fn prints(process: HostProcess, text: Str, limit: Duration = 1s) -> Bool {
   becomes_true(limit, () => process.stdout().contains(text))
+}
+
+// At the default speed, the sample night takes two minutes.
+type PauseMs = Int where 0 <= it <= 90_000
+
+test "the same orders are served, whenever the program is paused" (from: PauseMs, length: PauseMs)
+    with scenarios {
+  with_samples(() => {
+    process = start_command("run kitchen.json --night night.json")
+    expect prints(process, "shake machine is off")
+    _ = tasks.sleep(from * 1ms)
+    main_host().pause(length * 1ms)
+    expect process.wait_for_exit(5m) == 0
+    expect process.stdout().contains("Orders: 5 accepted, 5 served, 2 refused.")
+  })
 }
 
 test "with --manual, a job waits for a typed answer" with scenarios {
