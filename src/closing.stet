@@ -176,9 +176,10 @@ pub fn Closing.run<E>(edit self, pace: Pace, show: fn(Str) fails E) {
     every Floor.switch_off(machine) returned _ { machine != ticket.part.machine }
   }
 
-  // A round is given all of the new reports, and a time that was read after the last wait.
+  // A round is given a time that was read after the last wait, and all of the reports up to then.
   claim before Closing.round(_, reports, now) {
-    last Mail.take_reports returned taken
+    last Mail.take_reports(until) returned taken
+      and until == now
       and taken == reports
       and last Pace.now returned time
       and time == now
@@ -187,7 +188,6 @@ pub fn Closing.run<E>(edit self, pace: Pace, show: fn(Str) fails E) {
 
   claim before Closing.round(_, _, _) {
     after mail.wait_for_reports(_) returned _ { Pace.now called }
-      and after Mail.take_reports returned _ { Pace.now called }
   }
 
   while not tasks.is_canceled() {
@@ -195,9 +195,8 @@ pub fn Closing.run<E>(edit self, pace: Pace, show: fn(Str) fails E) {
       not @front.service.switched_on.has(machine)
     }
 
-    // The clock is read second, so that no report seems to come from the future.
-    reports = Mail.take_reports()
-    lines = @round(reports, pace.now())
+    now = pace.now()
+    lines = @round(Mail.take_reports(now), now)
     if not lines.is_empty() { show(lines) }
     if @is_over() { return }
     mail.wait_for_reports(pace.real(tick))

@@ -89,10 +89,10 @@ pub Inspector is Floor {
 
 // Each round begins by taking the reports, so that's when the inspector hears them too.
 pub Inspector is Mail {
-  forward next_command, next_prompt, send, has_reports
+  forward next_command, next_prompt, send, send_at, deliver_due, has_reports
 
-  fn take_reports(edit self) -> List<Report> {
-    reports = Mail.take_reports()
+  fn take_reports(edit self, now: Duration) -> List<Report> {
+    reports = Mail.take_reports(now)
     for report in reports { @hear(report) }
     @let_time_pass()
     reports

@@ -11,8 +11,10 @@ pub port Mail {
   next_command(machine: Str) -> Command?
   next_prompt(worker: Str) -> Job?
   send(report: Report)
+  send_at(time: Duration, report: Report)  // Call this in order of time.
+  deliver_due(now: Duration)
   has_reports() -> Bool
-  take_reports() -> List<Report>
+  take_reports(now: Duration) -> List<Report>  // These include all that are due by now.
 }
 
 const for_machine = tasks.Notify.new()
@@ -23,6 +25,7 @@ pub shared type Mailboxes {
   commands: Map<Text, Deque<Command>> = Map(),
   prompts: Map<Text, Deque<Job>> = Map(),
   reports: List<Report> = [],
+  not_yet_due: Deque<(Duration, Report)> = Deque(),
 }
 
 pub fn Mailboxes.new() -> Mailboxes { Mailboxes {} }
@@ -56,9 +59,21 @@ pub Mailboxes is Mail {
     for_scheduler.wake_all()
   }
 
+  fn send_at(edit self, time: Duration, report: Report) { @not_yet_due.push_back((time, report)) }
+
+  fn deliver_due(edit self, now: Duration) {
+    while @not_yet_due.first() is some((time, report)) and time <= now {
+      @send(report)
+      _ = @not_yet_due.pop_front()
+    }
+  }
+
   fn has_reports(self) -> Bool { not @reports.is_empty() }
 
-  fn take_reports(edit self) -> List<Report> { replace(edit @reports, []) }
+  fn take_reports(edit self, now: Duration) -> List<Report> {
+    @deliver_due(now)
+    replace(edit @reports, [])
+  }
 }
 
 // Each of these waits ends early, with nothing, if the task is canceled.

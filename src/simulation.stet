@@ -2,11 +2,10 @@
 // customers. They all run until they're canceled.
 import tasks
 import ./cleaning { Job }
-import ./hours { Hours }
 import ./keyboard
 import ./kitchen { Kitchen, Machine, Name }
 import ./mail { Mail }
-import ./night { Night, TroubleKind }
+import ./night { Arrival, Night, TroubleKind }
 import ./pace { Pace }
 import ./station { Reading }
 
@@ -22,8 +21,17 @@ pub type Simulation {
 }
 
 pub fn Simulation.run(self) {
+  // The orders are posted in advance, so that a round gets all that came before it, even if the
+  // program was paused and the scheduler wakes first.
+  hours = @kitchen.hours
+  arrivals = @night.orders.sorted_by(arrival => hours.elapsed_at(arrival.at))
+  for arrival in arrivals {
+    placed_at = hours.elapsed_at(arrival.at)
+    Mail.send_at(placed_at, :order(arrival.items.map(name => "{name}"), placed_at))
+  }
+
   _ = tasks.all(
-    () => @send_customers(),
+    () => @send_customers(arrivals),
     () => @run_machines(),
     () => @run_crew(),
     () => tasks.sleep(forever),  // An empty kitchen still has to wait for closing time.
@@ -43,12 +51,10 @@ fn Simulation.outlast(self, who: Str, what: TroubleKind) -> Bool {
   true
 }
 
-fn Simulation.send_customers(self) {
-  hours: Hours = @kitchen.hours
-  for arrival in @night.orders.sorted_by(arrival => hours.elapsed_at(arrival.at)) {
-    placed_at = hours.elapsed_at(arrival.at)
-    if not @pace.sleep_until(placed_at) { return }
-    Mail.send(:order(arrival.items.map(name => "{name}"), placed_at))
+fn Simulation.send_customers(self, arrivals: [Arrival]) {
+  for arrival in arrivals {
+    if not @pace.sleep_until(@kitchen.hours.elapsed_at(arrival.at)) { return }
+    Mail.deliver_due(@pace.now())
   }
 }
 

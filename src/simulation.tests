@@ -17,7 +17,7 @@ fn on_the_floor(night: Night, scene: fn()) {
 // Returns what's reported in this time and one second more.
 fn reports_in(time: Duration) -> List<Report> {
   _ = tasks.sleep(time + 1s)
-  Mail.take_reports()
+  Mail.take_reports(0s)  // An order has to be delivered without being asked for.
 }
 
 fn readings_in(time: Duration) -> List<Int> {
