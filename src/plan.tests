@@ -1,9 +1,17 @@
-import ./kitchen { Worker }
+import ./kitchen { Step, Worker }
 import ./samples { clock, sample_kitchen }
 
 test "cooling is counted before a worker's step, and again after a hot cycle" {
   // 175°C to 45°C takes 17 minutes and 95°C to 45°C takes 7, at 8°C a minute.
   expect minutes_to_clean(sample_kitchen().machines[0]) == 17 + 4 + 10 + 7 + 6 + 10
+}
+
+test "a warm rinse doesn't cool a machine that's hotter" {
+  var grill = copy sample_kitchen().machines[2]
+  grill.steps.insert(0, Step { kind: :cycle, name: "rinse", minutes: 2, heats_to_c: 60 })
+
+  // 220°C to 50°C takes 22 minutes at 8°C a minute, and the rinse is the first two of them.
+  expect minutes_to_clean(grill) == 22 + 8 + 5
 }
 
 test "of two machines that can stand in for each other, the slower to clean goes early" {
