@@ -3,7 +3,7 @@ import random
 import ./floor { Floor }
 import ./generated { Stall, TypedAnswer, any_kitchen, any_night, any_stalls, any_typing }
 import ./inspector { Inspector }
-import ./kitchen { Worker }
+import ./kitchen { HotWater, Step, Worker }
 import ./mail { Mailboxes }
 import ./night { Night }
 import ./record
@@ -108,6 +108,23 @@ test "given time and no trouble, only the last drying is left" (seed: u32) {
   for _, station in inspected_night(kitchen, night).dispatch.cleaning.stations {
     expect station.steps_left().all(step => step.kind is :dry)
   }
+}
+
+test "a spare machine that never waits its turn is clean at about closing time" (seed: u32) {
+  var rng = random.new(seed)
+  var machine = any_kitchen(edit rng).machines[0]
+  machine.steps.push(Step { kind: :hand, name: "look it over", minutes: 1 })
+  kitchen = Kitchen {
+    ..sample_kitchen(),
+    hot_water: HotWater { liters: 1000, refill_per_minute: 1 },
+    machines: [machine],
+    menu: [],
+  }
+
+  // The plan rounds each wait for cooling up to a minute, and readings are 20 seconds apart.
+  steps = machine.steps.size
+  clean_at = inspected_night(kitchen, Night {}).dispatch.cleaned_at[machine.name]
+  expect steps * -1m <= clean_at - kitchen.hours.closing_time() <= steps * 30s
 }
 
 test "every rule holds in whatever order the tasks run" {
