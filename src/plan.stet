@@ -13,7 +13,8 @@ fn minutes_to_clean(machine: Machine) -> Int {
     cooling = max(celsius - machine.safe_c, 0).ceil_div(machine.cools_per_minute)
     minutes = step.minutes + if step.kind is :hand { cooling } else { 0 }
     total += minutes
-    celsius = step.heats_to_c else (celsius - minutes * machine.cools_per_minute)
+    celsius -= minutes * machine.cools_per_minute
+    if step.heats_to_c is some(heated) { celsius = max(celsius, heated) }
   }
 
   total
