@@ -220,6 +220,15 @@ test "the record is saved even if nobody is reading the output" with scenarios {
   })
 }
 
+test "losing the output doesn't hide that the record wasn't saved" with scenarios {
+  with_samples(() => {
+    process = start_command("run kitchen.json --record nowhere/record.txt")
+    process.close_output()
+    expect process.wait_for_exit(1m) == 3
+    expect process.stderr().contains("the record wasn't saved: ")
+  })
+}
+
 test "a speed outside the range is refused" with scenarios {
   with_samples(() => {
     for speed in [0, 3601] {
