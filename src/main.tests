@@ -229,6 +229,22 @@ test "losing the output doesn't hide that the record wasn't saved" with scenario
   })
 }
 
+test "all that was lost is reported, once, and nothing else" with scenarios {
+  folder = each(".", "nowhere")
+  is_read = each(true, false)
+  last_line_read = each("shake machine is off", "small fryer, wash the baskets")
+  with_samples(() => {
+    process = start_command("run kitchen.json --record {folder}/record.txt")
+    expect prints(process, last_line_read, 3m)
+    if not is_read { process.close_output() }
+    exit_code = process.wait_for_exit(3m)
+    is_saved = read_file("record.txt") is not none
+    expect is_saved == (folder == ".") and exit_code == if is_read and is_saved { 0 } else { 3 }
+    expect process.stderr().count("the output is incomplete: ") == if is_read { 0 } else { 1 }
+    expect process.stderr().count("the record wasn't saved: ") == if is_saved { 0 } else { 1 }
+  })
+}
+
 test "a speed outside the range is refused" with scenarios {
   with_samples(() => {
     for speed in [0, 3601] {
