@@ -90,30 +90,30 @@ fn run(kitchen_file: cli.File, options: Run) {
     if options.night is some(night_file) { check_not_overwritten(night_file, output) }
   }
 
-  var closing = Closing.new(restaurant), lost: Failure? = none
+  var closing = Closing.new(restaurant), losses = List<Text>()
   pace = Pace.start(options.speed)
   simulation = Simulation { kitchen: restaurant, night: script, pace, is_crew_real: options.manual }
   with Floor, Mail = Mailboxes.new() {
     // Nobody can be prompted without the output, so losing it ends the night, as a signal does.
-    tasks.cancel_when(() => closing.run(pace, print), () => simulation.run()) catch e {
-      if not tasks.is_canceled() { lost = e }
+    tasks.cancel_when(
+      () => closing.run(pace, print),
+      () => simulation.run(),
+    ) catch :lost_output(loss) {
+      if not tasks.is_canceled() { losses.push(loss) }
     }
   }
 
-  as_cleanup(() => hand_over(record.write(closing), options.record))
-  if lost is some(failure) { fail failure }
+  as_cleanup(() => hand_over(record.write(closing), options.record, edit losses))
+  if not losses.is_empty() { fail Failure.lost_output(losses.join("; ")) }
 }
 
 // Tries both the file and the screen, so that the record survives the loss of either.
-fn hand_over(text: Str, file: cli.File?) {
+fn hand_over(text: Str, file: cli.File?, edit losses: List<Text>) {
   if file is some(output) {
-    io.save(output.path(), text) catch e {
-      print("\n{text}")
-      fail Failure.lost_output("the record wasn't saved: {e}")
-    }
+    io.save(output.path(), text) catch e { losses.push("the record wasn't saved: {e}") }
   }
 
-  print("\n{text}")
+  print("\n{text}") catch :lost_output(loss) { losses.push_unique(loss) }
 }
 
 fn report(failure: Failure) -> u8 {
