@@ -83,6 +83,10 @@ pub fn Closing.round(edit self, reports: [Report], now: Duration) -> Text {
     (old @dispatch).cleaning.stations.has(name) or reports.has(:switched_off(name))
   }
 
+  // Rules 4 and 5: each job that the floor is given counts as under way.
+  claim every Floor.prompt(job) returned _ { @dispatch.cleaning.jobs.has(job) }
+  claim every Floor.run_cycle(job) returned _ { @dispatch.cleaning.jobs.has(job) }
+
   // Rules 4 to 6: a job keeps what it has until it's answered for, or its time is up.
   claim before Cleaning.end(cleaning, number, outcome, time) {
     time == now and every job in cleaning.jobs {

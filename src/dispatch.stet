@@ -92,6 +92,8 @@ pub spec fn is_time_up(job: Job, outcome: Outcome, kitchen: Kitchen, now: Durati
 
 // Ends the jobs whose time is up, and starts all that can start.
 pub fn Dispatch.act(edit self, edit journal: Journal) {
+  claim every Floor.prompt(job) returned _ { @cleaning.jobs.has(job) }
+  claim every Floor.run_cycle(job) returned _ { @cleaning.jobs.has(job) }
   claim before Cleaning.end(cleaning, number, outcome, time) {
     time == old @now and every job in cleaning.jobs {
       if job.number == number { is_time_up(job, outcome, old @kitchen, time) }
@@ -152,6 +154,20 @@ pub fn Dispatch.has_given_up_on(self, machine: Str) -> Bool {
 }
 
 fn Dispatch.try_next_step(edit self, machine: Str, edit journal: Journal) {
+  claim every Floor.prompt(job) returned _ { @cleaning.jobs.has(job) }
+  claim every Floor.run_cycle(job) returned _ { @cleaning.jobs.has(job) }
+  claim every job in (old @cleaning).jobs { @cleaning.jobs.has(job) }
+
+  // A job that starts is sent to its worker or its machine, just once.
+  claim Floor.prompt.calls.size <= 1 and Floor.run_cycle.calls.size <= 1
+  claim after Cleaning.start returned some(job) {
+    match job.step.kind {
+      :hand => Floor.prompt(job) called
+      :cycle => Floor.run_cycle(job) called
+      :dry => true
+    }
+  }
+
   station = @cleaning.stations[machine]
   step = copy station.steps_left()[0]
   if not @has_time_for(step, @now) { return }

@@ -7,6 +7,7 @@ import system
 import tasks
 import ./cleaning { Cleaning }
 import ./closing { Closing }
+import ./dispatch { Dispatch }
 import ./floor { Floor }
 import ./front { Front }
 import ./kitchen { InvalidFile, Kitchen }
@@ -23,15 +24,18 @@ import ./station { Station }
 claim before Floor.switch_off(machine) { last Service.shut_down(_, machine) returned true }
 
 claim before Floor.prompt(job) {
-  last Cleaning.start returned some(allowed) and allowed == job
+  job.step.kind is :hand and last Cleaning.start returned some(allowed) and allowed == job
 }
 
 claim before Floor.run_cycle(job) {
-  last Cleaning.start returned some(allowed) and allowed == job
+  job.step.kind is :cycle and last Cleaning.start returned some(allowed) and allowed == job
 }
 
 // Only one scheduler gives commands, and only in its rounds, so their claims cover the whole night.
 claim never uses Floor except [Closing.round]
+claim never uses Cleaning.start except [Dispatch.try_next_step]
+claim never uses Floor.prompt except [Dispatch.try_next_step]
+claim never uses Floor.run_cycle except [Dispatch.try_next_step]
 claim never uses Closing.round except [Closing.run]
 claim before Closing.run(_, _, _) { Closing.run never called }
 
