@@ -173,6 +173,24 @@ pub fn Closing.is_over(self) -> Bool {
     and not @dispatch.has_work_tonight()
 }
 
+// Runs a round at the present time. None of its ports can wait, so no reading goes stale between
+// the look at the clock and the command that it allows.
+fn Closing.catch_up(edit self, pace: Pace) -> Text uses Clock.monotonic, Mail, Floor {
+  // The round is given the clock's time, and all of the reports up to then.
+  claim before Closing.round(_, reports, now) {
+    last Mail.take_reports(until) returned taken
+      and until == now
+      and taken == reports
+      and last Pace.now returned time
+      and time == now
+  }
+
+  claim Mail.take_reports.calls.size == 1 and Closing.round.calls.size == 1
+
+  now = pace.now()
+  @round(Mail.take_reports(now), now)
+}
+
 // Runs rounds until the night is over or the task is canceled.
 pub fn Closing.run<E>(edit self, pace: Pace, show: fn(Str) fails E) {
   // A ticket never goes to a machine that has been told to switch off.
@@ -180,27 +198,12 @@ pub fn Closing.run<E>(edit self, pace: Pace, show: fn(Str) fails E) {
     every Floor.switch_off(machine) returned _ { machine != ticket.part.machine }
   }
 
-  // A round is given a time that was read after the last wait, and all of the reports up to then.
-  claim before Closing.round(_, reports, now) {
-    last Mail.take_reports(until) returned taken
-      and until == now
-      and taken == reports
-      and last Pace.now returned time
-      and time == now
-      and Mail.take_reports.calls.size == Closing.round.calls.size + 1
-  }
-
-  claim before Closing.round(_, _, _) {
-    after mail.wait_for_reports(_) returned _ { Pace.now called }
-  }
-
   while not tasks.is_canceled() {
     invariant every Floor.switch_off(machine) returned _ {
       not @front.service.switched_on.has(machine)
     }
 
-    now = pace.now()
-    lines = @round(Mail.take_reports(now), now)
+    lines = @catch_up(pace)
     if not lines.is_empty() { show(lines) }
     if @is_over() { return }
     mail.wait_for_reports(pace.real(tick))

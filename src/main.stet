@@ -36,7 +36,9 @@ claim never uses Floor except [Closing.round]
 claim never uses Cleaning.start except [Dispatch.try_next_step]
 claim never uses Floor.prompt except [Dispatch.try_next_step]
 claim never uses Floor.run_cycle except [Dispatch.try_next_step]
-claim never uses Closing.round except [Closing.run]
+claim never uses Closing.round except [Closing.catch_up]
+claim never uses Mail.take_reports except [Closing.catch_up]
+claim never uses Closing.catch_up except [Closing.run]
 claim before Closing.run(_, _, _) { Closing.run never called }
 
 // Orders and readings only get in as reports.
