@@ -17,6 +17,9 @@ pub fn Tank.refill_until(edit self, now: Duration) {
   claim @liters >= old @liters
   claim @minutes == max(old @minutes, now / 1m)
 
+  // The minutes when the tank was full can't be saved up for later.
+  claim @liters - old @liters <= (@minutes - old @minutes) * @heater.refill_per_minute
+
   minutes = now / 1m
   if minutes <= @minutes { return }
   @liters = min(@liters + (minutes - @minutes) * @heater.refill_per_minute, @heater.liters)
