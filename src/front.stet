@@ -98,6 +98,7 @@ pub fn Front.mark_cooked(edit self, order: Int, position: Int, edit journal: Jou
 }
 
 // Retires the machines whose time has come, and switches off those that have finished their orders.
+// Call it after a round's orders, which may have been placed before that time.
 pub fn Front.wind_down(edit self, edit journal: Journal) {
   if not @service.is_open() and not @has_announced_closing {
     @has_announced_closing = true

@@ -27,6 +27,7 @@ fn parse_items(text: Str) -> List<Text>? {
 // Passes on what's typed until the input ends. The night goes on after that, with nobody answering.
 pub fn listen(pace: Pace) {
   // Nothing that's typed can pass for a machine's word.
+  claim never uses Mail except [Mail.send]
   claim before Mail.send(report) {
     report is :order(_, _) | :worker_answered(_, :done | :declined)
   }

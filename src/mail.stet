@@ -1,5 +1,5 @@
 // Carries commands from the scheduler's task to those of the machines and workers, and their
-// reports back. Everything arrives in the order that it was sent.
+// reports back. Everything arrives in the order that it was sent, unless it's for a later time.
 import tasks
 import ./cleaning { Job }
 import ./floor { Floor, Report, Ticket }

@@ -42,6 +42,7 @@ claim never uses Closing.catch_up except [Closing.run]
 claim before Closing.run(_, _, _) { Closing.run never called }
 
 // Orders and readings only get in as reports.
+claim never uses Front.take_order except [Closing.handle]
 claim never uses Service.accept except [Front.take_order]
 claim never uses Service.mark_cooked except [Closing.handle]
 claim never uses Station.note except [Closing.handle]
