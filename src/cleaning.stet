@@ -128,6 +128,11 @@ pub fn Cleaning.start(edit self, machine: Str, worker: Name?, now: Duration) -> 
     @stations.get(job.machine) is some(station) and has_cooled(station, now)
   }
 
+  // Rule 7: nobody is sent to a machine that reads above 60°C, whatever its kitchen file says.
+  claim if result is some(job) and job.worker is not none {
+    @stations.get(job.machine)?.reading is some(reading) and reading.celsius <= 60
+  }
+
   // Nobody is sent into a running cycle, and no cycle starts while somebody is there.
   claim if result is some(job) {
     every other in old @jobs { other.machine != job.machine }

@@ -79,6 +79,7 @@ pub Inspector is Floor {
     latest = @readings[job.machine].max_by(reading => reading.taken_at) else panic("no reading")
     expect latest.taken_at > @heat_off_at[job.machine] and now - latest.taken_at <= 60s
     expect @kitchen.machine(job.machine) is some(machine) and latest.celsius <= machine.safe_c
+    expect latest.celsius <= 60
     expect @kitchen.crew.first_where(worker => job.worker == worker.name) is some(worker)
       and worker.free_from(@kitchen.hours) <= now
       and now + job.step.minutes * 1m <= worker.leaves_at(@kitchen.hours)

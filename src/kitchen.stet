@@ -15,6 +15,9 @@ pub type Celsius = Int where -273 <= it <= 10_000
 pub type Liters = Int where 0 <= it <= 1_000_000
 pub type Rate = Int where 1 <= it <= 1_000_000
 
+// Rule 7: no file can call a machine safe to touch above 60°C.
+pub type SafeCelsius = Int where -273 <= it <= 60
+
 pub data Kitchen {
   hours: Hours,
   sinks: Size,
@@ -32,7 +35,7 @@ pub data Worker { name: Name, from: TimeOfDay? = none, until: TimeOfDay? = none 
 pub data Machine {
   name: Name,
   working_c: Celsius,
-  safe_c: Celsius,
+  safe_c: SafeCelsius,
   cools_per_minute: Rate = 5,
   steps: List<Step>,
   morning: List<Label> = [],  // These are always left for the morning crew.
@@ -80,7 +83,11 @@ pub fn Kitchen.item(self, name: Str) -> read Item? { @menu.first_where(item => i
 
 // Reads a kitchen file, and refuses one that contradicts itself.
 pub fn parse(source: [u8]) -> Kitchen {
-  kitchen = json.decode_strict<Kitchen>(source) catch e { fail InvalidFile { message: "{e}" } }
+  kitchen = json.decode_strict<Kitchen>(source) catch e {
+    message = if machine_at_fault(source, e) is some(name) { "{name}: {e}" } else { "{e}" }
+    fail InvalidFile { message }
+  }
+
   hours = kitchen.hours
   check(hours.includes(hours.closes), "closing time is outside the night, {hours.span()}")
   check_unique("workers", kitchen.crew.map(worker => copy worker.name))
@@ -96,6 +103,13 @@ pub fn parse(source: [u8]) -> Kitchen {
 
   for item in kitchen.menu { check_item(kitchen, item) }
   kitchen
+}
+
+// Returns the machine whose `safe_c` was refused, which the error only gives by its position.
+fn machine_at_fault(source: [u8], error: json.Error) -> Name? {
+  digits = try (try error.path.strip_prefix("machines[")).strip_suffix("].safe_c")
+  file = json.parse(source) catch _ { return none }
+  Name.of(try file.at("machines").item(try digits.to_int()).at("name").as_text())
 }
 
 pub fn check(is_fine: Bool, take message: Text) {

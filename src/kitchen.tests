@@ -34,6 +34,21 @@ test "a safety field can't be left out or misspelled" {
   expect complaint("uses_sink", "use_sink").contains("use_sink")
 }
 
+test "a safe_c above 60 is refused by its machine's name, however far above it is" {
+  celsius = each("61", "450", "45000", "60.5", "1e30", "99999999999999999999")
+  expect complaint(`"safe_c": 50`, `"safe_c": 60`) == "nothing"
+  expect complaint(`"safe_c": 50`, `"safe_c": ` + celsius)
+    .starts_with(`big grill: "machines[2].safe_c": `)
+}
+
+test "a machine is named even if its safe_c comes first, unless that name is bad too" {
+  start = `"name": "toaster", "working_c": 120, "safe_c": 45`
+  refusal = `"machines[4].safe_c": must be -273 to 60`
+  expect complaint(start, `"safe_c": 61, "working_c": 120, "name": "toaster"`)
+    == "toaster: {refusal}"
+  expect complaint(start, `"safe_c": 61, "working_c": 120, "name": "a\nb"`) == refusal
+}
+
 test "a name can't forge a line of output" {
   name = each(`A\nna`, `A\u001bna`, "A,na", " Ana", "")
   expect complaint("Ana", name).contains("must be one line")

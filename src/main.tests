@@ -37,6 +37,16 @@ test "a file that's missing or wrong is refused" with scenarios {
   })
 }
 
+test "both commands refuse a safe_c above 60" with scenarios {
+  command = each("plan x", "run x --speed 3600")
+  celsius = each(61, 450)
+  stderr = "closeup: x: big fryer: \"machines[0].safe_c\": must be -273 to 60\n"
+  with_samples(() => {
+    write_file("x", kitchen_file.replace(`"safe_c": 45`, "\"safe_c\": {celsius}"))
+    expect run_command(command) == CommandResult { exit_code: 2, stderr }
+  })
+}
+
 // Checks that the text has each of these pieces, in this order.
 fn expect_in_order(text: Str, pieces: [Str]) {
   var rest = text
