@@ -66,14 +66,19 @@ spec fn are_apart(a: Job, b: Job) -> Bool {
   a.number != b.number and a.machine != b.machine and (a.worker is none or a.worker != b.worker)
 }
 
-// Rule 3, in the brief's words.
-pub spec fn has_cooled(station: Station, now: Duration) -> Bool {
+// A fresh reading shows that the machine is at this temperature or below it.
+spec fn has_cooled_to(station: Station, celsius: Int, now: Duration) -> Bool {
   station.reading is some(reading)
-    and reading.celsius <= station.machine.safe_c
+    and reading.celsius <= celsius
     and reading.taken_at <= now
     and now - reading.taken_at <= 60s
     and station.cooling_since is some(heat_off)
     and heat_off < reading.taken_at
+}
+
+spec fn is_hot(machine: Machine) -> Bool {
+  machine.working_c > 100
+    or any step in machine.steps { step.heats_to_c is some(celsius) and celsius > 100 }
 }
 
 pub fn Cleaning.new(kitchen: Kitchen) -> Cleaning {
@@ -111,9 +116,9 @@ pub fn Cleaning.is_busy(self, worker: Str) -> Bool { @jobs.any(job => job.worker
 pub fn Cleaning.obstacle(self, station: Station, step: Step, now: Duration) -> Obstacle? {
   if @jobs.any(job => job.machine == station.machine.name) { return :busy }
   if station.cooling_since is none { return :not_off }
-  if step.kind is :hand {
+  if station.machine.celsius_limit(step) is some(limit) {
     reading = station.fresh_reading(now) else return :no_reading
-    if reading.celsius > station.machine.safe_c { return :too_hot }
+    if reading.celsius > limit { return :too_hot }
   }
 
   if step.uses_sink and @jobs.count(job => job.step.uses_sink) >= @sinks { return :no_sink }
@@ -125,12 +130,19 @@ pub fn Cleaning.obstacle(self, station: Station, step: Step, now: Duration) -> O
 pub fn Cleaning.start(edit self, machine: Str, worker: Name?, now: Duration) -> Job? {
   // Rule 3: nobody is sent to a machine until a fresh reading shows that it has cooled enough.
   claim if result is some(job) and job.worker is not none {
-    @stations.get(job.machine) is some(station) and has_cooled(station, now)
+    @stations.get(job.machine) is some(station)
+      and has_cooled_to(station, station.machine.safe_c, now)
   }
 
   // Rule 7: nobody is sent to a machine that reads above 60°C, whatever its kitchen file says.
   claim if result is some(job) and job.worker is not none {
     @stations.get(job.machine)?.reading is some(reading) and reading.celsius <= 60
+  }
+
+  // Rule 8: no cycle puts water into a hot machine without a fresh reading of 100°C or less.
+  claim if result is some(job) and job.step.kind is :cycle and job.step.liters > 0 {
+    (old @stations).get(job.machine) is some(station)
+      and (not is_hot(station.machine) or has_cooled_to(station, 100, now))
   }
 
   // Nobody is sent into a running cycle, and no cycle starts while somebody is there.

@@ -1,3 +1,4 @@
+import ./kitchen { Celsius, Liters }
 import ./samples { sample_kitchen }
 
 // Returns the sample kitchen with every machine off, and with a reading of 30°C at 1m.
@@ -31,6 +32,36 @@ test "a worker waits for a reading that's fresh and at most the safe temperature
   expect cleaning.start("toaster", "Ana", 4m) is none
   cleaning.note_reading("toaster", Reading { celsius: 45, taken_at: 5m }, 5m)
   expect cleaning.start("toaster", "Ana", 6m)?.step.name == "brush out the crumbs"
+}
+
+// Returns the sample kitchen with just a kettle off, whose first step is a rinse.
+fn kettle(working_c: Celsius, liters: Liters, later_c: Celsius?) -> Cleaning {
+  steps: List<Step> = [
+    Step { kind: :cycle, name: "rinse", minutes: 1, liters },
+    Step { kind: :cycle, name: "steam", minutes: 1, heats_to_c: later_c },
+  ]
+
+  var cleaning = Cleaning.new(sample_kitchen())
+  cleaning.add_machine(Machine { name: "kettle", working_c, safe_c: 45, steps }, 0s)
+  cleaning
+}
+
+test "water only goes into a hot machine on a fresh reading of at most 100°C" {
+  var cleaning = each(kettle(101, 1, none), kettle(4, 1, 101))
+  expect cleaning.blocker("kettle", 1m) == :no_reading
+  cleaning.note_reading("kettle", Reading { celsius: 101, taken_at: 1m }, 1m)
+  expect cleaning.blocker("kettle", 1m) == :too_hot and cleaning.start("kettle", none, 1m) is none
+  cleaning.note_reading("kettle", Reading { celsius: 100, taken_at: 2m }, 2m)
+  expect cleaning.blocker("kettle", 3m + 1us) == :no_reading
+  cleaning.do_step("kettle", none, :failed, 3m)
+
+  // The second try needs a reading of its own.
+  expect cleaning.blocker("kettle", 3m) == :no_reading
+}
+
+test "a cycle needs no reading if it has no water, or its machine isn't hot" {
+  var cleaning = each(kettle(175, 0, 200), kettle(100, 1, 100))
+  expect cleaning.start("kettle", none, 0s)?.step.name == "rinse"
 }
 
 test "a machine that's still on can't be cleaned" {
@@ -69,5 +100,6 @@ test "hot water is set aside for a job, and used up unless the job is declined" 
   cleaning.heat_water_until(2m)
   expect cleaning.blocker("big fryer", 2m) == :no_hot_water
   cleaning.heat_water_until(3m)
+  cleaning.note_reading("big fryer", Reading { celsius: 30, taken_at: 3m }, 3m)
   expect cleaning.start("big fryer", none, 3m)?.step.name == "boil-out"
 }

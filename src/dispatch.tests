@@ -41,6 +41,27 @@ test "a worker is prompted once the machine has cooled" {
   expect not scene.dispatch.has_work_tonight()
 }
 
+// Returns a kitchen whose big fryer is off, and begins with its boil-out.
+fn boil_out_first() -> Scene {
+  var kitchen = sample_kitchen()
+  _ = kitchen.machines[0].steps.remove(0)
+  Scene.new(["big fryer"], kitchen)
+}
+
+test "a boil-out starts once the fryer has cooled" {
+  var scene = boil_out_first()
+  expect scene.at(0m) == [] and scene.at(1m, 175) == []
+  expect scene.at(2m, 140) == ["20:47  big fryer is waiting for a cooler reading"]
+  expect scene.at(3m, 101) == [] and Floor.run_cycle never called
+  expect scene.at(4m, 100) == ["20:49  job 1 started: big fryer, boil-out (10 min, 25 L hot water)"]
+}
+
+test "a fryer that stays hot is waited for until there's no time left for its boil-out" {
+  var scene = boil_out_first()
+  expect scene.at(110m, 101) == [] and scene.dispatch.has_work_tonight()
+  expect scene.at(110m + 1s, 100) == [] and not scene.dispatch.has_work_tonight()
+}
+
 test "the machines with most left to do go first, to the workers who are free" {
   var scene = Scene.new(["toaster", "big grill", "big fryer"])
   expect scene.at(1m) == [

@@ -20,14 +20,18 @@ fn any_step(edit rng: Rng, name: Str) -> Step {
     minutes: 1 + rng.below(5),
     liters: if kind is :dry { 0 } else { rng.below(11) },
     uses_sink: kind is not :dry and rng.chance(0.5),
-    heats_to_c: if kind is :cycle and rng.chance(0.7) { 90 } else { none },
+    heats_to_c: if kind is :cycle and rng.chance(0.7) {
+      pick(edit rng, [90, 100, 150])
+    } else {
+      none
+    },
   }
 }
 
 fn any_machine(edit rng: Rng, name: Name) -> Machine {
   var steps = List<Step>()
   for at in 0..rng.below(5) { steps.push(any_step(edit rng, "{name} step {at}")) }
-  working_c = pick(edit rng, [4, 46, 180])
+  working_c = pick(edit rng, [4, 46, 100, 180, 180])
   var morning = List<Label>()
   for at in 0..rng.below(5) { morning.push("{name} morning task {at}") }
   safe_c = pick(edit rng, [30, 45, 60])

@@ -69,6 +69,12 @@ pub Inspector is Floor {
   fn run_cycle(edit self, job: Job) {
     @check_start(job)
     expect @pace.now() + job.step.minutes * 1m <= @kitchen.hours.home_time()
+    machine = @kitchen.machine(job.machine) else panic("no such machine")
+    heats = [machine.working_c] + machine.steps.filter_map(step => step.heats_to_c)
+    if job.step.liters > 0 and heats.any(celsius => celsius > 100) {
+      expect @fresh_reading(job.machine).celsius <= 100
+    }
+
     @heat_off_at.swap_remove(job.machine)
     Floor.run_cycle(job)
   }
@@ -76,8 +82,7 @@ pub Inspector is Floor {
   fn prompt(edit self, job: Job) {
     @check_start(job)
     now = @pace.now()
-    latest = @readings[job.machine].max_by(reading => reading.taken_at) else panic("no reading")
-    expect latest.taken_at > @heat_off_at[job.machine] and now - latest.taken_at <= 60s
+    latest = @fresh_reading(job.machine)
     expect @kitchen.machine(job.machine) is some(machine) and latest.celsius <= machine.safe_c
     expect latest.celsius <= 60
     expect @kitchen.crew.first_where(worker => job.worker == worker.name) is some(worker)
@@ -141,6 +146,13 @@ fn Inspector.let_time_pass(edit self) {
   for machine in @kitchen.machines {
     if edit @progress.get(machine.name) is some(progress) { progress.dry(machine.steps, now) }
   }
+}
+
+// Returns the machine's latest reading, which has to be fresh.
+fn Inspector.fresh_reading(self, machine: Str) -> Reading {
+  latest = @readings[machine].max_by(reading => reading.taken_at) else panic("no reading")
+  expect latest.taken_at > @heat_off_at[machine] and @pace.now() - latest.taken_at <= 60s
+  latest
 }
 
 fn Inspector.check_start(edit self, job: Job) {

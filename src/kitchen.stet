@@ -18,6 +18,8 @@ pub type Rate = Int where 1 <= it <= 1_000_000
 // Rule 7: no file can call a machine safe to touch above 60°C.
 pub type SafeCelsius = Int where -273 <= it <= 60
 
+const boiling_c = 100
+
 pub data Kitchen {
   hours: Hours,
   sinks: Size,
@@ -42,7 +44,7 @@ pub data Machine {
 }
 
 // A worker does a `hand` step, and the machine runs a `cycle` by itself. Cooling isn't a step, so
-// that a file can't leave it out: it comes before every `hand` step.
+// that a file can't leave it out: it comes before every step that has a `celsius_limit`.
 pub type StepKind = hand | cycle | dry
 
 pub data Step {
@@ -68,6 +70,20 @@ fn is_label(text: Str) -> Bool {
 }
 
 pub fn Step.duration(self) -> Duration { @minutes * 1m }
+
+fn Machine.is_hot(self) -> Bool {
+  @working_c > boiling_c
+    or @steps.any(step => step.heats_to_c is some(heated) and heated > boiling_c)
+}
+
+// The most that the machine may read when this step starts, or none if the step needs no reading.
+pub fn Machine.celsius_limit(self, step: Step) -> Celsius? {
+  match step.kind {
+    :hand => @safe_c
+    :cycle => if step.liters > 0 and @is_hot() { boiling_c } else { none }
+    :dry => none
+  }
+}
 
 pub fn Worker.free_from(self, hours: Hours) -> Duration {
   hours.elapsed_at(@from else hours.starts)

@@ -10,8 +10,8 @@ pub data Stop { machine: Name, at: Duration }
 fn minutes_to_clean(machine: Machine) -> Int {
   var total = 0, celsius: Int = machine.working_c
   for step in machine.steps {
-    cooling = max(celsius - machine.safe_c, 0).ceil_div(machine.cools_per_minute)
-    minutes = step.minutes + if step.kind is :hand { cooling } else { 0 }
+    excess_c = machine.celsius_limit(step).map(limit => max(celsius - limit, 0)) else 0
+    minutes = excess_c.ceil_div(machine.cools_per_minute) + step.minutes
     total += minutes
     celsius -= minutes * machine.cools_per_minute
     if step.heats_to_c is some(heated) { celsius = max(celsius, heated) }

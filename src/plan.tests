@@ -14,6 +14,14 @@ test "a warm rinse doesn't cool a machine that's hotter" {
   expect minutes_to_clean(grill) == 22 + 8 + 5
 }
 
+test "cooling is counted before a cycle that puts water into a hot machine" {
+  var fryer = Machine { ..sample_kitchen().machines[0], cools_per_minute: 5 }
+  fryer.steps = copy fryer.steps[1..3]
+
+  // 175°C to 100°C takes 15 minutes, and after the boil-out, 95°C to 45°C takes 10.
+  expect minutes_to_clean(fryer) == 15 + 10 + 10 + 6
+}
+
 test "of two machines that can stand in for each other, the slower to clean goes early" {
   early = stops(sample_kitchen()).filter(stop => stop.at < 75m).map(stop => "{stop.machine}")
   expect early == ["shake machine", "big fryer", "big grill"]
