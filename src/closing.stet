@@ -37,10 +37,14 @@ pub fn Closing.new(kitchen: Kitchen) -> Closing {
   }
 }
 
-// Only a worker answers for a `hand` step, and only the machine for its cycle.
-spec fn is_answered(job: Job, outcome: Outcome, reports: [Report]) -> Bool {
+// Only a worker answers for a `hand` step, and only the machine for its cycle. `busy` is only an
+// answer if the job had had no reminder before this round.
+spec fn is_answered(job: Job, outcome: Outcome, reports: [Report], before: Dispatch) -> Bool {
   match job.step.kind {
     :hand => reports.has(:worker_answered(job.number, outcome))
+      or (outcome is :declined
+        and reports.has(:worker_busy(job.number))
+        and not before.has_had_reminder(job.number))
     :cycle => reports.has(:cycle_ended(job.number, outcome))
     :dry => false
   }
@@ -87,11 +91,12 @@ pub fn Closing.round(edit self, reports: [Report], now: Duration) -> Text {
   claim every Floor.prompt(job) returned _ { @dispatch.cleaning.jobs.has(job) }
   claim every Floor.run_cycle(job) returned _ { @dispatch.cleaning.jobs.has(job) }
 
-  // Rules 4 to 6: a job keeps what it has until it's answered for, or its time is up.
+  // Rules 4 to 6, and 9: a job keeps what it has until it's answered for, or its time is up.
   claim before Cleaning.end(cleaning, number, outcome, time) {
     time == now and every job in cleaning.jobs {
       if job.number == number {
-        is_answered(job, outcome, reports) or is_time_up(job, outcome, (old @dispatch).kitchen, now)
+        is_answered(job, outcome, reports, old @dispatch)
+          or is_time_up(job, outcome, (old @dispatch).kitchen, now)
       }
     }
   }
@@ -145,6 +150,11 @@ fn Closing.handle(edit self, report: Report) {
     kept.celsius >= reading.celsius or kept.taken_at > reading.taken_at
   }
 
+  // Rule 9: after a reminder, `busy` frees nothing and moves no time.
+  claim if report is :worker_busy(number) and (old @dispatch).has_had_reminder(number) {
+    identical(@dispatch, old @dispatch)
+  }
+
   // No report switches a machine on or off, and only its own word hands it over for cleaning.
   claim identical(@front.service.switched_on, (old @front).service.switched_on)
   claim every name, _ in @dispatch.cleaning.stations {
@@ -163,6 +173,7 @@ fn Closing.handle(edit self, report: Report) {
     :reading(machine, reading) => @dispatch.note_reading(machine, reading)
     :cycle_ended(job, outcome) => @dispatch.hear(:cycle, job, outcome, edit @journal)
     :worker_answered(job, outcome) => @dispatch.hear(:hand, job, outcome, edit @journal)
+    :worker_busy(job) => @dispatch.hear_busy(job, edit @journal)
   }
 }
 

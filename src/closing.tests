@@ -5,7 +5,7 @@ import ./generated { Stall, TypedAnswer, any_kitchen, any_night, any_stalls, any
 import ./inspector { Inspector }
 import ./kitchen { HotWater, Step, Worker }
 import ./mail { Mailboxes }
-import ./night { Night }
+import ./night { Night, Trouble }
 import ./record
 import ./samples { clock, night_file, rough_night_file, sample_kitchen }
 import ./simulation { Simulation }
@@ -14,7 +14,7 @@ import ./station { Reading }
 fn type_answers(answers: [TypedAnswer], pace: Pace) {
   for answer in answers {
     if not pace.sleep(answer.pause) { return }
-    Mail.send(:worker_answered(answer.job, answer.outcome))
+    Mail.send(answer.report)
   }
 }
 
@@ -83,6 +83,20 @@ test "every rule holds in any kitchen, whatever goes wrong" (seed: u32) {
   // The crew only stays more than five minutes late to finish the orders.
   last_off = closing.dispatch.off_at.values().max() else 0s
   expect closing.dispatch.now <= max(kitchen.hours.home_time() + 5m, last_off) + 10s
+}
+
+test "every rule holds when nobody confirms a job, and `busy` is typed again and again" (
+  seed: u32,
+) {
+  var rng = random.new(seed)
+  kitchen = any_kitchen(edit rng)
+  troubles = kitchen.crew.map(worker => Trouble { who: worker.name, what: :distracted })
+  var typed = List<TypedAnswer>()
+  for _ in 0..30 {
+    typed.push(TypedAnswer { pause: rng.below(240) * 1s, report: :worker_busy(1 + rng.below(5)) })
+  }
+
+  _ = inspected_night(kitchen, Night { troubles }, typed)
 }
 
 test "the record is true, and leaves nothing out, whenever the night is interrupted" (seed: u32) {

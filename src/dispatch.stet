@@ -30,6 +30,10 @@ pub type Dispatch {
   claim @cleaning.sinks == @kitchen.sinks and @cleaning.tank.heater == @kitchen.hot_water
   claim every _, station in @cleaning.stations { @kitchen.machines.has(station.machine) }
   claim every method { @kitchen == old @kitchen }
+  // A reminder is never forgotten.
+  claim every method {
+    every number, _ in old @reminded_at { @reminded_at.has(number) }
+  }
   claim every method except [take_over] {
     every name, _ in @cleaning.stations { (old @cleaning).stations.has(name) }
   }
@@ -75,6 +79,18 @@ pub fn Dispatch.hear(
   }
 
   @end(number, outcome, edit journal)
+}
+
+pub fn Dispatch.has_had_reminder(self, number: Int) -> Bool { @reminded_at.has(number) }
+
+// `busy` declines a job, until its worker has been asked whether it's done. From then on it means
+// "still at it".
+pub fn Dispatch.hear_busy(edit self, number: Int, edit journal: Journal) {
+  if @has_had_reminder(number) and @cleaning.jobs.any(job => job.number == number) {
+    return journal.add(@now, "job {number} is still under way")
+  }
+
+  @hear(:hand, number, :declined, edit journal)
 }
 
 // Drying is done once it has had its full time. Any other job is only ever given up on, five
@@ -124,6 +140,9 @@ pub fn Dispatch.act(edit self, edit journal: Journal) {
 // Only drying ends by the clock. Any other job keeps its worker, sink and water until it's
 // answered for, or until whoever could answer has gone home.
 fn Dispatch.follow_up(edit self, job: Job, edit journal: Journal) {
+  // Any line about a job that goes on is a reminder, and counts as one.
+  claim if Journal.add called and Cleaning.end never called { @has_had_reminder(job.number) }
+
   if job.step.kind is :dry {
     if @now >= job.due() { @end(job.number, :done, edit journal) }
   } else if @now >= @last_chance(job) {

@@ -26,6 +26,11 @@ fn Scene.hear(edit self, kind: StepKind, number: Int, outcome: Outcome) -> List<
   @news()
 }
 
+fn Scene.busy(edit self, number: Int) -> List<Text> {
+  @dispatch.hear_busy(number, edit @journal)
+  @news()
+}
+
 fn Scene.news(edit self) -> List<Text> { @journal.take_lines().lines().map(line => "{line}") }
 
 test "a worker is prompted once the machine has cooled" {
@@ -131,6 +136,32 @@ test "a silent worker is reminded, and the job is only taken back after their sh
     "22:20  >> Ana, job 2: toaster, brush out the crumbs (3 min, reads 30°C)",
   ]
   expect scene.hear(:hand, 1, :done) == ["22:20  job 1 isn't waiting for that answer"]
+}
+
+test "busy declines a job that's had no reminder, even if it's overdue" {
+  var scene = Scene.new(["toaster"])
+  expect scene.at(1m).size == 1 and scene.at(9m - 1s) == []
+  expect scene.busy(1) == ["20:53  job 1 declined: toaster, brush out the crumbs"]
+}
+
+test "after a reminder, busy leaves the job with its worker, and moves no time" {
+  var scene = Scene.new(["soda dispenser"])
+  expect scene.at(1m)[0].contains("Ben, job 1") and scene.at(11m)[0].contains("is job 1 done?")
+  expect scene.at(13m) == [] and scene.busy(1) == ["20:58  job 1 is still under way"]
+  expect scene.at(16m - 1s) == [] and scene.at(16m)[0].contains("Ben, is job 1 done?")
+  _ = scene.at(95m - 1s)
+  expect scene.busy(1) == ["22:19  job 1 is still under way"] and Floor.prompt.calls.size == 1
+  expect scene.at(95m)[0].contains("job 1 was never confirmed")
+  expect scene.busy(1) == ["22:20  job 1 isn't waiting for that answer"]
+}
+
+test "a job can be handed back after a reminder, and its next worker may be busy" {
+  var scene = Scene.new(["soda dispenser"])
+  expect scene.at(1m).size == 1 and scene.at(11m).size == 1 and scene.busy(1).size == 1
+  expect scene.hear(:hand, 1, :declined)
+    == ["20:56  job 1 declined: soda dispenser, soak the nozzles"]
+  expect scene.dispatch.cleaning.tank.used == 0 and scene.at(11m)[0].contains("Ana, job 2")
+  expect scene.busy(2) == ["20:56  job 2 declined: soda dispenser, soak the nozzles"]
 }
 
 test "a cycle that fails is tried once more, and then left for the morning" {

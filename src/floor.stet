@@ -22,3 +22,4 @@ pub type Report =
   | reading(machine: Name, Reading)
   | cycle_ended(job: Int, Outcome)
   | worker_answered(job: Int, Outcome)
+  | worker_busy(job: Int)  // This may mean "not now" or "still at it".

@@ -1,7 +1,7 @@
 // Small, crowded kitchens and nights, made from a seed.
 import random { Rng }
 import time { TimeOfDay }
-import ./cleaning { Outcome }
+import ./floor { Report }
 import ./hours { Hours }
 import ./kitchen { HotWater, Item, Kitchen, Label, Machine, Name, Step, StepKind, Worker }
 import ./night { Arrival, Night, Trouble, TroubleKind }
@@ -105,14 +105,19 @@ pub fn any_stalls(edit rng: Rng) -> List<Stall> {
   stalls
 }
 
-pub data TypedAnswer { pause: Duration, job: Int, outcome: Outcome }
+pub data TypedAnswer { pause: Duration, report: Report }
 
-// Someone types `done` and `busy` at random, whatever kind of job has that number, if any does.
+// Someone types `done`, `pass` and `busy` at random, whatever kind of job has that number, if any.
 pub fn any_typing(edit rng: Rng) -> List<TypedAnswer> {
   var answers = List<TypedAnswer>()
   for _ in 0..pick(edit rng, [0, 30, 120]) {
-    outcome = pick(edit rng, [Outcome.done, :declined])
-    answers.push(TypedAnswer { pause: rng.below(60) * 1s, job: rng.below(10), outcome })
+    job = rng.below(10)
+    reports: List<Report> = [
+      :worker_answered(job, :done),
+      :worker_answered(job, :declined),
+      :worker_busy(job),
+    ]
+    answers.push(TypedAnswer { pause: rng.below(60) * 1s, report: pick(edit rng, reports) })
   }
 
   answers

@@ -36,6 +36,7 @@ pub shared type Inspector {
   begun: List<Job> = [],
   unanswered: Deque<Placed> = Deque(),         // Orders that nothing has been printed about yet.
   unprinted: Deque<(Job, Reading)> = Deque(),  // Prompts, each with the reading that allowed it.
+  reminded: Set<Int> = Set(),
   retired: Set<Text> = Set(),
   accepted: Int = 0,
   refused: Int = 0,
@@ -116,6 +117,7 @@ fn Inspector.hear(edit self, report: Report) {
     :reading(machine, reading) => @readings.get_or_insert(machine, []).push(reading)
     :cycle_ended(number, outcome) => @hear_answer(:cycle, number, outcome)
     :worker_answered(number, outcome) => @hear_answer(:hand, number, outcome)
+    :worker_busy(number) => if not @reminded.has(number) { @hear_answer(:hand, number, :declined) }
   }
 }
 
@@ -200,12 +202,16 @@ pub fn Inspector.read(edit self, lines: Str) {
 
 // A real crew goes by these lines alone, so each has to match a job that was allowed.
 fn Inspector.check_prompt(edit self, news: Str) {
-  is_reminder = @running.any(job => {
+  overdue = @running.first_where(job => {
     job.worker is some(worker)
       and news == ">> {worker}, is job {job.number} done? ({job.machine}, {job.step.name})"
   })
 
-  if is_reminder { return }
+  if overdue is some(job) {
+    @reminded.add(job.number)
+    return
+  }
+
   (job, reading) = @unprinted.pop_front() else panic("nobody was to be sent")
   worker = job.worker else panic("a prompt is for a worker")
   expect news.starts_with(">> {worker}, job {job.number}: {job.machine}, {job.step.name} (")

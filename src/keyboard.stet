@@ -12,7 +12,8 @@ fn parse(line: Str, now: Duration) -> Report? {
   operand = (try rest).trim()
   match word {
     "done" => :worker_answered(try operand.to_int(), :done)
-    "busy" => :worker_answered(try operand.to_int(), :declined)
+    "busy" => :worker_busy(try operand.to_int())
+    "pass" => :worker_answered(try operand.to_int(), :declined)
     "order" => :order(try parse_items(operand), now)
     else => none
   }
@@ -29,14 +30,14 @@ pub fn listen(pace: Pace) {
   // Nothing that's typed can pass for a machine's word.
   claim never uses Mail except [Mail.send]
   claim before Mail.send(report) {
-    report is :order(_, _) | :worker_answered(_, :done | :declined)
+    report is :order(_, _) | :worker_answered(_, :done | :declined) | :worker_busy(_)
   }
 
   io.each_stdin_line(line => {
     if line.utf8() is some(text) and parse(text, pace.now()) is some(report) {
       Mail.send(report)
     } else if not line.trim().is_empty() {
-      Log.line("closeup: type done JOB, busy JOB or order ITEM, ITEM")
+      Log.line("closeup: type done JOB, busy JOB, pass JOB or order ITEM, ITEM")
     }
   }) catch e {
     if not tasks.is_canceled() { Log.line("closeup: no more answers can be read: {e}") }
@@ -45,7 +46,9 @@ pub fn listen(pace: Pace) {
 
 test parse {
   "done 7", 5m                         => :worker_answered(7, :done)
-  " busy  12 ", 5m                     => :worker_answered(12, :declined)
+  " busy  12 ", 5m                     => :worker_busy(12)
+  "pass 12", 5m                        => :worker_answered(12, :declined)
+  "pass", 5m                           => none
   "order fried chicken, cola,cola", 5m => :order(["fried chicken", "cola", "cola"], 5m)
   "done", 5m                           => none
   "done Ana", 5m                       => none

@@ -57,7 +57,7 @@ type Command =
 data Run {
   night: cli.File?,   // the night's orders and troubles
   speed: Speed = 60,  // how many times faster than real time to run
-  manual: Bool,       // type the crew's answers: done JOB, busy JOB, or order ITEM, ITEM
+  manual: Bool,       // type the crew's answers: done JOB, busy JOB, pass JOB, or order ITEM, ITEM
   record: cli.File?,  // also save the closing record and the morning's tasks here
 }
 
