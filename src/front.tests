@@ -24,10 +24,10 @@ test "a machine is switched off only after its last order is served" {
   expect scene.order(["fried chicken"]) == "20:45  order 1 accepted: fried chicken\n"
   expect Floor.cook.calls.map(call => "{call.args.ticket.part.machine}") == ["big fryer"]
   expect scene.at(0m) == "20:45  shake machine takes no more orders (off the menu: shake)\n"
-  expect scene.at(14m) == "20:59  big fryer takes no more orders (off the menu: fried chicken)\n"
+  expect scene.at(24m) == "21:09  big fryer takes no more orders (off the menu: fried chicken)\n"
   expect switched_off() == ["shake machine"]
   scene.front.mark_cooked(1, 0, edit scene.journal)
-  expect scene.at(15m) == "20:59  order 1 served\n"
+  expect scene.at(25m) == "21:09  order 1 served\n"
   expect switched_off() == ["shake machine", "big fryer"]
 }
 

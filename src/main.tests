@@ -14,12 +14,12 @@ test "plan shows when each machine stops" with scenarios {
   stdout = """
     Stops  Machine         Takes about
     20:45  shake machine       123 min
-    20:59  big fryer            54 min
+    21:09  big fryer            44 min
     21:25  big grill            35 min
-    22:00  soda dispenser       65 min
-    22:00  small fryer          43 min
+    22:00  small fryer          33 min
     22:00  small grill          24 min
     22:00  toaster               8 min
+    22:00  soda dispenser        5 min
 
     """
   with_samples(() => {
@@ -64,7 +64,7 @@ const sample_record = """
   Hot water used: 113 L.
 
   Machine         Off    Steps   State
-  big fryer       21:04  4 of 4  clean at 21:56
+  big fryer       21:09  4 of 4  clean at 22:01
   small fryer     22:01  3 of 4  drying
   big grill       21:32  2 of 2  clean at 22:11
   small grill     22:01  2 of 2  clean at 22:24
@@ -92,10 +92,13 @@ test "the sample night is served and cleaned" with scenarios {
     result = run_command("run kitchen.json --night night.json --speed 1")
     expect result.exit_code == 0 and result.stderr == ""
     expect_in_order(result.stdout, [
-      "20:59  big fryer takes no more orders (off the menu: fried chicken)\n",
       "order 2 served\n",
+      "21:09  big fryer takes no more orders (off the menu: fried chicken)\n",
       "big fryer is off\n",
+      "21:25  big grill takes no more orders\n",
       "big fryer, drain the oil (4 min, reads ",
+      "21:32  order 3 served\n",
+      "21:32  big grill is off\n",
       "21:58  order 5 accepted: burger, fries, cola\n",
       "22:00  the restaurant is closed\n",
       "22:01  order 5 served\n",
@@ -109,12 +112,13 @@ test "the sample night is served and cleaned" with scenarios {
 
 test "a rough night delays the cleaning, and doesn't hurry anyone" with scenarios {
   with_samples(() => {
-    write_file("rough.json", rough_night_file)
+    // The fryer is cool at 21:25, so its probe has to be silent for longer to delay anyone.
+    write_file("rough.json", rough_night_file.replace("21:25", "21:35"))
     expect_in_order(run_command("run kitchen.json --night rough.json --speed 1").stdout, [
       "20:57  job 1 failed: shake machine, hot rinse\n",
       "job 2 started: shake machine, hot rinse",
       "21:16  big fryer is waiting for a fresh reading\n",
-      "21:25  >> Ana, job 4: big fryer, drain the oil",
+      "21:35  >> Ben, job 5: big fryer, drain the oil",
       "Orders: 5 accepted, 5 served, 2 refused.\n",
       "INCIDENTS\n20:57  job 1 failed",
     ])
@@ -147,6 +151,7 @@ test "with --manual, a job waits for a typed answer" with scenarios {
     expect prints(process, "order 1 accepted: burger, cola\n")
     expect prints(process, "job 1 isn't waiting for that answer\n")
     expect prints(process, ">> Ben, is job 2 done? (shake machine, wash the parts)\n", 40s)
+    expect prints(process, ">> Ana, job 3: big fryer, drain the oil", 10s)
     process.type_text("busy 2\n")
     expect prints(process, "job 2 is still under way\n")
     expect not process.stdout().contains("declined")

@@ -6,10 +6,12 @@ import ./service { Service }
 
 pub data Stop { machine: Name, at: Duration }
 
-// Estimates how long a machine takes to cool and clean, if it never has to wait its turn.
+// Estimates how long a machine takes to cool and clean, if it never has to wait its turn. Nobody
+// stays for the drying at the end, so that doesn't count.
 fn minutes_to_clean(machine: Machine) -> Int {
+  last = machine.steps.find_last_where(step => step.kind is not :dry) else return 0
   var total = 0, celsius: Int = machine.working_c
-  for step in machine.steps {
+  for step in machine.steps[..last + 1] {
     excess_c = machine.celsius_limit(step).map(limit => max(celsius - limit, 0)) else 0
     minutes = excess_c.ceil_div(machine.cools_per_minute) + step.minutes
     total += minutes

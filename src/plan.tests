@@ -1,9 +1,9 @@
-import ./kitchen { Step, Worker }
+import ./kitchen { HotWater, Item, Rate, Step, Worker }
 import ./samples { clock, sample_kitchen }
 
 test "cooling is counted before a worker's step, and again after a hot cycle" {
   // 175°C to 45°C takes 17 minutes and 95°C to 45°C takes 7, at 8°C a minute.
-  expect minutes_to_clean(sample_kitchen().machines[0]) == 17 + 4 + 10 + 7 + 6 + 10
+  expect minutes_to_clean(sample_kitchen().machines[0]) == 17 + 4 + 10 + 7 + 6
 }
 
 test "a warm rinse doesn't cool a machine that's hotter" {
@@ -20,6 +20,56 @@ test "cooling is counted before a cycle that puts water into a hot machine" {
 
   // 175°C to 100°C takes 15 minutes, and after the boil-out, 95°C to 45°C takes 10.
   expect minutes_to_clean(fryer) == 15 + 10 + 10 + 6
+}
+
+// Returns a kitchen that's cleaned from 20:00 and closes at 22:00, with Ana and a 40 L tank.
+fn small_kitchen(refill_per_minute: Rate, take machines: List<Machine>) -> Kitchen {
+  var kitchen = Kitchen { ..sample_kitchen(), crew: [Worker { name: "Ana" }], machines, menu: [] }
+  kitchen.hours.starts = clock("20:00")
+  kitchen.hot_water = HotWater { liters: 40, refill_per_minute }
+  kitchen
+}
+
+test "drying only counts if another kind of step comes after it" {
+  var shaker = copy sample_kitchen().machines[5]
+  expect minutes_to_clean(shaker) == 12 + 6 + 10 + 90 + 5
+  shaker.steps.truncate(2)
+  shaker.steps.push(Step { kind: :dry, name: "drip", minutes: 20 })
+  shaker.steps.push(Step { kind: :dry, name: "air-dry", minutes: 480 })
+  expect describe(small_kitchen(2, [shaker]))
+    == "Stops  Machine        Takes about\n21:32  shake machine       28 min\n"
+}
+
+test "a boil-out waits for cooling, a fan doesn't, and a rack that only dries takes no time" {
+  var fryer = Machine { ..sample_kitchen().machines[0], name: "fryer", cools_per_minute: 5 }
+  fryer.steps = copy fryer.steps[1..3]
+  oven = Machine {
+    name: "oven",
+    working_c: 200,
+    safe_c: 60,
+    steps: [
+      Step { kind: :cycle, name: "fan out the crumbs", minutes: 10 },
+      Step { kind: :hand, name: "wipe", minutes: 4 },
+    ],
+  }
+
+  air = Step { kind: :dry, name: "air", minutes: 30 }
+  rack = Machine { name: "rack", working_c: 20, safe_c: 40, steps: [air] }
+  var kitchen = small_kitchen(2, [fryer, oven, rack])
+  kitchen.menu = [Item { name: "pie", core: true, minutes: 3, needs: [["oven"], ["rack"]] }]
+  expect describe(kitchen) == """
+    Stops  Machine  Takes about
+    21:19  fryer         41 min
+    22:00  oven          32 min
+    22:00  rack           0 min
+
+    """
+}
+
+test "long drying doesn't make a machine the one that goes early" {
+  var kitchen = sample_kitchen()
+  kitchen.machines[1].steps[3].minutes = 480
+  expect stops(kitchen) == stops(sample_kitchen())
 }
 
 test "of two machines that can stand in for each other, the slower to clean goes early" {

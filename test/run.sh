@@ -19,7 +19,7 @@ wait_for() {
 "$PROGRAM" --help > out
 expect_text out usage
 "$PROGRAM" plan kitchen.json > out
-expect_text out '20:59  big fryer'
+expect_text out '21:09  big fryer'
 
 # The exact times depend on how busy this computer is, so they're left to the simulated tests.
 "$PROGRAM" run kitchen.json --night rough-night.json --speed 600 --record record > out
