@@ -47,6 +47,37 @@ test "both commands refuse a safe_c above 60" with scenarios {
   })
 }
 
+const thirsty_kitchen = """
+  \{
+    "hours": \{ "starts": "20:00", "closes": "22:00", "ends": "22:15" },
+    "sinks": 1,
+    "hot_water": \{ "liters": 40, "refill_per_minute": 1 },
+    "crew": [\{ "name": "Ana" }],
+    "machines": [\{
+      "name": "shake machine", "working_c": 4, "safe_c": 40,
+      "steps": [
+        \{ "kind": "cycle", "name": "rinse", "minutes": 5, "liters": 40 },
+        \{ "kind": "cycle", "name": "wash", "minutes": 5, "liters": 40 },
+        \{ "kind": "cycle", "name": "sanitize", "minutes": 5, "liters": 40 }
+      ]
+    }],
+    "menu": [\{ "name": "special", "core": false, "minutes": 2, "needs": [["shake machine"]] }]
+  }
+  """
+
+test "a machine that waits for its own hot water stops early enough to be cleaned" with scenarios {
+  with_samples(() => {
+    write_file("x", thirsty_kitchen)
+    expect run_command("plan x").stdout
+      == "Stops  Machine        Takes about\n20:25  shake machine       95 min\n"
+    expect_in_order(run_command("run x --speed 1").stdout, [
+      "20:25  shake machine is off\n",
+      "22:00  shake machine is clean\n",
+      "Nothing is left to do.\n",
+    ])
+  })
+}
+
 // Checks that the text has each of these pieces, in this order.
 fn expect_in_order(text: Str, pieces: [Str]) {
   var rest = text

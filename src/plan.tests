@@ -30,6 +30,18 @@ fn small_kitchen(refill_per_minute: Rate, take machines: List<Machine>) -> Kitch
   kitchen
 }
 
+test "cooling and refilling go on together" {
+  steps: List<Step> = [
+    Step { kind: :cycle, name: "hot rinse", minutes: 10, liters: 40, heats_to_c: 95 },
+    Step { kind: :hand, name: "wash the parts", minutes: 5, liters: 30, uses_sink: true },
+  ]
+
+  // The 10 minutes of cooling are within the 15 that it takes to heat 30 L.
+  shaker = Machine { name: "shake machine", working_c: 4, safe_c: 45, steps }
+  expect describe(small_kitchen(2, [shaker]))
+    == "Stops  Machine        Takes about\n21:30  shake machine       30 min\n"
+}
+
 test "drying only counts if another kind of step comes after it" {
   var shaker = copy sample_kitchen().machines[5]
   expect minutes_to_clean(shaker) == 12 + 6 + 10 + 90 + 5
