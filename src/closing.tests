@@ -126,11 +126,12 @@ test "given time and no trouble, only the last drying is left" (seed: u32) {
 
 test "a spare machine that never waits its turn is clean at about closing time" (seed: u32) {
   var rng = random.new(seed)
-  var machine = any_kitchen(edit rng).machines[0]
+  drawn = any_kitchen(edit rng)
+  var machine = copy drawn.machines[0]
   machine.steps.push(Step { kind: :hand, name: "look it over", minutes: 1 })
   kitchen = Kitchen {
     ..sample_kitchen(),
-    hot_water: HotWater { liters: 1000, refill_per_minute: 1 },
+    hot_water: each(HotWater { liters: 1000, refill_per_minute: 1 }, drawn.hot_water),
     machines: [machine],
     menu: [],
   }

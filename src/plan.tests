@@ -1,5 +1,8 @@
+import random
+import ./generated { any_kitchen }
 import ./kitchen { HotWater, Item, Rate, Step, Worker }
 import ./samples { clock, sample_kitchen }
+import ./tank { Tank }
 
 test "cooling is counted before a worker's step, and again after a hot cycle" {
   // 175°C to 45°C takes 17 minutes and 95°C to 45°C takes 7, at 8°C a minute.
@@ -82,6 +85,43 @@ test "long drying doesn't make a machine the one that goes early" {
   var kitchen = sample_kitchen()
   kitchen.machines[1].steps[3].minutes = 480
   expect stops(kitchen) == stops(sample_kitchen())
+}
+
+// Plays one machine's cleaning a minute at a time, with the real tank, and returns when its last
+// step that isn't drying ends. It's written from NOTES.md's words.
+fn minutes_played(machine: Machine, heater: HotWater) -> Int {
+  heats = [machine.working_c] + machine.steps.filter_map(step => step.heats_to_c)
+  is_hot = heats.any(heat => heat > 100)
+  var tank = Tank.new(heater), celsius: Int = machine.working_c, minute = 0, last_end = 0
+  for step in machine.steps {
+    var worked = 0
+    while worked < step.minutes {
+      must_wait = step.liters > tank.liters
+        or (step.kind is :hand and celsius > machine.safe_c)
+        or (is_hot and step.liters > 0 and celsius > 100)
+      if not must_wait { worked += 1 }
+      minute += 1
+      celsius -= machine.cools_per_minute
+      tank.refill_until(minute * 1m)
+    }
+
+    tank.draw(step.liters)
+    if step.heats_to_c is some(heated) and heated > celsius { celsius = heated }
+    if step.kind is not :dry { last_end = minute }
+  }
+
+  last_end
+}
+
+test "any spare machine takes as long as playing it does, and stops that early" (seed: u32) {
+  var rng = random.new(seed)
+  drawn = any_kitchen(edit rng)
+  for machine in drawn.machines {
+    kitchen = Kitchen { ..small_kitchen(1, [machine]), hot_water: drawn.hot_water }
+    minutes = minutes_played(machine, kitchen.hot_water)
+    expect describe(kitchen).ends_with(" {minutes} min\n")
+    expect stops(kitchen)[0].at == max(2h - minutes * 1m, 0s)
+  }
 }
 
 test "of two machines that can stand in for each other, the slower to clean goes early" {
