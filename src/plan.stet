@@ -1,22 +1,27 @@
 // Chooses when each machine should stop taking orders. This is only a proposal: Service decides
 // whether a machine can really be spared, so a poor plan costs time and can't break a rule.
 import unicode
-import ./kitchen { Kitchen, Machine, Name }
+import ./kitchen { HotWater, Kitchen, Machine, Name }
 import ./service { Service }
 
 pub data Stop { machine: Name, at: Duration }
 
-// Estimates how long a machine takes to cool and clean, if it never has to wait its turn. Nobody
-// stays for the drying at the end, so that doesn't count.
-fn minutes_to_clean(machine: Machine) -> Int {
+// Estimates how long a machine takes to cool and clean, if it has the crew, the sinks and a full
+// tank to itself. Nobody stays for the drying at the end, so that doesn't count.
+fn minutes_to_clean(machine: Machine, heater: HotWater) -> Int {
   last = machine.steps.find_last_where(step => step.kind is not :dry) else return 0
-  var total = 0, celsius: Int = machine.working_c
+  var total = 0, celsius: Int = machine.working_c, liters: Int = heater.liters
   for step in machine.steps[..last + 1] {
     excess_c = machine.celsius_limit(step).map(limit => max(celsius - limit, 0)) else 0
-    minutes = excess_c.ceil_div(machine.cools_per_minute) + step.minutes
+    cooling = excess_c.ceil_div(machine.cools_per_minute)
+    refilling = max(step.liters - liters, 0).ceil_div(heater.refill_per_minute)
+    minutes = max(cooling, refilling) + step.minutes
     total += minutes
     celsius -= minutes * machine.cools_per_minute
     if step.heats_to_c is some(heated) { celsius = max(celsius, heated) }
+
+    // A step's water only leaves the tank when the step ends.
+    liters = min(liters + minutes * heater.refill_per_minute, heater.liters) - step.liters
   }
 
   total
@@ -41,7 +46,9 @@ fn shared_work(kitchen: Kitchen, machine: Machine) -> Duration {
 pub fn stops(kitchen: Kitchen) -> List<Stop> {
   closes = kitchen.hours.closing_time()
   var trial = Service.new(kitchen), result = List<Stop>(), spared = List<Machine>()
-  for machine in kitchen.machines.sorted_by(machine => -minutes_to_clean(machine)) {
+  for machine in kitchen.machines.sorted_by(
+    machine => -minutes_to_clean(machine, kitchen.hot_water)
+  ) {
     if trial.retire(machine.name) {
       spared.push(machine)
     } else {
@@ -52,7 +59,7 @@ pub fn stops(kitchen: Kitchen) -> List<Stop> {
   // Working back from closing time, each machine leaves room for those that come after it.
   var clean_by = closes
   for machine in reverse spared {
-    at = max(clean_by - minutes_to_clean(machine) * 1m, 0s).round_down(1m)
+    at = max(clean_by - minutes_to_clean(machine, kitchen.hot_water) * 1m, 0s).round_down(1m)
     result.push(Stop { machine: machine.name, at })
     clean_by -= shared_work(kitchen, machine)
   }
@@ -64,7 +71,8 @@ pub fn describe(kitchen: Kitchen) -> Text {
   var rows: List<List<Text>> = [["Stops", "Machine", "Takes about"]]
   for stop in stops(kitchen) {
     machine = kitchen.machine(stop.machine) else panic("a stop is for one of the machines")
-    rows.push([kitchen.hours.clock(stop.at), machine.name, "{minutes_to_clean(machine)} min"])
+    minutes = minutes_to_clean(machine, kitchen.hot_water)
+    rows.push([kitchen.hours.clock(stop.at), machine.name, "{minutes} min"])
   }
 
   unicode.format_table(rows, [:left, :left, :right])

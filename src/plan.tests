@@ -1,12 +1,13 @@
 import random
 import ./generated { any_kitchen }
-import ./kitchen { HotWater, Item, Rate, Step, Worker }
+import ./kitchen { Item, Rate, Step, Worker }
 import ./samples { clock, sample_kitchen }
 import ./tank { Tank }
 
 test "cooling is counted before a worker's step, and again after a hot cycle" {
   // 175°C to 45°C takes 17 minutes and 95°C to 45°C takes 7, at 8°C a minute.
-  expect minutes_to_clean(sample_kitchen().machines[0]) == 17 + 4 + 10 + 7 + 6
+  expect minutes_to_clean(sample_kitchen().machines[0], sample_kitchen().hot_water)
+    == 17 + 4 + 10 + 7 + 6
 }
 
 test "a warm rinse doesn't cool a machine that's hotter" {
@@ -14,7 +15,7 @@ test "a warm rinse doesn't cool a machine that's hotter" {
   grill.steps.insert(0, Step { kind: :cycle, name: "rinse", minutes: 2, heats_to_c: 60 })
 
   // 220°C to 50°C takes 22 minutes at 8°C a minute, and the rinse is the first two of them.
-  expect minutes_to_clean(grill) == 22 + 8 + 5
+  expect minutes_to_clean(grill, sample_kitchen().hot_water) == 22 + 8 + 5
 }
 
 test "cooling is counted before a cycle that puts water into a hot machine" {
@@ -22,7 +23,7 @@ test "cooling is counted before a cycle that puts water into a hot machine" {
   fryer.steps = copy fryer.steps[1..3]
 
   // 175°C to 100°C takes 15 minutes, and after the boil-out, 95°C to 45°C takes 10.
-  expect minutes_to_clean(fryer) == 15 + 10 + 10 + 6
+  expect minutes_to_clean(fryer, sample_kitchen().hot_water) == 15 + 10 + 10 + 6
 }
 
 // Returns a kitchen that's cleaned from 20:00 and closes at 22:00, with Ana and a 40 L tank.
@@ -47,7 +48,7 @@ test "cooling and refilling go on together" {
 
 test "drying only counts if another kind of step comes after it" {
   var shaker = copy sample_kitchen().machines[5]
-  expect minutes_to_clean(shaker) == 12 + 6 + 10 + 90 + 5
+  expect minutes_to_clean(shaker, sample_kitchen().hot_water) == 12 + 6 + 10 + 90 + 5
   shaker.steps.truncate(2)
   shaker.steps.push(Step { kind: :dry, name: "drip", minutes: 20 })
   shaker.steps.push(Step { kind: :dry, name: "air-dry", minutes: 480 })
@@ -127,6 +128,13 @@ test "any spare machine takes as long as playing it does, and stops that early" 
 test "of two machines that can stand in for each other, the slower to clean goes early" {
   early = stops(sample_kitchen()).filter(stop => stop.at < 75m).map(stop => "{stop.machine}")
   expect early == ["shake machine", "big fryer", "big grill"]
+}
+
+test "waiting for hot water can make a machine the one that goes early" {
+  var kitchen = sample_kitchen()
+  for at in 0..3 { kitchen.machines[1].steps[at].liters = 40 }
+  early = stops(kitchen).filter(stop => stop.at < 75m).map(stop => "{stop.machine}")
+  expect early.sorted() == ["big grill", "shake machine", "small fryer"]
 }
 
 test "with no core menu every machine goes early, and none before the night starts" {
