@@ -1,7 +1,7 @@
 # Notes
 
 ## Open questions
-None.
+- **Should a machine's last drying count when jobs are handed out?** It's left out of the plan, but still counts among the minutes of steps left. So a machine that dries overnight gets the first pick of workers, sinks and water. The alternative is to leave it out there too.
 
 ## Rules that must always hold
 1. Every core menu item can still be ordered and made until closing time.
@@ -28,6 +28,7 @@ A reading is fresh if it's the machine's latest, at most one minute old, and tak
 - The machine with the most minutes of steps left gets the first pick. Its job goes to the free worker who leaves soonest.
 - The tank starts full, and gains a minute's hot water at each whole minute of the night. A job's water is set aside when it starts, and leaves the tank when it ends.
 - `pass` declines a job at any time, and `busy` does until the job's first reminder. After that, `busy` logs that the job is still under way, and moves neither its reminders nor the time when it's given up on.
+- A simulated worker with the `busy` trouble never begins a job, so that's always a `pass`.
 - A worker who declines a job is left alone for two minutes, and the job's water isn't used.
 - A late worker is reminded every five minutes. The job keeps its sink and water until five minutes after that worker's shift, and is then offered to someone else. A later answer is ignored.
 - A step that fails twice is left for the morning, with the rest of that machine's steps.
