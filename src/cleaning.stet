@@ -116,7 +116,10 @@ pub fn Cleaning.is_busy(self, worker: Str) -> Bool { @jobs.any(job => job.worker
 pub fn Cleaning.obstacle(self, station: Station, step: Step, now: Duration) -> Obstacle? {
   if @jobs.any(job => job.machine == station.machine.name) { return :busy }
   if station.cooling_since is none { return :not_off }
-  if station.machine.celsius_limit(step) is some(limit) {
+
+  // A machine that isn't hot never gets above a cycle's limit, so its cycles need no reading.
+  machine = station.machine
+  if machine.celsius_limit(step) is some(limit) and (step.kind is :hand or machine.is_hot()) {
     reading = station.fresh_reading(now) else return :no_reading
     if reading.celsius > limit { return :too_hot }
   }

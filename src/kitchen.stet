@@ -71,16 +71,16 @@ fn is_label(text: Str) -> Bool {
 
 pub fn Step.duration(self) -> Duration { @minutes * 1m }
 
-fn Machine.is_hot(self) -> Bool {
+pub fn Machine.is_hot(self) -> Bool {
   @working_c > boiling_c
     or @steps.any(step => step.heats_to_c is some(heated) and heated > boiling_c)
 }
 
-// The most that the machine may read when this step starts, or none if the step needs no reading.
+// The most that the machine may be when this step starts, or none if any heat will do.
 pub fn Machine.celsius_limit(self, step: Step) -> Celsius? {
   match step.kind {
     :hand => @safe_c
-    :cycle => if step.liters > 0 and @is_hot() { boiling_c } else { none }
+    :cycle => if step.liters > 0 { boiling_c } else { none }
     :dry => none
   }
 }

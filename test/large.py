@@ -39,3 +39,12 @@ with open("record.txt") as file:
 assert f"Orders: {ORDERS} accepted, {ORDERS} served, 0 refused." in record, record
 assert f"Hot water used: {2 * PAIRS * 23} L." in record, record
 assert record.endswith("Nothing is left to do.\n"), record
+
+# Plans one machine with 200,000 steps, each of which empties the tank, in time that's linear.
+rinse = {"kind": "cycle", "name": "rinse", "minutes": 1, "liters": 2000}
+shaker = {"name": "shaker", "working_c": 4, "safe_c": 40, "steps": [rinse] * 200_000}
+with open("long.json", "w") as file:
+    json.dump({**kitchen, "machines": [shaker], "menu": []}, file)
+
+plan = subprocess.check_output([os.environ["PROGRAM"], "plan", "long.json"], text=True, timeout=30)
+assert plan.endswith(f" {200_000 + 199_999 * 10} min\n"), plan
