@@ -1,7 +1,7 @@
 # Notes
 
 ## Open questions
-- **Should a machine's last drying count when jobs are handed out?** It's left out of the plan, but still counts among the minutes of steps left. So a machine that dries overnight gets the first pick of workers, sinks and water. The alternative is to leave it out there too.
+None.
 
 ## Rules that must always hold
 1. Every core menu item can still be ordered and made until closing time.
@@ -13,19 +13,33 @@
 7. Nobody is sent to a machine that reads above 60°C, whatever the kitchen file says.
 8. No cycle puts water into a hot machine without a fresh reading of 100°C or less. A machine is hot if its `working_c`, or any of its steps' `heats_to_c`, is above 100.
 9. Once a job has had a reminder, `busy` never frees its worker, machine, sink or water.
+10. Until its promised time, an item can be made on machines that are on and taking orders.
+11. An order of core and promised items that's placed while all of those promises run is accepted, even if it's heard late.
+12. Once a promise is made, nothing shortens it.
+
+A promise comes from an item's `until` in the kitchen file, or from a `keep` request that was granted. A core item stands promised until closing.
 
 A reading is fresh if it's the machine's latest, at most one minute old, and taken after the machine last stopped heating, whether for service or for a cleaning cycle.
 
 ## Other rules
 - Both commands refuse a kitchen with any `safe_c` above 60, with a message that names the machine and `safe_c`.
 - "Takes about" is the whole minutes from a machine's stop to the end of its last step that isn't drying, or 0 if it has none, when it has the crew, the sinks and a full tank to itself. It includes cooling and waiting for hot water, which go on together. Each wait is rounded up to a minute.
-- Of the machines that the core menu can spare, those that take longest by that figure go first, timed to end at about closing. Items that aren't core may go off the menu then.
+- Of the machines that the core menu can spare, those that take longest by that figure go first, timed to end at about closing. An item that the kitchen file promises until closing counts as core for this. Other items may go off the menu then.
+- An item that isn't core may have an `until` from `starts` to `closes`. Both commands refuse any other value, or `until` on a core item, with a message that names the item.
+- A machine whose stop would break a promise is held: it goes on taking orders, and stops as soon as that breaks none. Holding makes no other stop earlier, and no stopped machine comes back.
+- When several machines are due, the one that takes longest is tried first, with ties in the file's order. Their stops are logged in that order too.
+- `plan` shows the stops after holding, and rows that tie keep the order that they had before it. If any item isn't core, a second table gives each such item's promised time, and when it goes off the menu, or else closing time.
+- `keep` requests are heard in order of time, then of the file, and before any stop at the same time, even at `starts`. They come after the file's orders of that time. A typed request is made when the program reads it.
+- A request is refused for the first of these that applies: its item isn't on the menu, its time isn't after the request's own and no later than closing, or its item is already off the menu. A refused request changes nothing.
+- A granted request promises the later of its time and any standing promise. It only holds machines, even if it's until closing.
+- A night file is refused if a request has an unknown item, or an `at` outside the night.
+- The record's OFF THE MENU EARLY has each item that went before closing, with the orders that were placed before closing and asked for it once it had gone. An order counts once on a line, and may count on several. A typed order with a name that isn't on the menu is never taken or refused, so it counts on none.
 - An order is refused whole if any of its items is off the menu, or if it's placed at or after closing time. A typed order is placed when the program reads it.
-- The night's clock keeps running while the output is held up or the program is paused. The orders that were placed meanwhile are heard before any machine stops taking them, so one may be accepted after closing.
+- The night's clock keeps running while the output is held up or the program is paused. The orders and requests that were made meanwhile are heard before any machine stops taking orders, so an order may be accepted after closing.
 - Accepted orders are served and every machine is switched off, even if that runs past `ends`.
 - A machine that says it's off before it has been told to switch off isn't cleaned yet, and the record lists that as an incident.
 - A job only starts if it should end within its worker's shift, or for a cycle, by `ends`. Nobody stays just for drying.
-- The machine with the most minutes of steps left gets the first pick. Its job goes to the free worker who leaves soonest.
+- The machine with the most minutes of steps left gets the first pick, not counting any drying after its last other step. Its job goes to the free worker who leaves soonest.
 - The tank starts full, and gains a minute's hot water at each whole minute of the night. A job's water is set aside when it starts, and leaves the tank when it ends.
 - `pass` declines a job at any time, and `busy` does until the job's first reminder. After that, `busy` logs that the job is still under way, and moves neither its reminders nor the time when it's given up on.
 - A simulated worker with the `busy` trouble never begins a job, so that's always a `pass`.
