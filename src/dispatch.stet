@@ -3,7 +3,7 @@
 import ./cleaning { Cleaning, Job, Obstacle, Outcome }
 import ./floor { Floor }
 import ./journal { Journal }
-import ./kitchen { Kitchen, Name, Step, StepKind, Worker }
+import ./kitchen { Kitchen, Name, Step, StepKind, Worker, without_last_drying }
 import ./station { Reading, Station }
 
 // What a machine is waiting for. Most waits are over in moments, and aren't worth a line.
@@ -128,7 +128,7 @@ pub fn Dispatch.act(edit self, edit journal: Journal) {
       and @cleaning.job_at(name) is none
       and not @has_given_up_on(name)
     if is_idle {
-      (station.steps_left().sum(step => Int(step.minutes)), "{name}")
+      (without_last_drying(station.steps_left()).sum(step => Int(step.minutes)), "{name}")
     } else {
       none
     }

@@ -31,6 +31,8 @@ fn Scene.busy(edit self, number: Int) -> List<Text> {
   @news()
 }
 
+fn Scene.first_pick(take self) -> Text { copy @at(1m)[0] }
+
 fn Scene.news(edit self) -> List<Text> { @journal.take_lines().lines().map(line => "{line}") }
 
 test "a worker is prompted once the machine has cooled" {
@@ -79,6 +81,15 @@ test "the machines with most left to do go first, to the workers who are free" {
     "22:00  >> Ana, is job 2 done? (big grill, scrape the plates)",
     "22:00  >> Cam, job 3: toaster, brush out the crumbs (3 min, reads 30°C)",
   ]
+}
+
+test "drying only earns the first pick if another kind of step comes after it" {
+  var kitchen = sample_kitchen()
+  expect Scene.new(["soda dispenser", "big grill"], kitchen).first_pick().contains("big grill")
+  kitchen.machines[6].steps.push(Step { kind: :dry, name: "air overnight", minutes: 480 })
+  expect Scene.new(["soda dispenser", "big grill"], kitchen).first_pick().contains("big grill")
+  kitchen.machines[6].steps.push(Step { kind: :hand, name: "refit", minutes: 1 })
+  expect Scene.new(["big grill", "soda dispenser"], kitchen).first_pick().contains("soda")
 }
 
 test "a worker can't confirm a cycle, or confirm a job twice" {

@@ -71,6 +71,12 @@ fn is_label(text: Str) -> Bool {
 
 pub fn Step.duration(self) -> Duration { @minutes * 1m }
 
+// Nobody stays for the drying after a machine's last other step, so its minutes never count.
+pub fn without_last_drying(steps: [Step]) -> [Step] {
+  last = steps.find_last_where(step => step.kind is not :dry) else return steps[..0]
+  steps[..last + 1]
+}
+
 pub fn Machine.is_hot(self) -> Bool {
   @working_c > boiling_c
     or @steps.any(step => step.heats_to_c is some(heated) and heated > boiling_c)

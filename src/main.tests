@@ -97,7 +97,7 @@ const sample_record = """
   Machine         Off    Steps   State
   big fryer       21:09  4 of 4  clean at 22:01
   small fryer     22:01  3 of 4  drying
-  big grill       21:32  2 of 2  clean at 22:11
+  big grill       21:32  2 of 2  clean at 22:06
   small grill     22:01  2 of 2  clean at 22:24
   toaster         22:01  1 of 1  clean at 22:09
   shake machine   20:45  2 of 4  drying
@@ -114,7 +114,7 @@ const sample_record = """
     - air-dry (left drying: check that it's done, due at 22:43)
     - put the parts back (5 min)
   soda dispenser
-    - air-dry (left drying: check that it's done, due at 23:06)
+    - air-dry (left drying: check that it's done, due at 23:11)
 
   """
 

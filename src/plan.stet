@@ -1,17 +1,16 @@
 // Chooses when each machine should stop taking orders. This is only a proposal: Service decides
 // whether a machine can really be spared, so a poor plan costs time and can't break a rule.
 import unicode
-import ./kitchen { HotWater, Kitchen, Machine, Name }
+import ./kitchen { HotWater, Kitchen, Machine, Name, without_last_drying }
 import ./service { Service }
 
 pub data Stop { machine: Name, at: Duration }
 
 // Estimates how long a machine takes to cool and clean, if it has the crew, the sinks and a full
-// tank to itself. Nobody stays for the drying at the end, so that doesn't count.
+// tank to itself.
 fn minutes_to_clean(machine: Machine, heater: HotWater) -> Int {
-  last = machine.steps.find_last_where(step => step.kind is not :dry) else return 0
   var total = 0, celsius: Int = machine.working_c, liters: Int = heater.liters
-  for step in machine.steps[..last + 1] {
+  for step in without_last_drying(machine.steps) {
     excess_c = machine.celsius_limit(step).map(limit => max(celsius - limit, 0)) else 0
     cooling = excess_c.ceil_div(machine.cools_per_minute)
     refilling = max(step.liters - liters, 0).ceil_div(heater.refill_per_minute)
