@@ -57,7 +57,13 @@ pub data Step {
 }
 
 // An item takes one machine from each list in `needs`.
-pub data Item { name: Name, core: Bool, minutes: Minutes, needs: List<List<Name>> }
+pub data Item {
+  name: Name,
+  core: Bool,
+  minutes: Minutes,
+  needs: List<List<Name>>,
+  until: TimeOfDay? = none,  // It's promised until then, and may stay on sale longer.
+}
 
 Kitchen is Json
 
@@ -106,7 +112,7 @@ pub fn Kitchen.item(self, name: Str) -> read Item? { @menu.first_where(item => i
 // Reads a kitchen file, and refuses one that contradicts itself.
 pub fn parse(source: [u8]) -> Kitchen {
   kitchen = json.decode_strict<Kitchen>(source) catch e {
-    message = if machine_at_fault(source, e) is some(name) { "{name}: {e}" } else { "{e}" }
+    message = if name_at_fault(source, e) is some(name) { "{name}: {e}" } else { "{e}" }
     fail InvalidFile { message }
   }
 
@@ -127,11 +133,19 @@ pub fn parse(source: [u8]) -> Kitchen {
   kitchen
 }
 
-// Returns the machine whose `safe_c` was refused, which the error only gives by its position.
-fn machine_at_fault(source: [u8], error: json.Error) -> Name? {
-  digits = try (try error.path.strip_prefix("machines[")).strip_suffix("].safe_c")
+// Returns the machine whose `safe_c` was refused, or the item whose `until` was, which the error
+// only gives by its position.
+fn name_at_fault(source: [u8], error: json.Error) -> Name? {
+  (list, rest) = error.path.cut('[')
+  field = match list {
+    "machines" => "].safe_c"
+    "menu" => "].until"
+    else => return none
+  }
+
+  digits = try (try rest).strip_suffix(field)
   file = json.parse(source) catch _ { return none }
-  Name.of(try file.at("machines").item(try digits.to_int()).at("name").as_text())
+  Name.of(try file.at(list).item(try digits.to_int()).at("name").as_text())
 }
 
 pub fn check(is_fine: Bool, take message: Text) {
@@ -161,6 +175,15 @@ fn check_step(kitchen: Kitchen, step: Step, place: Str) {
 }
 
 fn check_item(kitchen: Kitchen, item: Item) {
+  if item.until is some(until) {
+    hours = kitchen.hours
+    check(not item.core, "{item.name} is core, so it can't have an until")
+    check(
+      hours.elapsed_at(until) <= hours.closing_time(),
+      "{item.name}'s until isn't from {hours.clock(0s)} to {hours.clock(hours.closing_time())}",
+    )
+  }
+
   for choices in item.needs {
     check(not choices.is_empty(), "{item.name} has a need that no machine meets")
     for name in choices {

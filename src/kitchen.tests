@@ -49,6 +49,24 @@ test "a machine is named even if its safe_c comes first, unless that name is bad
   expect complaint(start, `"safe_c": 61, "working_c": 120, "name": "a\nb"`) == refusal
 }
 
+// Returns what's wrong with the sample kitchen once an item has this JSON as its `until`.
+fn until_complaint(item: Str, until: Str) -> Text {
+  complaint("\"name\": \"{item}\"", "\"until\": {until}, \"name\": \"{item}\"")
+}
+
+test until_complaint {
+  "shake", `"20:45"`    => "nothing"
+  "shake", `"22:00"`    => "nothing"
+  "shake", `"20:44"`    => "shake's until isn't from 20:45 to 22:00"
+  "shake", `"22:00:01"` => "shake's until isn't from 20:45 to 22:00"
+  "fries", `"22:00"`    => "fries is core, so it can't have an until"
+}
+
+test "an until that isn't a time is refused by its item's name" {
+  until = each(`"25:00"`, `"soon"`, `""`, "true", "21.5", "[]")
+  expect until_complaint("shake", until).starts_with(`shake: "menu[4].until": `)
+}
+
 test "a name can't forge a line of output" {
   name = each(`A\nna`, `A\u001bna`, "A,na", " Ana", "")
   expect complaint("Ana", name).contains("must be one line")

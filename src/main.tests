@@ -47,6 +47,23 @@ test "both commands refuse a safe_c above 60" with scenarios {
   })
 }
 
+// Returns a kitchen file in which this item has an `until`.
+fn promising(item: Str, until: Str, file: Str = kitchen_file) -> Text {
+  file.replace("\"name\": \"{item}\"", "\"name\": \"{item}\", \"until\": \"{until}\"")
+}
+
+test "both commands refuse a promise that's past closing, or on a core item" with scenarios {
+  command = each("plan x", "run x --speed 3600")
+  (item, until, message) = each(
+    ("fried chicken", "22:01", "fried chicken's until isn't from 20:45 to 22:00"),
+    ("fries", "21:30", "fries is core, so it can't have an until"),
+  )
+  with_samples(() => {
+    write_file("x", promising(item, until))
+    expect run_command(command) == CommandResult { exit_code: 2, stderr: "closeup: x: {message}\n" }
+  })
+}
+
 const thirsty_kitchen = """
   \{
     "hours": \{ "starts": "20:00", "closes": "22:00", "ends": "22:15" },
