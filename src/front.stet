@@ -1,7 +1,7 @@
 // The front of house: takes orders, and winds the machines down as the plan and Service allow.
 import ./floor { Floor, Ticket }
 import ./journal { Journal }
-import ./kitchen { Item, Kitchen, Name }
+import ./kitchen { Item, Kitchen }
 import ./plan { Stop }
 import ./service { Service, has_core_machines, needs_of, pairs_off }
 
@@ -13,7 +13,7 @@ pub type Front {
 }
 
 pub fn Front.new(kitchen: Kitchen) -> Front {
-  Front { service: Service.new(kitchen), stops: plan.stops(kitchen) }
+  Front { service: Service.new(kitchen), stops: plan.stops(kitchen).sorted_by(stop => stop.turn) }
 }
 
 pub fn Front.advance_to(edit self, now: Duration) { @service.advance_to(now) }
@@ -105,17 +105,22 @@ pub fn Front.wind_down(edit self, edit journal: Journal) {
     journal.add(@service.now, "the restaurant is closed")
   }
 
-  for stop in @stops {
+  for edit stop in @stops {
     if stop.at > @service.now { continue }
-    if @service.in_service.has(stop.machine) { retire(edit @service, stop.machine, edit journal) }
+    if @service.in_service.has(stop.machine) { retire(edit @service, edit stop, edit journal) }
     if @service.shut_down(stop.machine) { Floor.switch_off(stop.machine) }
   }
 }
 
-fn retire(edit service: Service, machine: Name, edit journal: Journal) {
+// A machine that's still needed is held, and its stop is put off.
+fn retire(edit service: Service, edit stop: Stop, edit journal: Journal) {
   offered = service.menu.filter(item => service.is_open() and service.has_machines_for(item))
-  if not service.retire(machine) { return }
+  if not service.retire(stop.machine) {
+    stop.at = service.needed_until(stop.machine)
+    return
+  }
+
   gone = offered.filter(item => not service.has_machines_for(item)).map(item => copy item.name)
   loss = if gone.is_empty() { "" } else { " (off the menu: {gone.join(", ")})" }
-  journal.add(service.now, "{machine} takes no more orders{loss}")
+  journal.add(service.now, "{stop.machine} takes no more orders{loss}")
 }

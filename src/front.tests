@@ -1,4 +1,4 @@
-import ./samples { sample_kitchen }
+import ./samples { clock, sample_kitchen, two_urns }
 
 type Scene { front: Front, journal: Journal }
 
@@ -58,4 +58,24 @@ test "an order that needs no machine is served at once" {
   kitchen.menu.push(Item { name: "water", core: true, minutes: 1, needs: [] })
   var scene = Scene.new(kitchen)
   expect scene.order(["water"]) == "20:45  order 1 accepted: water\n20:45  order 1 served\n"
+}
+
+test "a held machine takes orders until the promise ends, and the other stops don't move" {
+  var kitchen = sample_kitchen()
+  kitchen.menu[3].until = clock("21:45")
+  var scene = Scene.new(kitchen)
+  _ = scene.at(0m)
+  expect scene.at(40m - 1us) == "" and scene.at(40m) == "21:25  big grill takes no more orders\n"
+  expect scene.at(60m - 1us) == ""
+  expect scene.order(["fried chicken"]) == "21:44  order 1 accepted: fried chicken\n"
+  expect scene.at(60m) == "21:45  big fryer takes no more orders (off the menu: fried chicken)\n"
+}
+
+test "of two machines that are due, the slower stops, or else the first in the file" {
+  (minutes, stopped, held) =
+    each<(Int, Str, Str)>((79, "first", "second"), (80, "first", "second"), (81, "second", "first"))
+  var scene = Scene.new(two_urns(80, minutes))
+  expect scene.at(0m) == "20:45  {stopped} urn takes no more orders\n"
+  expect scene.at(45m - 1us) == ""
+  expect scene.at(45m) == "21:30  {held} urn takes no more orders (off the menu: coffee)\n"
 }

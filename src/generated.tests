@@ -53,8 +53,13 @@ pub fn any_kitchen(edit rng: Rng) -> Kitchen {
     crew.push(Worker { name: "worker {at}", from, until: after(30 + rng.below(31)) })
   }
 
+  open_for = rng.below(45)
+  for edit item in menu {
+    if not item.core and rng.chance(0.5) { item.until = after(min(rng.below(50), open_for)) }
+  }
+
   Kitchen {
-    hours: Hours { starts: after(0), closes: after(rng.below(45)), ends: after(60) },
+    hours: Hours { starts: after(0), closes: after(open_for), ends: after(60) },
     sinks: 1 + rng.below(2),
     hot_water: HotWater { liters: 10 + rng.below(10), refill_per_minute: 1 + rng.below(3) },
     crew,

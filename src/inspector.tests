@@ -45,6 +45,15 @@ pub shared type Inspector {
 
 pub fn Inspector.new(kitchen: Kitchen, pace: Pace) -> Inspector { Inspector { kitchen, pace } }
 
+fn Inspector.promised_until(self, item: Item) -> Duration {
+  hours = @kitchen.hours
+  hours.elapsed_at(if item.core { hours.closes } else { item.until else hours.starts })
+}
+
+fn Inspector.is_gone(self, item: Item) -> Bool {
+  item.needs.any(choices => choices.all(name => @retired.has(name)))
+}
+
 pub Inspector is Floor {
   fn cook(edit self, ticket: Ticket) {
     expect not @off.has(ticket.part.machine) and not @retired.has(ticket.part.machine)
@@ -60,7 +69,7 @@ pub Inspector is Floor {
     }
 
     for item in @kitchen.menu {
-      if not item.core or @pace.now() >= @kitchen.hours.closing_time() { continue }
+      if @pace.now() >= @promised_until(item) { continue }
       expect item.needs.all(choices => choices.any(name => not @off.has(name)))
     }
 
@@ -189,7 +198,7 @@ fn Inspector.water_lasts(self) -> Bool {
 pub fn Inspector.read(edit self, lines: Str) {
   for line in lines.lines() {
     news = line["20:45  ".size..]
-    if news.cut_text(" takes no more orders") is (machine, some(_)) { @retired.add(machine) }
+    if news.cut_text(" takes no more orders") is (machine, some(_)) { @check_stop(machine) }
     match news.words().list() {
       [">>", ..] => @check_prompt(news)
       ["order", "refused", ..] => @check_refused(news)
@@ -197,6 +206,13 @@ pub fn Inspector.read(edit self, lines: Str) {
       ["order", number, "served"] => @check_served(number.to_int() else panic("not a number"))
       else => {}
     }
+  }
+}
+
+fn Inspector.check_stop(edit self, machine: Str) {
+  expect @retired.add(machine)
+  for item in @kitchen.menu {
+    expect not @is_gone(item) or @pace.now() >= @promised_until(item)
   }
 }
 
@@ -228,9 +244,7 @@ fn Inspector.check_refused(edit self, news: Str) {
   expect news.starts_with("order refused ({names.join(", ")}): ")
   if at >= @kitchen.hours.closing_time() { return }
   @turned_away.extend(names)
-  expect @menu_items(names).any(item => {
-    not item.core and item.needs.any(choices => choices.all(name => @retired.has(name)))
-  })
+  expect @menu_items(names).any(item => @is_gone(item) and at >= @promised_until(item))
 }
 
 // Each need of each item has its own ticket.

@@ -4,7 +4,8 @@ import unicode
 import ./kitchen { HotWater, Kitchen, Machine, Name, without_last_drying }
 import ./service { Service }
 
-pub data Stop { machine: Name, at: Duration }
+// When several stops are due, they're tried by `turn`, which puts the slowest machine first.
+pub data Stop { machine: Name, at: Duration, turn: Int }
 
 // Estimates how long a machine takes to cool and clean, if it has the crew, the sinks and a full
 // tank to itself.
@@ -40,26 +41,29 @@ fn shared_work(kitchen: Kitchen, machine: Machine) -> Duration {
   )
 }
 
-// Returns every machine's stop, earliest first. The slowest machines that the core menu can spare
-// go early, but only as early as they must to be clean at about closing time.
+// Returns when every machine's stop is due, earliest first. The slowest machines that the core menu
+// can spare go early, but only as early as they must to be clean at about closing time.
 pub fn stops(kitchen: Kitchen) -> List<Stop> {
   closes = kitchen.hours.closing_time()
-  var trial = Service.new(kitchen), result = List<Stop>(), spared = List<Machine>()
-  for machine in kitchen.machines.sorted_by(
+  var trial = Service.new(kitchen), result = List<Stop>(), spared = List<(Int, Machine)>()
+
+  // By the last moment before closing, only the promises until closing still count, as core.
+  trial.advance_to(closes - 1us)
+  for turn, machine in kitchen.machines.sorted_by(
     machine => -minutes_to_clean(machine, kitchen.hot_water)
   ) {
     if trial.retire(machine.name) {
-      spared.push(machine)
+      spared.push((turn, machine))
     } else {
-      result.push(Stop { machine: machine.name, at: closes })
+      result.push(Stop { machine: machine.name, at: closes, turn })
     }
   }
 
   // Working back from closing time, each machine leaves room for those that come after it.
   var clean_by = closes
-  for machine in reverse spared {
+  for (turn, machine) in reverse spared {
     at = max(clean_by - minutes_to_clean(machine, kitchen.hot_water) * 1m, 0s).round_down(1m)
-    result.push(Stop { machine: machine.name, at })
+    result.push(Stop { machine: machine.name, at, turn })
     clean_by -= shared_work(kitchen, machine)
   }
 

@@ -158,3 +158,12 @@ test "with plenty of hands, machines don't stop long before they must" {
   // A toaster takes 8 minutes, and the other ten keep 30 workers busy for one more.
   expect stops(kitchen)[0].at == 75m - 9m
 }
+
+test "only a promise until closing counts as core" {
+  var promised = sample_kitchen(), core = sample_kitchen()
+  promised.menu[3].until = clock("21:59:59.999")
+  expect stops(promised) == stops(sample_kitchen())
+  promised.menu[3].until = clock("22:00")
+  core.menu[3].core = true
+  expect stops(promised) == stops(core) and stops(core) != stops(sample_kitchen())
+}

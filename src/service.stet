@@ -2,6 +2,7 @@
 //
 // A machine leaves in two moves. Once it's retired it takes no new orders, and once the orders that
 // it already has are served it can be shut down.
+import ./hours { Hours }
 import ./kitchen { Item, Kitchen, Name }
 
 // One machine's share of an order.
@@ -12,6 +13,7 @@ pub data Order { parts: List<Part>, uncooked: List<Int> }
 
 pub type Service {
   pub readonly menu: List<Item>,
+  pub readonly hours: Hours,
   pub readonly closes: Duration,
   pub readonly now: Duration = 0s,
   pub readonly in_service: Set<Text>,
@@ -26,6 +28,12 @@ pub type Service {
       if item.core { is_makeable(item, @in_service) }
     }
   }
+  // Rule 10: so can every other item, until its promised time.
+  claim if @now < @closes {
+    every item in @menu {
+      if @now < @promised_until(item) { is_makeable(item, @in_service) }
+    }
+  }
   claim every machine in @in_service { @switched_on.has(machine) }
   // Rule 2: every machine that an open order depends on is still on.
   claim every _, order in @open_orders {
@@ -36,7 +44,9 @@ pub type Service {
   claim every method except [mark_cooked] {
     every number, order in old @open_orders { @open_orders.get(number) == order }
   }
-  claim every method { @menu == old @menu and @closes == old @closes }
+  claim every method {
+    @menu == old @menu and @hours == old @hours and @closes == old @closes
+  }
   // A machine never comes back on.
   claim every method {
     every machine in @switched_on { (old @switched_on).has(machine) }
@@ -60,18 +70,23 @@ fn can_make(item: Item, machines: Set<Text>) -> Bool {
   item.needs.all(choices => choices.any(machine => machines.has(machine)))
 }
 
-fn can_make_core(menu: [Item], machines: Set<Text>) -> Bool {
-  menu.all(item => not item.core or can_make(item, machines))
+fn can_make_without(item: Item, machines: Set<Text>, spared: Str) -> Bool {
+  item.needs.all(choices => choices.any(machine => machine != spared and machines.has(machine)))
 }
 
 pub fn Service.new(kitchen: Kitchen) -> Service {
   claim result.menu == kitchen.menu and result.closes == kitchen.hours.closing_time()
+  claim result.hours == kitchen.hours
 
   var machines = Set<Text>()
   for machine in kitchen.machines { machines.add(machine.name) }
-  if not can_make_core(kitchen.menu, machines) { panic("a checked menu names only real machines") }
+  if not kitchen.menu.all(item => can_make(item, machines)) {
+    panic("a checked menu names only real machines")
+  }
+
   Service {
     menu: kitchen.menu,
+    hours: kitchen.hours,
     closes: kitchen.hours.closing_time(),
     in_service: machines,
     switched_on: machines,
@@ -88,6 +103,25 @@ pub fn Service.advance_to(edit self, now: Duration) {
 pub fn Service.is_open(self) -> Bool { @now < @closes }
 
 pub fn Service.has_machines_for(self, item: Item) -> Bool { can_make(item, @in_service) }
+
+// An item with no promise is promised until the start, which holds nothing.
+pub fn Service.promised_until(self, item: Item) -> Duration {
+  if item.core { return @closes }
+  item.until.map(until => @hours.elapsed_at(until)) else 0s
+}
+
+// Returns when the last promise ends that this machine's stop would break. Promises only grow and
+// machines only leave, so nothing can free the machine any sooner.
+pub fn Service.needed_until(self, machine: Str) -> Duration {
+  var latest = 0s
+  for item in @menu {
+    if not can_make_without(item, @in_service, machine) {
+      latest = max(latest, @promised_until(item))
+    }
+  }
+
+  latest
+}
 
 // Returns the new order's number, or none if it's refused. It goes by when the order was placed,
 // since the scheduler may have been held up, and only be hearing of it after closing time.
@@ -190,16 +224,14 @@ pub fn Service.mark_cooked(edit self, number: Int, part: Int) -> Bool {
   true
 }
 
-// Stops giving orders to a machine, unless the core menu needs it.
+// Stops giving orders to a machine, unless the core menu or a promise needs it.
 pub fn Service.retire(edit self, machine: Str) -> Bool {
   claim if result { not @in_service.has(machine) } else { @in_service == old @in_service }
   claim if @now >= @closes { result == (old @in_service).has(machine) }
 
   if not @in_service.has(machine) { return false }
-  var rest = copy @in_service
-  rest.swap_remove(machine)
-  if @is_open() and not can_make_core(@menu, rest) { return false }
-  @in_service = rest
+  if @is_open() and @now < @needed_until(machine) { return false }
+  @in_service.swap_remove(machine)
   true
 }
 

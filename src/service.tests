@@ -1,4 +1,4 @@
-import ./samples { sample_kitchen }
+import ./samples { clock, sample_kitchen }
 
 fn Service.order(edit self, names: [Str]) -> Int? {
   kitchen = sample_kitchen()
@@ -18,6 +18,16 @@ test "the last machine for a core item stays until closing time" {
   expect service.order(["fries", "burger", "cola"]) == 1
   service.advance_to(75m)
   expect service.order(["fries"]) is none and service.retire("small fryer")
+}
+
+test "the last machine for a promised item stays until its time" {
+  var kitchen = sample_kitchen()
+  kitchen.menu[4].until = clock("21:30")
+  var service = Service.new(kitchen)
+  service.advance_to(45m - 1us)
+  expect not service.retire("shake machine") and service.needed_until("shake machine") == 45m
+  service.advance_to(45m)
+  expect service.retire("shake machine")
 }
 
 test "a clock that goes back doesn't reopen the restaurant" {
