@@ -68,6 +68,25 @@ pub fn any_kitchen(edit rng: Rng) -> Kitchen {
   }
 }
 
+// Its machines are nearly all spare, and its promises overlap, so that several are held at once.
+pub fn any_promising_kitchen(edit rng: Rng) -> Kitchen {
+  var kitchen = any_kitchen(edit rng)
+  names = kitchen.machines.map(machine => copy machine.name)
+  open_for = kitchen.hours.closing_time() / 1m
+  for edit item in kitchen.menu { item.core = item.core and rng.chance(0.2) }
+  for at in 0..1 + rng.below(5) {
+    var needs = List<List<Name>>()
+    for _ in 0..1 + rng.below(2) {
+      needs.push(rng.sample(names, min(1 + rng.below(3), names.size)))
+    }
+
+    until = after(rng.below(open_for + 1))
+    kitchen.menu.push(Item { name: "special {at}", core: false, minutes: 1, needs, until })
+  }
+
+  kitchen
+}
+
 // Most orders are small, so that the machines usually finish in time to be cleaned.
 fn any_arrival(edit rng: Rng, menu: [Item]) -> Arrival {
   size = if rng.chance(0.85) { 1 + rng.below(2) } else { 3 + rng.below(6) }

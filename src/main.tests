@@ -21,6 +21,10 @@ test "plan shows when each machine stops" with scenarios {
     22:00  toaster               8 min
     22:00  soda dispenser        5 min
 
+    Item           Promised  On sale until
+    fried chicken  -         21:09
+    shake          -         20:45
+
     """
   with_samples(() => {
     expect run_command("plan kitchen.json") == CommandResult { stdout }
@@ -64,6 +68,50 @@ test "both commands refuse a promise that's past closing, or on a core item" wit
   })
 }
 
+test "plan shows the stops after holding, and how long each item is on sale" with scenarios {
+  stdout = """
+    Stops  Machine         Takes about
+    21:25  big grill            35 min
+    21:30  shake machine       123 min
+    21:45  big fryer            44 min
+    22:00  small fryer          33 min
+    22:00  small grill          24 min
+    22:00  toaster               8 min
+    22:00  soda dispenser        5 min
+
+    Item           Promised  On sale until
+    fried chicken  21:45     21:45
+    shake          21:30     21:30
+
+    """
+  with_samples(() => {
+    write_file("x", promising("shake", "21:30", promising("fried chicken", "21:45")))
+    expect run_command("plan x") == CommandResult { stdout }
+  })
+}
+
+test "an item that the file promises until closing is planned for as core" with scenarios {
+  stdout = """
+    Stops  Machine         Takes about
+    20:45  shake machine       123 min
+    21:13  big grill            35 min
+    21:27  small fryer          33 min
+    22:00  big fryer            44 min
+    22:00  small grill          24 min
+    22:00  toaster               8 min
+    22:00  soda dispenser        5 min
+
+    Item           Promised  On sale until
+    fried chicken  22:00     22:00
+    shake          -         20:45
+
+    """
+  with_samples(() => {
+    write_file("x", promising("fried chicken", "22:00"))
+    expect run_command("plan x") == CommandResult { stdout }
+  })
+}
+
 const thirsty_kitchen = """
   \{
     "hours": \{ "starts": "20:00", "closes": "22:00", "ends": "22:15" },
@@ -87,6 +135,7 @@ test "a machine that waits for its own hot water stops early enough to be cleane
     write_file("x", thirsty_kitchen)
     expect run_command("plan x").stdout
       == "Stops  Machine        Takes about\n20:25  shake machine       95 min\n"
+        + "\nItem     Promised  On sale until\nspecial  -         20:25\n"
     expect_in_order(run_command("run x --speed 1").stdout, [
       "20:25  shake machine is off\n",
       "22:00  shake machine is clean\n",

@@ -1,7 +1,7 @@
 // Chooses when each machine should stop taking orders. This is only a proposal: Service decides
 // whether a machine can really be spared, so a poor plan costs time and can't break a rule.
 import unicode
-import ./kitchen { HotWater, Kitchen, Machine, Name, without_last_drying }
+import ./kitchen { HotWater, Item, Kitchen, Machine, Name, without_last_drying }
 import ./service { Service }
 
 // When several stops are due, they're tried by `turn`, which puts the slowest machine first.
@@ -70,13 +70,60 @@ pub fn stops(kitchen: Kitchen) -> List<Stop> {
   result.sorted_by(stop => stop.at)
 }
 
+// Returns when each machine stops, once those that the file's promises need have been held.
+fn times_after_holding(kitchen: Kitchen, due: [Stop]) -> Map<Text, Duration> {
+  var trial = Service.new(kitchen), waiting = copy due, times = Map<Text, Duration>()
+  while waiting.find_min_by(stop => (stop.at, stop.turn)) is some(next) {
+    edit stop = waiting[next]
+    trial.advance_to(stop.at)
+    if trial.retire(stop.machine) {
+      times[stop.machine] = stop.at
+      _ = waiting.swap_remove(next)
+    } else {
+      stop.at = trial.needed_until(stop.machine)
+    }
+  }
+
+  times
+}
+
+// An item goes off the menu with the last machine for any one of its needs.
+fn on_sale_until(item: Item, stopped_at: Map<Text, Duration>, closes: Duration) -> Duration {
+  item.needs.filter_map(choices => choices.map(machine => stopped_at[machine]).max()).min()
+    else closes
+}
+
 pub fn describe(kitchen: Kitchen) -> Text {
+  due = stops(kitchen)
+  stopped_at = times_after_holding(kitchen, due)
+  machines = machine_table(kitchen, due, stopped_at)
+  if kitchen.menu.all(item => item.core) { return machines }
+  "{machines}\n{item_table(kitchen, stopped_at)}"
+}
+
+fn machine_table(kitchen: Kitchen, due: [Stop], stopped_at: Map<Text, Duration>) -> Text {
   var rows: List<List<Text>> = [["Stops", "Machine", "Takes about"]]
-  for stop in stops(kitchen) {
+  for stop in due.sorted_by(stop => stopped_at[stop.machine]) {
     machine = kitchen.machine(stop.machine) else panic("a stop is for one of the machines")
     minutes = minutes_to_clean(machine, kitchen.hot_water)
-    rows.push([kitchen.hours.clock(stop.at), machine.name, "{minutes} min"])
+    rows.push([kitchen.hours.clock(stopped_at[stop.machine]), machine.name, "{minutes} min"])
   }
 
   unicode.format_table(rows, [:left, :left, :right])
+}
+
+fn item_table(kitchen: Kitchen, stopped_at: Map<Text, Duration>) -> Text {
+  hours = kitchen.hours
+  var rows: List<List<Text>> = [["Item", "Promised", "On sale until"]]
+  for item in kitchen.menu {
+    if item.core { continue }
+    promised = item.until.map(until => hours.clock(hours.elapsed_at(until))) else "-"
+    rows.push([
+      item.name,
+      promised,
+      hours.clock(on_sale_until(item, stopped_at, hours.closing_time())),
+    ])
+  }
+
+  unicode.format_table(rows, [])
 }

@@ -1,7 +1,8 @@
 import random
-import ./generated { any_kitchen }
-import ./kitchen { Item, Rate, Step, Worker }
-import ./samples { clock, sample_kitchen }
+import ./generated { any_kitchen, any_promising_kitchen }
+import ./hours { Hours }
+import ./kitchen { Rate, Step, Worker }
+import ./samples { clock, cold_machine, sample_kitchen, two_urns }
 import ./tank { Tank }
 
 test "cooling is counted before a worker's step, and again after a hot cycle" {
@@ -166,4 +167,97 @@ test "only a promise until closing counts as core" {
   promised.menu[3].until = clock("22:00")
   core.menu[3].core = true
   expect stops(promised) == stops(core) and stops(core) != stops(sample_kitchen())
+}
+
+test "only one of two machines is held for a promise, on a night that crosses midnight" {
+  var kitchen = small_kitchen(2, [
+    cold_machine("small urn", 70),
+    cold_machine("big urn", 80),
+    cold_machine("waffle iron", 10),
+  ])
+  kitchen.hours = Hours { starts: clock("23:30"), closes: clock("00:30"), ends: clock("02:00") }
+  kitchen.crew.push(Worker { name: "Ben" })
+  cookie = Item { name: "cookie", core: false, minutes: 1, needs: [] }
+  kitchen.menu = [
+    Item { ..cookie, name: "coffee", needs: [["small urn", "big urn"]], until: clock("00:15") },
+    Item { ..cookie, name: "waffle", needs: [["waffle iron"]], until: clock("23:45") },
+    Item { ..cookie, name: "iced coffee", needs: [["big urn"]] },
+    cookie,
+  ]
+  expect describe(kitchen) == """
+    Stops  Machine      Takes about
+    23:30  big urn           80 min
+    00:15  small urn         70 min
+    00:20  waffle iron       10 min
+
+    Item         Promised  On sale until
+    coffee       00:15     00:15
+    waffle       23:45     00:20
+    iced coffee  -         23:30
+    cookie       -         00:30
+
+    """
+}
+
+test "rows that tie keep the order that they had before holding" {
+  var kitchen = two_urns(80, 90)
+  kitchen.menu[0].needs = [["first urn"], ["second urn"]]
+  expect stops(kitchen).map(stop => "{stop.machine}") == ["first urn", "second urn"]
+  expect describe(kitchen).lines()[1..3]
+    == ["21:30  first urn        80 min", "21:30  second urn       90 min"]
+}
+
+fn can_be_made(item: Item, stopped: [Text]) -> Bool {
+  item.needs.all(choices => choices.any(name => not stopped.has(name)))
+}
+
+// Plays the stops a minute at a time, and returns the minute of each stop and of each item's going
+// off the menu. It's written from NOTES.md's words.
+fn holding_played(kitchen: Kitchen) -> Map<Text, Duration> {
+  hours = kitchen.hours
+  var unpromised = copy kitchen
+  for edit item in unpromised.menu {
+    item = Item { ..item, core: item.core or item.until == hours.closes, until: none }
+  }
+
+  due = Map.of(stops(unpromised), stop => ("{stop.machine}", stop.at))
+  slowest_first = kitchen.machines.sorted_by(each => -minutes_played(each, kitchen.hot_water))
+  var stopped = List<Text>(), times = Map<Text, Duration>()
+  for minute in 0..=hours.closing_time() / 1m {
+    now = minute * 1m
+    promised = kitchen.menu.filter(item => now < hours.elapsed_at(item.until else hours.starts))
+    for machine in slowest_first {
+      if stopped.has(machine.name) or now < due[machine.name] { continue }
+      stopped.push(machine.name)
+      if promised.all(item => can_be_made(item, stopped)) {
+        times[machine.name] = now
+      } else {
+        _ = stopped.pop()
+      }
+    }
+
+    for item in kitchen.menu {
+      if now == hours.closing_time() or not can_be_made(item, stopped) {
+        _ = times.get_or_insert(item.name, now)
+      }
+    }
+  }
+
+  times
+}
+
+test "any kitchen's plan is the same as playing its stops and promises" (seed: u32) {
+  var rng = random.new(seed)
+  kitchen = any_promising_kitchen(edit rng)
+  times = holding_played(kitchen)
+  lines = describe(kitchen).lines().map(line => line.words().list().join(" "))
+  for machine in kitchen.machines {
+    row = "{kitchen.hours.clock(times[machine.name])} {machine.name} "
+    expect lines.count(line => line.starts_with(row)) == 1
+  }
+
+  for item in kitchen.menu.filter(item => not item.core) {
+    row = lines.first_where(line => line.starts_with("{item.name} ")) else panic("no row")
+    expect row.ends_with(" {kitchen.hours.clock(times[item.name])}")
+  }
 }
