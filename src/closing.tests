@@ -174,6 +174,20 @@ test "a round that's late takes the last orders, and then closes" {
   expect Floor.switch_off("soda dispenser") never called
 }
 
+test "a round that's late judges a request by its own time, and takes the orders that it covers" {
+  var closing = Closing.new(sample_kitchen())
+  _ = closing.round([], 20m)
+  reports: List<Report> = [
+    :keep("fried chicken", clock("21:15"), 21m),
+    :order(["fried chicken"], 29m),
+  ]
+  expect closing.round(reports, 35m).lines() == [
+    "21:20  fried chicken is promised until 21:15",
+    "21:20  order 1 accepted: fried chicken",
+    "21:20  big fryer takes no more orders (off the menu: fried chicken)",
+  ]
+}
+
 test "orders that came before closing are taken, even if the output is held up until after it" {
   kitchen = sample_kitchen()
   pace = Pace.start(1)

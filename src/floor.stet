@@ -1,5 +1,6 @@
 // All that passes between the scheduler and the kitchen floor. No command waits: whatever comes of
 // it is sent back later, as a Report.
+import time { TimeOfDay }
 import ./cleaning { Job, Outcome }
 import ./kitchen { Name }
 import ./service { Part }
@@ -17,6 +18,7 @@ pub port Floor {
 
 pub type Report =
   | order(items: List<Text>, placed_at: Duration)
+  | keep(item: Text, until: TimeOfDay, asked_at: Duration)
   | cooked(Ticket)
   | switched_off(machine: Name)
   | reading(machine: Name, Reading)

@@ -1,4 +1,5 @@
 // The front of house: takes orders, and winds the machines down as the plan and Service allow.
+import time { TimeOfDay }
 import ./floor { Floor, Ticket }
 import ./journal { Journal }
 import ./kitchen { Item, Kitchen }
@@ -93,12 +94,31 @@ fn Front.why_refused(self, items: [Item], placed_at: Duration) -> Text {
   "no more {Set.of(gone).keys().join(" or ")} tonight"
 }
 
+pub fn Front.keep(
+  edit self,
+  name: Str,
+  until: TimeOfDay,
+  asked_at: Duration,
+  edit journal: Journal,
+) {
+  hours = @service.hours
+  wanted = hours.elapsed_at(until)
+  line = match @service.keep(name, wanted, asked_at) {
+    :unknown_item => "can't keep {name}: it isn't on the menu"
+    :bad_time => "can't keep {name}: {hours.clock(wanted)} isn't between now and closing"
+    :already_gone => "can't keep {name}: it's already off the menu"
+    :promised(time) => "{name} is promised until {hours.clock(time)}"
+  }
+
+  journal.add(@service.now, line)
+}
+
 pub fn Front.mark_cooked(edit self, order: Int, position: Int, edit journal: Journal) {
   if @service.mark_cooked(order, position) { journal.add(@service.now, "order {order} served") }
 }
 
 // Retires the machines whose time has come, and switches off those that have finished their orders.
-// Call it after a round's orders, which may have been placed before that time.
+// Call it after a round's orders and requests, which may have been made before that time.
 pub fn Front.wind_down(edit self, edit journal: Journal) {
   if not @service.is_open() and not @has_announced_closing {
     @has_announced_closing = true

@@ -17,6 +17,11 @@ fn Scene.order(edit self, names: List<Text>) -> Text {
   @journal.take_lines()
 }
 
+fn Scene.keep(edit self, name: Str, until: Str) -> Text {
+  @front.keep(name, clock(until), @front.service.now, edit @journal)
+  @journal.take_lines()
+}
+
 fn switched_off() -> List<Text> { Floor.switch_off.calls.map(call => "{call.args.machine}") }
 
 test "a machine is switched off only after its last order is served" {
@@ -78,4 +83,39 @@ test "of two machines that are due, the slower stops, or else the first in the f
   expect scene.at(0m) == "20:45  {stopped} urn takes no more orders\n"
   expect scene.at(45m - 1us) == ""
   expect scene.at(45m) == "21:30  {held} urn takes no more orders (off the menu: coffee)\n"
+}
+
+// Returns the answer to a request at 21:00, when shakes have gone and chicken is promised to 21:20.
+fn answer(name: Str, until: Str) -> Text {
+  var kitchen = sample_kitchen()
+  kitchen.menu[3].until = clock("21:20")
+  var scene = Scene.new(kitchen)
+  _ = scene.at(15m)
+  copy scene.keep(name, until).trim_prefix("21:00  ").trim()
+}
+
+test answer {
+  "pie", "22:10"           => "can't keep pie: it isn't on the menu"
+  "shake", "22:01"         => "can't keep shake: 22:01 isn't between now and closing"
+  "shake", "21:00"         => "can't keep shake: 21:00 isn't between now and closing"
+  "fries", "20:00"         => "can't keep fries: 20:00 isn't between now and closing"
+  "shake", "21:01"         => "can't keep shake: it's already off the menu"
+  "fried chicken", "21:01" => "fried chicken is promised until 21:20"
+  "fried chicken", "22:00" => "fried chicken is promised until 22:00"
+  "fries", "21:30"         => "fries is promised until 22:00"
+}
+
+test "a request lengthens a hold, and even until closing it makes no other stop earlier" {
+  var scene = Scene.new()
+  _ = (scene.at(0m), scene.keep("fried chicken", "21:15"))
+  expect scene.at(24m) == "" and scene.keep("fried chicken", "22:00").contains("promised")
+  expect scene.at(40m - 1us) == "" and scene.at(40m) == "21:25  big grill takes no more orders\n"
+  expect scene.at(75m - 1us) == ""
+  expect scene.at(75m).contains("22:00  big fryer takes no more orders\n")
+}
+
+test "a refused request holds nothing" {
+  var scene = Scene.new()
+  expect scene.keep("shake", "22:01").contains("can't keep")
+  expect scene.at(0m) == "20:45  shake machine takes no more orders (off the menu: shake)\n"
 }

@@ -118,6 +118,7 @@ pub Inspector is Mail {
 fn Inspector.hear(edit self, report: Report) {
   match report {
     :order(names, at) => @unanswered.push_back(Placed { names, at })
+    :keep(_, _, _) => {}
     :cooked(ticket) => @uncooked.retain(other => other != ticket)
     :switched_off(machine) => {
       @heat_off_at[machine] = @pace.now()

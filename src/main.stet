@@ -55,7 +55,7 @@ type Command =
   | run(kitchen: cli.File, Run)  // close the restaurant, with simulated machines
 
 data Run {
-  night: cli.File?,   // the night's orders and troubles
+  night: cli.File?,   // the night's orders, keeps and troubles
   speed: Speed = 60,  // how many times faster than real time to run
   manual: Bool,       // type the crew's answers: done JOB, busy JOB, pass JOB, or order ITEM, ITEM
   record: cli.File?,  // also save the closing record and the morning's tasks here

@@ -207,6 +207,16 @@ test "the sample night is served and cleaned" with scenarios {
   })
 }
 
+test "a request at the very start is heard before the first stop" with scenarios {
+  speed = each(1, 3600)
+  with_samples(() => {
+    write_file("x", `{ "keeps": [{ "at": "20:45", "item": "shake", "until": "21:00" }] }`)
+    stdout = run_command("run kitchen.json --night x --speed {speed}").stdout
+    expect stdout.starts_with("20:45  shake is promised until 21:00\n")
+    expect stdout.contains("21:00  shake machine takes no more orders (off the menu: shake)\n")
+  })
+}
+
 test "a rough night delays the cleaning, and doesn't hurry anyone" with scenarios {
   with_samples(() => {
     // The fryer is cool at 21:25, so its probe has to be silent for longer to delay anyone.

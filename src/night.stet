@@ -4,8 +4,11 @@ import time { TimeOfDay }
 import ./hours { Hours }
 import ./kitchen { InvalidFile, Kitchen, Name, check, check_period }
 
-pub data Night { orders: List<Arrival> = [], troubles: List<Trouble> = [] }
+pub data Night { orders: List<Arrival> = [], keeps: List<Keep> = [], troubles: List<Trouble> = [] }
 pub data Arrival { at: TimeOfDay, items: List<Name> }
+
+// A request to keep an item on the menu. A bad `until` is only refused when it's heard.
+pub data Keep { at: TimeOfDay, item: Name, until: TimeOfDay }
 
 // With no `from` it's there from the start, and with no `until` it never ends.
 pub data Trouble { who: Name, what: TroubleKind, from: TimeOfDay? = none, until: TimeOfDay? = none }
@@ -35,6 +38,7 @@ pub fn Night.has_trouble(self, who: Str, what: TroubleKind, hours: Hours, now: D
 pub fn parse(source: [u8], kitchen: Kitchen) -> Night {
   night = json.decode_strict<Night>(source) catch e { fail InvalidFile { message: "{e}" } }
   for arrival in night.orders { check_arrival(arrival, kitchen) }
+  for keep in night.keeps { check_keep(keep, kitchen) }
   for trouble in night.troubles { check_trouble(trouble, kitchen) }
   night
 }
@@ -47,6 +51,13 @@ fn check_arrival(arrival: Arrival, kitchen: Kitchen) {
   for name in arrival.items {
     check(kitchen.item(name) is not none, "{order} has {name}, which isn't on the menu")
   }
+}
+
+fn check_keep(keep: Keep, kitchen: Kitchen) {
+  hours = kitchen.hours
+  request = "the request to keep {keep.item} at {hours.clock(hours.elapsed_at(keep.at))}"
+  check(hours.includes(keep.at), "{request} is outside the night, {hours.span()}")
+  check(kitchen.item(keep.item) is not none, "{request} is for an item that isn't on the menu")
 }
 
 fn check_trouble(trouble: Trouble, kitchen: Kitchen) {

@@ -21,3 +21,17 @@ test complaint {
   "big fryer", "Ben" => "probe_silent: Ben isn't a machine"
   "21:25", "21:14"   => "big fryer's probe_silent ends before it begins"
 }
+
+// Returns what's wrong with the sample night once it has this request.
+fn keep_complaint(at: Str, item: Str, until: Str) -> Text {
+  keep = "\{ \"at\": \"{at}\", \"item\": \"{item}\", \"until\": \"{until}\" }"
+  complaint(`"orders"`, "\"keeps\": [{keep}], \"orders\"")
+}
+
+test keep_complaint {
+  "20:45", "shake", "21:30" => "nothing"
+  "22:45", "fries", "03:00" => "nothing"
+  "20:44", "shake", "21:30" => "the request to keep shake at 20:44 is outside the night, 20:45 to 22:45"
+  "22:46", "shake", "21:30" => "the request to keep shake at 22:46 is outside the night, 20:45 to 22:45"
+  "21:00", "pie", "21:30"   => "the request to keep pie at 21:00 is for an item that isn't on the menu"
+}

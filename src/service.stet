@@ -11,6 +11,9 @@ pub data Part { item: Name, machine: Name, takes: Duration }
 // `uncooked` has positions in `parts`.
 pub data Order { parts: List<Part>, uncooked: List<Int> }
 
+// What comes of a request to keep an item on the menu.
+pub type Verdict = unknown_item | bad_time | already_gone | promised(until: Duration)
+
 pub type Service {
   pub readonly menu: List<Item>,
   pub readonly hours: Hours,
@@ -20,6 +23,7 @@ pub type Service {
   pub readonly switched_on: Set<Text>,
   pub readonly open_orders: Map<Int, Order> = Map(),
   pub readonly accepted: Int = 0,           // This is also the latest order's number.
+  kept_until: Map<Text, Duration> = Map(),  // The promises that were made during the night.
   busy_until: Map<Text, Duration> = Map(),  // An estimate, for sharing out the orders.
 }
   // Rule 1: until closing time, every core item can be made on machines that take orders.
@@ -107,7 +111,20 @@ pub fn Service.has_machines_for(self, item: Item) -> Bool { can_make(item, @in_s
 // An item with no promise is promised until the start, which holds nothing.
 pub fn Service.promised_until(self, item: Item) -> Duration {
   if item.core { return @closes }
-  item.until.map(until => @hours.elapsed_at(until)) else 0s
+  in_file = item.until.map(until => @hours.elapsed_at(until)) else 0s
+  max(in_file, @kept_until.get(item.name) else 0s)
+}
+
+// Promises an item until this time. Like an order, a request goes by when it was made.
+pub fn Service.keep(edit self, name: Str, until: Duration, asked_at: Duration) -> Verdict {
+  item = @menu.first_where(each => each.name == name) else return :unknown_item
+  if until <= asked_at or until > @closes { return :bad_time }
+  if @menu.any(each => each.name == name and not can_make(each, @in_service)) {
+    return :already_gone
+  }
+
+  @kept_until[name] = max(until, @kept_until.get(name) else 0s)
+  :promised(@promised_until(item))
 }
 
 // Returns when the last promise ends that this machine's stop would break. Promises only grow and

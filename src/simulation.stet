@@ -2,10 +2,11 @@
 // customers. They all run until they're canceled.
 import tasks
 import ./cleaning { Job }
+import ./floor { Report }
 import ./keyboard
 import ./kitchen { Kitchen, Machine, Name }
 import ./mail { Mail }
-import ./night { Arrival, Night, TroubleKind }
+import ./night { Night, TroubleKind }
 import ./pace { Pace }
 import ./station { Reading }
 
@@ -21,21 +22,35 @@ pub type Simulation {
 }
 
 pub fn Simulation.run(self) {
-  // The orders are posted in advance, so that a round gets all that came before it, even if the
-  // program was paused and the scheduler wakes first.
-  hours = @kitchen.hours
-  arrivals = @night.orders.sorted_by(arrival => hours.elapsed_at(arrival.at))
-  for arrival in arrivals {
-    placed_at = hours.elapsed_at(arrival.at)
-    Mail.send_at(placed_at, :order(arrival.items.map(name => "{name}"), placed_at))
-  }
+  // The orders and requests are posted in advance, so that a round gets all that came before it,
+  // even if it's the first, or the program was paused and the scheduler wakes first.
+  script = @timed_reports()
+  for (time, report) in script { Mail.send_at(time, report) }
 
   _ = tasks.all(
-    () => @send_customers(arrivals),
+    () => @deliver_on_time(script),
     () => @run_machines(),
     () => @run_crew(),
     () => tasks.sleep(forever),  // An empty kitchen still has to wait for closing time.
   )
+}
+
+// Returns the night's orders and requests in order of time, and then of the file.
+fn Simulation.timed_reports(self) -> List<(Duration, Report)> {
+  hours = @kitchen.hours
+  var reports = List<(Duration, Report)>()
+  for arrival in @night.orders {
+    placed_at = hours.elapsed_at(arrival.at)
+    reports.push((placed_at, :order(arrival.items.map(name => "{name}"), placed_at)))
+  }
+
+  for keep in @night.keeps {
+    asked_at = hours.elapsed_at(keep.at)
+    reports.push((asked_at, :keep(keep.item, keep.until, asked_at)))
+  }
+
+  reports.sort_by(((time, _)) => time)
+  reports
 }
 
 fn Simulation.has_trouble(self, who: Str, what: TroubleKind) -> Bool {
@@ -51,9 +66,9 @@ fn Simulation.outlast(self, who: Str, what: TroubleKind) -> Bool {
   true
 }
 
-fn Simulation.send_customers(self, arrivals: [Arrival]) {
-  for arrival in arrivals {
-    if not @pace.sleep_until(@kitchen.hours.elapsed_at(arrival.at)) { return }
+fn Simulation.deliver_on_time(self, script: [(Duration, Report)]) {
+  for (time, _) in script {
+    if not @pace.sleep_until(time) { return }
     Mail.deliver_due(@pace.now())
   }
 }

@@ -1,8 +1,8 @@
 import sim
-import ./floor { Floor, Report, Ticket }
+import ./floor { Floor, Ticket }
 import ./mail { Mailboxes }
 import ./samples { clock, sample_kitchen }
-import ./night { Arrival, Trouble }
+import ./night { Arrival, Keep, Trouble }
 import ./service { Part }
 
 with Floor, Mail = Mailboxes.new()
@@ -34,6 +34,20 @@ test "customers arrive in order of time, however they're listed" {
   early = Arrival { at: clock("20:46"), items: ["fries"] }
   on_the_floor(Night { orders: [late, early] }, () => {
     expect reports_in(1m) == [:order(["fries"], 1m)] and reports_in(1m) == [:order(["cola"], 2m)]
+  })
+}
+
+test "requests arrive in order of time, and then of the file" {
+  until = clock("21:30")
+  keeps = [("20:47", "shake"), ("20:46", "fries"), ("20:46", "cola")].map(((at, item)) => Keep {
+    at: clock(at),
+    item,
+    until,
+  })
+
+  on_the_floor(Night { keeps }, () => {
+    expect reports_in(1m) == [:keep("fries", until, 1m), :keep("cola", until, 1m)]
+    expect reports_in(1m) == [:keep("shake", until, 2m)]
   })
 }
 
