@@ -1,8 +1,10 @@
-// Lets real people answer the prompts and take orders, a line at a time on standard input.
+// Lets real people answer the prompts, take orders and keep items on the menu, a line at a time on
+// standard input.
 import io
 import tasks
+import time { TimeOfDay }
 import ./floor { Report }
-import ./kitchen { Name }
+import ./kitchen { Label, Name }
 import ./mail { Mail }
 import ./pace { Pace }
 
@@ -15,6 +17,7 @@ fn parse(line: Str, now: Duration) -> Report? {
     "busy" => :worker_busy(try operand.to_int())
     "pass" => :worker_answered(try operand.to_int(), :declined)
     "order" => :order(try parse_items(operand), now)
+    "keep" => parse_keep(operand, now)
     else => none
   }
 }
@@ -25,19 +28,31 @@ fn parse_items(text: Str) -> List<Text>? {
   items
 }
 
+// It's read from the end, since an item's name may have spaces, or even the word "until".
+fn parse_keep(text: Str, now: Duration) -> Report? {
+  (rest, clock) = text.cut_last(' ')
+  item = try Label.of((try rest.trim().strip_suffix(" until")).trim())
+  :keep(item, try TimeOfDay.parse(try clock), now)
+}
+
 // Passes on what's typed until the input ends. The night goes on after that, with nobody answering.
 pub fn listen(pace: Pace) {
   // Nothing that's typed can pass for a machine's word.
   claim never uses Mail except [Mail.send]
   claim before Mail.send(report) {
-    report is :order(_, _) | :worker_answered(_, :done | :declined) | :worker_busy(_)
+    report is :order(_, _)
+      | :keep(_, _, _)
+      | :worker_answered(_, :done | :declined)
+      | :worker_busy(_)
   }
 
   io.each_stdin_line(line => {
     if line.utf8() is some(text) and parse(text, pace.now()) is some(report) {
       Mail.send(report)
     } else if not line.trim().is_empty() {
-      Log.line("closeup: type done JOB, busy JOB, pass JOB or order ITEM, ITEM")
+      Log.line(
+        "closeup: type done JOB, busy JOB, pass JOB, order ITEM, ITEM or keep ITEM until HH:MM"
+      )
     }
   }) catch e {
     if not tasks.is_canceled() { Log.line("closeup: no more answers can be read: {e}") }

@@ -35,6 +35,11 @@ fn Mailboxes.post(edit self, machine: Str, take command: Command) {
   for_machine.derive_from_text(machine).wake_all()
 }
 
+fn Mailboxes.deliver(edit self, take report: Report) {
+  @reports.push(report)
+  for_scheduler.wake_all()
+}
+
 pub Mailboxes is Floor {
   fn cook(edit self, ticket: Ticket) { @post(ticket.part.machine, :cook(ticket)) }
 
@@ -55,15 +60,16 @@ pub Mailboxes is Mail {
   fn next_prompt(edit self, worker: Str) -> Job? { (try @prompts.get(worker)).pop_front() }
 
   fn send(edit self, report: Report) {
-    @reports.push(report)
-    for_scheduler.wake_all()
+    // After a pause, a typed request mustn't overtake those that fell due meanwhile.
+    if report is :keep(_, _, asked_at) { @deliver_due(asked_at) }
+    @deliver(report)
   }
 
   fn send_at(edit self, time: Duration, report: Report) { @not_yet_due.push_back((time, report)) }
 
   fn deliver_due(edit self, now: Duration) {
     while @not_yet_due.first() is some((time, report)) and time <= now {
-      @send(report)
+      @deliver(report)
       _ = @not_yet_due.pop_front()
     }
   }

@@ -48,6 +48,7 @@ claim never uses Service.mark_cooked except [Closing.handle]
 claim never uses Station.note except [Closing.handle]
 
 // Schedules a restaurant's nightly cleaning around its last customers.
+// During `run --manual`, type `keep ITEM until HH:MM` to keep an item on the menu.
 data Closeup { command: Command }
 
 type Command =
@@ -55,9 +56,9 @@ type Command =
   | run(kitchen: cli.File, Run)  // close the restaurant, with simulated machines
 
 data Run {
-  night: cli.File?,   // the night's orders, keeps and troubles
+  night: cli.File?,  // the night's orders, keeps and troubles
   speed: Speed = 60,  // how many times faster than real time to run
-  manual: Bool,       // type the crew's answers: done JOB, busy JOB, pass JOB, or order ITEM, ITEM
+  manual: Bool,  // type done JOB, busy JOB, pass JOB, order ITEM, ITEM, or keep ITEM until HH:MM
   record: cli.File?,  // also save the closing record and the morning's tasks here
 }
 

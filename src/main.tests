@@ -267,7 +267,73 @@ test "with --manual, a job waits for a typed answer" with scenarios {
     process.type_text("done 3\n")
     expect prints(process, "job 3 done: big fryer, drain the oil\n")
     expect process.wait_for_exit(3m) == 0
-    expect process.stderr() == "closeup: type done JOB, busy JOB, pass JOB or order ITEM, ITEM\n"
+    expect process.stderr()
+      == "closeup: type done JOB, busy JOB, pass JOB, order ITEM, ITEM or keep ITEM until HH:MM\n"
+  })
+}
+
+// Returns the file of a kitchen with no crew, whose night ends at closing, at 22:00. It sells
+// water, and one item from its shake machine.
+fn shake_stand(starts: Str, minutes: Int, item: Str = "shake") -> Text {
+  """
+    \{
+      "hours": \{ "starts": "{starts}", "closes": "22:00", "ends": "22:00" },
+      "sinks": 1,
+      "hot_water": \{ "liters": 40, "refill_per_minute": 2 },
+      "crew": [],
+      "machines": [\{
+        "name": "shake machine", "working_c": 4, "safe_c": 40,
+        "steps": [\{ "kind": "hand", "name": "wash the parts", "minutes": {minutes} }]
+      }],
+      "menu": [
+        \{ "name": "water", "core": true, "minutes": 1, "needs": [] },
+        \{ "name": "{item}", "core": false, "minutes": 1, "needs": [["shake machine"]] }
+      ]
+    }
+    """
+}
+
+test "with --manual, a typed request can keep an item until closing" with scenarios {
+  input = """
+    keep pie until 21:59
+    keep malt shake until 22:10
+    keep water until 21:59
+    keep malt shake until 22:00
+
+    """
+  stdout = """
+    21:56  can't keep pie: it isn't on the menu
+    21:56  can't keep malt shake: 22:10 isn't between now and closing
+    21:56  water is promised until 22:00
+    21:56  malt shake is promised until 22:00
+    22:00  the restaurant is closed
+    22:00  shake machine takes no more orders
+    22:00  shake machine is off
+
+    CLOSING RECORD
+    Finished at 22:00, 0 min after closing.
+    Orders: 0 accepted, 0 served, 0 refused.
+    Hot water used: 0 L.
+
+    Machine        Off    Steps   State
+    shake machine  22:00  0 of 1  out of time
+
+    FOR THE MORNING CREW
+    Check a machine's temperature before you touch it.
+    shake machine
+      - wash the parts (2 min)
+
+    """
+  with_samples(() => {
+    write_file("x", shake_stand("21:56", 2, "malt shake"))
+    expect run_command("run x --manual --speed 60", input: input) == CommandResult { stdout }
+  })
+}
+
+test "--help mentions keep" with scenarios {
+  command = each("--help", "run --help")
+  with_samples(() => {
+    expect run_command(command).stdout.contains("keep ITEM until HH:MM")
   })
 }
 

@@ -51,6 +51,14 @@ test "requests arrive in order of time, and then of the file" {
   })
 }
 
+test "a typed request comes after the file's earlier ones, even if they weren't delivered yet" {
+  requests = [1m, 2m, 3m].map(at => Report.keep("shake", clock("21:30"), at))
+  Mail.send_at(1m, requests[0])
+  Mail.send_at(3m, requests[2])
+  Mail.send(requests[1])
+  expect Mail.take_reports(3m) == requests
+}
+
 test "a machine cooks one ticket at a time, while a worker does something else" {
   ticket = Ticket {
     order: 1,
