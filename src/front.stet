@@ -6,9 +6,13 @@ import ./kitchen { Item, Kitchen }
 import ./plan { Stop }
 import ./service { Service, has_core_machines, needs_of, pairs_off }
 
+// When an item went off the menu before closing, and how many orders have asked for it since.
+pub data Loss { at: Duration, orders_refused: Int = 0 }
+
 pub type Front {
   pub readonly service: Service,
   pub readonly refused: Int = 0,
+  pub readonly losses: Map<Text, Loss> = Map(),
   stops: List<Stop>,
   has_announced_closing: Bool = false,
 }
@@ -76,7 +80,7 @@ pub fn Front.take_order(edit self, names: [Text], placed_at: Duration, edit jour
   }
 
   number = @service.accept(items, placed_at) else {
-    @refused += 1
+    @count_refusal(names, placed_at)
     return journal.add(now, "order refused ({names.join(", ")}): {@why_refused(items, placed_at)}")
   }
 
@@ -86,6 +90,14 @@ pub fn Front.take_order(edit self, names: [Text], placed_at: Duration, edit jour
 
   // No machine will ever report on an order that needs none, such as a bottle of water.
   if parts.is_empty() { @mark_cooked(number, 0, edit journal) }
+}
+
+fn Front.count_refusal(edit self, names: [Text], placed_at: Duration) {
+  @refused += 1
+  if placed_at >= @service.closes { return }
+  for name in Set.of(names) {
+    if edit @losses.get(name) is some(loss) { loss.orders_refused += 1 }
+  }
 }
 
 fn Front.why_refused(self, items: [Item], placed_at: Duration) -> Text {
@@ -127,13 +139,21 @@ pub fn Front.wind_down(edit self, edit journal: Journal) {
 
   for edit stop in @stops {
     if stop.at > @service.now { continue }
-    if @service.in_service.has(stop.machine) { retire(edit @service, edit stop, edit journal) }
+    if @service.in_service.has(stop.machine) {
+      retire(edit @service, edit stop, edit @losses, edit journal)
+    }
+
     if @service.shut_down(stop.machine) { Floor.switch_off(stop.machine) }
   }
 }
 
 // A machine that's still needed is held, and its stop is put off.
-fn retire(edit service: Service, edit stop: Stop, edit journal: Journal) {
+fn retire(
+  edit service: Service,
+  edit stop: Stop,
+  edit losses: Map<Text, Loss>,
+  edit journal: Journal,
+) {
   offered = service.menu.filter(item => service.is_open() and service.has_machines_for(item))
   if not service.retire(stop.machine) {
     stop.at = service.needed_until(stop.machine)
@@ -141,6 +161,7 @@ fn retire(edit service: Service, edit stop: Stop, edit journal: Journal) {
   }
 
   gone = offered.filter(item => not service.has_machines_for(item)).map(item => copy item.name)
+  for name in gone { losses[name] = Loss { at: service.now } }
   loss = if gone.is_empty() { "" } else { " (off the menu: {gone.join(", ")})" }
   journal.add(service.now, "{stop.machine} takes no more orders{loss}")
 }

@@ -169,6 +169,10 @@ const sample_record = """
   shake machine   20:45  2 of 4  drying
   soda dispenser  22:01  1 of 2  drying
 
+  OFF THE MENU EARLY
+  fried chicken at 21:09, orders refused: 0
+  shake at 20:45, orders refused: 1
+
   FOR THE MORNING CREW
   Check a machine's temperature before you touch it.
   big fryer
@@ -291,6 +295,92 @@ fn shake_stand(starts: Str, minutes: Int, item: Str = "shake") -> Text {
       ]
     }
     """
+}
+
+test "a promised item is sold until its time, and the record counts who missed it" with scenarios {
+  night = """
+    \{ "orders": [
+      \{ "at": "21:55", "items": ["shake"] },
+      \{ "at": "21:58", "items": ["shake", "water", "shake"] },
+      \{ "at": "21:59", "items": ["water"] },
+      \{ "at": "22:00", "items": ["shake"] }
+    ] }
+    """
+  stdout = """
+    21:55  order 1 accepted: shake
+    21:56  order 1 served
+    21:57  shake machine takes no more orders (off the menu: shake)
+    21:57  shake machine is off
+    21:58  order refused (shake, water, shake): no more shake tonight
+    21:59  order 2 accepted: water
+    21:59  order 2 served
+    22:00  order refused (shake): we're closed
+    22:00  the restaurant is closed
+
+    CLOSING RECORD
+    Finished at 22:00, 0 min after closing.
+    Orders: 2 accepted, 2 served, 2 refused.
+    Hot water used: 0 L.
+
+    Machine        Off    Steps   State
+    shake machine  21:57  0 of 1  out of time
+
+    OFF THE MENU EARLY
+    shake at 21:57, orders refused: 1
+
+    FOR THE MORNING CREW
+    Check a machine's temperature before you touch it.
+    shake machine
+      - wash the parts (9 min)
+
+    """
+  with_samples(() => {
+    write_file("x", promising("shake", "21:57", shake_stand("21:55", 9)))
+    write_file("y", night)
+    expect run_command("run x --night y --speed 60") == CommandResult { stdout }
+  })
+}
+
+test "a night file's requests are answered in turn, before a stop at the same time" with scenarios {
+  night = """
+    \{ "keeps": [
+      \{ "at": "21:55", "item": "shake", "until": "21:58" },
+      \{ "at": "21:56", "item": "shake", "until": "21:57" },
+      \{ "at": "21:57", "item": "shake", "until": "21:57" },
+      \{ "at": "21:59", "item": "shake", "until": "22:00" }
+    ] }
+    """
+  stdout = """
+    21:55  shake is promised until 21:58
+    21:56  shake is promised until 21:58
+    21:57  can't keep shake: 21:57 isn't between now and closing
+    21:58  shake machine takes no more orders (off the menu: shake)
+    21:58  shake machine is off
+    21:59  can't keep shake: it's already off the menu
+    22:00  the restaurant is closed
+
+    CLOSING RECORD
+    Finished at 22:00, 0 min after closing.
+    Orders: 0 accepted, 0 served, 0 refused.
+    Hot water used: 0 L.
+
+    Machine        Off    Steps   State
+    shake machine  21:58  0 of 1  out of time
+
+    OFF THE MENU EARLY
+    shake at 21:58, orders refused: 0
+
+    FOR THE MORNING CREW
+    Check a machine's temperature before you touch it.
+    shake machine
+      - wash the parts (5 min)
+
+    """
+  with_samples(() => {
+    write_file("x", shake_stand("21:54", 5))
+    write_file("y", night)
+    expect run_command("run x --night y --speed 60") == CommandResult { stdout }
+  })
 }
 
 test "with --manual, a typed request can keep an item until closing" with scenarios {

@@ -2,13 +2,16 @@
 import unicode
 import ./closing { Closing }
 import ./dispatch { Dispatch }
+import ./front { Front }
 import ./kitchen { Machine, Step }
 
 pub fn write(closing: Closing) -> Text {
   claim result.ends_with(morning_list(closing.dispatch))
 
+  losses = loss_list(closing.front)
   incidents = closing.journal.incidents
   "CLOSING RECORD\n{summary(closing)}\n{machine_table(closing.dispatch)}\n"
+    + (if losses.is_empty() { "" } else { "OFF THE MENU EARLY\n{losses}\n" })
     + (if incidents.is_empty() { "" } else { "INCIDENTS\n{incidents}\n" })
     + "FOR THE MORNING CREW\n{morning_list(closing.dispatch)}"
 }
@@ -42,6 +45,17 @@ fn machine_table(dispatch: Dispatch) -> Text {
   }
 
   unicode.format_table(rows, [])
+}
+
+fn loss_list(front: Front) -> Text {
+  var list = ""
+  for item in front.service.menu {
+    loss = front.losses.get(item.name) else continue
+    went = front.service.hours.clock(loss.at)
+    list.add("{item.name} at {went}, orders refused: {loss.orders_refused}\n")
+  }
+
+  list
 }
 
 fn steps_done(dispatch: Dispatch, machine: Machine) -> Size {

@@ -1,3 +1,4 @@
+import ./floor { Report }
 import ./kitchen { Kitchen }
 import ./samples { sample_kitchen }
 
@@ -52,4 +53,25 @@ test "failures are repeated in the record" {
   expect state(closing.dispatch, "shake machine") == "a step kept failing"
   expect write(closing)
     .contains("\nINCIDENTS\n20:46  job 1 failed: shake machine, hot rinse\n20:47")
+}
+
+test "each item that went early has a line, in menu order, with the orders that missed it" {
+  var closing = Closing.new(sample_kitchen())
+  _ = closing.round([], 0m)
+  _ = closing.round([:order(["shake", "fried chicken"], 24m), :switched_off("toaster")], 24m)
+  orders: List<Report> = [
+    :order(["shake", "cola", "fried chicken", "shake"], 74m),
+    :order(["shake", "pie"], 74m),
+    :order(["shake", "fried chicken"], 75m),
+  ]
+  _ = closing.round(orders, 80m)
+  expect write(closing).contains("""
+    STILL ON
+
+    OFF THE MENU EARLY
+    fried chicken at 21:09, orders refused: 1
+    shake at 20:45, orders refused: 2
+
+    INCIDENTS
+    """)
 }
