@@ -1,7 +1,9 @@
 // Whole nights, with every task running and the inspector listening in.
 import random
 import ./floor { Floor }
-import ./generated { Stall, TypedAnswer, any_kitchen, any_night, any_stalls, any_typing }
+import ./generated {
+  Stall, TypedAnswer, any_kitchen, any_night, any_promising_kitchen, any_stalls, any_typing,
+}
 import ./inspector { Inspector }
 import ./kitchen { HotWater, Step, Worker }
 import ./mail { Mailboxes }
@@ -111,6 +113,13 @@ test "every rule holds, and no customer is lost, however the output is held up" 
   kitchen = any_kitchen(edit rng)
   night = any_night(edit rng, kitchen)
   _ = inspected_night(kitchen, night, any_typing(edit rng), stalls: any_stalls(edit rng))
+}
+
+test "every promise is kept when there are many, however the output is held up" (seed: u32) {
+  var rng = random.new(seed)
+  kitchen = any_promising_kitchen(edit rng)
+  stalls = if rng.chance(0.5) { any_stalls(edit rng) } else { [] }
+  _ = inspected_night(kitchen, any_night(edit rng, kitchen), stalls: stalls)
 }
 
 test "given time and no trouble, only the last drying is left" (seed: u32) {

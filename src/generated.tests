@@ -4,7 +4,7 @@ import time { TimeOfDay }
 import ./floor { Report }
 import ./hours { Hours }
 import ./kitchen { HotWater, Item, Kitchen, Label, Machine, Name, Step, StepKind, Worker }
-import ./night { Arrival, Night, Trouble, TroubleKind }
+import ./night { Arrival, Keep, Night, Trouble, TroubleKind }
 import ./samples { clock }
 
 // Every night crosses midnight.
@@ -111,6 +111,12 @@ pub fn any_night(edit rng: Rng, kitchen: Kitchen) -> Night {
     from = rng.below(40)
     until: TimeOfDay? = if rng.chance(0.7) { after(from + rng.below(20)) } else { none }
     night.troubles.push(Trouble { who, what, from: after(from), until })
+  }
+
+  for _ in 0..rng.below(8) {
+    at = if rng.chance(0.3) { 0 } else { rng.below(50) }
+    item = pick(edit rng, kitchen.menu).name
+    night.keeps.push(Keep { at: after(at), item, until: after(at - 2 + rng.below(30)) })
   }
 
   night

@@ -22,6 +22,8 @@ fn Progress.dry(edit self, steps: [Step], now: Duration) {
 
 data Placed { names: List<Text>, at: Duration }
 
+data Asked { name: Text, until: Duration, at: Duration }
+
 pub shared type Inspector {
   kitchen: Kitchen,
   pace: Pace,
@@ -38,6 +40,10 @@ pub shared type Inspector {
   unprinted: Deque<(Job, Reading)> = Deque(),  // Prompts, each with the reading that allowed it.
   reminded: Set<Int> = Set(),
   retired: Set<Text> = Set(),
+  requests: Deque<Asked> = Deque(),  // Those that nothing has been printed about yet.
+  granted: List<Asked> = [],
+  gone_at: Map<Text, Duration> = Map(),
+  missed: Map<Text, Int> = Map(),
   accepted: Int = 0,
   refused: Int = 0,
   served: Set<Int> = Set(),
@@ -47,7 +53,12 @@ pub fn Inspector.new(kitchen: Kitchen, pace: Pace) -> Inspector { Inspector { ki
 
 fn Inspector.promised_until(self, item: Item) -> Duration {
   hours = @kitchen.hours
-  hours.elapsed_at(if item.core { hours.closes } else { item.until else hours.starts })
+  var until = hours.elapsed_at(if item.core { hours.closes } else { item.until else hours.starts })
+  for request in @granted {
+    if request.name == item.name and request.until > until { until = request.until }
+  }
+
+  until
 }
 
 fn Inspector.is_gone(self, item: Item) -> Bool {
@@ -118,7 +129,8 @@ pub Inspector is Mail {
 fn Inspector.hear(edit self, report: Report) {
   match report {
     :order(names, at) => @unanswered.push_back(Placed { names, at })
-    :keep(_, _, _) => {}
+    :keep(name, until, at) =>
+      @requests.push_back(Asked { name, until: @kitchen.hours.elapsed_at(until), at })
     :cooked(ticket) => @uncooked.retain(other => other != ticket)
     :switched_off(machine) => {
       @heat_off_at[machine] = @pace.now()
@@ -205,15 +217,34 @@ pub fn Inspector.read(edit self, lines: Str) {
       ["order", "refused", ..] => @check_refused(news)
       ["order", _, "accepted:", ..] => @check_accepted(news)
       ["order", number, "served"] => @check_served(number.to_int() else panic("not a number"))
-      else => {}
+      ["can't", "keep", ..] => @check_request(news)
+      else => if news.contains(" is promised until ") { @check_request(news) }
     }
   }
 }
 
 fn Inspector.check_stop(edit self, machine: Str) {
   expect @retired.add(machine)
+  now = @pace.now()
   for item in @kitchen.menu {
-    expect not @is_gone(item) or @pace.now() >= @promised_until(item)
+    if not @is_gone(item) { continue }
+    expect now >= @promised_until(item)
+    if now < @kitchen.hours.closing_time() { _ = @gone_at.get_or_insert(item.name, now) }
+  }
+}
+
+fn Inspector.check_request(edit self, news: Str) {
+  request = @requests.pop_front() else panic("nobody asked for that")
+  hours = @kitchen.hours
+  item = @kitchen.item(request.name) else panic("not on the menu")
+  if not (request.at < request.until <= hours.closing_time()) {
+    expect news
+      == "can't keep {item.name}: {hours.clock(request.until)} isn't between now and closing"
+  } else if @is_gone(item) {
+    expect news == "can't keep {item.name}: it's already off the menu"
+  } else {
+    @granted.push(request)
+    expect news == "{item.name} is promised until {hours.clock(@promised_until(item))}"
   }
 }
 
@@ -245,6 +276,10 @@ fn Inspector.check_refused(edit self, news: Str) {
   expect news.starts_with("order refused ({names.join(", ")}): ")
   if at >= @kitchen.hours.closing_time() { return }
   @turned_away.extend(names)
+  for item in @kitchen.menu {
+    if names.has(item.name) and @is_gone(item) { @missed.increment(item.name) }
+  }
+
   expect @menu_items(names).any(item => @is_gone(item) and at >= @promised_until(item))
 }
 
@@ -275,7 +310,7 @@ fn Inspector.check_served(edit self, number: Int) {
 // Checks the closing record against what was seen of the night, which may have been cut short.
 pub fn Inspector.check_record(self, text: Str) {
   open = Set.of(@uncooked.map(ticket => ticket.order))
-  expect @unprinted.is_empty()
+  expect @unprinted.is_empty() and @requests.is_empty()
   expect @unanswered.is_empty() and @served.size == @accepted - open.size
   expect text.contains(
     "\nOrders: {@accepted} accepted, {@served.size} served, {@refused} refused.\n"
@@ -289,6 +324,7 @@ pub fn Inspector.check_record(self, text: Str) {
     )
   }
 
+  @check_losses(text)
   list = @kitchen.machines.map(machine => @left_for_morning(machine)).join("")
   opening = if list.is_empty() {
     "Nothing is left to do."
@@ -297,6 +333,19 @@ pub fn Inspector.check_record(self, text: Str) {
   }
 
   expect text.cut_text("FOR THE MORNING CREW\n").1 == "{opening}\n{list}"
+}
+
+fn Inspector.check_losses(self, text: Str) {
+  lines = @kitchen.menu.filter_map(item => {
+    went = @kitchen.hours.clock(try @gone_at.get(item.name))
+    "{item.name} at {went}, orders refused: {@missed.get(item.name) else 0}\n"
+  })
+
+  if lines.is_empty() {
+    expect not text.contains("OFF THE MENU EARLY")
+  } else {
+    expect text.contains("\n\nOFF THE MENU EARLY\n{lines.join("")}\n")
+  }
 }
 
 fn Inspector.check_row(self, machine: Machine, row: Str) {

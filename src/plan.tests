@@ -1,4 +1,5 @@
 import random
+import ./closing { Closing }
 import ./generated { any_kitchen, any_promising_kitchen }
 import ./hours { Hours }
 import ./kitchen { Rate, Step, Worker }
@@ -259,5 +260,18 @@ test "any kitchen's plan is the same as playing its stops and promises" (seed: u
   for item in kitchen.menu.filter(item => not item.core) {
     row = lines.first_where(line => line.starts_with("{item.name} ")) else panic("no row")
     expect row.ends_with(" {kitchen.hours.clock(times[item.name])}")
+  }
+}
+
+test "with no requests, the night's machines stop just when playing the plan says" (seed: u32) {
+  var rng = random.new(seed)
+  kitchen = any_promising_kitchen(edit rng)
+  times = holding_played(kitchen)
+  var night = Closing.new(kitchen)
+  for minute in 0..=kitchen.hours.closing_time() / 1m {
+    _ = night.round([], minute * 1m)
+    for machine in kitchen.machines {
+      expect night.front.service.in_service.has(machine.name) == (minute * 1m < times[machine.name])
+    }
   }
 }
