@@ -48,3 +48,22 @@ with open("long.json", "w") as file:
 
 plan = subprocess.check_output([os.environ["PROGRAM"], "plan", "long.json"], text=True, timeout=30)
 assert plan.endswith(f" {200_000 + 199_999 * 10} min\n"), plan
+
+# Promises every dish, each until its own time, and lengthens them all by 20,000 requests.
+def clock(minute):
+    return f"{21 + minute // 60}:{minute % 60:02}"
+
+
+menu = [{**dish, "core": False, "until": clock(n)} for n, dish in enumerate(kitchen["menu"])]
+keeps = [{"at": "21:00", "item": f"dish {n % PAIRS}", "until": clock(n % 149)} for n in range(ORDERS)]
+for name, value in [("kitchen.json", {**kitchen, "menu": menu}), ("night.json", {**night, "keeps": keeps})]:
+    with open(name, "w") as file:
+        json.dump(value, file)
+
+plan = subprocess.check_output([os.environ["PROGRAM"], "plan", "kitchen.json"], text=True, timeout=30)
+rows = [line.split() for line in plan.splitlines() if line.startswith("dish ")]
+assert len(rows) == PAIRS and all(promised <= on_sale for _, _, promised, on_sale in rows), plan
+
+log = subprocess.check_output([os.environ["PROGRAM"], *command], text=True)
+assert log.count(" is promised until ") == sum(keep["until"] != "21:00" for keep in keeps)
+assert f"Orders: {ORDERS} accepted, {ORDERS} served, 0 refused." in log, log[-30_000:]

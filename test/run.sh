@@ -37,6 +37,8 @@ exec 3> keys
 echo 'order fries, cola' >&3
 wait_for 'order 1 served'
 wait_for '>> Ben, job 2'
+echo 'keep fries until 21:59' >&3
+wait_for 'fries is promised until 22:00'
 echo 'done 2' >&3
 wait_for 'job 2 done'
 kill -TERM $running
