@@ -70,17 +70,20 @@ pub fn stops(kitchen: Kitchen) -> List<Stop> {
   result.sorted_by(stop => stop.at)
 }
 
+fn is_tried_before(stop: Stop, other: Stop) -> Bool {
+  (stop.at, stop.turn) < (other.at, other.turn)
+}
+
 // Returns when each machine stops, once those that the file's promises need have been held.
 fn times_after_holding(kitchen: Kitchen, due: [Stop]) -> Map<Text, Duration> {
-  var trial = Service.new(kitchen), waiting = copy due, times = Map<Text, Duration>()
-  while waiting.find_min_by(stop => (stop.at, stop.turn)) is some(next) {
-    edit stop = waiting[next]
+  var trial = Service.new(kitchen), waiting = Heap<Stop>(), times = Map<Text, Duration>()
+  for stop in due { waiting.push(stop, is_tried_before) }
+  while waiting.pop(is_tried_before) is some(stop) {
     trial.advance_to(stop.at)
     if trial.retire(stop.machine) {
       times[stop.machine] = stop.at
-      _ = waiting.swap_remove(next)
     } else {
-      stop.at = trial.needed_until(stop.machine)
+      waiting.push(Stop { ..stop, at: trial.needed_until(stop.machine) }, is_tried_before)
     }
   }
 

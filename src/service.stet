@@ -127,14 +127,13 @@ pub fn Service.keep(edit self, name: Str, until: Duration, asked_at: Duration) -
   :promised(@promised_until(item))
 }
 
-// Returns when the last promise ends that this machine's stop would break. Promises only grow and
-// machines only leave, so nothing can free the machine any sooner.
+// Returns when the last promise ends that this machine's stop would break, or now if there's none.
+// Promises only grow and machines only leave, so nothing can free the machine any sooner.
 pub fn Service.needed_until(self, machine: Str) -> Duration {
-  var latest = 0s
+  var latest = @now
   for item in @menu {
-    if not can_make_without(item, @in_service, machine) {
-      latest = max(latest, @promised_until(item))
-    }
+    until = @promised_until(item)
+    if until > latest and not can_make_without(item, @in_service, machine) { latest = until }
   }
 
   latest
