@@ -5,12 +5,12 @@ import tasks
 import ./cleaning { Cleaning, Job, Outcome }
 import ./dispatch { Dispatch, is_time_up }
 import ./floor { Floor, Report }
-import ./front { Front, is_core_order }
+import ./front { Front, is_core_order, is_promised_order }
 import ./journal { Journal }
 import ./kitchen { Kitchen }
 import ./mail { Mail }
 import ./pace { Pace }
-import ./service { Service, has_core_machines }
+import ./service { Service, has_core_machines, has_promised_machines }
 import ./station { Station }
 import ./tank { Tank }
 
@@ -29,6 +29,7 @@ pub fn Closing.new(kitchen: Kitchen) -> Closing {
   claim result.dispatch.kitchen == kitchen and result.dispatch.cleaning.stations.is_empty()
   claim result.front.service.menu == kitchen.menu
     and result.front.service.closes == kitchen.hours.closing_time()
+  claim result.front.service.hours == kitchen.hours
 
   Closing {
     front: Front.new(kitchen),
@@ -72,6 +73,20 @@ pub fn Closing.round(edit self, reports: [Report], now: Duration) -> Text {
     }
   }
 
+  // Rule 11: an order that was placed since the last round still finds the machines for all that
+  // was promised then, however late this round is.
+  claim before Closing.handle(closing, report) {
+    if report is :order(_, placed_at)
+        and (old @front).service.now <= placed_at < (old @front).service.closes {
+      has_promised_machines(closing.front.service, placed_at)
+    }
+  }
+
+  // Rule 12: no round shortens a promise.
+  claim @front.service.menu == (old @front).service.menu and every item in @front.service.menu {
+    @front.service.promised_until(item) >= (old @front).service.promised_until(item)
+  }
+
   // Tickets go to machines that are on, and a machine that's told to switch off is never on again.
   claim before Floor.cook(ticket) {
     (old @front).service.switched_on.has(ticket.part.machine) and Floor.switch_off never called
@@ -108,6 +123,10 @@ pub fn Closing.round(edit self, reports: [Report], now: Duration) -> Text {
       (old @dispatch).cleaning.stations.has(name) or reports.has(:switched_off(name))
     }
 
+    invariant if (old @front).service.now < (old @front).service.closes {
+      has_promised_machines(@front.service, (old @front).service.now)
+    }
+
     @handle(report)
   }
 
@@ -126,12 +145,21 @@ fn Closing.handle(edit self, report: Report) {
     @front.service.accepted == (old @front).service.accepted + 1
   }
 
+  // Rule 11: so are items that were ordered while all of their promises ran.
+  claim if report is :order(names, placed_at)
+      and placed_at < @front.service.closes
+      and is_promised_order((old @front).service, names, placed_at)
+      and has_promised_machines((old @front).service, placed_at) {
+    @front.service.accepted == (old @front).service.accepted + 1
+  }
+
   // Nothing that's ordered at or after closing is accepted.
   claim if report is :order(_, placed_at) and placed_at >= @front.service.closes {
     @front.service.accepted == (old @front).service.accepted
   }
 
-  // An order is passed on as it came.
+  // An order or a request is passed on as it came.
+  claim if report is :keep(item, until, asked_at) { Front.keep(_, item, until, asked_at) called }
   claim if report is :order(names, placed_at) { Front.take_order(_, names, placed_at) called }
 
   // Rule 2: a part only counts as cooked when its own ticket comes back.
@@ -153,6 +181,14 @@ fn Closing.handle(edit self, report: Report) {
   // Rule 9: after a reminder, `busy` frees nothing and moves no time.
   claim if report is :worker_busy(number) and (old @dispatch).has_had_reminder(number) {
     identical(@dispatch, old @dispatch)
+  }
+
+  // No report stops a machine, and a promise only grows for an item that can still be made.
+  claim identical(@front.service.in_service, (old @front).service.in_service)
+  claim every item in @front.service.menu {
+    before = (old @front).service.promised_until(item)
+    @front.service.promised_until(item) == before
+      or (@front.service.promised_until(item) > before and @front.service.has_machines_for(item))
   }
 
   // No report switches a machine on or off, and only its own word hands it over for cleaning.

@@ -4,7 +4,7 @@ import ./floor { Floor, Ticket }
 import ./journal { Journal }
 import ./kitchen { Item, Kitchen }
 import ./plan { Stop }
-import ./service { Service, has_core_machines, needs_of, pairs_off }
+import ./service { Service, has_core_machines, has_promised_machines, needs_of, pairs_off }
 
 // When an item went off the menu before closing, and how many orders have asked for it since.
 pub data Loss { at: Duration, orders_refused: Int = 0 }
@@ -35,6 +35,12 @@ pub spec fn is_core_order(menu: [Item], names: [Text]) -> Bool {
   wanted.size == names.size and every item in wanted { item.core }
 }
 
+// A core item stands promised until closing, so an order may mix the two kinds.
+pub spec fn is_promised_order(service: Service, names: [Text], placed_at: Duration) -> Bool {
+  wanted = items_named(service.menu, names)
+  wanted.size == names.size and every item in wanted { placed_at < service.promised_until(item) }
+}
+
 pub fn Front.take_order(edit self, names: [Text], placed_at: Duration, edit journal: Journal) {
   spec wanted = items_named((old @service).menu, names)
   spec latest = (old @service).accepted
@@ -43,6 +49,13 @@ pub fn Front.take_order(edit self, names: [Text], placed_at: Duration, edit jour
   claim if placed_at < @service.closes
       and is_core_order(@service.menu, names)
       and has_core_machines(old @service) {
+    @service.accepted == latest + 1
+  }
+
+  // Rule 11: nor is anybody who asks for items while all of their promises run.
+  claim if placed_at < @service.closes
+      and is_promised_order(old @service, names, placed_at)
+      and has_promised_machines(old @service, placed_at) {
     @service.accepted == latest + 1
   }
 
@@ -113,6 +126,8 @@ pub fn Front.keep(
   asked_at: Duration,
   edit journal: Journal,
 ) {
+  claim Service.keep(_, name, @service.hours.elapsed_at(until), asked_at) called
+
   hours = @service.hours
   wanted = hours.elapsed_at(until)
   line = match @service.keep(name, wanted, asked_at) {

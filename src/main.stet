@@ -41,9 +41,11 @@ claim never uses Mail.take_reports except [Closing.catch_up]
 claim never uses Closing.catch_up except [Closing.run]
 claim before Closing.run(_, _, _) { Closing.run never called }
 
-// Orders and readings only get in as reports.
+// Orders, requests and readings only get in as reports.
 claim never uses Front.take_order except [Closing.handle]
 claim never uses Service.accept except [Front.take_order]
+claim never uses Front.keep except [Closing.handle]
+claim never uses Service.keep except [Front.keep]
 claim never uses Service.mark_cooked except [Closing.handle]
 claim never uses Station.note except [Closing.handle]
 

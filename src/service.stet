@@ -51,6 +51,14 @@ pub type Service {
   claim every method {
     @menu == old @menu and @hours == old @hours and @closes == old @closes
   }
+  // Rule 12: nothing shortens a promise.
+  claim every method {
+    every item in @menu { @promised_until(item) >= (old self).promised_until(item) }
+  }
+  // A machine that has stopped never takes orders again.
+  claim every method {
+    every machine in @in_service { (old @in_service).has(machine) }
+  }
   // A machine never comes back on.
   claim every method {
     every machine in @switched_on { (old @switched_on).has(machine) }
@@ -68,6 +76,19 @@ pub spec fn has_core_machines(service: Service) -> Bool {
   }
 }
 
+// Every item whose promise was running at this time can still be made.
+pub spec fn has_promised_machines(service: Service, time: Duration) -> Bool {
+  every item in service.menu {
+    if time < service.promised_until(item) { is_makeable(item, service.in_service) }
+  }
+}
+
+spec fn is_makeable_without(item: Item, machines: Set<Text>, spared: Str) -> Bool {
+  every choices in item.needs {
+    any machine in choices { machine != spared and machines.has(machine) }
+  }
+}
+
 fn can_make(item: Item, machines: Set<Text>) -> Bool {
   claim result == is_makeable(item, machines)
 
@@ -75,6 +96,8 @@ fn can_make(item: Item, machines: Set<Text>) -> Bool {
 }
 
 fn can_make_without(item: Item, machines: Set<Text>, spared: Str) -> Bool {
+  claim result == is_makeable_without(item, machines, spared)
+
   item.needs.all(choices => choices.any(machine => machine != spared and machines.has(machine)))
 }
 
@@ -110,6 +133,9 @@ pub fn Service.has_machines_for(self, item: Item) -> Bool { can_make(item, @in_s
 
 // An item with no promise is promised until the start, which holds nothing.
 pub fn Service.promised_until(self, item: Item) -> Duration {
+  claim if item.core { result == @closes }
+  claim if not item.core and item.until is some(until) { result >= @hours.elapsed_at(until) }
+
   if item.core { return @closes }
   in_file = item.until.map(until => @hours.elapsed_at(until)) else 0s
   max(in_file, @kept_until.get(item.name) else 0s)
@@ -117,6 +143,23 @@ pub fn Service.promised_until(self, item: Item) -> Duration {
 
 // Promises an item until this time. Like an order, a request goes by when it was made.
 pub fn Service.keep(edit self, name: Str, until: Duration, asked_at: Duration) -> Verdict {
+  // A request for an item that's still on sale is granted, if its time is in range.
+  claim (result is :promised(_))
+    == (asked_at < until <= @closes
+      and (any item in @menu { item.name == name })
+      and every item in @menu {
+        if item.name == name { is_makeable(item, @in_service) }
+      })
+
+  // The answer is the later of the two times, and it's the promise that stands from now on.
+  claim if result is :promised(time) {
+    @menu.first_where(each => each.name == name) is some(asked)
+      and time == max(until, (old self).promised_until(asked))
+      and time == @promised_until(asked)
+  } else {
+    identical(self, old self)
+  }
+
   item = @menu.first_where(each => each.name == name) else return :unknown_item
   if until <= asked_at or until > @closes { return :bad_time }
   if @menu.any(each => each.name == name and not can_make(each, @in_service)) {
@@ -130,6 +173,16 @@ pub fn Service.keep(edit self, name: Str, until: Duration, asked_at: Duration) -
 // Returns when the last promise ends that this machine's stop would break, or now if there's none.
 // Promises only grow and machines only leave, so nothing can free the machine any sooner.
 pub fn Service.needed_until(self, machine: Str) -> Duration {
+  claim every item in @menu {
+    @promised_until(item) <= result or is_makeable_without(item, @in_service, machine)
+  }
+
+  claim result == @now or any item in @menu {
+    result == @promised_until(item) and not is_makeable_without(item, @in_service, machine)
+  }
+
+  claim result >= @now
+
   var latest = @now
   for item in @menu {
     until = @promised_until(item)
@@ -149,6 +202,13 @@ pub fn Service.accept(edit self, items: [Item], placed_at: Duration) -> Int? {
   claim if placed_at < @closes
       and has_core_machines(old self)
       and every item in items { item.core and @menu.has(item) } {
+    result is not none
+  }
+
+  // Rule 11: nor is anybody who asks for items while all of their promises run.
+  claim if placed_at < @closes
+      and has_promised_machines(old self, placed_at)
+      and every item in items { placed_at < @promised_until(item) and @menu.has(item) } {
     result is not none
   }
 
@@ -244,6 +304,13 @@ pub fn Service.mark_cooked(edit self, number: Int, part: Int) -> Bool {
 pub fn Service.retire(edit self, machine: Str) -> Bool {
   claim if result { not @in_service.has(machine) } else { @in_service == old @in_service }
   claim if @now >= @closes { result == (old @in_service).has(machine) }
+
+  // A machine is only held for a promise that its stop would break.
+  claim if not result and @in_service.has(machine) {
+    any item in @menu {
+      @now < @promised_until(item) and not is_makeable_without(item, @in_service, machine)
+    }
+  }
 
   if not @in_service.has(machine) { return false }
   if @is_open() and @now < @needed_until(machine) { return false }
