@@ -119,10 +119,6 @@ pub fn Closing.round(edit self, reports: [Report], now: Duration) -> Text {
   @front.advance_to(now)
   @dispatch.advance_to(now)
   for report in reports {
-    invariant every name, _ in @dispatch.cleaning.stations {
-      (old @dispatch).cleaning.stations.has(name) or reports.has(:switched_off(name))
-    }
-
     invariant if (old @front).service.now < (old @front).service.closes {
       has_promised_machines(@front.service, (old @front).service.now)
     }

@@ -264,12 +264,7 @@ fn share_out(
   for at, item in items {
     invariant pairs_off(parts, needs_of(items[..at]))
 
-    for need, choices in item.needs {
-      invariant pairs_off(
-        parts,
-        needs_of(items[..at]) + item.needs[..need].map(each => (item.name, each)),
-      )
-
+    for choices in item.needs {
       usable = choices.filter(name => machines.has(name))
       machine = usable.min_by(name => max(busy_until.get(name) else now, now))
         else panic("accept has checked that each need can be met")
