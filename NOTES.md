@@ -1,7 +1,7 @@
 # Notes
 
 ## Open questions
-None.
+- What should `stop` do for a machine that a core item or a running promise can't do without? The ticket says that the machine stops, but rules 1 and 10 to 12 say that it can't. For now the request is refused, as in `can't stop toaster: burger needs it until 22:00`, and isn't remembered. So the only fryer can't be taken out even if its oil has burnt.
 
 ## Rules that must always hold
 1. Every core menu item can still be ordered and made until closing time.
@@ -16,6 +16,8 @@ None.
 10. Until its promised time, an item can be made on machines that are on and taking orders.
 11. An order of core and promised items that's placed while all of those promises run is accepted, even if it's heard late.
 12. Once a promise is made, nothing shortens it.
+13. A machine that stops on request is cleaned and recorded like any other.
+14. A request to stop that's refused changes nothing, and a night with no such request goes by its plan and its promises alone.
 
 A promise comes from an item's `until` in the kitchen file, or from a `keep` request that was granted. A core item stands promised until closing.
 
@@ -30,12 +32,15 @@ A reading is fresh if it's the machine's latest, at most one minute old, and tak
 - When several machines are due, the one that takes longest is tried first, with ties in the file's order. Their stops are logged in that order too.
 - `plan` shows the stops after holding, and rows that tie keep the order that they had before it. If any item isn't core, a second table gives each such item's promised time, and when it goes off the menu, or else closing time.
 - `keep` requests are heard in order of time, then of the file, and before any stop at the same time, even at `starts`. They come after the file's orders of that time. A typed request is made when the program reads it.
-- A request is refused for the first of these that applies: its item isn't on the menu, its time isn't after the request's own and no later than closing, or its item is already off the menu. A refused request changes nothing.
-- A granted request promises the later of its time and any standing promise. It only holds machines, even if it's until closing.
-- A night file is refused if a request has an unknown item, or an `at` outside the night.
-- The record's OFF THE MENU EARLY has each item that went before closing, with the orders that were placed before closing and asked for it once it had gone. An order counts once on a line, and may count on several. A typed order with a name that isn't on the menu is never taken or refused, so it counts on none.
+- A `keep` request is refused for the first of these that applies: its item isn't on the menu, its time isn't after the request's own and no later than closing, or its item is already off the menu. A refused request changes nothing.
+- A granted `keep` promises the later of its time and any standing promise. It only holds machines, even if it's until closing.
+- A `stop` request stops its machine at once, with the usual line and no other. Requests to stop are heard in order of time, then of the file, after the orders and `keep` requests of the same time, and before that time's planned stops.
+- A `stop` request is refused for the first of these that applies: there's no such machine, it no longer takes orders, or its stop would break a promise that was running when the request was made. That refusal names the item that needs it longest, or the first of those on the menu, and until when.
+- A `stop` request makes no other machine stop earlier: each goes on at least as long as it would with no such request, given the `keep` requests that were granted. It may be held longer, to stand in for the one that stopped.
+- A night file is refused if a request has an unknown item or machine, or an `at` outside the night. The message names the item or the machine.
+- The record's OFF THE MENU EARLY has each item that went before closing, with the orders that were placed before closing and asked for it once it had gone. An order counts once on a line, and may count on several. A typed order with a name that isn't on the menu is never taken or refused, so it counts on none. An item that goes with a `stop` request is listed at the time that the request was made.
 - An order is refused whole if any of its items is off the menu, or if it's placed at or after closing time. A typed order is placed when the program reads it.
-- The night's clock keeps running while the output is held up or the program is paused. The orders and requests that were made meanwhile are heard before any machine stops taking orders, so an order may be accepted after closing.
+- The night's clock keeps running while the output is held up or the program is paused. The orders and requests that were made meanwhile are heard before any planned stop, so an order may be accepted after closing. A `stop` request takes effect in its turn among them.
 - Accepted orders are served and every machine is switched off, even if that runs past `ends`.
 - A machine that says it's off before it has been told to switch off isn't cleaned yet, and the record lists that as an incident.
 - A job only starts if it should end within its worker's shift, or for a cycle, by `ends`. Nobody stays just for drying.
