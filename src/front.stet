@@ -140,6 +140,22 @@ pub fn Front.keep(
   journal.add(@service.now, line)
 }
 
+// Stops a machine without waiting for its planned time. `wind_down` switches it off, like any
+// other.
+pub fn Front.stop(edit self, machine: Str, asked_at: Duration, edit journal: Journal) {
+  reason = match @service.stop(machine, asked_at) {
+    :stopped => return note_stop(@service, machine, asked_at, edit @losses, edit journal)
+    :needed(item, until) => "{item} needs it until {@service.hours.clock(until)}"
+    :not_in_service => if @stops.any(stop => stop.machine == machine) {
+      "it has already stopped"
+    } else {
+      "there's no such machine"
+    }
+  }
+
+  journal.add(@service.now, "can't stop {machine}: {reason}")
+}
+
 pub fn Front.mark_cooked(edit self, order: Int, position: Int, edit journal: Journal) {
   if @service.mark_cooked(order, position) { journal.add(@service.now, "order {order} served") }
 }
@@ -153,8 +169,7 @@ pub fn Front.wind_down(edit self, edit journal: Journal) {
   }
 
   for edit stop in @stops {
-    if stop.at > @service.now { continue }
-    if @service.in_service.has(stop.machine) {
+    if stop.at <= @service.now and @service.in_service.has(stop.machine) {
       retire(edit @service, edit stop, edit @losses, edit journal)
     }
 
@@ -169,14 +184,29 @@ fn retire(
   edit losses: Map<Text, Loss>,
   edit journal: Journal,
 ) {
-  offered = service.menu.filter(item => service.is_open() and service.has_machines_for(item))
-  if not service.retire(stop.machine) {
+  if service.retire(stop.machine) {
+    note_stop(service, stop.machine, service.now, edit losses, edit journal)
+  } else {
     stop.at = service.needed_until(stop.machine)
-    return
   }
+}
 
-  gone = offered.filter(item => not service.has_machines_for(item)).map(item => copy item.name)
-  for name in gone { losses[name] = Loss { at: service.now } }
+// Logs a machine's stop, and notes the items that went off the menu with it.
+fn note_stop(
+  service: Service,
+  machine: Str,
+  at: Duration,
+  edit losses: Map<Text, Loss>,
+  edit journal: Journal,
+) {
+  gone = service.menu
+    .filter(
+      item => at < service.closes
+        and not service.has_machines_for(item)
+        and not losses.has(item.name)
+    )
+    .map(item => copy item.name)
+  for name in gone { losses[name] = Loss { at } }
   loss = if gone.is_empty() { "" } else { " (off the menu: {gone.join(", ")})" }
-  journal.add(service.now, "{stop.machine} takes no more orders{loss}")
+  journal.add(service.now, "{machine} takes no more orders{loss}")
 }

@@ -119,3 +119,63 @@ test "a refused request holds nothing" {
   expect scene.keep("shake", "22:01").contains("can't keep")
   expect scene.at(0m) == "20:45  shake machine takes no more orders (off the menu: shake)\n"
 }
+
+fn Scene.stop(edit self, machine: Str) -> Text {
+  @front.stop(machine, @front.service.now, edit @journal)
+  @journal.take_lines()
+}
+
+test "a machine that's asked for stops at once, and is switched off when its orders are served" {
+  var scene = Scene.new()
+  _ = (scene.at(15m), scene.order(["fried chicken"]))
+  expect scene.stop("big fryer")
+    == "21:00  big fryer takes no more orders (off the menu: fried chicken)\n"
+  expect scene.at(16m) == "" and switched_off() == ["shake machine"]
+  expect scene.stop("big fryer") == "21:01  can't stop big fryer: it has already stopped\n"
+  scene.front.mark_cooked(1, 0, edit scene.journal)
+  expect scene.at(22m) == "21:01  order 1 served\n"
+  expect switched_off() == ["shake machine", "big fryer"] and scene.at(24m) == ""
+}
+
+// Returns the answer to a request at this time, when two items are promised on the big fryer.
+fn stop_answer(now: Duration, machine: Str) -> Text {
+  var kitchen = sample_kitchen()
+  kitchen.menu[3].until = clock("21:00")
+  for name in ["wings", "nuggets"] {
+    kitchen.menu.push(Item { ..kitchen.menu[3], name, until: clock("21:05") })
+  }
+
+  var scene = Scene.new(kitchen)
+  _ = scene.at(0m)
+  scene.front.advance_to(now)
+  copy scene.stop(machine)["21:00  ".size..].trim()
+}
+
+test stop_answer {
+  0m, "wok"              => "can't stop wok: there's no such machine"
+  0m, "shake machine"    => "can't stop shake machine: it has already stopped"
+  0m, "big fryer"        => "can't stop big fryer: wings needs it until 21:05"
+  20m - 1us, "big fryer" => "can't stop big fryer: wings needs it until 21:05"
+  20m, "big fryer"       => "big fryer takes no more orders (off the menu: fried chicken, wings, nuggets)"
+  0m, "small fryer"      => "small fryer takes no more orders"
+  75m - 1us, "toaster"   => "can't stop toaster: burger needs it until 22:00"
+  75m, "toaster"         => "toaster takes no more orders"
+}
+
+test "a request that's refused for a promise is forgotten, and shortens nothing" {
+  var scene = Scene.new()
+  _ = (scene.at(0m), scene.keep("fried chicken", "21:00"))
+  expect scene.stop("big fryer")
+    == "20:45  can't stop big fryer: fried chicken needs it until 21:00\n"
+  expect scene.at(24m - 1us) == ""
+  expect scene.at(24m) == "21:09  big fryer takes no more orders (off the menu: fried chicken)\n"
+}
+
+test "the machine that was to go early stands in for the one that was asked for" {
+  var scene = Scene.new()
+  _ = (scene.at(0m), scene.stop("small fryer"))
+  expect scene.stop("big fryer") == "20:45  can't stop big fryer: fries needs it until 22:00\n"
+  expect scene.at(75m - 1us) == "21:59  big grill takes no more orders\n"
+  expect scene.order(["fries"]) == "21:59  order 1 accepted: fries\n"
+  expect scene.at(75m).contains("22:00  big fryer takes no more orders\n")
+}

@@ -14,6 +14,9 @@ pub data Order { parts: List<Part>, uncooked: List<Int> }
 // What comes of a request to keep an item on the menu.
 pub type Verdict = unknown_item | bad_time | already_gone | promised(until: Duration)
 
+// What comes of a request to stop a machine.
+pub type StopVerdict = not_in_service | needed(item: Name, until: Duration) | stopped
+
 pub type Service {
   pub readonly menu: List<Item>,
   pub readonly hours: Hours,
@@ -311,6 +314,23 @@ pub fn Service.retire(edit self, machine: Str) -> Bool {
   if @is_open() and @now < @needed_until(machine) { return false }
   @in_service.swap_remove(machine)
   true
+}
+
+// Retires a machine on request. That goes by when it was asked for, since orders that were placed
+// after that, under a promise that has since ended, may not have been heard yet.
+pub fn Service.stop(edit self, machine: Str, asked_at: Duration) -> StopVerdict {
+  if not @in_service.has(machine) { return :not_in_service }
+  time = min(asked_at, @now)
+  needing = @menu.filter(item => {
+    time < @promised_until(item) and not can_make_without(item, @in_service, machine)
+  })
+
+  if needing.max_by(item => @promised_until(item)) is some(item) {
+    return :needed(item.name, @promised_until(item))
+  }
+
+  @in_service.swap_remove(machine)
+  :stopped
 }
 
 // Returns true, just once, when a retired machine may be switched off.
