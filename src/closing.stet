@@ -197,6 +197,7 @@ fn Closing.handle(edit self, report: Report) {
   match report {
     :order(items, placed_at) => @front.take_order(items, placed_at, edit @journal)
     :keep(item, until, asked_at) => @front.keep(item, until, asked_at, edit @journal)
+    :stop(machine, asked_at) => @front.stop(machine, asked_at, edit @journal)
     :cooked(ticket) => @front.mark_cooked(ticket.order, ticket.position, edit @journal)
     :switched_off(machine) => if @front.service.switched_on.has(machine) {
       @journal.add_incident(@dispatch.now, "{machine} says that it's off, but wasn't told to be")

@@ -19,6 +19,7 @@ pub port Floor {
 pub type Report =
   | order(items: List<Text>, placed_at: Duration)
   | keep(item: Text, until: TimeOfDay, asked_at: Duration)
+  | stop(machine: Text, asked_at: Duration)
   | cooked(Ticket)
   | switched_off(machine: Name)
   | reading(machine: Name, Reading)

@@ -131,6 +131,7 @@ fn Inspector.hear(edit self, report: Report) {
     :order(names, at) => @unanswered.push_back(Placed { names, at })
     :keep(name, until, at) =>
       @requests.push_back(Asked { name, until: @kitchen.hours.elapsed_at(until), at })
+    :stop(_, _) => panic("no generated night asks for a stop yet")
     :cooked(ticket) => @uncooked.retain(other => other != ticket)
     :switched_off(machine) => {
       @heat_off_at[machine] = @pace.now()

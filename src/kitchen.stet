@@ -112,7 +112,9 @@ pub fn Kitchen.item(self, name: Str) -> read Item? { @menu.first_where(item => i
 // Reads a kitchen file, and refuses one that contradicts itself.
 pub fn parse(source: [u8]) -> Kitchen {
   kitchen = json.decode_strict<Kitchen>(source) catch e {
-    message = if name_at_fault(source, e) is some(name) { "{name}: {e}" } else { "{e}" }
+    entry =
+      name_at_fault(source, e, "machines", "safe_c") else name_at_fault(source, e, "menu", "until")
+    message = if entry is some(name) { "{name}: {e}" } else { "{e}" }
     fail InvalidFile { message }
   }
 
@@ -133,19 +135,18 @@ pub fn parse(source: [u8]) -> Kitchen {
   kitchen
 }
 
-// Returns the machine whose `safe_c` was refused, or the item whose `until` was, which the error
-// only gives by its position.
-fn name_at_fault(source: [u8], error: json.Error) -> Name? {
-  (list, rest) = error.path.cut('[')
-  field = match list {
-    "machines" => "].safe_c"
-    "menu" => "].until"
-    else => return none
-  }
-
-  digits = try (try rest).strip_suffix(field)
+// Returns the name of the entry in `list` whose `field` was refused, which the error only gives by
+// its position.
+pub fn name_at_fault(
+  source: [u8],
+  error: json.Error,
+  list: Str,
+  field: Str,
+  named_by: Str = "name",
+) -> Name? {
+  digits = try (try error.path.strip_prefix("{list}[")).strip_suffix("].{field}")
   file = json.parse(source) catch _ { return none }
-  Name.of(try file.at(list).item(try digits.to_int()).at("name").as_text())
+  Name.of(try file.at(list).item(try digits.to_int()).at(named_by).as_text())
 }
 
 pub fn check(is_fine: Bool, take message: Text) {

@@ -58,7 +58,7 @@ type Command =
   | run(kitchen: cli.File, Run)  // close the restaurant, with simulated machines
 
 data Run {
-  night: cli.File?,  // the night's orders, keeps and troubles
+  night: cli.File?,  // the night's orders, keeps, stops and troubles
   speed: Speed = 60,  // how many times faster than real time to run
   manual: Bool,  // type done JOB, busy JOB, pass JOB, order ITEM, ITEM, or keep ITEM until HH:MM
   record: cli.File?,  // also save the closing record and the morning's tasks here

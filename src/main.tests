@@ -420,6 +420,176 @@ test "with --manual, a typed request can keep an item until closing" with scenar
   })
 }
 
+test "a machine that stops on request is cleaned and recorded like any other" with scenarios {
+  kitchen = shake_stand("21:55", 1)
+    .replace(`"hand", "name": "wash the parts"`, `"cycle", "name": "hot rinse", "liters": 20`)
+  night = """
+    \{
+      "orders": [\{ "at": "21:56", "items": ["water"] }, \{ "at": "21:58", "items": ["shake"] }],
+      "stops": [\{ "at": "21:56", "machine": "shake machine" }]
+    }
+    """
+  stdout = """
+    21:56  order 1 accepted: water
+    21:56  order 1 served
+    21:56  shake machine takes no more orders (off the menu: shake)
+    21:56  shake machine is off
+    21:56  job 1 started: shake machine, hot rinse (1 min, 20 L hot water)
+    21:57  job 1 done: shake machine, hot rinse
+    21:57  shake machine is clean
+    21:58  order refused (shake): no more shake tonight
+    22:00  the restaurant is closed
+
+    CLOSING RECORD
+    Finished at 22:00, 0 min after closing.
+    Orders: 1 accepted, 1 served, 1 refused.
+    Hot water used: 20 L.
+
+    Machine        Off    Steps   State
+    shake machine  21:56  1 of 1  clean at 21:57
+
+    OFF THE MENU EARLY
+    shake at 21:56, orders refused: 1
+
+    FOR THE MORNING CREW
+    Nothing is left to do.
+
+    """
+  with_samples(() => {
+    write_file("x", kitchen)
+    write_file("y", night)
+    expect run_command("run x --night y --speed 60") == CommandResult { stdout }
+  })
+}
+
+test "a machine that stopped on request can't be kept, or stopped again" with scenarios {
+  night = """
+    \{
+      "keeps": [\{ "at": "21:57", "item": "shake", "until": "21:59" }],
+      "stops": [
+        \{ "at": "21:59", "machine": "shake machine" },
+        \{ "at": "21:56", "machine": "shake machine" }
+      ]
+    }
+    """
+  stdout = """
+    21:56  shake machine takes no more orders (off the menu: shake)
+    21:56  shake machine is off
+    21:57  can't keep shake: it's already off the menu
+    21:59  can't stop shake machine: it has already stopped
+    22:00  the restaurant is closed
+
+    CLOSING RECORD
+    Finished at 22:00, 0 min after closing.
+    Orders: 0 accepted, 0 served, 0 refused.
+    Hot water used: 0 L.
+
+    Machine        Off    Steps   State
+    shake machine  21:56  0 of 1  out of time
+
+    OFF THE MENU EARLY
+    shake at 21:56, orders refused: 0
+
+    FOR THE MORNING CREW
+    Check a machine's temperature before you touch it.
+    shake machine
+      - wash the parts (2 min)
+
+    """
+  with_samples(() => {
+    write_file("x", shake_stand("21:55", 2))
+    write_file("y", night)
+    expect run_command("run x --night y --speed 60") == CommandResult { stdout }
+  })
+}
+
+const two_grills = """
+  \{
+    "hours": \{ "starts": "21:55", "closes": "22:00", "ends": "22:00" },
+    "sinks": 1,
+    "hot_water": \{ "liters": 40, "refill_per_minute": 2 },
+    "crew": [],
+    "machines": [
+      \{
+        "name": "big grill", "working_c": 40, "safe_c": 50,
+        "steps": [\{ "kind": "hand", "name": "scrape the plates", "minutes": 2 }]
+      },
+      \{
+        "name": "small grill", "working_c": 40, "safe_c": 50,
+        "steps": [\{ "kind": "hand", "name": "scrape the plates", "minutes": 1 }]
+      }
+    ],
+    "menu": [
+      \{ "name": "burger", "core": true, "minutes": 1, "needs": [["big grill", "small grill"]] }
+    ]
+  }
+  """
+
+test "one grill stops on request, and the other takes the orders" with scenarios {
+  night = """
+    \{
+      "orders": [\{ "at": "21:57", "items": ["burger"] }],
+      "stops": [\{ "at": "21:56", "machine": "big grill" }]
+    }
+    """
+  stdout = """
+    21:56  big grill takes no more orders
+    21:56  big grill is off
+    21:57  order 1 accepted: burger
+    21:58  order 1 served
+    22:00  the restaurant is closed
+    22:00  small grill takes no more orders
+    22:00  small grill is off
+
+    CLOSING RECORD
+    Finished at 22:00, 0 min after closing.
+    Orders: 1 accepted, 1 served, 0 refused.
+    Hot water used: 0 L.
+
+    Machine      Off    Steps   State
+    big grill    21:56  0 of 1  out of time
+    small grill  22:00  0 of 1  out of time
+
+    FOR THE MORNING CREW
+    Check a machine's temperature before you touch it.
+    big grill
+      - scrape the plates (2 min)
+    small grill
+      - scrape the plates (1 min)
+
+    """
+  with_samples(() => {
+    write_file("x", two_grills)
+    write_file("y", night)
+    expect run_command("run x --night y --speed 60") == CommandResult { stdout }
+  })
+}
+
+test "a request to stop is heard before the planned stops of its time" with scenarios {
+  speed = each(1, 3600)
+  with_samples(() => {
+    write_file("x", two_grills)
+    write_file("y", `{ "stops": [{ "at": "21:58", "machine": "small grill" }] }`)
+    expect_in_order(run_command("run x --night y --speed {speed}").stdout, [
+      "21:58  small grill takes no more orders\n",
+      "22:00  big grill takes no more orders\n",
+    ])
+  })
+}
+
+test "a night file is refused for a stop with an unknown machine or a bad time" with scenarios {
+  (at, machine, fault) = each(
+    ("21:56", "wok", "is for a machine that isn't in the kitchen"),
+    ("21:54", "big grill", "is outside the night, 21:55 to 22:00"),
+  )
+  stderr = "closeup: y: the request to stop {machine} at {at} {fault}\n"
+  with_samples(() => {
+    write_file("x", two_grills)
+    write_file("y", "\{ \"stops\": [\{ \"at\": \"{at}\", \"machine\": \"{machine}\" }] }")
+    expect run_command("run x --night y --speed 60") == CommandResult { exit_code: 2, stderr }
+  })
+}
+
 test "--help mentions keep" with scenarios {
   command = each("--help", "run --help")
   with_samples(() => {

@@ -2,13 +2,22 @@
 import json { Json }
 import time { TimeOfDay }
 import ./hours { Hours }
-import ./kitchen { InvalidFile, Kitchen, Name, check, check_period }
+import ./kitchen { InvalidFile, Kitchen, Name, check, check_period, name_at_fault }
 
-pub data Night { orders: List<Arrival> = [], keeps: List<Keep> = [], troubles: List<Trouble> = [] }
+pub data Night {
+  orders: List<Arrival> = [],
+  keeps: List<Keep> = [],
+  stops: List<StopRequest> = [],
+  troubles: List<Trouble> = [],
+}
+
 pub data Arrival { at: TimeOfDay, items: List<Name> }
 
 // A request to keep an item on the menu. A bad `until` is only refused when it's heard.
 pub data Keep { at: TimeOfDay, item: Name, until: TimeOfDay }
+
+// `machine` is any text, so that one that's unknown can be refused by name.
+pub data StopRequest { at: TimeOfDay, machine: Text }
 
 // With no `from` it's there from the start, and with no `until` it never ends.
 pub data Trouble { who: Name, what: TroubleKind, from: TimeOfDay? = none, until: TimeOfDay? = none }
@@ -36,9 +45,14 @@ pub fn Night.has_trouble(self, who: Str, what: TroubleKind, hours: Hours, now: D
 
 // Reads a night file, and refuses one that doesn't fit the kitchen.
 pub fn parse(source: [u8], kitchen: Kitchen) -> Night {
-  night = json.decode_strict<Night>(source) catch e { fail InvalidFile { message: "{e}" } }
+  night = json.decode_strict<Night>(source) catch e {
+    machine = name_at_fault(source, e, "stops", "at", named_by: "machine")
+    fail InvalidFile { message: if machine is some(name) { "{name}: {e}" } else { "{e}" } }
+  }
+
   for arrival in night.orders { check_arrival(arrival, kitchen) }
   for keep in night.keeps { check_keep(keep, kitchen) }
+  for stop in night.stops { check_stop(stop, kitchen) }
   for trouble in night.troubles { check_trouble(trouble, kitchen) }
   night
 }
@@ -58,6 +72,16 @@ fn check_keep(keep: Keep, kitchen: Kitchen) {
   request = "the request to keep {keep.item} at {hours.clock(hours.elapsed_at(keep.at))}"
   check(hours.includes(keep.at), "{request} is outside the night, {hours.span()}")
   check(kitchen.item(keep.item) is not none, "{request} is for an item that isn't on the menu")
+}
+
+fn check_stop(stop: StopRequest, kitchen: Kitchen) {
+  hours = kitchen.hours
+  request = "the request to stop {stop.machine} at {hours.clock(hours.elapsed_at(stop.at))}"
+  check(hours.includes(stop.at), "{request} is outside the night, {hours.span()}")
+  check(
+    kitchen.machine(stop.machine) is not none,
+    "{request} is for a machine that isn't in the kitchen",
+  )
 }
 
 fn check_trouble(trouble: Trouble, kitchen: Kitchen) {

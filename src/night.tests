@@ -35,3 +35,21 @@ test keep_complaint {
   "22:46", "shake", "21:30" => "the request to keep shake at 22:46 is outside the night, 20:45 to 22:45"
   "21:00", "pie", "21:30"   => "the request to keep pie at 21:00 is for an item that isn't on the menu"
 }
+
+// Returns what's wrong with the sample night once it asks for this stop.
+fn stop_complaint(at: Str, machine: Str) -> Text {
+  complaint(
+    `"orders"`,
+    "\"stops\": [\{ \"at\": \"{at}\", \"machine\": \"{machine}\" }], \"orders\"",
+  )
+}
+
+test stop_complaint {
+  "20:45", "toaster"  => "nothing"
+  "22:45", "toaster"  => "nothing"
+  "20:44", "toaster"  => "the request to stop toaster at 20:44 is outside the night, 20:45 to 22:45"
+  "22:46", "toaster"  => "the request to stop toaster at 22:46 is outside the night, 20:45 to 22:45"
+  "21:00", "wok, pan" => "the request to stop wok, pan at 21:00 is for a machine that isn't in the kitchen"
+}
+
+expect stop_complaint("25:00", "toaster").starts_with(`toaster: "stops[0].at": `)

@@ -35,7 +35,7 @@ pub fn Simulation.run(self) {
   )
 }
 
-// Returns the night's orders and requests in order of time, and then of the file.
+// Returns the night's orders and requests in order of time, then of kind, and then of the file.
 fn Simulation.timed_reports(self) -> List<(Duration, Report)> {
   hours = @kitchen.hours
   var reports = List<(Duration, Report)>()
@@ -47,6 +47,11 @@ fn Simulation.timed_reports(self) -> List<(Duration, Report)> {
   for keep in @night.keeps {
     asked_at = hours.elapsed_at(keep.at)
     reports.push((asked_at, :keep(keep.item, keep.until, asked_at)))
+  }
+
+  for stop in @night.stops {
+    asked_at = hours.elapsed_at(stop.at)
+    reports.push((asked_at, :stop(stop.machine, asked_at)))
   }
 
   reports.sort_by(((time, _)) => time)

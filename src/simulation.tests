@@ -2,7 +2,7 @@ import sim
 import ./floor { Floor, Ticket }
 import ./mail { Mailboxes }
 import ./samples { clock, sample_kitchen }
-import ./night { Arrival, Keep, Trouble }
+import ./night { Arrival, Keep, StopRequest, Trouble }
 import ./service { Part }
 
 with Floor, Mail = Mailboxes.new()
@@ -48,6 +48,29 @@ test "requests arrive in order of time, and then of the file" {
   on_the_floor(Night { keeps }, () => {
     expect reports_in(1m) == [:keep("fries", until, 1m), :keep("cola", until, 1m)]
     expect reports_in(1m) == [:keep("shake", until, 2m)]
+  })
+}
+
+test "requests to stop come after the orders and keeps of their time, in the file's order" {
+  (at, until) = (clock("20:46"), clock("21:30"))
+  night = Night {
+    orders: [Arrival { at, items: ["cola"] }],
+    keeps: [Keep { at, item: "shake", until }],
+    stops: [
+      StopRequest { at: clock("20:47"), machine: "small grill" },
+      StopRequest { at, machine: "toaster" },
+      StopRequest { at, machine: "big grill" },
+    ],
+  }
+
+  on_the_floor(night, () => {
+    expect reports_in(1m) == [
+      :order(["cola"], 1m),
+      :keep("shake", until, 1m),
+      :stop("toaster", 1m),
+      :stop("big grill", 1m),
+    ]
+    expect reports_in(1m) == [:stop("small grill", 2m)]
   })
 }
 
