@@ -1,5 +1,5 @@
-// Lets real people answer the prompts, take orders and keep items on the menu, a line at a time on
-// standard input.
+// Lets real people answer the prompts, take orders, keep items on the menu and stop machines, a
+// line at a time on standard input.
 import io
 import tasks
 import time { TimeOfDay }
@@ -18,6 +18,7 @@ fn parse(line: Str, now: Duration) -> Report? {
     "pass" => :worker_answered(try operand.to_int(), :declined)
     "order" => :order(try parse_items(operand), now)
     "keep" => parse_keep(operand, now)
+    "stop" => :stop(try Label.of(operand), now)
     else => none
   }
 }
@@ -42,6 +43,7 @@ pub fn listen(pace: Pace) {
   claim before Mail.send(report) {
     report is :order(_, _)
       | :keep(_, _, _)
+      | :stop(_, _)
       | :worker_answered(_, :done | :declined)
       | :worker_busy(_)
   }
@@ -51,7 +53,7 @@ pub fn listen(pace: Pace) {
       Mail.send(report)
     } else if not line.trim().is_empty() {
       Log.line(
-        "closeup: type done JOB, busy JOB, pass JOB, order ITEM, ITEM or keep ITEM until HH:MM"
+        "closeup: type done JOB, busy JOB, pass JOB, order ITEM, ITEM, keep ITEM until HH:MM or stop MACHINE"
       )
     }
   }) catch e {
@@ -70,5 +72,10 @@ test parse {
   "order ", 5m                         => none
   "order cola,", 5m                    => none
   "order co\tla", 5m                   => none
-  "stop 1", 5m                         => none
+  " stop  big fryer ", 5m              => :stop("big fryer", 5m)
+  "stop 1", 5m                         => :stop("1", 5m)
+  "stop wok, pan", 5m                  => :stop("wok, pan", 5m)
+  "stop ", 5m                          => none
+  "stop big\tfryer", 5m                => none
+  "start 1", 5m                        => none
 }

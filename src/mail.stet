@@ -61,7 +61,7 @@ pub Mailboxes is Mail {
 
   fn send(edit self, report: Report) {
     // After a pause, a typed request mustn't overtake those that fell due meanwhile.
-    if report is :keep(_, _, asked_at) { @deliver_due(asked_at) }
+    if report is :keep(_, _, asked_at) | :stop(_, asked_at) { @deliver_due(asked_at) }
     @deliver(report)
   }
 

@@ -50,7 +50,8 @@ claim never uses Service.mark_cooked except [Closing.handle]
 claim never uses Station.note except [Closing.handle]
 
 // Schedules a restaurant's nightly cleaning around its last customers.
-// During `run --manual`, type `keep ITEM until HH:MM` to keep an item on the menu.
+// During `run --manual`, type `keep ITEM until HH:MM` to keep an item on the menu,
+// or `stop MACHINE` to take a machine out early.
 data Closeup { command: Command }
 
 type Command =
@@ -58,9 +59,10 @@ type Command =
   | run(kitchen: cli.File, Run)  // close the restaurant, with simulated machines
 
 data Run {
-  night: cli.File?,  // the night's orders, keeps, stops and troubles
+  night: cli.File?,   // the night's orders, keeps, stops and troubles
   speed: Speed = 60,  // how many times faster than real time to run
-  manual: Bool,  // type done JOB, busy JOB, pass JOB, order ITEM, ITEM, or keep ITEM until HH:MM
+  // type done JOB, busy JOB, pass JOB, order ITEM, ITEM, keep ITEM until HH:MM, or stop MACHINE
+  manual: Bool,
   record: cli.File?,  // also save the closing record and the morning's tasks here
 }
 

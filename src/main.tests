@@ -272,7 +272,8 @@ test "with --manual, a job waits for a typed answer" with scenarios {
     expect prints(process, "job 3 done: big fryer, drain the oil\n")
     expect process.wait_for_exit(3m) == 0
     expect process.stderr()
-      == "closeup: type done JOB, busy JOB, pass JOB, order ITEM, ITEM or keep ITEM until HH:MM\n"
+      == "closeup: type done JOB, busy JOB, pass JOB, order ITEM, ITEM, keep ITEM until HH:MM"
+        + " or stop MACHINE\n"
   })
 }
 
@@ -590,11 +591,56 @@ test "a night file is refused for a stop with an unknown machine or a bad time" 
   })
 }
 
-test "--help mentions keep" with scenarios {
-  command = each("--help", "run --help")
+test "with --manual, a typed request stops a machine" with scenarios {
+  input = "stop wok\nstop shake machine\n"
+  stdout = """
+    21:55  can't stop wok: there's no such machine
+    21:55  shake machine takes no more orders (off the menu: shake)
+    21:55  shake machine is off
+    22:00  the restaurant is closed
+
+    CLOSING RECORD
+    Finished at 22:00, 0 min after closing.
+    Orders: 0 accepted, 0 served, 0 refused.
+    Hot water used: 0 L.
+
+    Machine        Off    Steps   State
+    shake machine  21:55  0 of 1  out of time
+
+    OFF THE MENU EARLY
+    shake at 21:55, orders refused: 0
+
+    FOR THE MORNING CREW
+    Check a machine's temperature before you touch it.
+    shake machine
+      - wash the parts (2 min)
+
+    """
   with_samples(() => {
-    expect run_command(command).stdout.contains("keep ITEM until HH:MM")
+    write_file("x", shake_stand("21:55", 2))
+    expect run_command("run x --manual --speed 60", input: input) == CommandResult { stdout }
   })
+}
+
+test "with --manual, what's typed after a stop finds the machine gone" with scenarios {
+  input = "order shake\nstop shake machine\norder shake\nkeep shake until 22:00\n"
+  with_samples(() => {
+    write_file("x", shake_stand("21:55", 2))
+    expect run_command("run x --manual", input: input).stdout.lines()[..6] == [
+      "21:55  order 1 accepted: shake",
+      "21:55  shake machine takes no more orders (off the menu: shake)",
+      "21:55  order refused (shake): no more shake tonight",
+      "21:55  can't keep shake: it's already off the menu",
+      "21:56  order 1 served",
+      "21:56  shake machine is off",
+    ]
+  })
+}
+
+test "--help mentions keep and stop" with scenarios {
+  command = each("--help", "run --help")
+  request = each("keep ITEM until HH:MM", "stop MACHINE")
+  with_samples(() => { expect run_command(command).stdout.contains(request) })
 }
 
 test "with --manual, busy and pass both decline a job before its reminder" with scenarios {

@@ -75,7 +75,12 @@ test "requests to stop come after the orders and keeps of their time, in the fil
 }
 
 test "a typed request comes after the file's earlier ones, even if they weren't delivered yet" {
-  requests = [1m, 2m, 3m].map(at => Report.keep("shake", clock("21:30"), at))
+  typed = each(Report.keep("shake", clock("21:30"), 2m), Report.stop("toaster", 2m))
+  requests: List<Report> = [
+    :keep("shake", clock("21:30"), 1m),
+    typed,
+    :keep("shake", clock("21:30"), 3m),
+  ]
   Mail.send_at(1m, requests[0])
   Mail.send_at(3m, requests[2])
   Mail.send(requests[1])
