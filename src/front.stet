@@ -13,15 +13,22 @@ pub type Front {
   pub readonly service: Service,
   pub readonly refused: Int = 0,
   pub readonly losses: Map<Text, Loss> = Map(),
+  // Where the machines would stand if nobody had asked for a stop. It takes no orders. A request
+  // can leave one machine held, and without this, that would free another sooner than planned.
+  unasked: Service,
   stops: List<Stop>,
   has_announced_closing: Bool = false,
 }
 
 pub fn Front.new(kitchen: Kitchen) -> Front {
-  Front { service: Service.new(kitchen), stops: plan.stops(kitchen).sorted_by(stop => stop.turn) }
+  service = Service.new(kitchen)
+  Front { service, unasked: service, stops: plan.stops(kitchen).sorted_by(stop => stop.turn) }
 }
 
-pub fn Front.advance_to(edit self, now: Duration) { @service.advance_to(now) }
+pub fn Front.advance_to(edit self, now: Duration) {
+  @service.advance_to(now)
+  @unasked.advance_to(now)
+}
 
 // The menu's item for each name that it has.
 spec fn items_named(menu: [Item], names: [Text]) -> [Item] {
@@ -130,7 +137,9 @@ pub fn Front.keep(
 
   hours = @service.hours
   wanted = hours.elapsed_at(until)
-  line = match @service.keep(name, wanted, asked_at) {
+  verdict = @service.keep(name, wanted, asked_at)
+  if verdict is :promised(_) { _ = @unasked.keep(name, wanted, asked_at) }
+  line = match verdict {
     :unknown_item => "can't keep {name}: it isn't on the menu"
     :bad_time => "can't keep {name}: {hours.clock(wanted)} isn't between now and closing"
     :already_gone => "can't keep {name}: it's already off the menu"
@@ -169,8 +178,14 @@ pub fn Front.wind_down(edit self, edit journal: Journal) {
   }
 
   for edit stop in @stops {
-    if stop.at <= @service.now and @service.in_service.has(stop.machine) {
-      retire(edit @service, edit stop, edit @losses, edit journal)
+    if stop.at <= @service.now and @unasked.in_service.has(stop.machine) {
+      _ = retire_or_hold(edit @unasked, edit stop)
+    }
+
+    if stop.at <= @service.now
+        and @service.in_service.has(stop.machine)
+        and retire_or_hold(edit @service, edit stop) {
+      note_stop(@service, stop.machine, @service.now, edit @losses, edit journal)
     }
 
     if @service.shut_down(stop.machine) { Floor.switch_off(stop.machine) }
@@ -178,17 +193,10 @@ pub fn Front.wind_down(edit self, edit journal: Journal) {
 }
 
 // A machine that's still needed is held, and its stop is put off.
-fn retire(
-  edit service: Service,
-  edit stop: Stop,
-  edit losses: Map<Text, Loss>,
-  edit journal: Journal,
-) {
-  if service.retire(stop.machine) {
-    note_stop(service, stop.machine, service.now, edit losses, edit journal)
-  } else {
-    stop.at = service.needed_until(stop.machine)
-  }
+fn retire_or_hold(edit service: Service, edit stop: Stop) -> Bool {
+  if service.retire(stop.machine) { return true }
+  stop.at = service.needed_until(stop.machine)
+  false
 }
 
 // Logs a machine's stop, and notes the items that went off the menu with it.

@@ -1,4 +1,4 @@
-import ./samples { clock, sample_kitchen, two_urns }
+import ./samples { clock, cold_machine, sample_kitchen, two_urns }
 
 type Scene { front: Front, journal: Journal }
 
@@ -178,4 +178,18 @@ test "the machine that was to go early stands in for the one that was asked for"
   expect scene.at(75m - 1us) == "21:59  big grill takes no more orders\n"
   expect scene.order(["fries"]) == "21:59  order 1 accepted: fries\n"
   expect scene.at(75m).contains("22:00  big fryer takes no more orders\n")
+}
+
+test "a held machine isn't let go sooner because a request keeps another one on" {
+  var kitchen = two_urns(90, 80)
+  kitchen.machines.push(cold_machine("kettle", 1))
+  kitchen.menu.push(Item { name: "tea", core: true, minutes: 1, needs: [["first urn", "kettle"]] })
+  if each(true, false) { kitchen.menu[0].until = none }
+  var scene = Scene.new(kitchen)
+  if kitchen.menu[0].until is none { _ = scene.keep("coffee", "21:30") }
+
+  // The first urn was to stop now, and the second to be held for coffee.
+  expect scene.stop("kettle") == "20:45  kettle takes no more orders\n"
+  expect scene.at(0m) == "" and scene.at(45m - 1us) == ""
+  expect scene.at(45m) == "21:30  second urn takes no more orders\n"
 }

@@ -1,6 +1,7 @@
 import random
 import ./closing { Closing }
 import ./generated { any_kitchen, any_promising_kitchen }
+import ./floor { Report }
 import ./hours { Hours }
 import ./kitchen { Rate, Step, Worker }
 import ./samples { clock, cold_machine, sample_kitchen, two_urns }
@@ -272,6 +273,37 @@ test "with no requests, the night's machines stop just when playing the plan say
     _ = night.round([], minute * 1m)
     for machine in kitchen.machines {
       expect night.front.service.in_service.has(machine.name) == (minute * 1m < times[machine.name])
+    }
+  }
+}
+
+// Says whether these machines could all be stopped at this time, with no promise broken.
+fn can_spare(kitchen: Kitchen, stopped: [Text], now: Duration) -> Bool {
+  hours = kitchen.hours
+  kitchen.menu.all(item => {
+    until = if item.core { hours.closes } else { item.until else hours.starts }
+    now >= hours.elapsed_at(until) or can_be_made(item, stopped)
+  })
+}
+
+test "a machine stops when it's asked for or the plan says, if it can be spared" (seed: u32) {
+  var rng = random.new(seed)
+  kitchen = any_promising_kitchen(edit rng)
+  planned = holding_played(kitchen)
+  slowest_first = kitchen.machines.sorted_by(each => -minutes_played(each, kitchen.hot_water))
+  var night = Closing.new(kitchen), stopped = List<Text>()
+  for minute in 0..=kitchen.hours.closing_time() / 1m {
+    now = minute * 1m
+    odds = if minute == 0 { 0.3 } else { 0.02 }
+    asked = kitchen.machines.filter(_ => rng.chance(odds)).map(each => "{each.name}")
+    due = slowest_first.filter(each => planned[each.name] <= now).map(each => "{each.name}")
+    for name in asked + due {
+      if can_spare(kitchen, stopped + [name], now) { stopped.push_unique(name) }
+    }
+
+    _ = night.round(asked.map(name => Report.stop(name, now)), now)
+    for machine in kitchen.machines {
+      expect night.front.service.in_service.has(machine.name) == not stopped.has(machine.name)
     }
   }
 }
