@@ -125,7 +125,8 @@ test "every promise is kept when there are many, however the output is held up" 
 test "given time and no trouble, only the last drying is left" (seed: u32) {
   var rng = random.new(seed)
   var kitchen = any_kitchen(edit rng)
-  night = Night { orders: any_night(edit rng, kitchen).orders }
+  drawn = any_night(edit rng, kitchen)
+  night = Night { orders: drawn.orders, stops: drawn.stops }
   kitchen.hours.ends = clock("12:00")
   kitchen.crew.push(Worker { name: "all night" })
   for _, station in inspected_night(kitchen, night).dispatch.cleaning.stations {
@@ -195,6 +196,31 @@ test "a round that's late judges a request by its own time, and takes the orders
     "21:20  order 1 accepted: fried chicken",
     "21:20  big fryer takes no more orders (off the menu: fried chicken)",
   ]
+}
+
+test "a round that's late judges a request to stop by its own time" {
+  var closing = Closing.new(sample_kitchen())
+  _ = closing.round(
+    [:keep("shake", clock("21:50"), 0m), :keep("fried chicken", clock("22:00"), 0m)],
+    0m,
+  )
+  _ = closing.round([], 50m)
+  reports: List<Report> = [
+    :stop("toaster", 60m),
+    :stop("shake machine", 61m),
+    :order(["burger", "shake"], 62m),
+    :stop("shake machine", 65m),
+    :order(["shake"], 66m),
+  ]
+  expect closing.round(reports, 80m).lines()[..6] == [
+    "22:05  can't stop toaster: burger needs it until 22:00",
+    "22:05  can't stop shake machine: shake needs it until 21:50",
+    "22:05  order 1 accepted: burger, shake",
+    "22:05  shake machine takes no more orders (off the menu: shake)",
+    "22:05  order refused (shake): no more shake tonight",
+    "22:05  the restaurant is closed",
+  ]
+  expect record.write(closing).contains("OFF THE MENU EARLY\nshake at 21:50, orders refused: 1\n\n")
 }
 
 test "orders that came before closing are taken, even if the output is held up until after it" {

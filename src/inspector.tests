@@ -41,6 +41,7 @@ pub shared type Inspector {
   reminded: Set<Int> = Set(),
   retired: Set<Text> = Set(),
   requests: Deque<Asked> = Deque(),  // Those that nothing has been printed about yet.
+  stop_requests: Deque<(Text, Duration)> = Deque(),  // Likewise.
   granted: List<Asked> = [],
   gone_at: Map<Text, Duration> = Map(),
   missed: Map<Text, Int> = Map(),
@@ -131,7 +132,7 @@ fn Inspector.hear(edit self, report: Report) {
     :order(names, at) => @unanswered.push_back(Placed { names, at })
     :keep(name, until, at) =>
       @requests.push_back(Asked { name, until: @kitchen.hours.elapsed_at(until), at })
-    :stop(_, _) => panic("no generated night asks for a stop yet")
+    :stop(machine, at) => @stop_requests.push_back((machine, at))
     :cooked(ticket) => @uncooked.retain(other => other != ticket)
     :switched_off(machine) => {
       @heat_off_at[machine] = @pace.now()
@@ -219,19 +220,38 @@ pub fn Inspector.read(edit self, lines: Str) {
       ["order", _, "accepted:", ..] => @check_accepted(news)
       ["order", number, "served"] => @check_served(number.to_int() else panic("not a number"))
       ["can't", "keep", ..] => @check_request(news)
+      ["can't", "stop", ..] => @check_refused_stop(news)
       else => if news.contains(" is promised until ") { @check_request(news) }
     }
   }
 }
 
+// A round answers its requests to stop before it makes any planned stop.
 fn Inspector.check_stop(edit self, machine: Str) {
-  expect @retired.add(machine)
-  now = @pace.now()
+  (asked_for, now) = @stop_requests.pop_front() else ("{machine}", @pace.now())
+  expect asked_for == machine and @retired.add(machine)
   for item in @kitchen.menu {
     if not @is_gone(item) { continue }
     expect now >= @promised_until(item)
     if now < @kitchen.hours.closing_time() { _ = @gone_at.get_or_insert(item.name, now) }
   }
+}
+
+fn Inspector.check_refused_stop(edit self, news: Str) {
+  (machine, at) = @stop_requests.pop_front() else panic("nobody asked for that")
+  if @retired.has(machine) {
+    expect news == "can't stop {machine}: it has already stopped"
+    return
+  }
+
+  needing = @kitchen.menu.filter(item => {
+    item.needs.any(choices => choices.all(name => name == machine or @retired.has(name)))
+  })
+
+  item = needing.sorted_by(each => 0s - @promised_until(each))[0]
+  until = @promised_until(item)
+  expect at < until
+  expect news == "can't stop {machine}: {item.name} needs it until {@kitchen.hours.clock(until)}"
 }
 
 fn Inspector.check_request(edit self, news: Str) {
@@ -311,7 +331,7 @@ fn Inspector.check_served(edit self, number: Int) {
 // Checks the closing record against what was seen of the night, which may have been cut short.
 pub fn Inspector.check_record(self, text: Str) {
   open = Set.of(@uncooked.map(ticket => ticket.order))
-  expect @unprinted.is_empty() and @requests.is_empty()
+  expect @unprinted.is_empty() and @requests.is_empty() and @stop_requests.is_empty()
   expect @unanswered.is_empty() and @served.size == @accepted - open.size
   expect text.contains(
     "\nOrders: {@accepted} accepted, {@served.size} served, {@refused} refused.\n"
