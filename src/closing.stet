@@ -54,7 +54,7 @@ spec fn is_answered(job: Job, outcome: Outcome, reports: [Report], before: Dispa
 // Runs one round, and returns the lines to print.
 pub fn Closing.round(edit self, reports: [Report], now: Duration) -> Text {
   // Every report is handled, in order, before any job starts.
-  claim before Closing.handle(_, report) { reports.get(Closing.handle.calls.size) == report }
+  claim before Closing.handle(_, report, _) { reports.get(Closing.handle.calls.size) == report }
   claim before Cleaning.start(_, _, _, _) { Closing.handle.calls.size == reports.size }
   claim Closing.handle.calls.size == reports.size
 
@@ -67,7 +67,7 @@ pub fn Closing.round(edit self, reports: [Report], now: Duration) -> Text {
   claim @front.service.now == max((old @front).service.now, now) and @dispatch.now == now
 
   // Rule 1: the first round after closing hears the last orders before it gives up a core machine.
-  claim before Closing.handle(closing, _) {
+  claim before Closing.handle(closing, _, _) {
     if (old @front).service.now < (old @front).service.closes {
       has_core_machines(closing.front.service)
     }
@@ -75,7 +75,7 @@ pub fn Closing.round(edit self, reports: [Report], now: Duration) -> Text {
 
   // Rule 11: an order that was placed since the last round still finds the machines for all that
   // was promised then, however late this round is.
-  claim before Closing.handle(closing, report) {
+  claim before Closing.handle(closing, report, _) {
     if report is :order(_, placed_at)
         and (old @front).service.now <= placed_at < (old @front).service.closes {
       has_promised_machines(closing.front.service, placed_at)
@@ -118,12 +118,13 @@ pub fn Closing.round(edit self, reports: [Report], now: Duration) -> Text {
 
   @front.advance_to(now)
   @dispatch.advance_to(now)
-  for report in reports {
+  first_placed = first_orders_placed(reports, now)
+  for at, report in reports {
     invariant if (old @front).service.now < (old @front).service.closes {
       has_promised_machines(@front.service, (old @front).service.now)
     }
 
-    @handle(report)
+    @handle(report, first_placed[at])
   }
 
   @front.wind_down(edit @journal)
@@ -131,7 +132,21 @@ pub fn Closing.round(edit self, reports: [Report], now: Duration) -> Text {
   @journal.take_lines()
 }
 
-fn Closing.handle(edit self, report: Report) {
+// For each report, returns when the oldest order from there on was placed, or now if that's sooner.
+fn first_orders_placed(reports: [Report], now: Duration) -> List<Duration> {
+  var times = List.filled(reports.size, now), oldest = now
+  for at, report in reverse reports {
+    if report is :order(_, placed_at) { oldest = min(oldest, placed_at) }
+    times[at] = oldest
+  }
+
+  times
+}
+
+// `first_placed` is the time of the oldest order that's still to be heard. A request to stop is
+// judged no later than that, so it can't cost a promised order, even if it was reported out of
+// turn.
+fn Closing.handle(edit self, report: Report, first_placed: Duration) {
   // Rule 1: core items that were ordered before closing are accepted, however late that's heard,
   // as long as the machines for them are still taking orders.
   claim if report is :order(names, placed_at)
@@ -197,7 +212,7 @@ fn Closing.handle(edit self, report: Report) {
   match report {
     :order(items, placed_at) => @front.take_order(items, placed_at, edit @journal)
     :keep(item, until, asked_at) => @front.keep(item, until, asked_at, edit @journal)
-    :stop(machine, asked_at) => @front.stop(machine, asked_at, edit @journal)
+    :stop(machine, asked_at) => @front.stop(machine, min(asked_at, first_placed), edit @journal)
     :cooked(ticket) => @front.mark_cooked(ticket.order, ticket.position, edit @journal)
     :switched_off(machine) => if @front.service.switched_on.has(machine) {
       @journal.add_incident(@dispatch.now, "{machine} says that it's off, but wasn't told to be")

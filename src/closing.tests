@@ -223,6 +223,15 @@ test "a round that's late judges a request to stop by its own time" {
   expect record.write(closing).contains("OFF THE MENU EARLY\nshake at 21:50, orders refused: 1\n\n")
 }
 
+test "a request to stop that's reported out of turn costs no core order" {
+  var closing = Closing.new(sample_kitchen())
+  _ = closing.round([], 74m)
+  expect closing.round([:stop("soda dispenser", 75m), :order(["cola"], 74m)], 80m).lines()[..2] == [
+    "22:05  can't stop soda dispenser: cola needs it until 22:00",
+    "22:05  order 1 accepted: cola",
+  ]
+}
+
 test "orders that came before closing are taken, even if the output is held up until after it" {
   kitchen = sample_kitchen()
   pace = Pace.start(1)
