@@ -67,8 +67,10 @@ pub fn Closing.round(edit self, reports: [Report], now: Duration) -> Text {
   claim @front.service.now == max((old @front).service.now, now) and @dispatch.now == now
 
   // Rule 1: the first round after closing hears the last orders before it gives up a core machine.
-  claim before Closing.handle(closing, _, _) {
-    if (old @front).service.now < (old @front).service.closes {
+  claim before Closing.handle(closing, report, _) {
+    if report is :order(_, placed_at)
+        and placed_at < (old @front).service.closes
+        and (old @front).service.now < (old @front).service.closes {
       has_core_machines(closing.front.service)
     }
   }
@@ -120,8 +122,11 @@ pub fn Closing.round(edit self, reports: [Report], now: Duration) -> Text {
   @dispatch.advance_to(now)
   first_placed = first_orders_placed(reports, now)
   for at, report in reports {
-    invariant if (old @front).service.now < (old @front).service.closes {
-      has_promised_machines(@front.service, (old @front).service.now)
+    invariant every later in at..reports.size {
+      if reports[later] is :order(_, placed_at)
+          and (old @front).service.now < (old @front).service.closes {
+        has_promised_machines(@front.service, max(placed_at, (old @front).service.now))
+      }
     }
 
     @handle(report, first_placed[at])
@@ -134,6 +139,13 @@ pub fn Closing.round(edit self, reports: [Report], now: Duration) -> Text {
 
 // For each report, returns when the oldest order from there on was placed, or now if that's sooner.
 fn first_orders_placed(reports: [Report], now: Duration) -> List<Duration> {
+  claim result.size == reports.size
+  claim every at in 0..reports.size {
+    every later in at..reports.size {
+      if reports[later] is :order(_, placed_at) { result[at] <= placed_at }
+    }
+  }
+
   var times = List.filled(reports.size, now), oldest = now
   for at, report in reverse reports {
     if report is :order(_, placed_at) { oldest = min(oldest, placed_at) }
@@ -171,6 +183,10 @@ fn Closing.handle(edit self, report: Report, first_placed: Duration) {
 
   // An order or a request is passed on as it came.
   claim if report is :keep(item, until, asked_at) { Front.keep(_, item, until, asked_at) called }
+  claim if report is :stop(machine, asked_at) {
+    Front.stop(_, machine, min(asked_at, first_placed)) called
+  }
+
   claim if report is :order(names, placed_at) { Front.take_order(_, names, placed_at) called }
 
   // Rule 2: a part only counts as cooked when its own ticket comes back.
@@ -194,8 +210,24 @@ fn Closing.handle(edit self, report: Report, first_placed: Duration) {
     identical(@dispatch, old @dispatch)
   }
 
-  // No report stops a machine, and a promise only grows for an item that can still be made.
-  claim identical(@front.service.in_service, (old @front).service.in_service)
+  // A report only stops a machine if it asks for that one, and never at the cost of an order that's
+  // still to be heard.
+  claim if report is :stop(machine, _) {
+    every other in (old @front).service.in_service {
+      other == machine or @front.service.in_service.has(other)
+    }
+  } else {
+    identical(@front.service.in_service, (old @front).service.in_service)
+  }
+
+  claim every item in @front.service.menu {
+    if first_placed < @front.service.promised_until(item)
+        and (old @front).service.has_machines_for(item) {
+      @front.service.has_machines_for(item)
+    }
+  }
+
+  // A promise only grows for an item that can still be made.
   claim every item in @front.service.menu {
     before = (old @front).service.promised_until(item)
     @front.service.promised_until(item) == before

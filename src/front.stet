@@ -19,6 +19,7 @@ pub type Front {
   stops: List<Stop>,
   has_announced_closing: Bool = false,
 }
+  claim @unasked.now == @service.now
 
 pub fn Front.new(kitchen: Kitchen) -> Front {
   service = Service.new(kitchen)
@@ -135,6 +136,11 @@ pub fn Front.keep(
 ) {
   claim Service.keep(_, name, @service.hours.elapsed_at(until), asked_at) called
 
+  // It's put to the real service first, and not just to `unasked`.
+  claim before Service.keep(service, _, _, _) {
+    if Service.keep never called { identical(service, old @service) }
+  }
+
   hours = @service.hours
   wanted = hours.elapsed_at(until)
   verdict = @service.keep(name, wanted, asked_at)
@@ -152,6 +158,13 @@ pub fn Front.keep(
 // Stops a machine without waiting for its planned time. `wind_down` switches it off, like any
 // other.
 pub fn Front.stop(edit self, machine: Str, asked_at: Duration, edit journal: Journal) {
+  claim Service.stop(_, machine, asked_at) called
+  claim before Service.stop(service, _, _) { identical(service, old @service) }
+
+  // Rule 14: a request that stops nothing changes nothing. None moves the plan.
+  claim if @service.in_service == (old @service).in_service { identical(self, old self) }
+  claim identical(@stops, old @stops) and identical(@unasked, old @unasked)
+
   reason = match @service.stop(machine, asked_at) {
     :stopped => return note_stop(@service, machine, asked_at, edit @losses, edit journal)
     :needed(item, until) => "{item} needs it until {@service.hours.clock(until)}"
@@ -172,12 +185,21 @@ pub fn Front.mark_cooked(edit self, order: Int, position: Int, edit journal: Jou
 // Retires the machines whose time has come, and switches off those that have finished their orders.
 // Call it after a round's orders and requests, which may have been made before that time.
 pub fn Front.wind_down(edit self, edit journal: Journal) {
+  // No machine goes while it would still be taking orders had nobody asked for a stop.
+  claim every machine in (old @service).in_service {
+    if @unasked.in_service.has(machine) { @service.in_service.has(machine) }
+  }
+
   if not @service.is_open() and not @has_announced_closing {
     @has_announced_closing = true
     journal.add(@service.now, "the restaurant is closed")
   }
 
   for edit stop in @stops {
+    invariant every machine in (old @service).in_service {
+      if @unasked.in_service.has(machine) { @service.in_service.has(machine) }
+    }
+
     if stop.at <= @service.now and @unasked.in_service.has(stop.machine) {
       _ = retire_or_hold(edit @unasked, edit stop)
     }
@@ -194,6 +216,8 @@ pub fn Front.wind_down(edit self, edit journal: Journal) {
 
 // A machine that's still needed is held, and its stop is put off.
 fn retire_or_hold(edit service: Service, edit stop: Stop) -> Bool {
+  claim if service.in_service.has(stop.machine) { stop.at > service.now }
+
   if service.retire(stop.machine) { return true }
   stop.at = service.needed_until(stop.machine)
   false

@@ -46,6 +46,8 @@ claim never uses Front.take_order except [Closing.handle]
 claim never uses Service.accept except [Front.take_order]
 claim never uses Front.keep except [Closing.handle]
 claim never uses Service.keep except [Front.keep]
+claim never uses Front.stop except [Closing.handle]
+claim never uses Service.stop except [Front.stop]
 claim never uses Service.mark_cooked except [Closing.handle]
 claim never uses Station.note except [Closing.handle]
 

@@ -319,6 +319,30 @@ pub fn Service.retire(edit self, machine: Str) -> Bool {
 // Retires a machine on request. That goes by when it was asked for, since orders that were placed
 // after that, under a promise that has since ended, may not have been heard yet.
 pub fn Service.stop(edit self, machine: Str, asked_at: Duration) -> StopVerdict {
+  spec judged_at = min(asked_at, old @now)
+
+  // A request is granted just when every promise that ran then can do without the machine.
+  claim (result is :stopped)
+    == ((old @in_service).has(machine) and every item in @menu {
+      if judged_at < @promised_until(item) { is_makeable_without(item, old @in_service, machine) }
+    })
+
+  // It stops that machine and no other. Rule 14: one that's refused changes nothing.
+  claim if result is :stopped {
+    identical(self, Service { ..old self, in_service: @in_service })
+      and not @in_service.has(machine)
+      and every other in old @in_service { other == machine or @in_service.has(other) }
+  } else {
+    identical(self, old self)
+  }
+
+  // Rules 1 and 11: no customer who came after the request loses a core or promised item to it.
+  claim every item in @menu {
+    if asked_at < @promised_until(item) and is_makeable(item, old @in_service) {
+      is_makeable(item, @in_service)
+    }
+  }
+
   if not @in_service.has(machine) { return :not_in_service }
   time = min(asked_at, @now)
   needing = @menu.filter(item => {
