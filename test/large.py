@@ -67,3 +67,16 @@ assert len(rows) == PAIRS and all(promised <= on_sale for _, _, promised, on_sal
 log = subprocess.check_output([os.environ["PROGRAM"], *command], text=True)
 assert log.count(" is promised until ") == sum(keep["until"] != "21:00" for keep in keeps)
 assert f"Orders: {ORDERS} accepted, {ORDERS} served, 0 refused." in log, log[-30_000:]
+
+# Asks 20,000 times at once for a fryer to stop. The first of each pair does, and its twin is needed.
+stops = [{"at": "21:00", "machine": f"fryer {n // 2 % PAIRS}{'ba'[n % 2]}"} for n in range(ORDERS)]
+orders = night["orders"][:1500]
+for name, value in [("kitchen.json", kitchen), ("night.json", {"orders": orders, "stops": stops})]:
+    with open(name, "w") as file:
+        json.dump(value, file)
+
+log = subprocess.check_output([os.environ["PROGRAM"], *command], text=True)
+assert log.count(" needs it until 23:30\n") == ORDERS // 2
+assert log.count("b: it has already stopped\n") == ORDERS // 2 - PAIRS
+assert "Orders: 1500 accepted, 1500 served, 0 refused." in log, log[-30_000:]
+assert log.endswith("Nothing is left to do.\n"), log[-30_000:]

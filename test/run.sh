@@ -39,6 +39,10 @@ wait_for 'order 1 served'
 wait_for '>> Ben, job 2'
 echo 'keep fries until 21:59' >&3
 wait_for 'fries is promised until 22:00'
+echo 'stop toaster' >&3
+wait_for "can't stop toaster: burger needs it until 22:00"
+echo 'stop small grill' >&3
+wait_for 'small grill is off'
 echo 'done 2' >&3
 wait_for 'job 2 done'
 kill -TERM $running
