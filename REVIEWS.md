@@ -1,5 +1,107 @@
 # Reviews
 
+## 2027-01-09, at 5ad0dc7
+This one looked at cleaning, troubles and the plan, since the last looked mostly at requests. Three
+bugs, each seen in the built program. None breaks a promise or the core menu, and nobody was sent
+without a cool reading. The program wasn't changed, so the last review's three bugs still stand.
+
+### 1. A job that just fits its time is never started
+
+    {"hours": {"starts": "22:00", "closes": "22:00", "ends": "22:30"}, "sinks": 1,
+     "hot_water": {"liters": 40, "refill_per_minute": 2},
+     "crew": [{"name": "Cam", "from": "22:05", "until": "22:20"}],
+     "machines": [
+      {"name": "dishwasher", "working_c": 20, "safe_c": 40, "steps": [{"kind": "cycle", "name": "wash", "minutes": 30}]},
+      {"name": "soda", "working_c": 20, "safe_c": 40, "steps": [{"kind": "hand", "name": "soak", "minutes": 15}]}],
+     "menu": []}
+
+Run that kitchen with no night file.
+
+**Right:** both are cleaned. The 30-minute wash has from 22:00 to 22:30, and the soda machine is cool
+and waiting when Cam's 15 minutes begin. NOTES.md asks only that a job "should end within its worker's
+shift, or for a cycle, by `ends`", and README.md says that "the cleaning gets done when there's time".
+Files have round numbers, so an exact fit is likely.
+
+**Seen,** at speeds 1, 60 and 3600: no job starts, and both are left for the morning. The night waits
+for Cam, and ends as Cam arrives. With steps of 29 and 14 minutes, both are cleaned.
+
+    Finished at 22:05, 5 min after closing.
+    ...
+    dishwasher  22:00  0 of 1  out of time
+    soda        22:00  0 of 1  left waiting for a worker
+
+### 2. After a pause, a job that ended in time is recorded as never confirmed
+
+    {"hours": {"starts": "22:00", "closes": "22:00", "ends": "22:15"}, "sinks": 1,
+     "hot_water": {"liters": 40, "refill_per_minute": 2}, "crew": [],
+     "machines": [
+      {"name": "dishwasher", "working_c": 20, "safe_c": 40, "steps": [{"kind": "cycle", "name": "wash", "minutes": 10}]}],
+     "menu": []}
+
+Run that kitchen with `--speed 600` and no night file. After 0.4 seconds, pause it with SIGSTOP, and
+resume it 2 seconds later.
+
+**Right:** the dishwasher is clean. NOTES.md says that the night's clock keeps running during a pause,
+and with no trouble the wash was over at 22:10. A pause that ends at 22:16 does leave it clean.
+
+**Seen,** 12 times out of 12: the record has an incident and a false alarm, and the morning crew is told
+to run the wash again.
+
+    22:23  job 1 was never confirmed: dishwasher, wash
+    ...
+    dishwasher  22:00  0 of 1  MAY STILL BE HEATING
+
+A simulated worker's job is lost in the same way, if the pause runs five minutes past their shift.
+Somebody else then does it again, and its hot water is counted twice.
+
+### 3. A machine cools during a cycle although it `stays_hot`
+
+    {"hours": {"starts": "22:00", "closes": "22:00", "ends": "23:30"}, "sinks": 1,
+     "hot_water": {"liters": 40, "refill_per_minute": 2}, "crew": [{"name": "Ana"}],
+     "machines": [
+      {"name": "oven", "working_c": 190, "safe_c": 45, "steps": [
+       {"kind": "cycle", "name": "fan", "minutes": 30}, {"kind": "hand", "name": "wipe", "minutes": 5}]}],
+     "menu": []}
+
+Run that kitchen with this night:
+
+    {"troubles": [{"who": "oven", "what": "stays_hot", "until": "22:29"}]}
+
+**Right:** the oven is still 190°C at 22:29. It then cools by 5°C a minute, so Ana is sent at 22:58.
+
+**Seen:** she's sent 28 minutes sooner, when it should be about 185°C. It's the simulated reading that's
+wrong, so a trial night gives a wrong finishing time with no warning.
+
+    22:30  >> Ana, job 2: oven, wipe (5 min, reads 39°C)
+
+It goes wrong the other way too. With `"from": "22:29", "until": "22:31"`, two minutes of trouble cost
+the whole half hour of cooling, and she's sent at about 23:00.
+
+### For the owner to decide
+These follow NOTES.md or an earlier ticket, but could hurt. Each was seen.
+- **Should anybody be told that a cycle is overdue?** Give the sample's shake machine `cycle_hangs`.
+  Its 12-minute hot rinse starts at 20:45, and the next line about it is at 22:50. A late worker would
+  have had a reminder every five minutes. Its 20 L stay set aside, so the big fryer waits for hot water
+  from 21:29 and is never boiled out.
+- **Should a job be taken from a worker who has just said "still at it"?** Ben's shift ended at 22:05,
+  and he typed `busy 1` at 22:09, after a reminder. At 22:10 Ana was sent to the same fryer, and her
+  `done` started its boil-out. No prompt told Ben to stop, and he never said that he had left it.
+- **Should the room between stops allow for a full tank?** Take a 200 L tank that refills by 1 L a
+  minute, and two spare machines whose only steps are cycles of 60 L, of 12 and 10 minutes. With closing
+  at 22:00, the first stops at 20:48 and is clean at 21:00. The tank holds enough for both at once, so
+  its item loses an hour of sales for nothing. NOTES.md says "timed to end at about closing", but a
+  ticket said to leave the room between stops as it was.
+
+### Also tried, with nothing found
+- 400 random kitchens with shifts, hot cycles and drying, most of them across midnight. A separate
+  script worked out each machine's heat and the tank's level. It checked those, the record's water, and
+  that no step sat for minutes when it could have started with time to spare.
+- Which machine gets the only worker when two are switched off together, over 200 runs.
+- 300 machines with 100 workers, and 1,000 with 300, all cleaned. Ctrl-C with 20,000 orders still to cook.
+- `nohup`, a kitchen from a pipe or with a byte order mark, and one that's overwritten during the night.
+- Two runs with one `--record`, a record's folder replaced during the night, and a record with mode 600.
+- Times such as `24:00` and `22:00:30`, and typed job numbers that are signed, huge or not numbers.
+
 ## 2027-01-09, at 4debf90
 Three bugs, each seen in the built program. None breaks a promise, the core menu or a rule about
 heat. The program wasn't changed.
