@@ -761,3 +761,125 @@ test "a speed outside the range is refused" with scenarios {
     }
   })
 }
+
+// Returns the file of a kitchen that closes at 22:00. Each list has pieces of JSON.
+fn kitchen_of(
+  machines: [Str],
+  crew: [Str] = [],
+  menu: [Str] = [],
+  starts: Str = "22:00",
+  ends: Str = "22:00",
+) -> Text {
+  """
+    \{
+      "hours": \{ "starts": "{starts}", "closes": "22:00", "ends": "{ends}" },
+      "sinks": 1,
+      "hot_water": \{ "liters": 40, "refill_per_minute": 2 },
+      "crew": [{crew.join(", ")}],
+      "machines": [{machines.join(", ")}],
+      "menu": [{menu.join(", ")}]
+    }
+    """
+}
+
+fn machine_of(name: Str, steps: [Str], heat: Str = `"working_c": 20, "safe_c": 40`) -> Text {
+  "\{ \"name\": \"{name}\", {heat}, \"steps\": [{steps.join(", ")}] }"
+}
+
+fn step_of(kind: Str, name: Str, minutes: Int, liters: Int = 0) -> Text {
+  "\{ \"kind\": \"{kind}\", \"name\": \"{name}\", \"minutes\": {minutes}, \"liters\": {liters} }"
+}
+
+// Runs a night that has to end well, and returns what it printed.
+fn night_printed(kitchen: Str, night: Str = `{}`) -> Text {
+  write_file("x", kitchen)
+  write_file("y", night)
+  result = run_command("run x --night y --speed 60")
+  expect result.exit_code == 0 and result.stderr == ""
+  result.stdout
+}
+
+test "a cycle that just fits before the night ends is run" with scenarios {
+  kitchen = kitchen_of([machine_of("dishwasher", [step_of("cycle", "wash", 3)])], ends: "22:03")
+  stdout = """
+    22:00  the restaurant is closed
+    22:00  dishwasher takes no more orders
+    22:00  dishwasher is off
+    22:00  job 1 started: dishwasher, wash (3 min)
+    22:03  job 1 done: dishwasher, wash
+    22:03  dishwasher is clean
+
+    CLOSING RECORD
+    Finished at 22:03, 3 min after closing.
+    Orders: 0 accepted, 0 served, 0 refused.
+    Hot water used: 0 L.
+
+    Machine     Off    Steps   State
+    dishwasher  22:00  1 of 1  clean at 22:03
+
+    FOR THE MORNING CREW
+    Nothing is left to do.
+
+    """
+  with_samples(() => { expect night_printed(kitchen) == stdout })
+}
+
+test "a job that just fits a worker's shift is done" with scenarios {
+  kitchen = kitchen_of(
+    [machine_of("soda", [step_of("hand", "soak", 2)])],
+    crew: [`{ "name": "Cam", "from": "22:02", "until": "22:04" }`],
+    ends: "22:10",
+  )
+  stdout = """
+    22:00  the restaurant is closed
+    22:00  soda takes no more orders
+    22:00  soda is off
+    22:01  soda is waiting for a worker
+    22:02  >> Cam, job 1: soda, soak (2 min, reads 20°C)
+    22:04  job 1 done: soda, soak
+    22:04  soda is clean
+
+    CLOSING RECORD
+    Finished at 22:04, 4 min after closing.
+    Orders: 0 accepted, 0 served, 0 refused.
+    Hot water used: 0 L.
+
+    Machine  Off    Steps   State
+    soda     22:00  1 of 1  clean at 22:04
+
+    FOR THE MORNING CREW
+    Nothing is left to do.
+
+    """
+  with_samples(() => { expect night_printed(kitchen) == stdout })
+}
+
+test "a job that takes the whole shift leaves no time for the next" with scenarios {
+  kitchen = kitchen_of(
+    [machine_of("soda", [step_of("hand", "soak", 2), step_of("hand", "wipe", 1)])],
+    crew: [`{ "name": "Cam", "until": "22:02" }`],
+    ends: "22:10",
+  )
+  stdout = """
+    22:00  the restaurant is closed
+    22:00  soda takes no more orders
+    22:00  soda is off
+    22:00  >> Cam, job 1: soda, soak (2 min, reads 20°C)
+    22:02  job 1 done: soda, soak
+
+    CLOSING RECORD
+    Finished at 22:02, 2 min after closing.
+    Orders: 0 accepted, 0 served, 0 refused.
+    Hot water used: 0 L.
+
+    Machine  Off    Steps   State
+    soda     22:00  1 of 2  out of time
+
+    FOR THE MORNING CREW
+    Check a machine's temperature before you touch it.
+    soda
+      - wipe (1 min)
+
+    """
+  with_samples(() => { expect night_printed(kitchen) == stdout })
+}
