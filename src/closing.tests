@@ -57,6 +57,7 @@ fn inspected_night(
       if pace.now() < cut_at {
         expect text.starts_with("CLOSING RECORD\nFinished at ")
         expect Floor.uncooked.is_empty() and Floor.off.size == kitchen.machines.size
+        Floor.check_nothing_fits()
         cooked = Floor.tickets.map(ticket => "{ticket.part.item}")
         expect_core_orders_made(kitchen, night, cooked, Floor.turned_away)
       }

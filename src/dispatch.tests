@@ -1,4 +1,7 @@
-import ./samples { sample_kitchen }
+import random
+import ./hours { Hours }
+import ./kitchen { Machine }
+import ./samples { clock, cold_machine, sample_kitchen }
 
 type Scene { dispatch: Dispatch, journal: Journal }
 
@@ -126,6 +129,41 @@ test "drying ends by the clock, and is only waited for if a job can follow it" {
 test "nothing starts that would keep the crew late" {
   var scene = Scene.new(["shake machine", "big grill"])
   expect scene.at(112m + 1s) == [] and not scene.dispatch.has_work_tonight()
+}
+
+test "a step is waited for and started just when it fits, by the minute in the log" (seed: u32) {
+  var rng = random.new(seed)
+
+  // These times are all since 23:55. A file's times may have seconds, though most don't.
+  seconds = List.filled_by(4, _ => if rng.chance(0.3) { rng.below(60) * 1s } else { 0s })
+  (starts, ends) = (seconds[0], 12m + seconds[1])
+  from = (1 + rng.below(5)) * 1m + seconds[2]
+  until = if rng.chance(0.7) { (6 + rng.below(6)) * 1m + seconds[3] } else { ends }
+  off = 1m + rng.below(300) * 1s
+  drying = rng.below(3)
+  step = Step { kind: each(:hand, :cycle), name: "wash", minutes: 1 + rng.below(10) }
+
+  var machine = Machine { ..cold_machine("urn", 1), steps: [step] }
+  if drying > 0 {
+    machine.steps.insert(0, Step { kind: :dry, name: "drip", minutes: drying })
+  }
+
+  base = clock("23:55")
+  var scene = Scene.new(["urn"], Kitchen {
+    ..sample_kitchen(),
+    hours: Hours { starts: base.plus(starts), closes: base.plus(starts), ends: base.plus(ends) },
+    crew: [Worker { name: "Cam", from: base.plus(from), until: base.plus(until) }],
+    machines: [machine],
+    menu: [],
+  })
+
+  dry = off + drying * 1m
+  (ready, limit) = if step.kind is :hand { (max(dry, from), until) } else { (dry, ends) }
+  fits = (ready / 1m + step.minutes) * 1m <= limit
+  _ = scene.at(off - starts)
+  expect scene.dispatch.has_work_tonight() == fits
+  _ = scene.at(ready - starts)
+  expect Floor.prompt.calls.size + Floor.run_cycle.calls.size == if fits { 1 } else { 0 }
 }
 
 test "a declined job goes to someone else, and the first worker is left alone for a while" {

@@ -66,6 +66,11 @@ fn Inspector.is_gone(self, item: Item) -> Bool {
   item.needs.any(choices => choices.all(name => @retired.has(name)))
 }
 
+// A job's time is counted from the minute that the log shows. These nights start on a whole one.
+fn fits(step: Step, begins: Duration, limit: Duration) -> Bool {
+  (begins / 1m + step.minutes) * 1m <= limit
+}
+
 pub Inspector is Floor {
   fn cook(edit self, ticket: Ticket) {
     expect not @off.has(ticket.part.machine) and not @retired.has(ticket.part.machine)
@@ -90,7 +95,7 @@ pub Inspector is Floor {
 
   fn run_cycle(edit self, job: Job) {
     @check_start(job)
-    expect @pace.now() + job.step.minutes * 1m <= @kitchen.hours.home_time()
+    expect fits(job.step, @pace.now(), @kitchen.hours.home_time())
     machine = @kitchen.machine(job.machine) else panic("no such machine")
     heats = [machine.working_c] + machine.steps.filter_map(step => step.heats_to_c)
     if job.step.liters > 0 and heats.any(celsius => celsius > 100) {
@@ -109,7 +114,7 @@ pub Inspector is Floor {
     expect latest.celsius <= 60
     expect @kitchen.crew.first_where(worker => job.worker == worker.name) is some(worker)
       and worker.free_from(@kitchen.hours) <= now
-      and now + job.step.minutes * 1m <= worker.leaves_at(@kitchen.hours)
+      and fits(job.step, now, worker.leaves_at(@kitchen.hours))
     @unprinted.push_back((job, latest))
     Floor.prompt(job)
   }
@@ -354,6 +359,23 @@ pub fn Inspector.check_record(self, text: Str) {
   }
 
   expect text.cut_text("FOR THE MORNING CREW\n").1 == "{opening}\n{list}"
+}
+
+// Checks, once the night has finished, that nothing was left that there was still time for.
+pub fn Inspector.check_nothing_fits(self) {
+  hours = @kitchen.hours
+  for machine in @kitchen.machines {
+    progress = @progress[machine.name]
+    step = machine.steps.get(progress.steps_done) else continue
+    if progress.failures == 2 { continue }
+    match step.kind {
+      :hand => for worker in @kitchen.crew {
+        expect not fits(step, max(@pace.now(), worker.free_from(hours)), worker.leaves_at(hours))
+      }
+      :cycle => { expect not fits(step, @pace.now(), hours.home_time()) }
+      :dry => {}
+    }
+  }
 }
 
 fn Inspector.check_losses(self, text: Str) {
