@@ -43,7 +43,7 @@ A reading is fresh if it's the machine's latest, at most one minute old, and tak
 - The night's clock keeps running while the output is held up or the program is paused. The orders and requests that were made meanwhile are heard before any planned stop, so an order may be accepted after closing. A `stop` request takes effect in its turn among them.
 - Accepted orders are served and every machine is switched off, even if that runs past `ends`.
 - A machine that says it's off before it has been told to switch off isn't cleaned yet, and the record lists that as an incident.
-- A job only starts if it should end within its worker's shift, or for a cycle, by `ends`. Nobody stays just for drying.
+- There's time for a job if the minute that the log shows, plus its `minutes`, is no later than its worker's `until`, or `ends` for a cycle or a worker with none. So it may end up to a minute after that. A step is started, or waited for, just while there's time for it. Nobody stays just for drying.
 - The machine with the most minutes of steps left gets the first pick, not counting any drying after its last other step. Its job goes to the free worker who leaves soonest.
 - The tank starts full, and gains a minute's hot water at each whole minute of the night. A job's water is set aside when it starts, and leaves the tank when it ends.
 - `pass` declines a job at any time, and `busy` does until the job's first reminder. After that, `busy` logs that the job is still under way, and moves neither its reminders nor the time when it's given up on.

@@ -213,7 +213,7 @@ fn Dispatch.free_worker(self, step: Step) -> Name? {
   hours = @kitchen.hours
   free = @kitchen.crew.filter(worker => {
     worker.free_from(hours) <= @now
-      and @now + step.duration() <= worker.leaves_at(hours)
+      and @fits(step, @now, worker.leaves_at(hours))
       and not @cleaning.is_busy(worker.name)
       and not (@declined_at.get(worker.name) is some(time) and @now < time + pause_after_declining)
   })
@@ -226,11 +226,16 @@ fn Dispatch.has_time_for(self, step: Step, ready: Duration) -> Bool {
   hours = @kitchen.hours
   match step.kind {
     :hand => @kitchen.crew.any(worker => {
-      max(ready, worker.free_from(hours)) + step.duration() <= worker.leaves_at(hours)
+      @fits(step, max(ready, worker.free_from(hours)), worker.leaves_at(hours))
     })
-    :cycle => ready + step.duration() <= hours.home_time()
+    :cycle => @fits(step, ready, hours.home_time())
     :dry => true
   }
+}
+
+// A job always begins a little way into a minute, so it's counted from the one that the log shows.
+fn Dispatch.fits(self, step: Step, begins: Duration, limit: Duration) -> Bool {
+  @kitchen.hours.start_of_minute(begins) + step.duration() <= limit
 }
 
 // Says whether there's any reason left to stay. Nobody stays just to watch a machine dry.

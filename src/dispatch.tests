@@ -68,8 +68,8 @@ test "a boil-out starts once the fryer has cooled" {
 
 test "a fryer that stays hot is waited for until there's no time left for its boil-out" {
   var scene = boil_out_first()
-  expect scene.at(110m, 101) == [] and scene.dispatch.has_work_tonight()
-  expect scene.at(110m + 1s, 100) == [] and not scene.dispatch.has_work_tonight()
+  expect scene.at(111m - 1us, 101) == [] and scene.dispatch.has_work_tonight()
+  expect scene.at(111m, 100) == [] and not scene.dispatch.has_work_tonight()
 }
 
 test "the machines with most left to do go first, to the workers who are free" {
@@ -123,12 +123,12 @@ test "drying ends by the clock, and is only waited for if a job can follow it" {
   expect scene.at(25m).size == 1 and scene.dispatch.has_work_tonight()
   expect scene.at(115m - 1s) == []
   expect scene.at(115m)[0] == "22:40  job 3 done: shake machine, air-dry"
-  expect late.at(25m + 1s).size == 1 and not late.dispatch.has_work_tonight()
+  expect late.at(26m).size == 1 and not late.dispatch.has_work_tonight()
 }
 
 test "nothing starts that would keep the crew late" {
   var scene = Scene.new(["shake machine", "big grill"])
-  expect scene.at(112m + 1s) == [] and not scene.dispatch.has_work_tonight()
+  expect scene.at(113m) == [] and not scene.dispatch.has_work_tonight()
 }
 
 test "a step is waited for and started just when it fits, by the minute in the log" (seed: u32) {

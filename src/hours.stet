@@ -29,5 +29,11 @@ pub fn Hours.clock(self, elapsed: Duration) -> Text {
   "{shown.hour.zero_pad(2)}:{shown.minute.zero_pad(2)}"
 }
 
+// Returns when the minute began that the clock shows at this time.
+pub fn Hours.start_of_minute(self, elapsed: Duration) -> Duration {
+  shown = @starts.ms_since_midnight() * 1ms + elapsed
+  elapsed - (shown - shown.round_down(1m))
+}
+
 // Returns the whole night, as in "20:45 to 22:45".
 pub fn Hours.span(self) -> Text { "{@clock(0s)} to {@clock(@home_time())}" }
