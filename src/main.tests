@@ -883,3 +883,121 @@ test "a job that takes the whole shift leaves no time for the next" with scenari
     """
   with_samples(() => { expect night_printed(kitchen) == stdout })
 }
+
+test "keeping one item doesn't take another off the menu sooner" with scenarios {
+  kitchen = kitchen_of(
+    [
+      machine_of("big fryer", [step_of("hand", "scrub", 5)]),
+      machine_of("small fryer", [step_of("hand", "scrub", 4)]),
+    ],
+    menu: [
+      `{ "name": "fries", "core": false, "minutes": 1, "needs": [["big fryer", "small fryer"]] }`,
+      `{ "name": "chicken", "core": false, "minutes": 1, "needs": [["big fryer"]] }`,
+      `{ "name": "donut", "core": false, "minutes": 1, "needs": [["small fryer"]] }`,
+    ],
+    starts: "21:55",
+  )
+  night = """
+    \{
+      "keeps": [\{ "at": "21:55", "item": "chicken", "until": "21:57" }],
+      "orders": [\{ "at": "21:57", "items": ["donut"] }]
+    }
+    """
+  stdout = """
+    21:55  chicken is promised until 21:57
+    21:57  order 1 accepted: donut
+    21:57  big fryer takes no more orders (off the menu: chicken)
+    21:57  big fryer is off
+    21:58  order 1 served
+    21:59  small fryer takes no more orders (off the menu: fries, donut)
+    21:59  small fryer is off
+    22:00  the restaurant is closed
+
+    CLOSING RECORD
+    Finished at 22:00, 0 min after closing.
+    Orders: 1 accepted, 1 served, 0 refused.
+    Hot water used: 0 L.
+
+    Machine      Off    Steps   State
+    big fryer    21:57  0 of 1  out of time
+    small fryer  21:59  0 of 1  out of time
+
+    OFF THE MENU EARLY
+    fries at 21:59, orders refused: 0
+    chicken at 21:57, orders refused: 0
+    donut at 21:59, orders refused: 0
+
+    FOR THE MORNING CREW
+    Check a machine's temperature before you touch it.
+    big fryer
+      - scrub (5 min)
+    small fryer
+      - scrub (4 min)
+
+    """
+  with_samples(() => {
+    expect night_printed(promising("fries", "21:59", kitchen), night) == stdout
+  })
+}
+
+test "a second request to stop doesn't make a third machine stop sooner" with scenarios {
+  kitchen = kitchen_of(
+    [
+      machine_of("oven", [step_of("cycle", "rinse", 4)]),
+      machine_of("big fryer", [step_of("cycle", "rinse", 3)]),
+      machine_of("small fryer", []),
+      machine_of("grill", []),
+    ],
+    menu: [
+      `{ "name": "fries", "core": false, "minutes": 1, "needs": [["oven", "big fryer", "small fryer"]] }`,
+      `{ "name": "burger", "core": false, "minutes": 1, "needs": [["oven", "grill"]] }`,
+      `{ "name": "donut", "core": false, "minutes": 1, "needs": [["big fryer"]] }`,
+    ],
+    starts: "21:54",
+  )
+  night = """
+    \{ "stops": [
+      \{ "at": "21:54", "machine": "small fryer" },
+      \{ "at": "21:55", "machine": "grill" }
+    ] }
+    """
+  stdout = """
+    21:54  small fryer takes no more orders
+    21:54  small fryer is off
+    21:54  small fryer is clean
+    21:55  grill takes no more orders
+    21:55  grill is off
+    21:55  grill is clean
+    21:58  oven takes no more orders (off the menu: burger)
+    21:58  oven is off
+    21:59  big fryer takes no more orders (off the menu: fries, donut)
+    21:59  big fryer is off
+    22:00  the restaurant is closed
+
+    CLOSING RECORD
+    Finished at 22:00, 0 min after closing.
+    Orders: 0 accepted, 0 served, 0 refused.
+    Hot water used: 0 L.
+
+    Machine      Off    Steps   State
+    oven         21:58  0 of 1  out of time
+    big fryer    21:59  0 of 1  out of time
+    small fryer  21:54  0 of 0  clean at 21:54
+    grill        21:55  0 of 0  clean at 21:55
+
+    OFF THE MENU EARLY
+    fries at 21:59, orders refused: 0
+    burger at 21:58, orders refused: 0
+    donut at 21:59, orders refused: 0
+
+    FOR THE MORNING CREW
+    Check a machine's temperature before you touch it.
+    oven
+      - rinse (4 min)
+    big fryer
+      - rinse (3 min)
+
+    """
+  promised = promising("fries", "21:59", promising("burger", "21:58", kitchen))
+  with_samples(() => { expect night_printed(promised, night) == stdout })
+}
