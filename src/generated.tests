@@ -5,7 +5,7 @@ import ./floor { Report }
 import ./hours { Hours }
 import ./kitchen { HotWater, Item, Kitchen, Label, Machine, Name, Step, StepKind, Worker }
 import ./night { Arrival, Keep, Night, StopRequest, Trouble, TroubleKind }
-import ./samples { clock }
+import ./samples { clock, cold_machine }
 
 // Every night crosses midnight.
 fn after(minutes: Int) -> TimeOfDay { clock("23:40").plus(minutes * 1m) }
@@ -82,6 +82,26 @@ pub fn any_promising_kitchen(edit rng: Rng) -> Kitchen {
 
     until = after(rng.below(open_for + 1))
     kitchen.menu.push(Item { name: "special {at}", core: false, minutes: 1, needs, until })
+  }
+
+  kitchen
+}
+
+// Its machines are due early and stand in for each other, so that holding one often frees another.
+pub fn any_tangled_kitchen(edit rng: Rng) -> Kitchen {
+  var kitchen = Kitchen { ..any_kitchen(edit rng), machines: [], menu: [] }
+  kitchen.hours.closes = after(15)
+  for at in 0..3 + rng.below(6) {
+    kitchen.machines.push(cold_machine("machine {at}", 1 + rng.below(12)))
+  }
+
+  names = kitchen.machines.map(machine => copy machine.name)
+  for at in 0..3 + rng.below(6) {
+    var needs = List<List<Name>>()
+    for _ in 0..1 + rng.below(2) { needs.push(rng.sample(names, pick(edit rng, [1, 2, 2, 3]))) }
+    core = rng.chance(0.1)
+    until: TimeOfDay? = if not core and rng.chance(0.5) { after(rng.below(16)) } else { none }
+    kitchen.menu.push(Item { name: "item {at}", core, minutes: 1, needs, until })
   }
 
   kitchen

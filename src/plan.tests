@@ -1,6 +1,6 @@
-import random
+import random { Rng }
 import ./closing { Closing }
-import ./generated { any_kitchen, any_promising_kitchen }
+import ./generated { any_kitchen, any_promising_kitchen, any_tangled_kitchen }
 import ./floor { Report }
 import ./hours { Hours }
 import ./kitchen { Rate, Step, Worker }
@@ -250,7 +250,7 @@ fn holding_played(kitchen: Kitchen) -> Map<Text, Duration> {
 
 test "any kitchen's plan is the same as playing its stops and promises" (seed: u32) {
   var rng = random.new(seed)
-  kitchen = any_promising_kitchen(edit rng)
+  kitchen = each(any_promising_kitchen(edit rng), any_tangled_kitchen(edit rng))
   times = holding_played(kitchen)
   lines = describe(kitchen).lines().map(line => line.words().list().join(" "))
   for machine in kitchen.machines {
@@ -266,7 +266,7 @@ test "any kitchen's plan is the same as playing its stops and promises" (seed: u
 
 test "with no requests, the night's machines stop just when playing the plan says" (seed: u32) {
   var rng = random.new(seed)
-  kitchen = any_promising_kitchen(edit rng)
+  kitchen = each(any_promising_kitchen(edit rng), any_tangled_kitchen(edit rng))
   times = holding_played(kitchen)
   var night = Closing.new(kitchen)
   for minute in 0..=kitchen.hours.closing_time() / 1m {
@@ -286,24 +286,103 @@ fn can_spare(kitchen: Kitchen, stopped: [Text], now: Duration) -> Bool {
   })
 }
 
-test "a machine stops when it's asked for or the plan says, if it can be spared" (seed: u32) {
+// Draws one minute's requests. Most come early, while there are stops left to move.
+fn any_requests(edit rng: Rng, kitchen: Kitchen, now: Duration) -> List<Report> {
+  odds = if now < 2m { 0.2 } else { 0.02 }
+  minutes_left = (kitchen.hours.closing_time() - now) / 1m
+  var requests = List<Report>()
+  for item in kitchen.menu {
+    if minutes_left == 0 or not rng.chance(odds) { continue }
+    until = kitchen.hours.starts.plus(now + (1 + rng.below(minutes_left)) * 1m)
+    requests.push(:keep(item.name, until, now))
+  }
+
+  for machine in kitchen.machines {
+    if rng.chance(odds) { requests.push(:stop(machine.name, now)) }
+  }
+
+  rng.shuffle(edit requests)
+  requests
+}
+
+// Lets the night go on from these requests with no more, and returns when each machine stops.
+fn stops_after(take night: Closing, requests: [Report], now: Duration) -> Map<Text, Duration> {
+  var times = Map<Text, Duration>()
+  for minute in now / 1m..=night.front.service.closes / 1m {
+    _ = night.round(if minute * 1m == now { requests } else { [] }, minute * 1m)
+    for machine in night.dispatch.kitchen.machines {
+      if night.front.service.in_service.has(machine.name) { continue }
+      _ = times.get_or_insert(machine.name, minute * 1m)
+    }
+  }
+
+  times
+}
+
+test "no request brings another machine's stop forward" (seed: u32) {
   var rng = random.new(seed)
-  kitchen = any_promising_kitchen(edit rng)
-  planned = holding_played(kitchen)
-  slowest_first = kitchen.machines.sorted_by(each => -minutes_played(each, kitchen.hot_water))
-  var night = Closing.new(kitchen), stopped = List<Text>()
+  kitchen = each(any_promising_kitchen(edit rng), any_tangled_kitchen(edit rng))
+  var night = Closing.new(kitchen)
   for minute in 0..=kitchen.hours.closing_time() / 1m {
     now = minute * 1m
-    odds = if minute == 0 { 0.3 } else { 0.02 }
-    asked = kitchen.machines.filter(_ => rng.chance(odds)).map(each => "{each.name}")
-    due = slowest_first.filter(each => planned[each.name] <= now).map(each => "{each.name}")
-    for name in asked + due {
-      if can_spare(kitchen, stopped + [name], now) { stopped.push_unique(name) }
+    requests = any_requests(edit rng, kitchen, now)
+    for at, request in requests {
+      without = stops_after(night, requests[..at], now)
+      for machine, time in stops_after(night, requests[..at + 1], now) {
+        expect time >= without[machine] or request == :stop(machine, now)
+      }
     }
 
-    _ = night.round(asked.map(name => Report.stop(name, now)), now)
+    _ = night.round(requests, now)
+  }
+}
+
+// The stops of a night with requests, played a minute at a time. It's written from NOTES.md's
+// words.
+type Played { kitchen: Kitchen, times: Map<Text, Duration>, stopped: List<Text> = [] }
+
+fn Played.stop(edit self, machine: Text, now: Duration) {
+  if @stopped.has(machine) or not can_spare(@kitchen, @stopped + [machine], now) { return }
+  @stopped.push(machine)
+  @times[machine] = now
+}
+
+fn Played.stop_those_due(edit self, now: Duration) {
+  for machine in @kitchen.machines.sorted_by(each => -minutes_played(each, @kitchen.hot_water)) {
+    if @times[machine.name] <= now { @stop(machine.name, now) }
+  }
+}
+
+fn Played.hear(edit self, request: Report, now: Duration) {
+  hours = @kitchen.hours
+  if request is :stop(machine, _) { @stop(machine, now) }
+  for edit item in @kitchen.menu {
+    if request is :keep(name, until, _)
+        and name == item.name
+        and can_be_made(item, @stopped)
+        and hours.elapsed_at(until) > hours.elapsed_at(item.until else hours.starts) {
+      item.until = until
+    }
+  }
+
+  var rest_of_night = copy self
+  for minute in now / 1m..=hours.closing_time() / 1m { rest_of_night.stop_those_due(minute * 1m) }
+  @times = rest_of_night.times
+}
+
+test "a machine stops when it's asked for or its time has come, if it can be spared" (seed: u32) {
+  var rng = random.new(seed)
+  kitchen = each(any_promising_kitchen(edit rng), any_tangled_kitchen(edit rng))
+  var night = Closing.new(kitchen), played = Played { kitchen, times: holding_played(kitchen) }
+  for minute in 0..=kitchen.hours.closing_time() / 1m {
+    now = minute * 1m
+    requests = any_requests(edit rng, kitchen, now)
+    for request in requests { played.hear(request, now) }
+    played.stop_those_due(now)
+    _ = night.round(requests, now)
     for machine in kitchen.machines {
-      expect night.front.service.in_service.has(machine.name) == not stopped.has(machine.name)
+      expect night.front.service.in_service.has(machine.name)
+        == not played.stopped.has(machine.name)
     }
   }
 }
