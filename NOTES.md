@@ -18,6 +18,7 @@
 12. Once a promise is made, nothing shortens it.
 13. A machine that stops on request is cleaned and recorded like any other.
 14. A request to stop that's refused changes nothing, and a night with no such request goes by its plan and its promises alone.
+15. No request brings another machine's stop forward.
 
 A promise comes from an item's `until` in the kitchen file, or from a `keep` request that was granted. A core item stands promised until closing.
 
@@ -36,7 +37,7 @@ A reading is fresh if it's the machine's latest, at most one minute old, and tak
 - A granted `keep` promises the later of its time and any standing promise. It only holds machines, even if it's until closing.
 - A `stop` request stops its machine at once, with the usual line and no other. Requests to stop are heard in order of time, then of the file, after the orders and `keep` requests of the same time, and before that time's planned stops.
 - A `stop` request is refused for the first of these that applies: there's no such machine, it no longer takes orders, or its stop would break a promise that was running when the request was made. That refusal names the item that needs it longest, or the first of those on the menu, and until when.
-- A `stop` request makes no other machine stop earlier: each goes on at least as long as it would with no such request, given the `keep` requests that were granted. It may be held longer, to stand in for the one that stopped.
+- At any moment, each machine has a time when it would stop if no more requests came. At first, that's what `plan` shows. No `keep` or `stop` makes that time earlier, except for the machine that a `stop` names. It may make it later, for a promise or to stand in for the one that stopped. A machine stops once that time has come and its stop breaks no promise.
 - A night file is refused if a request has an unknown item or machine, or an `at` outside the night. The message names the item or the machine.
 - The record's OFF THE MENU EARLY has each item that went before closing, with the orders that were placed before closing and asked for it once it had gone. An order counts once on a line, and may count on several. A typed order with a name that isn't on the menu is never taken or refused, so it counts on none. An item that goes with a `stop` request is listed at the time that the request was made.
 - An order is refused whole if any of its items is off the menu, or if it's placed at or after closing time. A typed order is placed when the program reads it.

@@ -3,8 +3,9 @@ import time { TimeOfDay }
 import ./floor { Floor, Ticket }
 import ./journal { Journal }
 import ./kitchen { Item, Kitchen }
-import ./plan { Stop }
+import ./plan
 import ./service { Service, has_core_machines, has_promised_machines, needs_of, pairs_off }
+import ./timetable { Timetable }
 
 // When an item went off the menu before closing, and how many orders have asked for it since.
 pub data Loss { at: Duration, orders_refused: Int = 0 }
@@ -13,23 +14,16 @@ pub type Front {
   pub readonly service: Service,
   pub readonly refused: Int = 0,
   pub readonly losses: Map<Text, Loss> = Map(),
-  // Where the machines would stand if nobody had asked for a stop. It takes no orders. A request
-  // can leave one machine held, and without this, that would free another sooner than planned.
-  unasked: Service,
-  stops: List<Stop>,
+  timetable: Timetable,
   has_announced_closing: Bool = false,
 }
-  claim @unasked.now == @service.now
 
 pub fn Front.new(kitchen: Kitchen) -> Front {
   service = Service.new(kitchen)
-  Front { service, unasked: service, stops: plan.stops(kitchen).sorted_by(stop => stop.turn) }
+  Front { service, timetable: Timetable.new(plan.stops(kitchen), service) }
 }
 
-pub fn Front.advance_to(edit self, now: Duration) {
-  @service.advance_to(now)
-  @unasked.advance_to(now)
-}
+pub fn Front.advance_to(edit self, now: Duration) { @service.advance_to(now) }
 
 // The menu's item for each name that it has.
 spec fn items_named(menu: [Item], names: [Text]) -> [Item] {
@@ -135,16 +129,15 @@ pub fn Front.keep(
   edit journal: Journal,
 ) {
   claim Service.keep(_, name, @service.hours.elapsed_at(until), asked_at) called
-
-  // It's put to the real service first, and not just to `unasked`.
-  claim before Service.keep(service, _, _, _) {
-    if Service.keep never called { identical(service, old @service) }
-  }
+  claim before Service.keep(service, _, _, _) { identical(service, old @service) }
 
   hours = @service.hours
   wanted = hours.elapsed_at(until)
   verdict = @service.keep(name, wanted, asked_at)
-  if verdict is :promised(_) { _ = @unasked.keep(name, wanted, asked_at) }
+  if verdict is :promised(_) {
+    @timetable.hold_for(@service.menu.filter(item => item.name == name), @service, asked_at)
+  }
+
   line = match verdict {
     :unknown_item => "can't keep {name}: it isn't on the menu"
     :bad_time => "can't keep {name}: {hours.clock(wanted)} isn't between now and closing"
@@ -161,14 +154,17 @@ pub fn Front.stop(edit self, machine: Str, asked_at: Duration, edit journal: Jou
   claim Service.stop(_, machine, asked_at) called
   claim before Service.stop(service, _, _) { identical(service, old @service) }
 
-  // Rule 14: a request that stops nothing changes nothing. None moves the plan.
+  // Rule 14: a request that stops nothing changes nothing.
   claim if @service.in_service == (old @service).in_service { identical(self, old self) }
-  claim identical(@stops, old @stops) and identical(@unasked, old @unasked)
 
   reason = match @service.stop(machine, asked_at) {
-    :stopped => return note_stop(@service, machine, asked_at, edit @losses, edit journal)
+    :stopped => {
+      served = @service.menu.filter(item => item.needs.any(choices => choices.has(machine)))
+      @timetable.hold_for(served, @service, asked_at)
+      return note_stop(@service, machine, asked_at, edit @losses, edit journal)
+    }
     :needed(item, until) => "{item} needs it until {@service.hours.clock(until)}"
-    :not_in_service => if @stops.any(stop => stop.machine == machine) {
+    :not_in_service => if @timetable.stops.has(machine) {
       "it has already stopped"
     } else {
       "there's no such machine"
@@ -185,42 +181,18 @@ pub fn Front.mark_cooked(edit self, order: Int, position: Int, edit journal: Jou
 // Retires the machines whose time has come, and switches off those that have finished their orders.
 // Call it after a round's orders and requests, which may have been made before that time.
 pub fn Front.wind_down(edit self, edit journal: Journal) {
-  // No machine goes while it would still be taking orders had nobody asked for a stop.
-  claim every machine in (old @service).in_service {
-    if @unasked.in_service.has(machine) { @service.in_service.has(machine) }
-  }
-
   if not @service.is_open() and not @has_announced_closing {
     @has_announced_closing = true
     journal.add(@service.now, "the restaurant is closed")
   }
 
-  for edit stop in @stops {
-    invariant every machine in (old @service).in_service {
-      if @unasked.in_service.has(machine) { @service.in_service.has(machine) }
+  for machine, stop in @timetable.stops {
+    if stop.at <= @service.now and @service.retire(machine) {
+      note_stop(@service, machine, @service.now, edit @losses, edit journal)
     }
 
-    if stop.at <= @service.now and @unasked.in_service.has(stop.machine) {
-      _ = retire_or_hold(edit @unasked, edit stop)
-    }
-
-    if stop.at <= @service.now
-        and @service.in_service.has(stop.machine)
-        and retire_or_hold(edit @service, edit stop) {
-      note_stop(@service, stop.machine, @service.now, edit @losses, edit journal)
-    }
-
-    if @service.shut_down(stop.machine) { Floor.switch_off(stop.machine) }
+    if @service.shut_down(machine) { Floor.switch_off(stop.machine) }
   }
-}
-
-// A machine that's still needed is held, and its stop is put off.
-fn retire_or_hold(edit service: Service, edit stop: Stop) -> Bool {
-  claim if service.in_service.has(stop.machine) { stop.at > service.now }
-
-  if service.retire(stop.machine) { return true }
-  stop.at = service.needed_until(stop.machine)
-  false
 }
 
 // Logs a machine's stop, and notes the items that went off the menu with it.

@@ -180,6 +180,18 @@ test "the machine that was to go early stands in for the one that was asked for"
   expect scene.at(75m).contains("22:00  big fryer takes no more orders\n")
 }
 
+test "a request that's heard late holds the machine that was to go last when it was made" {
+  (asked_at, stopped) = each<(Duration, Str)>((5m, "second"), (25m, "first"))
+  var kitchen = two_urns(90, 80)
+  kitchen.menu[0].until = none
+  tea = Item { name: "tea", core: false, minutes: 1, needs: [["first urn"]], until: clock("21:05") }
+  kitchen.menu.push(tea)
+  var scene = Scene.new(kitchen)
+  scene.front.advance_to(30m)
+  scene.front.keep("coffee", clock("21:30"), asked_at, edit scene.journal)
+  expect scene.at(30m).lines()[1..] is [line] and line.starts_with("21:15  {stopped} urn takes no")
+}
+
 test "a held machine isn't let go sooner because a request keeps another one on" {
   var kitchen = two_urns(90, 80)
   kitchen.machines.push(cold_machine("kettle", 1))

@@ -3,9 +3,7 @@
 import unicode
 import ./kitchen { HotWater, Item, Kitchen, Machine, Name, without_last_drying }
 import ./service { Service }
-
-// When several stops are due, they're tried by `turn`, which puts the slowest machine first.
-pub data Stop { machine: Name, at: Duration, turn: Int }
+import ./timetable { Stop, Timetable }
 
 // Estimates how long a machine takes to cool and clean, if it has the crew, the sinks and a full
 // tank to itself.
@@ -70,62 +68,38 @@ pub fn stops(kitchen: Kitchen) -> List<Stop> {
   result.sorted_by(stop => stop.at)
 }
 
-fn is_tried_before(stop: Stop, other: Stop) -> Bool {
-  (stop.at, stop.turn) < (other.at, other.turn)
-}
-
-// Returns when each machine stops, once those that the file's promises need have been held.
-fn times_after_holding(kitchen: Kitchen, due: [Stop]) -> Map<Text, Duration> {
-  var trial = Service.new(kitchen), waiting = Heap<Stop>(), times = Map<Text, Duration>()
-  for stop in due { waiting.push(stop, is_tried_before) }
-  while waiting.pop(is_tried_before) is some(stop) {
-    trial.advance_to(stop.at)
-    if trial.retire(stop.machine) {
-      times[stop.machine] = stop.at
-    } else {
-      waiting.push(Stop { ..stop, at: trial.needed_until(stop.machine) }, is_tried_before)
-    }
-  }
-
-  times
-}
-
 // An item goes off the menu with the last machine for any one of its needs.
-fn on_sale_until(item: Item, stopped_at: Map<Text, Duration>, closes: Duration) -> Duration {
-  item.needs.filter_map(choices => choices.map(machine => stopped_at[machine]).max()).min()
+fn on_sale_until(item: Item, held: Timetable, closes: Duration) -> Duration {
+  item.needs.filter_map(choices => choices.map(machine => held.stops[machine].at).max()).min()
     else closes
 }
 
 pub fn describe(kitchen: Kitchen) -> Text {
   due = stops(kitchen)
-  stopped_at = times_after_holding(kitchen, due)
-  machines = machine_table(kitchen, due, stopped_at)
+  held = Timetable.new(due, Service.new(kitchen))
+  machines = machine_table(kitchen, due, held)
   if kitchen.menu.all(item => item.core) { return machines }
-  "{machines}\n{item_table(kitchen, stopped_at)}"
+  "{machines}\n{item_table(kitchen, held)}"
 }
 
-fn machine_table(kitchen: Kitchen, due: [Stop], stopped_at: Map<Text, Duration>) -> Text {
+fn machine_table(kitchen: Kitchen, due: [Stop], held: Timetable) -> Text {
   var rows: List<List<Text>> = [["Stops", "Machine", "Takes about"]]
-  for stop in due.sorted_by(stop => stopped_at[stop.machine]) {
+  for stop in due.sorted_by(stop => held.stops[stop.machine].at) {
     machine = kitchen.machine(stop.machine) else panic("a stop is for one of the machines")
     minutes = minutes_to_clean(machine, kitchen.hot_water)
-    rows.push([kitchen.hours.clock(stopped_at[stop.machine]), machine.name, "{minutes} min"])
+    rows.push([kitchen.hours.clock(held.stops[stop.machine].at), machine.name, "{minutes} min"])
   }
 
   unicode.format_table(rows, [:left, :left, :right])
 }
 
-fn item_table(kitchen: Kitchen, stopped_at: Map<Text, Duration>) -> Text {
+fn item_table(kitchen: Kitchen, held: Timetable) -> Text {
   hours = kitchen.hours
   var rows: List<List<Text>> = [["Item", "Promised", "On sale until"]]
   for item in kitchen.menu {
     if item.core { continue }
     promised = item.until.map(until => hours.clock(hours.elapsed_at(until))) else "-"
-    rows.push([
-      item.name,
-      promised,
-      hours.clock(on_sale_until(item, stopped_at, hours.closing_time())),
-    ])
+    rows.push([item.name, promised, hours.clock(on_sale_until(item, held, hours.closing_time()))])
   }
 
   unicode.format_table(rows, [])
