@@ -1,7 +1,7 @@
 # Notes
 
 ## Open questions
-- What should `stop` do for a machine that a core item or a running promise can't do without? The ticket says that the machine stops, but rules 1 and 10 to 12 say that it can't. For now the request is refused, as in `can't stop toaster: burger needs it until 22:00`, and isn't remembered. So the only fryer can't be taken out even if its oil has burnt.
+None.
 
 ## Rules that must always hold
 1. Every core menu item can still be ordered and made until closing time.
@@ -36,7 +36,7 @@ A reading is fresh if it's the machine's latest, at most one minute old, and tak
 - A `keep` request is refused for the first of these that applies: its item isn't on the menu, its time isn't after the request's own and no later than closing, or its item is already off the menu. A refused request changes nothing.
 - A granted `keep` promises the later of its time and any standing promise. It only holds machines, even if it's until closing.
 - A `stop` request stops its machine at once, with the usual line and no other. Requests to stop are heard in order of time, then of the file, after the orders and `keep` requests of the same time, and before that time's planned stops.
-- A `stop` request is refused for the first of these that applies: there's no such machine, it no longer takes orders, or its stop would break a promise that was running when the request was made. That refusal names the item that needs it longest, or the first of those on the menu, and until when.
+- A `stop` request is refused for the first of these that applies: there's no such machine, it no longer takes orders, or its stop would break a promise that was running when the request was made. That refusal names the item that needs it longest, or the first of those on the menu, and until when. A refused request isn't remembered.
 - At any moment, each machine has a time when it would stop if no more requests came. At first, that's what `plan` shows. No `keep` or `stop` makes that time earlier, except for the machine that a `stop` names. It may make it later, for a promise or to stand in for the one that stopped. A machine stops once that time has come and its stop breaks no promise.
 - A night file is refused if a request has an unknown item or machine, or an `at` outside the night. The message names the item or the machine.
 - The record's OFF THE MENU EARLY has each item that went before closing, with the orders that were placed before closing and asked for it once it had gone. An order counts once on a line, and may count on several. A typed order with a name that isn't on the menu is never taken or refused, so it counts on none. An item that goes with a `stop` request is listed at the time that the request was made.

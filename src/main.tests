@@ -1001,3 +1001,33 @@ test "a second request to stop doesn't make a third machine stop sooner" with sc
   promised = promising("fries", "21:59", promising("burger", "21:58", kitchen))
   with_samples(() => { expect night_printed(promised, night) == stdout })
 }
+
+test "a stop that a core item can't do without is refused, and isn't remembered" with scenarios {
+  kitchen = kitchen_of(
+    [machine_of("toaster", [step_of("hand", "brush", 1)])],
+    menu: [`{ "name": "burger", "core": true, "minutes": 1, "needs": [["toaster"]] }`],
+    starts: "21:57",
+  )
+  night = `{ "stops": [{ "at": "21:58", "machine": "toaster" }] }`
+  stdout = """
+    21:58  can't stop toaster: burger needs it until 22:00
+    22:00  the restaurant is closed
+    22:00  toaster takes no more orders
+    22:00  toaster is off
+
+    CLOSING RECORD
+    Finished at 22:00, 0 min after closing.
+    Orders: 0 accepted, 0 served, 0 refused.
+    Hot water used: 0 L.
+
+    Machine  Off    Steps   State
+    toaster  22:00  0 of 1  out of time
+
+    FOR THE MORNING CREW
+    Check a machine's temperature before you touch it.
+    toaster
+      - brush (1 min)
+
+    """
+  with_samples(() => { expect night_printed(kitchen, night) == stdout })
+}
