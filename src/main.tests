@@ -1031,3 +1031,88 @@ test "a stop that a core item can't do without is refused, and isn't remembered"
     """
   with_samples(() => { expect night_printed(kitchen, night) == stdout })
 }
+
+// Returns the file of a kitchen whose oven runs its fan, and is then wiped by Ana.
+fn oven_kitchen(working_c: Int, safe_c: Int, cools_per_minute: Int, fan_minutes: Int) -> Text {
+  heat =
+    "\"working_c\": {working_c}, \"safe_c\": {safe_c}, \"cools_per_minute\": {cools_per_minute}"
+  kitchen_of(
+    [machine_of("oven", [step_of("cycle", "fan", fan_minutes), step_of("hand", "wipe", 1)], heat)],
+    crew: [`{ "name": "Ana" }`],
+    ends: "23:30",
+  )
+}
+
+fn trouble_night(who: Str, what: Str, from: Str, until: Str) -> Text {
+  """
+    \{ "troubles": [\{ "who": "{who}", "what": "{what}", "from": "{from}", "until": "{until}" }] }
+    """
+}
+
+test "an oven that stays hot for the start of its cycle only cools after that" with scenarios {
+  night = trouble_night("oven", "stays_hot", "22:00", "22:01")
+  stdout = """
+    22:00  the restaurant is closed
+    22:00  oven takes no more orders
+    22:00  oven is off
+    22:00  job 1 started: oven, fan (2 min)
+    22:02  job 1 done: oven, fan
+    22:03  oven is waiting for a cooler reading
+    22:03  >> Ana, job 2: oven, wipe (1 min, reads 22°C)
+    22:04  job 2 done: oven, wipe
+    22:04  oven is clean
+
+    CLOSING RECORD
+    Finished at 22:04, 4 min after closing.
+    Orders: 0 accepted, 0 served, 0 refused.
+    Hot water used: 0 L.
+
+    Machine  Off    Steps   State
+    oven     22:00  2 of 2  clean at 22:04
+
+    FOR THE MORNING CREW
+    Nothing is left to do.
+
+    """
+  with_samples(() => {
+    expect night_printed(oven_kitchen(172, 22, 60, 2), night) == stdout
+  })
+}
+
+test "an oven that stays hot from the middle of its cycle has cooled until then" with scenarios {
+  night = trouble_night("oven", "stays_hot", "22:01", "22:04")
+  stdout = """
+    22:00  the restaurant is closed
+    22:00  oven takes no more orders
+    22:00  oven is off
+    22:00  job 1 started: oven, fan (2 min)
+    22:02  job 1 done: oven, fan
+    22:02  >> Ana, job 2: oven, wipe (1 min, reads 22°C)
+    22:03  job 2 done: oven, wipe
+    22:03  oven is clean
+
+    CLOSING RECORD
+    Finished at 22:03, 3 min after closing.
+    Orders: 0 accepted, 0 served, 0 refused.
+    Hot water used: 0 L.
+
+    Machine  Off    Steps   State
+    oven     22:00  2 of 2  clean at 22:03
+
+    FOR THE MORNING CREW
+    Nothing is left to do.
+
+    """
+  with_samples(() => {
+    expect night_printed(oven_kitchen(70, 22, 60, 2), night) == stdout
+  })
+}
+
+test "staying hot during a long cycle costs just as long as it lasts" with scenarios {
+  (from, until, sent) = each(("22:00", "22:29", "22:58"), ("22:29", "22:31", "22:30"))
+  night = trouble_night("oven", "stays_hot", from, until)
+  with_samples(() => {
+    expect night_printed(oven_kitchen(190, 45, 5, 30), night)
+      .contains("{sent}  >> Ana, job 2: oven, wipe (1 min, reads 45°C)\n")
+  })
+}
