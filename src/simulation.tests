@@ -1,3 +1,4 @@
+import random
 import sim
 import ./floor { Floor, Ticket }
 import ./mail { Mailboxes }
@@ -124,6 +125,59 @@ test "a machine may stay hot, and its probe may be silent or late" {
   on_the_floor(until_2100("small fryer", what), () => {
     Floor.switch_off("small fryer")
     expect readings_in(140s) == first_readings and readings_in(40m).last() == 22
+  })
+}
+
+// Plays the small fryer's first hour a second at a time, with a boil-out that begins at this time,
+// and returns its temperature at each second. It's written from NOTES.md's words.
+fn heat_played(night: Night, boil_out_at: Duration) -> List<Int> {
+  hours = sample_kitchen().hours
+  var temperatures = List<Int>(), sixths = 175 * 6, has_ended = false
+  for second in 0..=3601 {
+    now = second * 1s
+    troubles = night.troubles
+      .filter(each => hours.elapsed_at(each.from else hours.starts) <= now)
+      .filter(each => now < hours.elapsed_at(each.until else hours.ends))
+      .map(each => each.what)
+    if not has_ended and now >= boil_out_at + 8m and not troubles.has(:cycle_hangs) {
+      has_ended = true
+      if sixths.ceil_div(6) < 95 { sixths = 95 * 6 }
+    }
+
+    // It loses 10°C a minute, which is a sixth of a degree each second.
+    temperatures.push(sixths.ceil_div(6))
+    if not troubles.has(:stays_hot) and sixths > 22 * 6 { sixths -= 1 }
+  }
+
+  temperatures
+}
+
+test "a machine cools just while it doesn't stay hot, whatever it's doing" (seed: u32) {
+  var rng = random.new(seed), night = Night {}
+  starts = sample_kitchen().hours.starts
+  for _ in 0..rng.below(6) {
+    (what, unit) = if rng.chance(0.8) {
+      (TroubleKind.stays_hot, 1s)
+    } else {
+      (TroubleKind.cycle_hangs, 10s)
+    }
+
+    from = starts.plus(rng.below(20m / unit) * unit)
+    until = from.plus(rng.below(8m / unit) * unit)
+    night.troubles.push(Trouble { who: "small fryer", what, from, until })
+  }
+
+  boil_out_at = rng.below(60) * 10s
+  temperatures = heat_played(night, boil_out_at)
+  on_the_floor(night, () => {
+    Floor.switch_off("small fryer")
+    _ = tasks.sleep(boil_out_at)
+    Floor.run_cycle(Job { ..job_for("small fryer", 1, none), started_at: boil_out_at })
+    reports = reports_in(1h - boil_out_at)
+    expect reports.last() is some(:reading(_, _))
+    for report in reports {
+      if report is :reading(_, it) { expect it.celsius == temperatures[it.taken_at / 1s] }
+    }
   })
 }
 
