@@ -55,5 +55,6 @@ A reading is fresh if it's the machine's latest, at most one minute old, and tak
 - A cycle that hasn't ended five minutes after `ends` is recorded as possibly still heating. A typed answer can't end a cycle.
 - A step that needs a fresh, cool reading waits for one until there's no time left for that step. A cycle only needs one if it puts water into a hot machine.
 - A reading that's dated in the future is dropped, along with that machine's earlier ones.
-- A simulated machine cools at a steady rate, down to 22°C, and sends a reading every 20 seconds while it's off and idle.
+- Once it's off, a simulated machine cools at a steady rate, down to 22°C, during a cycle too, even one that hangs. It loses no heat while it `stays_hot`. A cycle's `heats_to_c` is its temperature when that cycle ends, unless it's hotter already.
+- A simulated machine sends a reading every 20 seconds while it's off and idle, rounded up to a whole degree.
 - Numbers in a file are whole, and have generous ranges: a step or an item takes 1 to 1,440 minutes, and a night is under 24 hours.

@@ -34,13 +34,40 @@ pub table TroubleKind | is_of_worker: Bool {
 
 Night is Json
 
+// A trouble's time in the night.
+data Spell { from: Duration, until: Duration }
+
+// Returns them in the order that they begin. They may overlap.
+fn Night.spells(self, who: Str, what: TroubleKind, hours: Hours) -> List<Spell> {
+  @troubles
+    .filter(trouble => trouble.who == who and trouble.what == what)
+    .map(trouble => Spell {
+      from: hours.elapsed_at(trouble.from else hours.starts),
+      until: trouble.until.map(end => hours.elapsed_at(end)) else forever,
+    })
+    .sorted_by(spell => spell.from)
+}
+
 pub fn Night.has_trouble(self, who: Str, what: TroubleKind, hours: Hours, now: Duration) -> Bool {
-  @troubles.any(trouble => {
-    trouble.who == who
-      and trouble.what == what
-      and hours.elapsed_at(trouble.from else hours.starts) <= now
-      and not (trouble.until is some(end) and now >= hours.elapsed_at(end))
-  })
+  @spells(who, what, hours).any(spell => spell.from <= now < spell.until)
+}
+
+// Returns how much of the time between `from` and `until` is free of this trouble.
+pub fn Night.time_without(
+  self,
+  who: Str,
+  what: TroubleKind,
+  hours: Hours,
+  from: Duration,
+  until: Duration,
+) -> Duration {
+  var total = 0s, reached = from
+  for spell in @spells(who, what, hours) {
+    total += max(min(spell.from, until) - reached, 0s)
+    reached = max(reached, spell.until)
+  }
+
+  total + max(until - reached, 0s)
 }
 
 // Reads a night file, and refuses one that doesn't fit the kitchen.

@@ -93,11 +93,14 @@ fn Simulation.run_worker(self, name: Name) {
   }
 }
 
-// A machine's true temperature, which falls at a steady rate until it reaches the room's.
-type Heat { peak_c: Int, cools_per_minute: Int, cooled_for: Duration = 0s }
+// How hot a machine was when it last stopped heating, and when that was.
+type Heat { peak_c: Int, since: Duration }
 
-fn Heat.celsius(self) -> Int {
-  max(@peak_c - (@cooled_for * @cools_per_minute) / 1m, min(@peak_c, room_c))
+// A machine's true temperature falls at a steady rate until it reaches the room's, except while it
+// stays hot.
+fn Simulation.celsius(self, machine: Machine, heat: Heat, time: Duration) -> Int {
+  cooled_for = @night.time_without(machine.name, :stays_hot, @kitchen.hours, heat.since, time)
+  max(heat.peak_c - (cooled_for * machine.cools_per_minute) / 1m, min(heat.peak_c, room_c))
 }
 
 fn Simulation.run_machines(self) { _ = tasks.map(@kitchen.machines, each => @run_machine(each)) }
@@ -116,27 +119,21 @@ fn Simulation.run_machine(self, machine: Machine) {
 }
 
 fn Simulation.cool_and_clean(self, machine: Machine) {
-  var heat = Heat { peak_c: machine.working_c, cools_per_minute: machine.cools_per_minute }
+  var heat = Heat { peak_c: machine.working_c, since: @pace.now() }
   var delayed = Deque<Reading>()
   while not tasks.is_canceled() {
-    began = @pace.now()
     command = mail.wait_for_command(machine.name, @pace.real(reading_interval))
     now = @pace.now()
-    @cool(machine.name, edit heat, now - began)
     match command {
       none => @send_reading(
         machine.name,
-        Reading { celsius: heat.celsius(), taken_at: now },
+        Reading { celsius: @celsius(machine, heat, now), taken_at: now },
         edit delayed,
       )
-      some(:run_cycle(job)) => @run_cycle(job, edit heat)
+      some(:run_cycle(job)) => @run_cycle(machine, job, edit heat)
       some(:cook(_) | :switch_off) => panic("a machine that's off was treated as if it were on")
     }
   }
-}
-
-fn Simulation.cool(self, machine: Name, edit heat: Heat, time: Duration) {
-  if not @has_trouble(machine, :stays_hot) { heat.cooled_for += time }
 }
 
 fn Simulation.send_reading(self, machine: Name, reading: Reading, edit delayed: Deque<Reading>) {
@@ -153,11 +150,11 @@ fn Simulation.send_reading(self, machine: Name, reading: Reading, edit delayed: 
   }
 }
 
-fn Simulation.run_cycle(self, job: Job, edit heat: Heat) {
+fn Simulation.run_cycle(self, machine: Machine, job: Job, edit heat: Heat) {
   if not @pace.sleep(job.step.duration()) or not @outlast(job.machine, :cycle_hangs) { return }
-  @cool(job.machine, edit heat, job.step.duration())
-  if job.step.heats_to_c is some(celsius) and celsius > heat.celsius() {
-    heat = Heat { ..heat, peak_c: celsius, cooled_for: 0s }
+  ended = @pace.now()
+  if job.step.heats_to_c is some(celsius) and celsius > @celsius(machine, heat, ended) {
+    heat = Heat { peak_c: celsius, since: ended }
   }
 
   has_failed = @has_trouble(job.machine, :cycle_fails)
