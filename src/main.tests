@@ -1116,3 +1116,36 @@ test "staying hot during a long cycle costs just as long as it lasts" with scena
       .contains("{sent}  >> Ana, job 2: oven, wipe (1 min, reads 45°C)\n")
   })
 }
+
+// Like `night_printed`, but the program is paused between these times of the night.
+fn paused_night(kitchen: Str, from: Duration, until: Duration, night: Str = `{}`) -> Text {
+  write_file("x", kitchen)
+  write_file("y", night)
+  process = start_command("run x --night y --speed 60")
+  _ = tasks.sleep(from / 60)
+  main_host().pause((until - from) / 60)
+  expect process.wait_for_exit(5m) == 0 and process.stderr() == ""
+  process.stdout()
+}
+
+test "a cycle that ended during a pause is done" with scenarios {
+  kitchen = kitchen_of([machine_of("dishwasher", [step_of("cycle", "wash", 10)])], ends: "22:15")
+  with_samples(() => {
+    stdout = paused_night(kitchen, 4m, 23m + 30s)
+    expect stdout.contains("22:23  job 1 done: dishwasher, wash\n")
+    expect stdout.ends_with("clean at 22:23\n\nFOR THE MORNING CREW\nNothing is left to do.\n")
+  })
+}
+
+test "a worker's job that ended during a pause is done once" with scenarios {
+  kitchen = kitchen_of(
+    [machine_of("soda", [step_of("hand", "soak", 3, liters: 5)])],
+    crew: [`{ "name": "Ana" }`, `{ "name": "Ben", "until": "22:05" }`],
+    ends: "22:30",
+  )
+  with_samples(() => {
+    stdout = paused_night(kitchen, 2m, 11m + 30s)
+    expect_in_order(stdout, [">> Ben, job 1", "22:11  job 1 done", "Hot water used: 5 L."])
+    expect not stdout.contains("Ana") and not stdout.contains("INCIDENTS")
+  })
+}
