@@ -1,9 +1,13 @@
 // These tests run the real main on a simulated computer.
+import json
+import random
 import server/scenarios {
   CommandResult, HostProcess, becomes_true, main_host, read_file, run_command, start_command,
   write_file,
 }
-import ./samples { kitchen_file, night_file, rough_night_file }
+import ./generated { any_kitchen, any_night }
+import ./night { Trouble, TroubleKind }
+import ./samples { clock, kitchen_file, night_file, rough_night_file }
 
 fn with_samples(scene: fn()) {
   files: [(Str, [u8])] = [("kitchen.json", kitchen_file), ("night.json", night_file)]
@@ -1147,5 +1151,75 @@ test "a worker's job that ended during a pause is done once" with scenarios {
     stdout = paused_night(kitchen, 2m, 11m + 30s)
     expect_in_order(stdout, [">> Ben, job 1", "22:11  job 1 done", "Hot water used: 5 L."])
     expect not stdout.contains("Ana") and not stdout.contains("INCIDENTS")
+  })
+}
+
+// Checks how a job ended, from the minute that it began and the night's troubles. It's written from
+// NOTES.md's words.
+fn expect_right_ending(restaurant: Kitchen, troubles: [Trouble], line: Str, log: Str) {
+  hours = restaurant.hours
+  began = hours.elapsed_at(clock(line[..5]))
+  number = (line.cut_text("job ").1 else "").split_in(ascii_set(": ")).first() else ""
+  minutes = (line.cut('(').1 else "").cut(' ').0.to_int() else panic("a job has minutes")
+  worker = restaurant.crew.first_where(each => line.contains(">> {each.name},"))
+  machine = restaurant.machines.first_where(each => line.contains(": {each.name},"))
+  who = worker?.name else machine?.name else panic("a job is at a machine")
+  script = Night { troubles }
+  holdup: TroubleKind = if worker is none { :cycle_hangs } else { :distracted }
+  var ended = began + minutes * 1m
+  while ended < 3h and script.has_trouble(who, holdup, hours, ended) { ended += 1m }
+
+  ending = if script.has_trouble(who, :busy, hours, began) {
+    "declined"
+  } else if ended >= 3h {
+    "was never confirmed"
+  } else if ended > (worker?.leaves_at(hours) else hours.home_time()) + 5m {
+    return  // It's too late, unless the scheduler was later still.
+  } else if script.has_trouble(who, :cycle_fails, hours, ended) {
+    "failed"
+  } else {
+    "done"
+  }
+
+  expect log.count("  job {number} {ending}: ") == 1
+}
+
+// Each pause has the time to run before it, and its length.
+fn printed_with_pauses(command: Str, pauses: [(Duration, Duration)]) -> Text {
+  process = start_command(command)
+  for (running, paused) in pauses {
+    _ = tasks.sleep(running)
+    main_host().pause(paused)
+    _ = tasks.sleep(paused)
+  }
+
+  expect process.wait_for_exit(1m) == 0
+  process.stdout()
+}
+
+test "a pause never changes how a simulated job ends" (seed: u32) with scenarios {
+  var rng = random.new(seed)
+  restaurant = any_kitchen(edit rng)
+  script = any_night(edit rng, restaurant)
+  pauses = List.filled_by(3, _ => {
+    (rng.below(500) * 1ms, rng.below(if rng.chance(0.5) { 200 } else { 1500 }) * 1ms)
+  })
+
+  with_samples(() => {
+    write_file("x", json.encode(restaurant))
+    write_file("y", json.encode(script))
+
+    // A minute of the night takes 20 ms, so a pause often comes just as a job begins or ends.
+    stdout = simulate(only: [], () => printed_with_pauses("run x --night y --speed 3000", pauses))
+    log = stdout.cut_text("CLOSING RECORD").0
+    for line in log.lines() {
+      is_drying = restaurant.machines.any(machine => {
+        machine.steps.any(step => step.kind is :dry and line.contains(step.name))
+      })
+
+      if (line.contains(" started: ") or line.contains(", job ")) and not is_drying {
+        expect_right_ending(restaurant, script.troubles, line, log)
+      }
+    }
   })
 }
