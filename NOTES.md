@@ -19,6 +19,7 @@ None.
 13. A machine that stops on request is cleaned and recorded like any other.
 14. A request to stop that's refused changes nothing, and a night with no such request goes by its plan and its promises alone.
 15. No request brings another machine's stop forward.
+16. A pause never turns a finished job into an unconfirmed one, when the crew is simulated.
 
 A promise comes from an item's `until` in the kitchen file, or from a `keep` request that was granted. A core item stands promised until closing.
 
@@ -42,6 +43,7 @@ A reading is fresh if it's the machine's latest, at most one minute old, and tak
 - The record's OFF THE MENU EARLY has each item that went before closing, with the orders that were placed before closing and asked for it once it had gone. An order counts once on a line, and may count on several. A typed order with a name that isn't on the menu is never taken or refused, so it counts on none. An item that goes with a `stop` request is listed at the time that the request was made.
 - An order is refused whole if any of its items is off the menu, or if it's placed at or after closing time. A typed order is placed when the program reads it.
 - The night's clock keeps running while the output is held up or the program is paused. The orders and requests that were made meanwhile are heard before any planned stop, so an order may be accepted after closing. A `stop` request takes effect in its turn among them.
+- A cycle or a simulated worker's job ends when its minutes are up, or else as soon as `cycle_hangs` or `distracted` is over, whether or not the program is paused. `cycle_fails` goes by that time too. A job that ended during a pause is logged when the program resumes, before any is given up on.
 - Accepted orders are served and every machine is switched off, even if that runs past `ends`.
 - A machine that says it's off before it has been told to switch off isn't cleaned yet, and the record lists that as an incident.
 - There's time for a job if the minute that the log shows, plus its `minutes`, is no later than its worker's `until`, or `ends` for a cycle or a worker with none. So it may end up to a minute after that. A step is started, or waited for, just while there's time for it. Nobody stays just for drying.

@@ -37,7 +37,7 @@ fn inspected_night(
   var closing = Closing.new(kitchen)
   pace = Pace.start(1)
   simulation = Simulation { kitchen, night, pace }
-  with Floor, Mail = Mailboxes.new() {
+  with Mail = Mailboxes.new(), Floor = simulation {
     with Floor, Mail = Inspector.new(kitchen, pace) {
       tasks.cancel_when(
         () => closing.run(pace, lines => {
@@ -238,7 +238,7 @@ test "orders that came before closing are taken, even if the output is held up u
   pace = Pace.start(1)
   simulation = Simulation { kitchen, night: night.parse(night_file, kitchen), pace }
   var closing = Closing.new(kitchen)
-  with Floor, Mail = Mailboxes.new() {
+  with Mail = Mailboxes.new(), Floor = simulation {
     // Nobody reads the screen from 21:35 to 22:05.
     tasks.cancel_when(
       () => closing.run(pace, _ => {

@@ -122,7 +122,7 @@ pub Inspector is Floor {
 
 // Each round begins by taking the reports, so that's when the inspector hears them too.
 pub Inspector is Mail {
-  forward next_command, next_prompt, send, send_at, deliver_due, has_reports
+  forward post, next_command, send, send_at, next_due, deliver_due, has_reports
 
   fn take_reports(edit self, now: Duration) -> List<Report> {
     reports = Mail.take_reports(now)

@@ -107,7 +107,7 @@ fn run(kitchen_file: cli.File, options: Run) {
   var closing = Closing.new(restaurant), losses = List<Text>()
   pace = Pace.start(options.speed)
   simulation = Simulation { kitchen: restaurant, night: script, pace, is_crew_real: options.manual }
-  with Floor, Mail = Mailboxes.new() {
+  with Mail = Mailboxes.new(), Floor = simulation {
     // Nobody can be prompted without the output, so losing it ends the night, as a signal does.
     tasks.cancel_when(
       () => closing.run(pace, print),

@@ -52,6 +52,22 @@ pub fn Night.has_trouble(self, who: Str, what: TroubleKind, hours: Hours, now: D
   @spells(who, what, hours).any(spell => spell.from <= now < spell.until)
 }
 
+// Returns the first time from `from` on that's free of this trouble, or none if it never ends.
+pub fn Night.first_time_without(
+  self,
+  who: Str,
+  what: TroubleKind,
+  hours: Hours,
+  from: Duration,
+) -> Duration? {
+  var reached = from
+  for spell in @spells(who, what, hours) {
+    if spell.from <= reached { reached = max(reached, spell.until) }
+  }
+
+  if reached < forever { reached } else { none }
+}
+
 // Returns how much of the time between `from` and `until` is free of this trouble.
 pub fn Night.time_without(
   self,

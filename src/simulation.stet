@@ -1,8 +1,8 @@
-// The simulated kitchen floor. Each machine and each worker is a task, and so is the line of
-// customers. They all run until they're canceled.
+// The simulated kitchen floor. Each machine is a task, and one more delivers the orders, requests
+// and answers when they fall due. They all run until they're canceled.
 import tasks
 import ./cleaning { Job }
-import ./floor { Report }
+import ./floor { Floor, Report, Ticket }
 import ./keyboard
 import ./kitchen { Kitchen, Machine, Name }
 import ./mail { Mail }
@@ -21,21 +21,44 @@ pub type Simulation {
   pub is_crew_real: Bool = false,
 }
 
+// A job's answer is posted in advance, as the job is given. So a round gets all that came before
+// it, even if the program was paused and the scheduler wakes first.
+pub Simulation is Floor {
+  fn cook(self, ticket: Ticket) { Mail.post(ticket.part.machine, :cook(ticket)) }
+
+  fn switch_off(self, machine: Name) { Mail.post(machine, :switch_off) }
+
+  fn run_cycle(self, job: Job) {
+    Mail.post(job.machine, :run_cycle(job))
+    ends = @end_of_cycle(job) else return
+    has_failed = @has_trouble(job.machine, :cycle_fails, ends)
+    Mail.send_at(ends, :cycle_ended(job.number, if has_failed { :failed } else { :done }))
+  }
+
+  fn prompt(self, job: Job) {
+    if @is_crew_real { return }
+    worker = job.worker else panic("a prompt is for a worker")
+    if @has_trouble(worker, :busy, job.started_at) {
+      return Mail.send(:worker_answered(job.number, :declined))
+    }
+
+    confirms = @night.first_time_without(worker, :distracted, @kitchen.hours, job.due()) else return
+    Mail.send_at(confirms, :worker_answered(job.number, :done))
+  }
+}
+
 pub fn Simulation.run(self) {
-  // The orders and requests are posted in advance, so that a round gets all that came before it,
-  // even if it's the first, or the program was paused and the scheduler wakes first.
-  script = @timed_reports()
-  for (time, report) in script { Mail.send_at(time, report) }
+  // The orders and requests are posted in advance too, so even the first round gets its own.
+  for (time, report) in @timed_reports() { Mail.send_at(time, report) }
 
   _ = tasks.all(
-    () => @deliver_on_time(script),
+    () => @deliver_on_time(),
     () => @run_machines(),
-    () => @run_crew(),
-    () => tasks.sleep(forever),  // An empty kitchen still has to wait for closing time.
+    () => if @is_crew_real { keyboard.listen(@pace) },
   )
 }
 
-// Returns the night's orders and requests in order of time, then of kind, and then of the file.
+// Returns the night's orders and requests in order of kind, and then of the file.
 fn Simulation.timed_reports(self) -> List<(Duration, Report)> {
   hours = @kitchen.hours
   var reports = List<(Duration, Report)>()
@@ -54,42 +77,24 @@ fn Simulation.timed_reports(self) -> List<(Duration, Report)> {
     reports.push((asked_at, :stop(stop.machine, asked_at)))
   }
 
-  reports.sort_by(((time, _)) => time)
   reports
 }
 
-fn Simulation.has_trouble(self, who: Str, what: TroubleKind) -> Bool {
-  @night.has_trouble(who, what, @kitchen.hours, @pace.now())
+fn Simulation.has_trouble(self, who: Str, what: TroubleKind, time: Duration) -> Bool {
+  @night.has_trouble(who, what, @kitchen.hours, time)
 }
 
-// Returns false if the night was called off first.
-fn Simulation.outlast(self, who: Str, what: TroubleKind) -> Bool {
-  while @has_trouble(who, what) {
-    if not @pace.sleep(10s) { return false }
-  }
-
-  true
+// Returns none if it hangs all night.
+fn Simulation.end_of_cycle(self, job: Job) -> Duration? {
+  @night.first_time_without(job.machine, :cycle_hangs, @kitchen.hours, job.due())
 }
 
-fn Simulation.deliver_on_time(self, script: [(Duration, Report)]) {
-  for (time, _) in script {
-    if not @pace.sleep_until(time) { return }
-    Mail.deliver_due(@pace.now())
-  }
-}
-
-fn Simulation.run_crew(self) {
-  if @is_crew_real { return keyboard.listen(@pace) }
-  _ = tasks.map(@kitchen.crew, worker => @run_worker(worker.name))
-}
-
-fn Simulation.run_worker(self, name: Name) {
-  while mail.wait_for_prompt(name) is some(job) {
-    if @has_trouble(name, :busy) {
-      Mail.send(:worker_answered(job.number, :declined))
-    } else if @pace.sleep(job.step.duration()) and @outlast(name, :distracted) {
-      Mail.send(:worker_answered(job.number, :done))
-    }
+fn Simulation.deliver_on_time(self) {
+  while not tasks.is_canceled() {
+    now = @pace.now()
+    Mail.deliver_due(now)
+    due = Mail.next_due()
+    mail.wait_for_one_due_before(due, @pace.real(due - now))
   }
 }
 
@@ -130,15 +135,15 @@ fn Simulation.cool_and_clean(self, machine: Machine) {
         Reading { celsius: @celsius(machine, heat, now), taken_at: now },
         edit delayed,
       )
-      some(:run_cycle(job)) => @run_cycle(machine, job, edit heat)
+      some(:run_cycle(job)) => heat = @wait_out_cycle(machine, job, heat) else return
       some(:cook(_) | :switch_off) => panic("a machine that's off was treated as if it were on")
     }
   }
 }
 
 fn Simulation.send_reading(self, machine: Name, reading: Reading, edit delayed: Deque<Reading>) {
-  if @has_trouble(machine, :probe_silent) { return }
-  if @has_trouble(machine, :probe_lags) {
+  if @has_trouble(machine, :probe_silent, reading.taken_at) { return }
+  if @has_trouble(machine, :probe_lags, reading.taken_at) {
     delayed.push_back(reading)
   } else {
     Mail.send(:reading(machine, reading))
@@ -150,13 +155,13 @@ fn Simulation.send_reading(self, machine: Name, reading: Reading, edit delayed: 
   }
 }
 
-fn Simulation.run_cycle(self, machine: Machine, job: Job, edit heat: Heat) {
-  if not @pace.sleep(job.step.duration()) or not @outlast(job.machine, :cycle_hangs) { return }
-  ended = @pace.now()
-  if job.step.heats_to_c is some(celsius) and celsius > @celsius(machine, heat, ended) {
-    heat = Heat { peak_c: celsius, since: ended }
+// Returns the machine's heat after the cycle, or none if that doesn't end tonight.
+fn Simulation.wait_out_cycle(self, machine: Machine, job: Job, heat: Heat) -> Heat? {
+  ends = try @end_of_cycle(job)
+  if not @pace.sleep_until(ends) { return none }
+  if job.step.heats_to_c is some(celsius) and celsius > @celsius(machine, heat, ends) {
+    return Heat { peak_c: celsius, since: ends }
   }
 
-  has_failed = @has_trouble(job.machine, :cycle_fails)
-  Mail.send(:cycle_ended(job.number, if has_failed { :failed } else { :done }))
+  heat
 }

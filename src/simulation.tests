@@ -1,18 +1,17 @@
 import random
 import sim
-import ./floor { Floor, Ticket }
 import ./mail { Mailboxes }
 import ./samples { clock, sample_kitchen }
 import ./night { Arrival, Keep, StopRequest, Trouble }
 import ./service { Part }
 
-with Floor, Mail = Mailboxes.new()
+with Mail = Mailboxes.new()
 
 // Runs the sample kitchen's floor, in real time, beside a scene that stands in for the scheduler.
-fn on_the_floor(night: Night, scene: fn()) {
+fn on_the_floor(night: Night, scene: fn(Simulation)) {
   sim.set_max_delay(0ms)
   simulation = Simulation { kitchen: sample_kitchen(), night, pace: Pace.start(1) }
-  tasks.cancel_when(scene, () => simulation.run())
+  tasks.cancel_when(() => scene(simulation), () => simulation.run())
 }
 
 // Returns what's reported in this time and one second more.
@@ -25,15 +24,15 @@ fn readings_in(time: Duration) -> List<Int> {
   reports_in(time).filter_map(report => if report is :reading(_, it) { it.celsius } else { none })
 }
 
-fn job_for(machine: Name, step: Int, worker: Name?) -> Job {
+fn job_for(machine: Name, step: Int, worker: Name?, started_at: Duration = 0s) -> Job {
   steps = copy (sample_kitchen().machine(machine) else panic("no such machine")).steps
-  Job { number: 1, machine, step: steps[step], worker, started_at: 0s }
+  Job { number: 1, machine, step: steps[step], worker, started_at }
 }
 
 test "customers arrive in order of time, however they're listed" {
   late = Arrival { at: clock("20:47"), items: ["cola"] }
   early = Arrival { at: clock("20:46"), items: ["fries"] }
-  on_the_floor(Night { orders: [late, early] }, () => {
+  on_the_floor(Night { orders: [late, early] }, _ => {
     expect reports_in(1m) == [:order(["fries"], 1m)] and reports_in(1m) == [:order(["cola"], 2m)]
   })
 }
@@ -46,7 +45,7 @@ test "requests arrive in order of time, and then of the file" {
     until,
   })
 
-  on_the_floor(Night { keeps }, () => {
+  on_the_floor(Night { keeps }, _ => {
     expect reports_in(1m) == [:keep("fries", until, 1m), :keep("cola", until, 1m)]
     expect reports_in(1m) == [:keep("shake", until, 2m)]
   })
@@ -64,7 +63,7 @@ test "requests to stop come after the orders and keeps of their time, in the fil
     ],
   }
 
-  on_the_floor(night, () => {
+  on_the_floor(night, _ => {
     expect reports_in(1m) == [
       :order(["cola"], 1m),
       :keep("shake", until, 1m),
@@ -95,19 +94,19 @@ test "a machine cooks one ticket at a time, while a worker does something else" 
     part: Part { item: "burger", machine: "toaster", takes: 3m },
   }
 
-  on_the_floor(Night {}, () => {
-    for _ in 0..2 { Floor.cook(ticket) }
-    Floor.prompt(job_for("big fryer", 0, "Ana"))
+  on_the_floor(Night {}, floor => {
+    for _ in 0..2 { floor.cook(ticket) }
+    floor.prompt(job_for("big fryer", 0, "Ana"))
     expect reports_in(5m) == [:cooked(ticket), :worker_answered(1, :done)]
     expect reports_in(1m) == [:cooked(ticket)]
   })
 }
 
 test "a machine cools to the room's temperature, and a cycle heats it again" {
-  on_the_floor(Night {}, () => {
-    Floor.switch_off("small fryer")
+  on_the_floor(Night {}, floor => {
+    floor.switch_off("small fryer")
     expect readings_in(1m) == [172, 169, 165] and readings_in(20m).last() == 22
-    Floor.run_cycle(job_for("small fryer", 1, none))
+    floor.run_cycle(job_for("small fryer", 1, none, floor.pace.now()))
     expect reports_in(8m) == [:cycle_ended(1, :done)] and readings_in(1m) == [92, 89, 85]
   })
 }
@@ -122,8 +121,8 @@ test "a machine may stay hot, and its probe may be silent or late" {
     (:probe_silent, []),
     (:probe_lags, [172]),
   )
-  on_the_floor(until_2100("small fryer", what), () => {
-    Floor.switch_off("small fryer")
+  on_the_floor(until_2100("small fryer", what), floor => {
+    floor.switch_off("small fryer")
     expect readings_in(140s) == first_readings and readings_in(40m).last() == 22
   })
 }
@@ -169,14 +168,29 @@ test "a machine cools just while it doesn't stay hot, whatever it's doing" (seed
 
   boil_out_at = rng.below(60) * 10s
   temperatures = heat_played(night, boil_out_at)
-  on_the_floor(night, () => {
-    Floor.switch_off("small fryer")
+  on_the_floor(night, floor => {
+    floor.switch_off("small fryer")
     _ = tasks.sleep(boil_out_at)
-    Floor.run_cycle(Job { ..job_for("small fryer", 1, none), started_at: boil_out_at })
+    floor.run_cycle(job_for("small fryer", 1, none, boil_out_at))
     reports = reports_in(1h - boil_out_at)
     expect reports.last() is some(:reading(_, _))
     for report in reports {
       if report is :reading(_, it) { expect it.celsius == temperatures[it.taken_at / 1s] }
+    }
+  })
+}
+
+test "a machine that only hears of its cycle after a pause still has that cycle's heat" {
+  simulate(only: [], () => {
+    with Mail = Mailboxes.new() {
+      on_the_floor(Night {}, floor => {
+        floor.switch_off("shake machine")
+
+        // Its wait for the next reading runs out just now, and its rinse ended two minutes ago.
+        _ = (tasks.sleep(14m), Mail.take_reports(0s))
+        floor.run_cycle(job_for("shake machine", 0, none))
+        expect readings_in(20s) == [59]
+      })
     }
   })
 }
@@ -186,24 +200,24 @@ test "a cycle may fail or hang" {
     (:cycle_fails, :cycle_ended(1, :failed), none),
     (:cycle_hangs, none, :cycle_ended(1, :done)),
   )
-  on_the_floor(until_2100("small fryer", what), () => {
-    Floor.switch_off("small fryer")
-    Floor.run_cycle(job_for("small fryer", 1, none))
+  on_the_floor(until_2100("small fryer", what), floor => {
+    floor.switch_off("small fryer")
+    floor.run_cycle(job_for("small fryer", 1, none))
     expect reports_in(8m).first_where(report => report is :cycle_ended(_, _)) == at_8m
     expect reports_in(7m).first_where(report => report is :cycle_ended(_, _)) == at_15m
   })
 }
 
 test "a busy worker declines" {
-  on_the_floor(until_2100("Ana", :busy), () => {
-    Floor.prompt(job_for("toaster", 0, "Ana"))
+  on_the_floor(until_2100("Ana", :busy), floor => {
+    floor.prompt(job_for("toaster", 0, "Ana"))
     expect reports_in(0s) == [:worker_answered(1, :declined)]
   })
 }
 
 test "a distracted worker confirms late" {
-  on_the_floor(until_2100("Ana", :distracted), () => {
-    Floor.prompt(job_for("toaster", 0, "Ana"))
+  on_the_floor(until_2100("Ana", :distracted), floor => {
+    floor.prompt(job_for("toaster", 0, "Ana"))
     expect reports_in(14m) == [] and reports_in(1m) == [:worker_answered(1, :done)]
   })
 }

@@ -67,3 +67,20 @@ wait_for 'the restaurant is closed'
 kill -TERM $running
 wait $running || [ $? = 143 ]
 expect_text out 'order 2 accepted: fries'
+
+# It's paused from the start of a 10-minute wash until well after it would be given up on.
+cat > washer.json <<'END'
+{"hours": {"starts": "22:00", "closes": "22:00", "ends": "22:15"}, "sinks": 1,
+ "hot_water": {"liters": 40, "refill_per_minute": 2}, "crew": [], "menu": [],
+ "machines": [{"name": "dishwasher", "working_c": 20, "safe_c": 40,
+   "steps": [{"kind": "cycle", "name": "wash", "minutes": 10}]}]}
+END
+: > out
+"$PROGRAM" run washer.json --speed 200 > out &
+running=$!
+wait_for 'job 1 started'
+kill -STOP $running
+sleep 6.5
+kill -CONT $running
+wait $running
+expect_text out 'dishwasher is clean'
