@@ -1223,3 +1223,25 @@ test "a pause never changes how a simulated job ends" (seed: u32) with scenarios
     }
   })
 }
+
+test "an order that's typed during a pause comes after the file's stop" with scenarios {
+  with_samples(() => {
+    write_file("y", `{ "stops": [{ "at": "20:50", "machine": "big fryer" }] }`)
+    stdout = simulate(only: [], () => {
+      process = start_command("run kitchen.json --night y --manual")
+      _ = tasks.sleep(2s)
+      main_host().pause(12500ms)
+      process.type_text("order fried chicken\n")
+      expect prints(process, "20:59  big fryer takes no more orders", 15s)
+      _ = tasks.sleep(1s)
+      process.signal(:int)
+      expect process.wait_for_exit(1s) == 130
+      process.stdout()
+    })
+
+    expect_in_order(stdout, [
+      "20:59  order refused (fried chicken): no more fried chicken tonight\n",
+      "fried chicken at 20:50, orders refused: 1\n",
+    ])
+  })
+}
