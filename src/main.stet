@@ -51,6 +51,9 @@ claim never uses Service.stop except [Front.stop]
 claim never uses Service.mark_cooked except [Closing.handle]
 claim never uses Station.note except [Closing.handle]
 
+// An order or a request never jumps the queue of those that are waiting for their times.
+claim before Mail.send(report) { report is not :order(_, _) | :keep(_, _, _) | :stop(_, _) }
+
 // Schedules a restaurant's nightly cleaning around its last customers.
 // During `run --manual`, type `keep ITEM until HH:MM` to keep an item on the menu,
 // or `stop MACHINE` to take a machine out early.

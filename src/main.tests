@@ -1224,24 +1224,53 @@ test "a pause never changes how a simulated job ends" (seed: u32) with scenarios
   })
 }
 
+// Runs the sample kitchen with the night in y, and types a line while it's paused between these
+// times. Returns what it printed, up to two minutes after that.
+fn typed_during_pause(line: Str, from: Duration, until: Duration) -> Text {
+  process = start_command("run kitchen.json --night y --manual --speed 60")
+  _ = tasks.sleep(from / 60)
+  main_host().pause((until - from) / 60)
+  process.type_text("{line}\n")
+  _ = tasks.sleep((until - from + 2m) / 60)
+  process.signal(:int)
+  expect process.wait_for_exit(1s) == 130
+  process.stdout()
+}
+
 test "an order that's typed during a pause comes after the file's stop" with scenarios {
   with_samples(() => {
     write_file("y", `{ "stops": [{ "at": "20:50", "machine": "big fryer" }] }`)
-    stdout = simulate(only: [], () => {
-      process = start_command("run kitchen.json --night y --manual")
-      _ = tasks.sleep(2s)
-      main_host().pause(12500ms)
-      process.type_text("order fried chicken\n")
-      expect prints(process, "20:59  big fryer takes no more orders", 15s)
-      _ = tasks.sleep(1s)
-      process.signal(:int)
-      expect process.wait_for_exit(1s) == 130
-      process.stdout()
-    })
-
+    stdout = simulate(only: [], () => typed_during_pause("order fried chicken", 2m, 14m + 30s))
     expect_in_order(stdout, [
       "20:59  order refused (fried chicken): no more fried chicken tonight\n",
       "fried chicken at 20:50, orders refused: 1\n",
+    ])
+  })
+}
+
+test "whatever is typed during a pause comes after all that fell due, and before the rest"
+    with scenarios {
+  (typed, answer) = each(
+    ("order burger", "accepted: burger"),
+    ("keep cola until 21:30", "cola is promised"),
+    ("stop soda dispenser", "can't stop soda dispenser"),
+    ("done 99", "job 99 isn't waiting"),
+  )
+  script = """
+    \{
+      "orders": [\{ "at": "20:47", "items": ["cola"] }, \{ "at": "20:51", "items": ["fries"] }],
+      "keeps": [\{ "at": "20:48", "item": "fries", "until": "21:30" }],
+      "stops": [\{ "at": "20:49", "machine": "toaster" }]
+    }
+    """
+  with_samples(() => {
+    write_file("y", script)
+    expect_in_order(simulate(only: [], () => typed_during_pause(typed, 1m, 5m + 30s)), [
+      "accepted: cola",
+      "fries is promised",
+      "can't stop toaster",
+      answer,
+      "accepted: fries",
     ])
   })
 }
