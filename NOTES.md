@@ -41,7 +41,7 @@ A reading is fresh if it's the machine's latest, at most one minute old, and tak
 - At any moment, each machine has a time when it would stop if no more requests came. At first, that's what `plan` shows. No `keep` or `stop` makes that time earlier, except for the machine that a `stop` names. It may make it later, for a promise or to stand in for the one that stopped. A machine stops once that time has come and its stop breaks no promise.
 - A night file is refused if a request has an unknown item or machine, or an `at` outside the night. The message names the item or the machine.
 - The record's OFF THE MENU EARLY has each item that went before closing, with the orders that were placed before closing and asked for it once it had gone. An order counts once on a line, and may count on several. A typed order with a name that isn't on the menu is never taken or refused, so it counts on none. An item that goes with a `stop` request is listed at the time that the request was made.
-- An order is refused whole if any of its items is off the menu, or if it's placed at or after closing time. A typed order is placed when the program reads it.
+- An order is refused whole if any of its items is off the menu, or if it's placed at or after closing time. A typed order is placed when the program reads it, and comes after all of the file's orders and requests that fell due by then.
 - The night's clock keeps running while the output is held up or the program is paused. The orders and requests that were made meanwhile are heard before any planned stop, so an order may be accepted after closing. A `stop` request takes effect in its turn among them.
 - A cycle or a simulated worker's job ends when its minutes are up, or else as soon as `cycle_hangs` or `distracted` is over, whether or not the program is paused. `cycle_fails` goes by that time too. A job that ended during a pause is logged when the program resumes, before any is given up on.
 - Accepted orders are served and every machine is switched off, even if that runs past `ends`.

@@ -39,8 +39,8 @@ fn parse_keep(text: Str, now: Duration) -> Report? {
 // Passes on what's typed until the input ends. The night goes on after that, with nobody answering.
 pub fn listen(pace: Pace) {
   // Nothing that's typed can pass for a machine's word.
-  claim never uses Mail except [Mail.send]
-  claim before Mail.send(report) {
+  claim never uses Mail except [Mail.send_at]
+  claim before Mail.send_at(_, report) {
     report is :order(_, _)
       | :keep(_, _, _)
       | :stop(_, _)
@@ -49,8 +49,9 @@ pub fn listen(pace: Pace) {
   }
 
   io.each_stdin_line(line => {
-    if line.utf8() is some(text) and parse(text, pace.now()) is some(report) {
-      Mail.send(report)
+    now = pace.now()
+    if line.utf8() is some(text) and parse(text, now) is some(report) {
+      Mail.send_at(now, report)  // After a pause, those that fell due meanwhile go first.
     } else if not line.trim().is_empty() {
       Log.line(
         "closeup: type done JOB, busy JOB, pass JOB, order ITEM, ITEM, keep ITEM until HH:MM or stop MACHINE"

@@ -50,11 +50,7 @@ pub Mailboxes is Mail {
 
   fn next_command(edit self, machine: Str) -> Command? { (try @commands.get(machine)).pop_front() }
 
-  fn send(edit self, report: Report) {
-    // After a pause, a typed request mustn't overtake those that fell due meanwhile.
-    if report is :keep(_, _, asked_at) | :stop(_, asked_at) { @deliver_due(asked_at) }
-    @deliver(report)
-  }
+  fn send(edit self, report: Report) { @deliver(report) }
 
   fn send_at(edit self, time: Duration, report: Report) {
     @timed_count += 1

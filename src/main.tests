@@ -5,6 +5,7 @@ import server/scenarios {
   CommandResult, HostProcess, becomes_true, main_host, read_file, run_command, start_command,
   write_file,
 }
+import sim
 import ./generated { any_kitchen, any_night }
 import ./night { Trouble, TroubleKind }
 import ./samples { clock, kitchen_file, night_file, rough_night_file }
@@ -1227,6 +1228,7 @@ test "a pause never changes how a simulated job ends" (seed: u32) with scenarios
 // Runs the sample kitchen with the night in y, and types a line while it's paused between these
 // times. Returns what it printed, up to two minutes after that.
 fn typed_during_pause(line: Str, from: Duration, until: Duration) -> Text {
+  sim.set_max_delay(0ms)
   process = start_command("run kitchen.json --night y --manual --speed 60")
   _ = tasks.sleep(from / 60)
   main_host().pause((until - from) / 60)

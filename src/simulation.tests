@@ -83,7 +83,7 @@ test "a typed request comes after the file's earlier ones, even if they weren't 
   ]
   Mail.send_at(1m, requests[0])
   Mail.send_at(3m, requests[2])
-  Mail.send(requests[1])
+  Mail.send_at(2m, requests[1])
   expect Mail.take_reports(3m) == requests
 }
 
