@@ -1,11 +1,11 @@
-// The front of house: takes orders, and winds the machines down as the plan and Service allow.
+// The front of house: takes orders, and winds the machines down as the timetable and Service allow.
 import time { TimeOfDay }
 import ./floor { Floor, Ticket }
 import ./journal { Journal }
 import ./kitchen { Item, Kitchen }
 import ./plan
 import ./service { Service, has_core_machines, has_promised_machines, needs_of, pairs_off }
-import ./timetable { Timetable }
+import ./timetable { Timetable, is_no_earlier }
 
 // When an item went off the menu before closing, and how many orders have asked for it since.
 pub data Loss { at: Duration, orders_refused: Int = 0 }
@@ -17,6 +17,14 @@ pub type Front {
   timetable: Timetable,
   has_announced_closing: Bool = false,
 }
+  // Rule 15: no stop is ever brought forward.
+  claim every method { is_no_earlier(@timetable, old @timetable) }
+  // Every hold is in the timetable already, so its times are the ones that the machines will go at.
+  claim every item in @service.menu {
+    if @service.now < min(@service.promised_until(item), @service.closes) {
+      @timetable.keeps_promise(item, @service)
+    }
+  }
 
 pub fn Front.new(kitchen: Kitchen) -> Front {
   service = Service.new(kitchen)
@@ -159,7 +167,9 @@ pub fn Front.stop(edit self, machine: Str, asked_at: Duration, edit journal: Jou
 
   reason = match @service.stop(machine, asked_at) {
     :stopped => {
-      served = @service.menu.filter(item => item.needs.any(choices => choices.has(machine)))
+      served = @service.menu.filter(
+        item => item.needs.any(choices => choices.any(name => name == machine))
+      )
       @timetable.hold_for(served, @service, asked_at)
       return note_stop(@service, machine, asked_at, edit @losses, edit journal)
     }
@@ -181,17 +191,29 @@ pub fn Front.mark_cooked(edit self, order: Int, position: Int, edit journal: Jou
 // Retires the machines whose time has come, and switches off those that have finished their orders.
 // Call it after a round's orders and requests, which may have been made before that time.
 pub fn Front.wind_down(edit self, edit journal: Journal) {
+  // Rule 15: a machine stops just when its time has come.
+  claim every machine, stop in @timetable.stops {
+    @service.in_service.has(machine)
+      == ((old @service).in_service.has(machine) and @service.now < stop.at)
+  }
+
   if not @service.is_open() and not @has_announced_closing {
     @has_announced_closing = true
     journal.add(@service.now, "the restaurant is closed")
   }
 
-  for machine, stop in @timetable.stops {
-    if stop.at <= @service.now and @service.retire(machine) {
-      note_stop(@service, machine, @service.now, edit @losses, edit journal)
+  for _, stop in @timetable.stops {
+    invariant every machine, other in @timetable.stops {
+      @service.in_service.has(machine)
+        == ((old @service).in_service.has(machine)
+          and (_rest.has(machine) or @service.now < other.at))
     }
 
-    if @service.shut_down(machine) { Floor.switch_off(stop.machine) }
+    if stop.at <= @service.now and @service.retire(stop.machine) {
+      note_stop(@service, stop.machine, @service.now, edit @losses, edit journal)
+    }
+
+    if @service.shut_down(stop.machine) { Floor.switch_off(stop.machine) }
   }
 }
 

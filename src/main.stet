@@ -33,6 +33,7 @@ claim before Floor.run_cycle(job) {
 
 // Only one scheduler gives commands, and only in its rounds, so their claims cover the whole night.
 claim never uses Floor except [Closing.round]
+claim never uses Mail.post except [Closing.round]
 claim never uses Cleaning.start except [Dispatch.try_next_step]
 claim never uses Floor.prompt except [Dispatch.try_next_step]
 claim never uses Floor.run_cycle except [Dispatch.try_next_step]

@@ -163,6 +163,11 @@ pub fn Service.keep(edit self, name: Str, until: Duration, asked_at: Duration) -
     identical(self, old self)
   }
 
+  // No other item's promise moves.
+  claim every item in @menu {
+    item.name == name or @promised_until(item) == (old self).promised_until(item)
+  }
+
   item = @menu.first_where(each => each.name == name) else return :unknown_item
   if until <= asked_at or until > @closes { return :bad_time }
   if @menu.any(each => each.name == name and not can_make(each, @in_service)) {
@@ -301,6 +306,7 @@ pub fn Service.mark_cooked(edit self, number: Int, part: Int) -> Bool {
 // Stops giving orders to a machine, unless the core menu or a promise needs it.
 pub fn Service.retire(edit self, machine: Str) -> Bool {
   claim if result { not @in_service.has(machine) } else { @in_service == old @in_service }
+  claim every other in old @in_service { other == machine or @in_service.has(other) }
   claim if @now >= @closes { result == (old @in_service).has(machine) }
 
   // A machine is only held for a promise that its stop would break.
