@@ -137,12 +137,12 @@ pub fn Cleaning.start(edit self, machine: Str, worker: Name?, now: Duration) -> 
       and has_cooled_to(station, station.machine.safe_c, now)
   }
 
-  // Rule 7: nobody is sent to a machine that reads above 60°C, whatever its kitchen file says.
+  // Rule 3: nobody is sent to a machine that reads above 60°C, whatever its kitchen file says.
   claim if result is some(job) and job.worker is not none {
     @stations.get(job.machine)?.reading is some(reading) and reading.celsius <= 60
   }
 
-  // Rule 8: no cycle puts water into a hot machine without a fresh reading of 100°C or less.
+  // Rule 7: no cycle puts water into a hot machine without a fresh reading of 100°C or less.
   claim if result is some(job) and job.step.kind is :cycle and job.step.liters > 0 {
     (old @stations).get(job.machine) is some(station)
       and (not is_hot(station.machine) or has_cooled_to(station, 100, now))

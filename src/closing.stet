@@ -75,7 +75,7 @@ pub fn Closing.round(edit self, reports: [Report], now: Duration) -> Text {
     }
   }
 
-  // Rule 11: an order that was placed since the last round still finds the machines for all that
+  // Rule 9: an order that was placed since the last round still finds the machines for all that
   // was promised then, however late this round is.
   claim before Closing.handle(closing, report, _) {
     if report is :order(_, placed_at)
@@ -84,7 +84,7 @@ pub fn Closing.round(edit self, reports: [Report], now: Duration) -> Text {
     }
   }
 
-  // Rule 12: no round shortens a promise.
+  // Rule 10: no round shortens a promise.
   claim @front.service.menu == (old @front).service.menu and every item in @front.service.menu {
     @front.service.promised_until(item) >= (old @front).service.promised_until(item)
   }
@@ -108,7 +108,7 @@ pub fn Closing.round(edit self, reports: [Report], now: Duration) -> Text {
   claim every Floor.prompt(job) returned _ { @dispatch.cleaning.jobs.has(job) }
   claim every Floor.run_cycle(job) returned _ { @dispatch.cleaning.jobs.has(job) }
 
-  // Rules 4 to 6, and 9: a job keeps what it has until it's answered for, or its time is up.
+  // Rules 4 to 6, and 8: a job keeps what it has until it's answered for, or its time is up.
   claim before Cleaning.end(cleaning, number, outcome, time) {
     time == now and every job in cleaning.jobs {
       if job.number == number {
@@ -168,7 +168,7 @@ fn Closing.handle(edit self, report: Report, first_placed: Duration) {
     @front.service.accepted == (old @front).service.accepted + 1
   }
 
-  // Rule 11: so are items that were ordered while all of their promises ran.
+  // Rule 9: so are items that were ordered while all of their promises ran.
   claim if report is :order(names, placed_at)
       and placed_at < @front.service.closes
       and is_promised_order((old @front).service, names, placed_at)
@@ -205,7 +205,7 @@ fn Closing.handle(edit self, report: Report, first_placed: Duration) {
     kept.celsius >= reading.celsius or kept.taken_at > reading.taken_at
   }
 
-  // Rule 9: after a reminder, `busy` frees nothing and moves no time.
+  // Rule 8: after a reminder, `busy` frees nothing and moves no time.
   claim if report is :worker_busy(number) and (old @dispatch).has_had_reminder(number) {
     identical(@dispatch, old @dispatch)
   }

@@ -17,7 +17,7 @@ pub type Front {
   timetable: Timetable,
   has_announced_closing: Bool = false,
 }
-  // Rule 15: no stop is ever brought forward.
+  // Rule 13: no stop is ever brought forward.
   claim every method { is_no_earlier(@timetable, old @timetable) }
   // Every hold is in the timetable already, so its times are the ones that the machines will go at.
   claim every item in @service.menu {
@@ -62,7 +62,7 @@ pub fn Front.take_order(edit self, names: [Text], placed_at: Duration, edit jour
     @service.accepted == latest + 1
   }
 
-  // Rule 11: nor is anybody who asks for items while all of their promises run.
+  // Rule 9: nor is anybody who asks for items while all of their promises run.
   claim if placed_at < @service.closes
       and is_promised_order(old @service, names, placed_at)
       and has_promised_machines(old @service, placed_at) {
@@ -162,7 +162,7 @@ pub fn Front.stop(edit self, machine: Str, asked_at: Duration, edit journal: Jou
   claim Service.stop(_, machine, asked_at) called
   claim before Service.stop(service, _, _) { identical(service, old @service) }
 
-  // Rule 14: a request that stops nothing changes nothing.
+  // Rule 12: a request that stops nothing changes nothing.
   claim if @service.in_service == (old @service).in_service { identical(self, old self) }
 
   reason = match @service.stop(machine, asked_at) {
@@ -191,7 +191,7 @@ pub fn Front.mark_cooked(edit self, order: Int, position: Int, edit journal: Jou
 // Retires the machines whose time has come, and switches off those that have finished their orders.
 // Call it after a round's orders and requests, which may have been made before that time.
 pub fn Front.wind_down(edit self, edit journal: Journal) {
-  // Rule 15: a machine stops just when its time has come.
+  // Rule 13: a machine stops just when its time has come.
   claim every machine, stop in @timetable.stops {
     @service.in_service.has(machine)
       == ((old @service).in_service.has(machine) and @service.now < stop.at)

@@ -15,7 +15,7 @@ pub type Celsius = Int where -273 <= it <= 10_000
 pub type Liters = Int where 0 <= it <= 1_000_000
 pub type Rate = Int where 1 <= it <= 1_000_000
 
-// Rule 7: no file can call a machine safe to touch above 60°C.
+// Rule 3: no file can call a machine safe to touch above 60°C.
 pub type SafeCelsius = Int where -273 <= it <= 60
 
 const boiling_c = 100

@@ -35,7 +35,7 @@ pub type Service {
       if item.core { is_makeable(item, @in_service) }
     }
   }
-  // Rule 10: so can every other item, until its promised time.
+  // Rule 1: so can every other item, until its promised time.
   claim if @now < @closes {
     every item in @menu {
       if @now < @promised_until(item) { is_makeable(item, @in_service) }
@@ -54,7 +54,7 @@ pub type Service {
   claim every method {
     @menu == old @menu and @hours == old @hours and @closes == old @closes
   }
-  // Rule 12: nothing shortens a promise.
+  // Rule 10: nothing shortens a promise.
   claim every method {
     every item in @menu { @promised_until(item) >= (old self).promised_until(item) }
   }
@@ -213,7 +213,7 @@ pub fn Service.accept(edit self, items: [Item], placed_at: Duration) -> Int? {
     result is not none
   }
 
-  // Rule 11: nor is anybody who asks for items while all of their promises run.
+  // Rule 9: nor is anybody who asks for items while all of their promises run.
   claim if placed_at < @closes
       and has_promised_machines(old self, placed_at)
       and every item in items { placed_at < @promised_until(item) and @menu.has(item) } {
@@ -333,7 +333,7 @@ pub fn Service.stop(edit self, machine: Str, asked_at: Duration) -> StopVerdict 
       if judged_at < @promised_until(item) { is_makeable_without(item, old @in_service, machine) }
     })
 
-  // It stops that machine and no other. Rule 14: one that's refused changes nothing.
+  // It stops that machine and no other. Rule 12: one that's refused changes nothing.
   claim if result is :stopped {
     identical(self, Service { ..old self, in_service: @in_service })
       and not @in_service.has(machine)
@@ -342,7 +342,7 @@ pub fn Service.stop(edit self, machine: Str, asked_at: Duration) -> StopVerdict 
     identical(self, old self)
   }
 
-  // Rules 1 and 11: no customer who came after the request loses a core or promised item to it.
+  // Rules 1 and 9: no customer who came after the request loses a core or promised item to it.
   claim every item in @menu {
     if asked_at < @promised_until(item) and is_makeable(item, old @in_service) {
       is_makeable(item, @in_service)
