@@ -7,12 +7,47 @@ import server/scenarios {
 }
 import sim
 import ./generated { any_kitchen, any_night }
+import ./kitchen { Machine, Step, Worker }
 import ./night { Trouble, TroubleKind }
-import ./samples { clock, kitchen_file, night_file, rough_night_file }
+import ./samples {
+  clock, cool_machine, core_item, cycle, extra_item, hand, keep_at, kitchen_file, night_file,
+  order_at, promising, rough_night_file, sample_kitchen, small_kitchen, stop_at,
+}
 
+// Runs the scene on a computer that has the samples, as kitchen.json and night.json.
 fn with_samples(scene: fn()) {
   files: [(Str, [u8])] = [("kitchen.json", kitchen_file), ("night.json", night_file)]
   scenarios.run(main, autostart: false, files: files, scene)
+}
+
+// Does the same, with this kitchen and this night in those files.
+fn with_files(restaurant: Kitchen, script: Night, scene: fn()) {
+  with_samples(() => {
+    write_file("kitchen.json", json.encode(restaurant))
+    write_file("night.json", json.encode(script))
+    scene()
+  })
+}
+
+// Runs a command that has to end well, and returns what it printed.
+fn printed(restaurant: Kitchen, script: Night, command: Str, input: Str = "") -> Text {
+  var result = CommandResult {}
+  with_files(restaurant, script, () => { result = run_command(command, input: input) })
+  expect result.exit_code == 0 and result.stderr == ""
+  result.stdout
+}
+
+fn plan_printed(restaurant: Kitchen) -> Text { printed(restaurant, Night {}, "plan kitchen.json") }
+
+// If anything is typed, the night is run with --manual.
+fn night_printed(
+  restaurant: Kitchen,
+  script: Night = Night {},
+  speed: Speed = 60,
+  typed: Str = "",
+) -> Text {
+  manual = if typed.is_empty() { "" } else { "--manual" }
+  printed(restaurant, script, "run kitchen.json --night night.json --speed {speed} {manual}", typed)
 }
 
 test "plan shows when each machine stops" with scenarios {
@@ -38,38 +73,38 @@ test "plan shows when each machine stops" with scenarios {
 
 test "a file that's missing or wrong is refused" with scenarios {
   with_samples(() => {
-    expect run_command("plan x")
-      == CommandResult { exit_code: 2, stderr: "closeup: \"x\": no such file or folder\n" }
-    write_file("x", kitchen_file.replace("Ben", "Ana"))
-    expect run_command("plan x")
-      == CommandResult { exit_code: 2, stderr: "closeup: x: two workers are called Ana\n" }
+    expect run_command("plan missing.json") == CommandResult {
+      exit_code: 2,
+      stderr: "closeup: \"missing.json\": no such file or folder\n",
+    }
+
+    write_file("kitchen.json", kitchen_file.replace("Ben", "Ana"))
+    expect run_command("plan kitchen.json") == CommandResult {
+      exit_code: 2,
+      stderr: "closeup: kitchen.json: two workers are called Ana\n",
+    }
   })
 }
 
 test "both commands refuse a safe_c above 60" with scenarios {
-  command = each("plan x", "run x --speed 3600")
+  command = each("plan kitchen.json", "run kitchen.json --speed 3600")
   celsius = each(61, 450)
-  stderr = "closeup: x: big fryer: \"machines[0].safe_c\": must be -273 to 60\n"
+  stderr = "closeup: kitchen.json: big fryer: \"machines[0].safe_c\": must be -273 to 60\n"
   with_samples(() => {
-    write_file("x", kitchen_file.replace(`"safe_c": 45`, "\"safe_c\": {celsius}"))
+    write_file("kitchen.json", kitchen_file.replace(`"safe_c": 45`, "\"safe_c\": {celsius}"))
     expect run_command(command) == CommandResult { exit_code: 2, stderr }
   })
 }
 
-// Returns a kitchen file in which this item has an `until`.
-fn promising(item: Str, until: Str, file: Str = kitchen_file) -> Text {
-  file.replace("\"name\": \"{item}\"", "\"name\": \"{item}\", \"until\": \"{until}\"")
-}
-
 test "both commands refuse a promise that's past closing, or on a core item" with scenarios {
-  command = each("plan x", "run x --speed 3600")
+  command = each("plan kitchen.json", "run kitchen.json --speed 3600")
   (item, until, message) = each(
     ("fried chicken", "22:01", "fried chicken's until isn't from 20:45 to 22:00"),
     ("fries", "21:30", "fries is core, so it can't have an until"),
   )
-  with_samples(() => {
-    write_file("x", promising(item, until))
-    expect run_command(command) == CommandResult { exit_code: 2, stderr: "closeup: x: {message}\n" }
+  stderr = "closeup: kitchen.json: {message}\n"
+  with_files(promising(item, until), Night {}, () => {
+    expect run_command(command) == CommandResult { exit_code: 2, stderr }
   })
 }
 
@@ -89,10 +124,7 @@ test "plan shows the stops after holding, and how long each item is on sale" wit
     shake          21:30     21:30
 
     """
-  with_samples(() => {
-    write_file("x", promising("shake", "21:30", promising("fried chicken", "21:45")))
-    expect run_command("plan x") == CommandResult { stdout }
-  })
+  expect plan_printed(promising("shake", "21:30", promising("fried chicken", "21:45"))) == stdout
 }
 
 test "an item that the file promises until closing is planned for as core" with scenarios {
@@ -111,37 +143,24 @@ test "an item that the file promises until closing is planned for as core" with 
     shake          -         20:45
 
     """
-  with_samples(() => {
-    write_file("x", promising("fried chicken", "22:00"))
-    expect run_command("plan x") == CommandResult { stdout }
-  })
+  expect plan_printed(promising("fried chicken", "22:00")) == stdout
 }
 
-const thirsty_kitchen = """
-  \{
-    "hours": \{ "starts": "20:00", "closes": "22:00", "ends": "22:15" },
-    "sinks": 1,
-    "hot_water": \{ "liters": 40, "refill_per_minute": 1 },
-    "crew": [\{ "name": "Ana" }],
-    "machines": [\{
-      "name": "shake machine", "working_c": 4, "safe_c": 40,
-      "steps": [
-        \{ "kind": "cycle", "name": "rinse", "minutes": 5, "liters": 40 },
-        \{ "kind": "cycle", "name": "wash", "minutes": 5, "liters": 40 },
-        \{ "kind": "cycle", "name": "sanitize", "minutes": 5, "liters": 40 }
-      ]
-    }],
-    "menu": [\{ "name": "special", "core": false, "minutes": 2, "needs": [["shake machine"]] }]
-  }
-  """
-
 test "a machine that waits for its own hot water stops early enough to be cleaned" with scenarios {
-  with_samples(() => {
-    write_file("x", thirsty_kitchen)
-    expect run_command("plan x").stdout
+  steps = ["rinse", "wash", "sanitize"].map(name => cycle(name, 5, liters: 40))
+  var kitchen = small_kitchen(
+    [cool_machine("shake machine", steps)],
+    menu: [extra_item("special", [["shake machine"]])],
+    crew: [Worker { name: "Ana" }],
+    starts: "20:00",
+    ends: "22:15",
+  )
+  kitchen.hot_water.refill_per_minute = 1
+  with_files(kitchen, Night {}, () => {
+    expect run_command("plan kitchen.json").stdout
       == "Stops  Machine        Takes about\n20:25  shake machine       95 min\n"
         + "\nItem     Promised  On sale until\nspecial  -         20:25\n"
-    expect_in_order(run_command("run x --speed 1").stdout, [
+    expect_in_order(run_command("run kitchen.json --speed 1").stdout, [
       "20:25  shake machine is off\n",
       "22:00  shake machine is clean\n",
       "Nothing is left to do.\n",
@@ -218,27 +237,28 @@ test "the sample night is served and cleaned" with scenarios {
 
 test "a request at the very start is heard before the first stop" with scenarios {
   speed = each(1, 3600)
-  with_samples(() => {
-    write_file("x", `{ "keeps": [{ "at": "20:45", "item": "shake", "until": "21:00" }] }`)
-    stdout = run_command("run kitchen.json --night x --speed {speed}").stdout
-    expect stdout.starts_with("20:45  shake is promised until 21:00\n")
-    expect stdout.contains("21:00  shake machine takes no more orders (off the menu: shake)\n")
-  })
+  night = Night { keeps: [keep_at("20:45", "shake", until: "21:00")] }
+  stdout = night_printed(sample_kitchen(), night, speed)
+  expect stdout.starts_with("20:45  shake is promised until 21:00\n")
+  expect stdout.contains("21:00  shake machine takes no more orders (off the menu: shake)\n")
 }
 
 test "a rough night delays the cleaning, and doesn't hurry anyone" with scenarios {
-  with_samples(() => {
-    // The fryer is cool at 21:25, so its probe has to be silent for longer to delay anyone.
-    write_file("rough.json", rough_night_file.replace("21:25", "21:35"))
-    expect_in_order(run_command("run kitchen.json --night rough.json --speed 1").stdout, [
-      "20:57  job 1 failed: shake machine, hot rinse\n",
-      "job 2 started: shake machine, hot rinse",
-      "21:16  big fryer is waiting for a fresh reading\n",
-      "21:35  >> Ben, job 5: big fryer, drain the oil",
-      "Orders: 5 accepted, 5 served, 2 refused.\n",
-      "INCIDENTS\n20:57  job 1 failed",
-    ])
-  })
+  var rough = night.parse(rough_night_file, sample_kitchen())
+
+  // The fryer is cool at 21:25, so its probe has to be silent for longer to delay anyone.
+  for edit trouble in rough.troubles {
+    if trouble.what is :probe_silent { trouble.until = clock("21:35") }
+  }
+
+  expect_in_order(night_printed(sample_kitchen(), rough, speed: 1), [
+    "20:57  job 1 failed: shake machine, hot rinse\n",
+    "job 2 started: shake machine, hot rinse",
+    "21:16  big fryer is waiting for a fresh reading\n",
+    "21:35  >> Ben, job 5: big fryer, drain the oil",
+    "Orders: 5 accepted, 5 served, 2 refused.\n",
+    "INCIDENTS\n20:57  job 1 failed",
+  ])
 }
 
 fn prints(process: HostProcess, text: Str, limit: Duration = 1s) -> Bool {
@@ -282,36 +302,21 @@ test "with --manual, a job waits for a typed answer" with scenarios {
   })
 }
 
-// Returns the file of a kitchen with no crew, whose night ends at closing, at 22:00. It sells
-// water, and one item from its shake machine.
-fn shake_stand(starts: Str, minutes: Int, item: Str = "shake") -> Text {
-  """
-    \{
-      "hours": \{ "starts": "{starts}", "closes": "22:00", "ends": "22:00" },
-      "sinks": 1,
-      "hot_water": \{ "liters": 40, "refill_per_minute": 2 },
-      "crew": [],
-      "machines": [\{
-        "name": "shake machine", "working_c": 4, "safe_c": 40,
-        "steps": [\{ "kind": "hand", "name": "wash the parts", "minutes": {minutes} }]
-      }],
-      "menu": [
-        \{ "name": "water", "core": true, "minutes": 1, "needs": [] },
-        \{ "name": "{item}", "core": false, "minutes": 1, "needs": [["shake machine"]] }
-      ]
-    }
-    """
-}
-
 test "a promised item is sold until its time, and the record counts who missed it" with scenarios {
-  night = """
-    \{ "orders": [
-      \{ "at": "21:55", "items": ["shake"] },
-      \{ "at": "21:58", "items": ["shake", "water", "shake"] },
-      \{ "at": "21:59", "items": ["water"] },
-      \{ "at": "22:00", "items": ["shake"] }
-    ] }
-    """
+  kitchen = small_kitchen(
+    [cool_machine("shake machine", [hand("wash the parts", 9)])],
+    menu: [core_item("water", []), extra_item("shake", [["shake machine"]], until: "21:57")],
+    starts: "21:55",
+  )
+  night = Night {
+    orders: [
+      order_at("21:55", ["shake"]),
+      order_at("21:58", ["shake", "water", "shake"]),
+      order_at("21:59", ["water"]),
+      order_at("22:00", ["shake"]),
+    ],
+  }
+
   stdout = """
     21:55  order 1 accepted: shake
     21:56  order 1 served
@@ -340,22 +345,24 @@ test "a promised item is sold until its time, and the record counts who missed i
       - wash the parts (9 min)
 
     """
-  with_samples(() => {
-    write_file("x", promising("shake", "21:57", shake_stand("21:55", 9)))
-    write_file("y", night)
-    expect run_command("run x --night y --speed 60") == CommandResult { stdout }
-  })
+  expect night_printed(kitchen, night) == stdout
 }
 
 test "a night file's requests are answered in turn, before a stop at the same time" with scenarios {
-  night = """
-    \{ "keeps": [
-      \{ "at": "21:55", "item": "shake", "until": "21:58" },
-      \{ "at": "21:56", "item": "shake", "until": "21:57" },
-      \{ "at": "21:57", "item": "shake", "until": "21:57" },
-      \{ "at": "21:59", "item": "shake", "until": "22:00" }
-    ] }
-    """
+  kitchen = small_kitchen(
+    [cool_machine("shake machine", [hand("wash the parts", 5)])],
+    menu: [core_item("water", []), extra_item("shake", [["shake machine"]])],
+    starts: "21:54",
+  )
+  night = Night {
+    keeps: [
+      keep_at("21:55", "shake", until: "21:58"),
+      keep_at("21:56", "shake", until: "21:57"),
+      keep_at("21:57", "shake", until: "21:57"),
+      keep_at("21:59", "shake", until: "22:00"),
+    ],
+  }
+
   stdout = """
     21:55  shake is promised until 21:58
     21:56  shake is promised until 21:58
@@ -382,15 +389,16 @@ test "a night file's requests are answered in turn, before a stop at the same ti
       - wash the parts (5 min)
 
     """
-  with_samples(() => {
-    write_file("x", shake_stand("21:54", 5))
-    write_file("y", night)
-    expect run_command("run x --night y --speed 60") == CommandResult { stdout }
-  })
+  expect night_printed(kitchen, night) == stdout
 }
 
 test "with --manual, a typed request can keep an item until closing" with scenarios {
-  input = """
+  kitchen = small_kitchen(
+    [cool_machine("shake machine", [hand("wash the parts", 2)])],
+    menu: [core_item("water", []), extra_item("malt shake", [["shake machine"]])],
+    starts: "21:56",
+  )
+  typed = """
     keep pie until 21:59
     keep malt shake until 22:10
     keep water until 21:59
@@ -420,21 +428,20 @@ test "with --manual, a typed request can keep an item until closing" with scenar
       - wash the parts (2 min)
 
     """
-  with_samples(() => {
-    write_file("x", shake_stand("21:56", 2, "malt shake"))
-    expect run_command("run x --manual --speed 60", input: input) == CommandResult { stdout }
-  })
+  expect night_printed(kitchen, typed: typed) == stdout
 }
 
 test "a machine that stops on request is cleaned and recorded like any other" with scenarios {
-  kitchen = shake_stand("21:55", 1)
-    .replace(`"hand", "name": "wash the parts"`, `"cycle", "name": "hot rinse", "liters": 20`)
-  night = """
-    \{
-      "orders": [\{ "at": "21:56", "items": ["water"] }, \{ "at": "21:58", "items": ["shake"] }],
-      "stops": [\{ "at": "21:56", "machine": "shake machine" }]
-    }
-    """
+  kitchen = small_kitchen(
+    [cool_machine("shake machine", [cycle("hot rinse", 1, liters: 20)])],
+    menu: [core_item("water", []), extra_item("shake", [["shake machine"]])],
+    starts: "21:55",
+  )
+  night = Night {
+    orders: [order_at("21:56", ["water"]), order_at("21:58", ["shake"])],
+    stops: [stop_at("21:56", "shake machine")],
+  }
+
   stdout = """
     21:56  order 1 accepted: water
     21:56  order 1 served
@@ -461,23 +468,20 @@ test "a machine that stops on request is cleaned and recorded like any other" wi
     Nothing is left to do.
 
     """
-  with_samples(() => {
-    write_file("x", kitchen)
-    write_file("y", night)
-    expect run_command("run x --night y --speed 60") == CommandResult { stdout }
-  })
+  expect night_printed(kitchen, night) == stdout
 }
 
 test "a machine that stopped on request can't be kept, or stopped again" with scenarios {
-  night = """
-    \{
-      "keeps": [\{ "at": "21:57", "item": "shake", "until": "21:59" }],
-      "stops": [
-        \{ "at": "21:59", "machine": "shake machine" },
-        \{ "at": "21:56", "machine": "shake machine" }
-      ]
-    }
-    """
+  kitchen = small_kitchen(
+    [cool_machine("shake machine", [hand("wash the parts", 2)])],
+    menu: [core_item("water", []), extra_item("shake", [["shake machine"]])],
+    starts: "21:55",
+  )
+  night = Night {
+    keeps: [keep_at("21:57", "shake", until: "21:59")],
+    stops: [stop_at("21:59", "shake machine"), stop_at("21:56", "shake machine")],
+  }
+
   stdout = """
     21:56  shake machine takes no more orders (off the menu: shake)
     21:56  shake machine is off
@@ -502,42 +506,19 @@ test "a machine that stopped on request can't be kept, or stopped again" with sc
       - wash the parts (2 min)
 
     """
-  with_samples(() => {
-    write_file("x", shake_stand("21:55", 2))
-    write_file("y", night)
-    expect run_command("run x --night y --speed 60") == CommandResult { stdout }
-  })
+  expect night_printed(kitchen, night) == stdout
 }
 
-const two_grills = """
-  \{
-    "hours": \{ "starts": "21:55", "closes": "22:00", "ends": "22:00" },
-    "sinks": 1,
-    "hot_water": \{ "liters": 40, "refill_per_minute": 2 },
-    "crew": [],
-    "machines": [
-      \{
-        "name": "big grill", "working_c": 40, "safe_c": 50,
-        "steps": [\{ "kind": "hand", "name": "scrape the plates", "minutes": 2 }]
-      },
-      \{
-        "name": "small grill", "working_c": 40, "safe_c": 50,
-        "steps": [\{ "kind": "hand", "name": "scrape the plates", "minutes": 1 }]
-      }
-    ],
-    "menu": [
-      \{ "name": "burger", "core": true, "minutes": 1, "needs": [["big grill", "small grill"]] }
-    ]
-  }
-  """
-
 test "one grill stops on request, and the other takes the orders" with scenarios {
-  night = """
-    \{
-      "orders": [\{ "at": "21:57", "items": ["burger"] }],
-      "stops": [\{ "at": "21:56", "machine": "big grill" }]
-    }
-    """
+  kitchen = small_kitchen(
+    [
+      cool_machine("big grill", [hand("scrape the plates", 2)]),
+      cool_machine("small grill", [hand("scrape the plates", 1)]),
+    ],
+    menu: [core_item("burger", [["big grill", "small grill"]])],
+    starts: "21:55",
+  )
+  night = Night { orders: [order_at("21:57", ["burger"])], stops: [stop_at("21:56", "big grill")] }
   stdout = """
     21:56  big grill takes no more orders
     21:56  big grill is off
@@ -564,23 +545,24 @@ test "one grill stops on request, and the other takes the orders" with scenarios
       - scrape the plates (1 min)
 
     """
-  with_samples(() => {
-    write_file("x", two_grills)
-    write_file("y", night)
-    expect run_command("run x --night y --speed 60") == CommandResult { stdout }
-  })
+  expect night_printed(kitchen, night) == stdout
 }
 
 test "a request to stop is heard before the planned stops of its time" with scenarios {
   speed = each(1, 3600)
-  with_samples(() => {
-    write_file("x", two_grills)
-    write_file("y", `{ "stops": [{ "at": "21:58", "machine": "small grill" }] }`)
-    expect_in_order(run_command("run x --night y --speed {speed}").stdout, [
-      "21:58  small grill takes no more orders\n",
-      "22:00  big grill takes no more orders\n",
-    ])
-  })
+  kitchen = small_kitchen(
+    [
+      cool_machine("big grill", [hand("scrape the plates", 2)]),
+      cool_machine("small grill", [hand("scrape the plates", 1)]),
+    ],
+    menu: [core_item("burger", [["big grill", "small grill"]])],
+    starts: "21:55",
+  )
+  night = Night { stops: [stop_at("21:58", "small grill")] }
+  expect_in_order(night_printed(kitchen, night, speed), [
+    "21:58  small grill takes no more orders\n",
+    "22:00  big grill takes no more orders\n",
+  ])
 }
 
 test "a night file is refused for a stop with an unknown machine or a bad time" with scenarios {
@@ -588,16 +570,20 @@ test "a night file is refused for a stop with an unknown machine or a bad time" 
     ("21:56", "wok", "is for a machine that isn't in the kitchen"),
     ("21:54", "big grill", "is outside the night, 21:55 to 22:00"),
   )
-  stderr = "closeup: y: the request to stop {machine} at {at} {fault}\n"
-  with_samples(() => {
-    write_file("x", two_grills)
-    write_file("y", "\{ \"stops\": [\{ \"at\": \"{at}\", \"machine\": \"{machine}\" }] }")
-    expect run_command("run x --night y --speed 60") == CommandResult { exit_code: 2, stderr }
+  kitchen = small_kitchen([cool_machine("big grill", [])], starts: "21:55")
+  stderr = "closeup: night.json: the request to stop {machine} at {at} {fault}\n"
+  with_files(kitchen, Night { stops: [stop_at(at, machine)] }, () => {
+    expect run_command("run kitchen.json --night night.json")
+      == CommandResult { exit_code: 2, stderr }
   })
 }
 
 test "with --manual, a typed request stops a machine" with scenarios {
-  input = "stop wok\nstop shake machine\n"
+  kitchen = small_kitchen(
+    [cool_machine("shake machine", [hand("wash the parts", 2)])],
+    menu: [core_item("water", []), extra_item("shake", [["shake machine"]])],
+    starts: "21:55",
+  )
   stdout = """
     21:55  can't stop wok: there's no such machine
     21:55  shake machine takes no more orders (off the menu: shake)
@@ -621,25 +607,24 @@ test "with --manual, a typed request stops a machine" with scenarios {
       - wash the parts (2 min)
 
     """
-  with_samples(() => {
-    write_file("x", shake_stand("21:55", 2))
-    expect run_command("run x --manual --speed 60", input: input) == CommandResult { stdout }
-  })
+  expect night_printed(kitchen, typed: "stop wok\nstop shake machine\n") == stdout
 }
 
 test "with --manual, what's typed after a stop finds the machine gone" with scenarios {
-  input = "order shake\nstop shake machine\norder shake\nkeep shake until 22:00\n"
-  with_samples(() => {
-    write_file("x", shake_stand("21:55", 2))
-    expect run_command("run x --manual", input: input).stdout.lines()[..6] == [
-      "21:55  order 1 accepted: shake",
-      "21:55  shake machine takes no more orders (off the menu: shake)",
-      "21:55  order refused (shake): no more shake tonight",
-      "21:55  can't keep shake: it's already off the menu",
-      "21:56  order 1 served",
-      "21:56  shake machine is off",
-    ]
-  })
+  kitchen = small_kitchen(
+    [cool_machine("shake machine", [hand("wash the parts", 2)])],
+    menu: [core_item("water", []), extra_item("shake", [["shake machine"]])],
+    starts: "21:55",
+  )
+  typed = "order shake\nstop shake machine\norder shake\nkeep shake until 22:00\n"
+  expect night_printed(kitchen, typed: typed).lines()[..6] == [
+    "21:55  order 1 accepted: shake",
+    "21:55  shake machine takes no more orders (off the menu: shake)",
+    "21:55  order refused (shake): no more shake tonight",
+    "21:55  can't keep shake: it's already off the menu",
+    "21:56  order 1 served",
+    "21:56  shake machine is off",
+  ]
 }
 
 test "--help mentions keep and stop" with scenarios {
@@ -767,45 +752,8 @@ test "a speed outside the range is refused" with scenarios {
   })
 }
 
-// Returns the file of a kitchen that closes at 22:00. Each list has pieces of JSON.
-fn kitchen_of(
-  machines: [Str],
-  crew: [Str] = [],
-  menu: [Str] = [],
-  starts: Str = "22:00",
-  ends: Str = "22:00",
-) -> Text {
-  """
-    \{
-      "hours": \{ "starts": "{starts}", "closes": "22:00", "ends": "{ends}" },
-      "sinks": 1,
-      "hot_water": \{ "liters": 40, "refill_per_minute": 2 },
-      "crew": [{crew.join(", ")}],
-      "machines": [{machines.join(", ")}],
-      "menu": [{menu.join(", ")}]
-    }
-    """
-}
-
-fn machine_of(name: Str, steps: [Str], heat: Str = `"working_c": 20, "safe_c": 40`) -> Text {
-  "\{ \"name\": \"{name}\", {heat}, \"steps\": [{steps.join(", ")}] }"
-}
-
-fn step_of(kind: Str, name: Str, minutes: Int, liters: Int = 0) -> Text {
-  "\{ \"kind\": \"{kind}\", \"name\": \"{name}\", \"minutes\": {minutes}, \"liters\": {liters} }"
-}
-
-// Runs a night that has to end well, and returns what it printed.
-fn night_printed(kitchen: Str, night: Str = `{}`) -> Text {
-  write_file("x", kitchen)
-  write_file("y", night)
-  result = run_command("run x --night y --speed 60")
-  expect result.exit_code == 0 and result.stderr == ""
-  result.stdout
-}
-
 test "a cycle that just fits before the night ends is run" with scenarios {
-  kitchen = kitchen_of([machine_of("dishwasher", [step_of("cycle", "wash", 3)])], ends: "22:03")
+  kitchen = small_kitchen([cool_machine("dishwasher", [cycle("wash", 3)])], ends: "22:03")
   stdout = """
     22:00  the restaurant is closed
     22:00  dishwasher takes no more orders
@@ -826,13 +774,13 @@ test "a cycle that just fits before the night ends is run" with scenarios {
     Nothing is left to do.
 
     """
-  with_samples(() => { expect night_printed(kitchen) == stdout })
+  expect night_printed(kitchen) == stdout
 }
 
 test "a job that just fits a worker's shift is done" with scenarios {
-  kitchen = kitchen_of(
-    [machine_of("soda", [step_of("hand", "soak", 2)])],
-    crew: [`{ "name": "Cam", "from": "22:02", "until": "22:04" }`],
+  kitchen = small_kitchen(
+    [cool_machine("soda", [hand("soak", 2)])],
+    crew: [Worker { name: "Cam", from: clock("22:02"), until: clock("22:04") }],
     ends: "22:10",
   )
   stdout = """
@@ -856,13 +804,13 @@ test "a job that just fits a worker's shift is done" with scenarios {
     Nothing is left to do.
 
     """
-  with_samples(() => { expect night_printed(kitchen) == stdout })
+  expect night_printed(kitchen) == stdout
 }
 
 test "a job that takes the whole shift leaves no time for the next" with scenarios {
-  kitchen = kitchen_of(
-    [machine_of("soda", [step_of("hand", "soak", 2), step_of("hand", "wipe", 1)])],
-    crew: [`{ "name": "Cam", "until": "22:02" }`],
+  kitchen = small_kitchen(
+    [cool_machine("soda", [hand("soak", 2), hand("wipe", 1)])],
+    crew: [Worker { name: "Cam", until: clock("22:02") }],
     ends: "22:10",
   )
   stdout = """
@@ -886,28 +834,27 @@ test "a job that takes the whole shift leaves no time for the next" with scenari
       - wipe (1 min)
 
     """
-  with_samples(() => { expect night_printed(kitchen) == stdout })
+  expect night_printed(kitchen) == stdout
 }
 
 test "keeping one item doesn't take another off the menu sooner" with scenarios {
-  kitchen = kitchen_of(
+  kitchen = small_kitchen(
     [
-      machine_of("big fryer", [step_of("hand", "scrub", 5)]),
-      machine_of("small fryer", [step_of("hand", "scrub", 4)]),
+      cool_machine("big fryer", [hand("scrub", 5)]),
+      cool_machine("small fryer", [hand("scrub", 4)]),
     ],
     menu: [
-      `{ "name": "fries", "core": false, "minutes": 1, "needs": [["big fryer", "small fryer"]] }`,
-      `{ "name": "chicken", "core": false, "minutes": 1, "needs": [["big fryer"]] }`,
-      `{ "name": "donut", "core": false, "minutes": 1, "needs": [["small fryer"]] }`,
+      extra_item("fries", [["big fryer", "small fryer"]], until: "21:59"),
+      extra_item("chicken", [["big fryer"]]),
+      extra_item("donut", [["small fryer"]]),
     ],
     starts: "21:55",
   )
-  night = """
-    \{
-      "keeps": [\{ "at": "21:55", "item": "chicken", "until": "21:57" }],
-      "orders": [\{ "at": "21:57", "items": ["donut"] }]
-    }
-    """
+  night = Night {
+    orders: [order_at("21:57", ["donut"])],
+    keeps: [keep_at("21:55", "chicken", until: "21:57")],
+  }
+
   stdout = """
     21:55  chicken is promised until 21:57
     21:57  order 1 accepted: donut
@@ -940,32 +887,25 @@ test "keeping one item doesn't take another off the menu sooner" with scenarios 
       - scrub (4 min)
 
     """
-  with_samples(() => {
-    expect night_printed(promising("fries", "21:59", kitchen), night) == stdout
-  })
+  expect night_printed(kitchen, night) == stdout
 }
 
 test "a second request to stop doesn't make a third machine stop sooner" with scenarios {
-  kitchen = kitchen_of(
+  kitchen = small_kitchen(
     [
-      machine_of("oven", [step_of("cycle", "rinse", 4)]),
-      machine_of("big fryer", [step_of("cycle", "rinse", 3)]),
-      machine_of("small fryer", []),
-      machine_of("grill", []),
+      cool_machine("oven", [cycle("rinse", 4)]),
+      cool_machine("big fryer", [cycle("rinse", 3)]),
+      cool_machine("small fryer", []),
+      cool_machine("grill", []),
     ],
     menu: [
-      `{ "name": "fries", "core": false, "minutes": 1, "needs": [["oven", "big fryer", "small fryer"]] }`,
-      `{ "name": "burger", "core": false, "minutes": 1, "needs": [["oven", "grill"]] }`,
-      `{ "name": "donut", "core": false, "minutes": 1, "needs": [["big fryer"]] }`,
+      extra_item("fries", [["oven", "big fryer", "small fryer"]], until: "21:59"),
+      extra_item("burger", [["oven", "grill"]], until: "21:58"),
+      extra_item("donut", [["big fryer"]]),
     ],
     starts: "21:54",
   )
-  night = """
-    \{ "stops": [
-      \{ "at": "21:54", "machine": "small fryer" },
-      \{ "at": "21:55", "machine": "grill" }
-    ] }
-    """
+  night = Night { stops: [stop_at("21:54", "small fryer"), stop_at("21:55", "grill")] }
   stdout = """
     21:54  small fryer takes no more orders
     21:54  small fryer is off
@@ -1003,17 +943,16 @@ test "a second request to stop doesn't make a third machine stop sooner" with sc
       - rinse (3 min)
 
     """
-  promised = promising("fries", "21:59", promising("burger", "21:58", kitchen))
-  with_samples(() => { expect night_printed(promised, night) == stdout })
+  expect night_printed(kitchen, night) == stdout
 }
 
 test "a stop that a core item can't do without is refused, and isn't remembered" with scenarios {
-  kitchen = kitchen_of(
-    [machine_of("toaster", [step_of("hand", "brush", 1)])],
-    menu: [`{ "name": "burger", "core": true, "minutes": 1, "needs": [["toaster"]] }`],
+  kitchen = small_kitchen(
+    [cool_machine("toaster", [hand("brush", 1)])],
+    menu: [core_item("burger", [["toaster"]])],
     starts: "21:57",
   )
-  night = `{ "stops": [{ "at": "21:58", "machine": "toaster" }] }`
+  night = Night { stops: [stop_at("21:58", "toaster")] }
   stdout = """
     21:58  can't stop toaster: burger needs it until 22:00
     22:00  the restaurant is closed
@@ -1034,28 +973,19 @@ test "a stop that a core item can't do without is refused, and isn't remembered"
       - brush (1 min)
 
     """
-  with_samples(() => { expect night_printed(kitchen, night) == stdout })
+  expect night_printed(kitchen, night) == stdout
 }
 
-// Returns the file of a kitchen whose oven runs its fan, and is then wiped by Ana.
-fn oven_kitchen(working_c: Int, safe_c: Int, cools_per_minute: Int, fan_minutes: Int) -> Text {
-  heat =
-    "\"working_c\": {working_c}, \"safe_c\": {safe_c}, \"cools_per_minute\": {cools_per_minute}"
-  kitchen_of(
-    [machine_of("oven", [step_of("cycle", "fan", fan_minutes), step_of("hand", "wipe", 1)], heat)],
-    crew: [`{ "name": "Ana" }`],
-    ends: "23:30",
-  )
-}
-
-fn trouble_night(who: Str, what: Str, from: Str, until: Str) -> Text {
-  """
-    \{ "troubles": [\{ "who": "{who}", "what": "{what}", "from": "{from}", "until": "{until}" }] }
-    """
+// Returns what's printed on a night when an oven stays hot between these times. Ana is the crew.
+fn staying_hot(oven: Machine, from: Str, until: Str) -> Text {
+  trouble = Trouble { who: oven.name, what: :stays_hot, from: clock(from), until: clock(until) }
+  kitchen = small_kitchen([oven], crew: [Worker { name: "Ana" }], ends: "23:30")
+  night_printed(kitchen, Night { troubles: [trouble] })
 }
 
 test "an oven that stays hot for the start of its cycle only cools after that" with scenarios {
-  night = trouble_night("oven", "stays_hot", "22:00", "22:01")
+  steps: List<Step> = [cycle("fan", 2), hand("wipe", 1)]
+  oven = Machine { name: "oven", working_c: 172, safe_c: 22, cools_per_minute: 60, steps }
   stdout = """
     22:00  the restaurant is closed
     22:00  oven takes no more orders
@@ -1079,13 +1009,12 @@ test "an oven that stays hot for the start of its cycle only cools after that" w
     Nothing is left to do.
 
     """
-  with_samples(() => {
-    expect night_printed(oven_kitchen(172, 22, 60, 2), night) == stdout
-  })
+  expect staying_hot(oven, from: "22:00", until: "22:01") == stdout
 }
 
 test "an oven that stays hot from the middle of its cycle has cooled until then" with scenarios {
-  night = trouble_night("oven", "stays_hot", "22:01", "22:04")
+  steps: List<Step> = [cycle("fan", 2), hand("wipe", 1)]
+  oven = Machine { name: "oven", working_c: 70, safe_c: 22, cools_per_minute: 60, steps }
   stdout = """
     22:00  the restaurant is closed
     22:00  oven takes no more orders
@@ -1108,25 +1037,20 @@ test "an oven that stays hot from the middle of its cycle has cooled until then"
     Nothing is left to do.
 
     """
-  with_samples(() => {
-    expect night_printed(oven_kitchen(70, 22, 60, 2), night) == stdout
-  })
+  expect staying_hot(oven, from: "22:01", until: "22:04") == stdout
 }
 
 test "staying hot during a long cycle costs just as long as it lasts" with scenarios {
   (from, until, sent) = each(("22:00", "22:29", "22:58"), ("22:29", "22:31", "22:30"))
-  night = trouble_night("oven", "stays_hot", from, until)
-  with_samples(() => {
-    expect night_printed(oven_kitchen(190, 45, 5, 30), night)
-      .contains("{sent}  >> Ana, job 2: oven, wipe (1 min, reads 45°C)\n")
-  })
+  steps: List<Step> = [cycle("fan", 30), hand("wipe", 1)]
+  oven = Machine { name: "oven", working_c: 190, safe_c: 45, cools_per_minute: 5, steps }
+  expect staying_hot(oven, from, until)
+    .contains("{sent}  >> Ana, job 2: oven, wipe (1 min, reads 45°C)\n")
 }
 
-// Like `night_printed`, but the program is paused between these times of the night.
-fn paused_night(kitchen: Str, from: Duration, until: Duration, night: Str = `{}`) -> Text {
-  write_file("x", kitchen)
-  write_file("y", night)
-  process = start_command("run x --night y --speed 60")
+// Runs the night, with the program paused between these times of it, and returns what it printed.
+fn paused_night(from: Duration, until: Duration) -> Text {
+  process = start_command("run kitchen.json --night night.json --speed 60")
   _ = tasks.sleep(from / 60)
   main_host().pause((until - from) / 60)
   expect process.wait_for_exit(5m) == 0 and process.stderr() == ""
@@ -1134,22 +1058,22 @@ fn paused_night(kitchen: Str, from: Duration, until: Duration, night: Str = `{}`
 }
 
 test "a cycle that ended during a pause is done" with scenarios {
-  kitchen = kitchen_of([machine_of("dishwasher", [step_of("cycle", "wash", 10)])], ends: "22:15")
-  with_samples(() => {
-    stdout = paused_night(kitchen, 4m, 23m + 30s)
+  kitchen = small_kitchen([cool_machine("dishwasher", [cycle("wash", 10)])], ends: "22:15")
+  with_files(kitchen, Night {}, () => {
+    stdout = paused_night(4m, 23m + 30s)
     expect stdout.contains("22:23  job 1 done: dishwasher, wash\n")
     expect stdout.ends_with("clean at 22:23\n\nFOR THE MORNING CREW\nNothing is left to do.\n")
   })
 }
 
 test "a worker's job that ended during a pause is done once" with scenarios {
-  kitchen = kitchen_of(
-    [machine_of("soda", [step_of("hand", "soak", 3, liters: 5)])],
-    crew: [`{ "name": "Ana" }`, `{ "name": "Ben", "until": "22:05" }`],
+  kitchen = small_kitchen(
+    [cool_machine("soda", [hand("soak", 3, liters: 5)])],
+    crew: [Worker { name: "Ana" }, Worker { name: "Ben", until: clock("22:05") }],
     ends: "22:30",
   )
-  with_samples(() => {
-    stdout = paused_night(kitchen, 2m, 11m + 30s)
+  with_files(kitchen, Night {}, () => {
+    stdout = paused_night(2m, 11m + 30s)
     expect_in_order(stdout, [">> Ben, job 1", "22:11  job 1 done", "Hot water used: 5 L."])
     expect not stdout.contains("Ana") and not stdout.contains("INCIDENTS")
   })
@@ -1206,12 +1130,12 @@ test "a pause never changes how a simulated job ends" (seed: u32) with scenarios
     (rng.below(500) * 1ms, rng.below(if rng.chance(0.5) { 200 } else { 1500 }) * 1ms)
   })
 
-  with_samples(() => {
-    write_file("x", json.encode(restaurant))
-    write_file("y", json.encode(script))
-
+  with_files(restaurant, script, () => {
     // A minute of the night takes 20 ms, so a pause often comes just as a job begins or ends.
-    stdout = simulate(only: [], () => printed_with_pauses("run x --night y --speed 3000", pauses))
+    stdout = simulate(
+      only: [],
+      () => printed_with_pauses("run kitchen.json --night night.json --speed 3000", pauses),
+    )
     log = stdout.cut_text("CLOSING RECORD").0
     for line in log.lines() {
       is_drying = restaurant.machines.any(machine => {
@@ -1225,11 +1149,11 @@ test "a pause never changes how a simulated job ends" (seed: u32) with scenarios
   })
 }
 
-// Runs the sample kitchen with the night in y, and types a line while it's paused between these
+// Runs the night, and types a line while it's paused between these
 // times. Returns what it printed, up to two minutes after that.
 fn typed_during_pause(line: Str, from: Duration, until: Duration) -> Text {
   sim.set_max_delay(0ms)
-  process = start_command("run kitchen.json --night y --manual --speed 60")
+  process = start_command("run kitchen.json --night night.json --manual --speed 60")
   _ = tasks.sleep(from / 60)
   main_host().pause((until - from) / 60)
   process.type_text("{line}\n")
@@ -1240,8 +1164,7 @@ fn typed_during_pause(line: Str, from: Duration, until: Duration) -> Text {
 }
 
 test "an order that's typed during a pause comes after the file's stop" with scenarios {
-  with_samples(() => {
-    write_file("y", `{ "stops": [{ "at": "20:50", "machine": "big fryer" }] }`)
+  with_files(sample_kitchen(), Night { stops: [stop_at("20:50", "big fryer")] }, () => {
     stdout = simulate(only: [], () => typed_during_pause("order fried chicken", 2m, 14m + 30s))
     expect_in_order(stdout, [
       "20:59  order refused (fried chicken): no more fried chicken tonight\n",
@@ -1258,15 +1181,13 @@ test "whatever is typed during a pause comes after all that fell due, and before
     ("stop soda dispenser", "can't stop soda dispenser"),
     ("done 99", "job 99 isn't waiting"),
   )
-  script = """
-    \{
-      "orders": [\{ "at": "20:47", "items": ["cola"] }, \{ "at": "20:51", "items": ["fries"] }],
-      "keeps": [\{ "at": "20:48", "item": "fries", "until": "21:30" }],
-      "stops": [\{ "at": "20:49", "machine": "toaster" }]
-    }
-    """
-  with_samples(() => {
-    write_file("y", script)
+  night = Night {
+    orders: [order_at("20:47", ["cola"]), order_at("20:51", ["fries"])],
+    keeps: [keep_at("20:48", "fries", until: "21:30")],
+    stops: [stop_at("20:49", "toaster")],
+  }
+
+  with_files(sample_kitchen(), night, () => {
     expect_in_order(simulate(only: [], () => typed_during_pause(typed, 1m, 5m + 30s)), [
       "accepted: cola",
       "fries is promised",

@@ -4,6 +4,8 @@ test "the sample night is read" {
   expect parse(rough_night_file, sample_kitchen()).orders.size == 7
 }
 
+test "every list may be left out" { expect parse(`{}`, sample_kitchen()) == Night {} }
+
 // Returns what's wrong with the sample night after a piece of it is replaced.
 fn complaint(piece: Str, replacement: Str) -> Text {
   _ = parse(rough_night_file.replace(piece, replacement), sample_kitchen()) catch e {

@@ -1,6 +1,8 @@
 // Values that several modules' tests share.
 import time { TimeOfDay }
-import ./kitchen { Item, Kitchen, Machine, Minutes, Name, Step }
+import ./hours { Hours }
+import ./kitchen { HotWater, Item, Kitchen, Liters, Machine, Minutes, Name, Step, Worker }
+import ./night { Arrival, Keep, StopRequest }
 
 pub const kitchen_file: Str = embed "../examples/kitchen.json"
 pub const rough_night_file: Str = embed "../examples/rough-night.json"
@@ -10,7 +12,62 @@ pub fn sample_kitchen() -> Kitchen {
   kitchen.parse(kitchen_file) catch e { panic("{e.message}") }
 }
 
+// Returns the kitchen with an `until` on this item.
+pub fn promising(name: Str, until: Str, take kitchen: Kitchen = sample_kitchen()) -> Kitchen {
+  edit item = kitchen.menu.first_where(each => each.name == name) else panic("not on the menu")
+  item.until = clock(until)
+  kitchen
+}
+
 pub fn clock(text: Str) -> TimeOfDay { TimeOfDay.parse(text) else panic("not a time of day") }
+
+// Returns a kitchen that closes at 22:00, with one sink and a 40 L tank.
+pub fn small_kitchen(
+  machines: [Machine],
+  menu: [Item] = [],
+  crew: [Worker] = [],
+  starts: Str = "22:00",
+  ends: Str = "22:00",
+) -> Kitchen {
+  Kitchen {
+    hours: Hours { starts: clock(starts), closes: clock("22:00"), ends: clock(ends) },
+    sinks: 1,
+    hot_water: HotWater { liters: 40, refill_per_minute: 2 },
+    crew,
+    machines,
+    menu,
+  }
+}
+
+// Returns a machine that's safe to touch as soon as it's off.
+pub fn cool_machine(name: Name, steps: [Step]) -> Machine {
+  Machine { name, working_c: 20, safe_c: 40, steps }
+}
+
+pub fn hand(name: Str, minutes: Minutes, liters: Liters = 0) -> Step {
+  Step { kind: :hand, name, minutes, liters }
+}
+
+pub fn cycle(name: Str, minutes: Minutes, liters: Liters = 0) -> Step {
+  Step { kind: :cycle, name, minutes, liters }
+}
+
+pub fn core_item(name: Name, needs: List<List<Name>>) -> Item {
+  Item { name, core: true, minutes: 1, needs }
+}
+
+// Returns an item that isn't core, which may be promised until a time.
+pub fn extra_item(name: Name, needs: List<List<Name>>, until: Str? = none) -> Item {
+  Item { name, core: false, minutes: 1, needs, until: until.map(text => clock(text)) }
+}
+
+pub fn order_at(time: Str, items: List<Name>) -> Arrival { Arrival { at: clock(time), items } }
+
+pub fn keep_at(time: Str, item: Name, until: Str) -> Keep {
+  Keep { at: clock(time), item, until: clock(until) }
+}
+
+pub fn stop_at(time: Str, machine: Str) -> StopRequest { StopRequest { at: clock(time), machine } }
 
 // Returns a cold machine that takes just this long to clean.
 pub fn cold_machine(name: Name, minutes: Minutes) -> Machine {
