@@ -1048,19 +1048,44 @@ test "staying hot during a long cycle costs just as long as it lasts" with scena
     .contains("{sent}  >> Ana, job 2: oven, wipe (1 min, reads 45°C)\n")
 }
 
-// Runs the night, with the program paused between these times of it, and returns what it printed.
-fn paused_night(from: Duration, until: Duration) -> Text {
-  process = start_command("run kitchen.json --night night.json --speed 60")
-  _ = tasks.sleep(from / 60)
-  main_host().pause((until - from) / 60)
-  expect process.wait_for_exit(5m) == 0 and process.stderr() == ""
+// A pause between two times of the night, and any line that's typed during it.
+data Pause { from: Duration, until: Duration, typed: Str? = none }
+
+// Runs the night in the scene's files, and returns what it printed. The night goes on to its end,
+// unless it's given a time to be interrupted at.
+fn printed_with_pauses(
+  pauses: [Pause],
+  speed: Speed = 60,
+  interrupted_at: Duration? = none,
+) -> Text {
+  manual = if pauses.any(pause => pause.typed is not none) { "--manual" } else { "" }
+  process = start_command("run kitchen.json --night night.json --speed {speed} {manual}")
+  var reached = 0s
+  for pause in pauses {
+    _ = tasks.sleep((pause.from - reached) / speed)
+    length = (pause.until - pause.from) / speed
+    main_host().pause(length)
+    if pause.typed is some(line) { process.type_text("{line}\n") }
+    _ = tasks.sleep(length)
+    reached = pause.until
+  }
+
+  if interrupted_at is some(time) {
+    _ = tasks.sleep((time - reached) / speed)
+    process.signal(:int)
+    expect process.wait_for_exit(1s) == 130
+  } else {
+    expect process.wait_for_exit(1m) == 0
+  }
+
+  expect process.stderr() == ""
   process.stdout()
 }
 
 test "a cycle that ended during a pause is done" with scenarios {
   kitchen = small_kitchen([cool_machine("dishwasher", [cycle("wash", 10)])], ends: "22:15")
   with_files(kitchen, Night {}, () => {
-    stdout = paused_night(4m, 23m + 30s)
+    stdout = printed_with_pauses([Pause { from: 4m, until: 23m + 30s }])
     expect stdout.contains("22:23  job 1 done: dishwasher, wash\n")
     expect stdout.ends_with("clean at 22:23\n\nFOR THE MORNING CREW\nNothing is left to do.\n")
   })
@@ -1073,7 +1098,7 @@ test "a worker's job that ended during a pause is done once" with scenarios {
     ends: "22:30",
   )
   with_files(kitchen, Night {}, () => {
-    stdout = paused_night(2m, 11m + 30s)
+    stdout = printed_with_pauses([Pause { from: 2m, until: 11m + 30s }])
     expect_in_order(stdout, [">> Ben, job 1", "22:11  job 1 done", "Hot water used: 5 L."])
     expect not stdout.contains("Ana") and not stdout.contains("INCIDENTS")
   })
@@ -1109,33 +1134,20 @@ fn expect_right_ending(restaurant: Kitchen, troubles: [Trouble], line: Str, log:
   expect log.count("  job {number} {ending}: ") == 1
 }
 
-// Each pause has the time to run before it, and its length.
-fn printed_with_pauses(command: Str, pauses: [(Duration, Duration)]) -> Text {
-  process = start_command(command)
-  for (running, paused) in pauses {
-    _ = tasks.sleep(running)
-    main_host().pause(paused)
-    _ = tasks.sleep(paused)
-  }
-
-  expect process.wait_for_exit(1m) == 0
-  process.stdout()
-}
-
 test "a pause never changes how a simulated job ends" (seed: u32) with scenarios {
   var rng = random.new(seed)
   restaurant = any_kitchen(edit rng)
   script = any_night(edit rng, restaurant)
-  pauses = List.filled_by(3, _ => {
-    (rng.below(500) * 1ms, rng.below(if rng.chance(0.5) { 200 } else { 1500 }) * 1ms)
-  })
+  var pauses = List<Pause>()
+  for _ in 0..3 {
+    from = (pauses.last()?.until else 0s) + rng.below(500) * 3s
+    length = rng.below(if rng.chance(0.5) { 200 } else { 1500 }) * 3s
+    pauses.push(Pause { from, until: from + length })
+  }
 
   with_files(restaurant, script, () => {
     // A minute of the night takes 20 ms, so a pause often comes just as a job begins or ends.
-    stdout = simulate(
-      only: [],
-      () => printed_with_pauses("run kitchen.json --night night.json --speed 3000", pauses),
-    )
+    stdout = simulate(only: [], () => printed_with_pauses(pauses, speed: 3000))
     log = stdout.cut_text("CLOSING RECORD").0
     for line in log.lines() {
       is_drying = restaurant.machines.any(machine => {
@@ -1149,23 +1161,14 @@ test "a pause never changes how a simulated job ends" (seed: u32) with scenarios
   })
 }
 
-// Runs the night, and types a line while it's paused between these
-// times. Returns what it printed, up to two minutes after that.
-fn typed_during_pause(line: Str, from: Duration, until: Duration) -> Text {
-  sim.set_max_delay(0ms)
-  process = start_command("run kitchen.json --night night.json --manual --speed 60")
-  _ = tasks.sleep(from / 60)
-  main_host().pause((until - from) / 60)
-  process.type_text("{line}\n")
-  _ = tasks.sleep((until - from + 2m) / 60)
-  process.signal(:int)
-  expect process.wait_for_exit(1s) == 130
-  process.stdout()
-}
-
 test "an order that's typed during a pause comes after the file's stop" with scenarios {
+  pause = Pause { from: 2m, until: 14m + 30s, typed: "order fried chicken" }
   with_files(sample_kitchen(), Night { stops: [stop_at("20:50", "big fryer")] }, () => {
-    stdout = simulate(only: [], () => typed_during_pause("order fried chicken", 2m, 14m + 30s))
+    stdout = simulate(only: [], () => {
+      sim.set_max_delay(0ms)
+      printed_with_pauses([pause], interrupted_at: pause.until + 2m)
+    })
+
     expect_in_order(stdout, [
       "20:59  order refused (fried chicken): no more fried chicken tonight\n",
       "fried chicken at 20:50, orders refused: 1\n",
@@ -1187,8 +1190,14 @@ test "whatever is typed during a pause comes after all that fell due, and before
     stops: [stop_at("20:49", "toaster")],
   }
 
+  pause = Pause { from: 1m, until: 5m + 30s, typed }
   with_files(sample_kitchen(), night, () => {
-    expect_in_order(simulate(only: [], () => typed_during_pause(typed, 1m, 5m + 30s)), [
+    stdout = simulate(only: [], () => {
+      sim.set_max_delay(0ms)
+      printed_with_pauses([pause], interrupted_at: pause.until + 2m)
+    })
+
+    expect_in_order(stdout, [
       "accepted: cola",
       "fries is promised",
       "can't stop toaster",
