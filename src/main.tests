@@ -1,27 +1,28 @@
-// These tests run the real main on a simulated computer.
+// Runs the real main on a simulated computer. The sample nights are here, with the set-up that the
+// tests in end_to_end/ share. Those have a file for each subject.
 import json
 import random
+import sim
 import server/scenarios {
   CommandResult, HostProcess, becomes_true, main_host, read_file, run_command, start_command,
   write_file,
 }
-import sim
 import ./generated { any_kitchen, any_night }
 import ./kitchen { Machine, Step, Worker }
 import ./night { Trouble, TroubleKind }
 import ./samples {
   clock, cool_machine, core_item, cycle, extra_item, hand, keep_at, kitchen_file, night_file,
-  order_at, promising, rough_night_file, sample_kitchen, small_kitchen, stop_at,
+  order_at, rough_night_file, sample_kitchen, small_kitchen, stop_at,
 }
 
 // Runs the scene on a computer that has the samples, as kitchen.json and night.json.
-fn with_samples(scene: fn()) {
+pub fn with_samples(scene: fn()) {
   files: [(Str, [u8])] = [("kitchen.json", kitchen_file), ("night.json", night_file)]
   scenarios.run(main, autostart: false, files: files, scene)
 }
 
 // Does the same, with this kitchen and this night in those files.
-fn with_files(restaurant: Kitchen, script: Night, scene: fn()) {
+pub fn with_files(restaurant: Kitchen, script: Night, scene: fn()) {
   with_samples(() => {
     write_file("kitchen.json", json.encode(restaurant))
     write_file("night.json", json.encode(script))
@@ -37,10 +38,12 @@ fn printed(restaurant: Kitchen, script: Night, command: Str, input: Str = "") ->
   result.stdout
 }
 
-fn plan_printed(restaurant: Kitchen) -> Text { printed(restaurant, Night {}, "plan kitchen.json") }
+pub fn plan_printed(restaurant: Kitchen) -> Text {
+  printed(restaurant, Night {}, "plan kitchen.json")
+}
 
 // If anything is typed, the night is run with --manual.
-fn night_printed(
+pub fn night_printed(
   restaurant: Kitchen,
   script: Night = Night {},
   speed: Speed = 60,
@@ -50,131 +53,17 @@ fn night_printed(
   printed(restaurant, script, "run kitchen.json --night night.json --speed {speed} {manual}", typed)
 }
 
-test "plan shows when each machine stops" with scenarios {
-  stdout = """
-    Stops  Machine         Takes about
-    20:45  shake machine       123 min
-    21:09  big fryer            44 min
-    21:25  big grill            35 min
-    22:00  small fryer          33 min
-    22:00  small grill          24 min
-    22:00  toaster               8 min
-    22:00  soda dispenser        5 min
-
-    Item           Promised  On sale until
-    fried chicken  -         21:09
-    shake          -         20:45
-
-    """
-  with_samples(() => {
-    expect run_command("plan kitchen.json") == CommandResult { stdout }
-  })
-}
-
-test "a file that's missing or wrong is refused" with scenarios {
-  with_samples(() => {
-    expect run_command("plan missing.json") == CommandResult {
-      exit_code: 2,
-      stderr: "closeup: \"missing.json\": no such file or folder\n",
-    }
-
-    write_file("kitchen.json", kitchen_file.replace("Ben", "Ana"))
-    expect run_command("plan kitchen.json") == CommandResult {
-      exit_code: 2,
-      stderr: "closeup: kitchen.json: two workers are called Ana\n",
-    }
-  })
-}
-
-test "both commands refuse a safe_c above 60" with scenarios {
-  command = each("plan kitchen.json", "run kitchen.json --speed 3600")
-  celsius = each(61, 450)
-  stderr = "closeup: kitchen.json: big fryer: \"machines[0].safe_c\": must be -273 to 60\n"
-  with_samples(() => {
-    write_file("kitchen.json", kitchen_file.replace(`"safe_c": 45`, "\"safe_c\": {celsius}"))
-    expect run_command(command) == CommandResult { exit_code: 2, stderr }
-  })
-}
-
-test "both commands refuse a promise that's past closing, or on a core item" with scenarios {
-  command = each("plan kitchen.json", "run kitchen.json --speed 3600")
-  (item, until, message) = each(
-    ("fried chicken", "22:01", "fried chicken's until isn't from 20:45 to 22:00"),
-    ("fries", "21:30", "fries is core, so it can't have an until"),
-  )
-  stderr = "closeup: kitchen.json: {message}\n"
-  with_files(promising(item, until), Night {}, () => {
-    expect run_command(command) == CommandResult { exit_code: 2, stderr }
-  })
-}
-
-test "plan shows the stops after holding, and how long each item is on sale" with scenarios {
-  stdout = """
-    Stops  Machine         Takes about
-    21:25  big grill            35 min
-    21:30  shake machine       123 min
-    21:45  big fryer            44 min
-    22:00  small fryer          33 min
-    22:00  small grill          24 min
-    22:00  toaster               8 min
-    22:00  soda dispenser        5 min
-
-    Item           Promised  On sale until
-    fried chicken  21:45     21:45
-    shake          21:30     21:30
-
-    """
-  expect plan_printed(promising("shake", "21:30", promising("fried chicken", "21:45"))) == stdout
-}
-
-test "an item that the file promises until closing is planned for as core" with scenarios {
-  stdout = """
-    Stops  Machine         Takes about
-    20:45  shake machine       123 min
-    21:13  big grill            35 min
-    21:27  small fryer          33 min
-    22:00  big fryer            44 min
-    22:00  small grill          24 min
-    22:00  toaster               8 min
-    22:00  soda dispenser        5 min
-
-    Item           Promised  On sale until
-    fried chicken  22:00     22:00
-    shake          -         20:45
-
-    """
-  expect plan_printed(promising("fried chicken", "22:00")) == stdout
-}
-
-test "a machine that waits for its own hot water stops early enough to be cleaned" with scenarios {
-  steps = ["rinse", "wash", "sanitize"].map(name => cycle(name, 5, liters: 40))
-  var kitchen = small_kitchen(
-    [cool_machine("shake machine", steps)],
-    menu: [extra_item("special", [["shake machine"]])],
-    crew: [Worker { name: "Ana" }],
-    starts: "20:00",
-    ends: "22:15",
-  )
-  kitchen.hot_water.refill_per_minute = 1
-  with_files(kitchen, Night {}, () => {
-    expect run_command("plan kitchen.json").stdout
-      == "Stops  Machine        Takes about\n20:25  shake machine       95 min\n"
-        + "\nItem     Promised  On sale until\nspecial  -         20:25\n"
-    expect_in_order(run_command("run kitchen.json --speed 1").stdout, [
-      "20:25  shake machine is off\n",
-      "22:00  shake machine is clean\n",
-      "Nothing is left to do.\n",
-    ])
-  })
-}
-
 // Checks that the text has each of these pieces, in this order.
-fn expect_in_order(text: Str, pieces: [Str]) {
+pub fn expect_in_order(text: Str, pieces: [Str]) {
   var rest = text
   for piece in pieces {
     expect rest.contains(piece)
     rest = rest.cut_text(piece).1 else ""
   }
+}
+
+pub fn prints(process: HostProcess, text: Str, limit: Duration = 1s) -> Bool {
+  becomes_true(limit, () => process.stdout().contains(text))
 }
 
 const sample_record = """
@@ -235,14 +124,6 @@ test "the sample night is served and cleaned" with scenarios {
   })
 }
 
-test "a request at the very start is heard before the first stop" with scenarios {
-  speed = each(1, 3600)
-  night = Night { keeps: [keep_at("20:45", "shake", until: "21:00")] }
-  stdout = night_printed(sample_kitchen(), night, speed)
-  expect stdout.starts_with("20:45  shake is promised until 21:00\n")
-  expect stdout.contains("21:00  shake machine takes no more orders (off the menu: shake)\n")
-}
-
 test "a rough night delays the cleaning, and doesn't hurry anyone" with scenarios {
   var rough = night.parse(rough_night_file, sample_kitchen())
 
@@ -259,10 +140,6 @@ test "a rough night delays the cleaning, and doesn't hurry anyone" with scenario
     "Orders: 5 accepted, 5 served, 2 refused.\n",
     "INCIDENTS\n20:57  job 1 failed",
   ])
-}
-
-fn prints(process: HostProcess, text: Str, limit: Duration = 1s) -> Bool {
-  becomes_true(limit, () => process.stdout().contains(text))
 }
 
 // At the default speed, the sample night takes two minutes.
@@ -300,135 +177,6 @@ test "with --manual, a job waits for a typed answer" with scenarios {
       == "closeup: type done JOB, busy JOB, pass JOB, order ITEM, ITEM, keep ITEM until HH:MM"
         + " or stop MACHINE\n"
   })
-}
-
-test "a promised item is sold until its time, and the record counts who missed it" with scenarios {
-  kitchen = small_kitchen(
-    [cool_machine("shake machine", [hand("wash the parts", 9)])],
-    menu: [core_item("water", []), extra_item("shake", [["shake machine"]], until: "21:57")],
-    starts: "21:55",
-  )
-  night = Night {
-    orders: [
-      order_at("21:55", ["shake"]),
-      order_at("21:58", ["shake", "water", "shake"]),
-      order_at("21:59", ["water"]),
-      order_at("22:00", ["shake"]),
-    ],
-  }
-
-  stdout = """
-    21:55  order 1 accepted: shake
-    21:56  order 1 served
-    21:57  shake machine takes no more orders (off the menu: shake)
-    21:57  shake machine is off
-    21:58  order refused (shake, water, shake): no more shake tonight
-    21:59  order 2 accepted: water
-    21:59  order 2 served
-    22:00  order refused (shake): we're closed
-    22:00  the restaurant is closed
-
-    CLOSING RECORD
-    Finished at 22:00, 0 min after closing.
-    Orders: 2 accepted, 2 served, 2 refused.
-    Hot water used: 0 L.
-
-    Machine        Off    Steps   State
-    shake machine  21:57  0 of 1  out of time
-
-    OFF THE MENU EARLY
-    shake at 21:57, orders refused: 1
-
-    FOR THE MORNING CREW
-    Check a machine's temperature before you touch it.
-    shake machine
-      - wash the parts (9 min)
-
-    """
-  expect night_printed(kitchen, night) == stdout
-}
-
-test "a night file's requests are answered in turn, before a stop at the same time" with scenarios {
-  kitchen = small_kitchen(
-    [cool_machine("shake machine", [hand("wash the parts", 5)])],
-    menu: [core_item("water", []), extra_item("shake", [["shake machine"]])],
-    starts: "21:54",
-  )
-  night = Night {
-    keeps: [
-      keep_at("21:55", "shake", until: "21:58"),
-      keep_at("21:56", "shake", until: "21:57"),
-      keep_at("21:57", "shake", until: "21:57"),
-      keep_at("21:59", "shake", until: "22:00"),
-    ],
-  }
-
-  stdout = """
-    21:55  shake is promised until 21:58
-    21:56  shake is promised until 21:58
-    21:57  can't keep shake: 21:57 isn't between now and closing
-    21:58  shake machine takes no more orders (off the menu: shake)
-    21:58  shake machine is off
-    21:59  can't keep shake: it's already off the menu
-    22:00  the restaurant is closed
-
-    CLOSING RECORD
-    Finished at 22:00, 0 min after closing.
-    Orders: 0 accepted, 0 served, 0 refused.
-    Hot water used: 0 L.
-
-    Machine        Off    Steps   State
-    shake machine  21:58  0 of 1  out of time
-
-    OFF THE MENU EARLY
-    shake at 21:58, orders refused: 0
-
-    FOR THE MORNING CREW
-    Check a machine's temperature before you touch it.
-    shake machine
-      - wash the parts (5 min)
-
-    """
-  expect night_printed(kitchen, night) == stdout
-}
-
-test "with --manual, a typed request can keep an item until closing" with scenarios {
-  kitchen = small_kitchen(
-    [cool_machine("shake machine", [hand("wash the parts", 2)])],
-    menu: [core_item("water", []), extra_item("malt shake", [["shake machine"]])],
-    starts: "21:56",
-  )
-  typed = """
-    keep pie until 21:59
-    keep malt shake until 22:10
-    keep water until 21:59
-    keep malt shake until 22:00
-
-    """
-  stdout = """
-    21:56  can't keep pie: it isn't on the menu
-    21:56  can't keep malt shake: 22:10 isn't between now and closing
-    21:56  water is promised until 22:00
-    21:56  malt shake is promised until 22:00
-    22:00  the restaurant is closed
-    22:00  shake machine takes no more orders
-    22:00  shake machine is off
-
-    CLOSING RECORD
-    Finished at 22:00, 0 min after closing.
-    Orders: 0 accepted, 0 served, 0 refused.
-    Hot water used: 0 L.
-
-    Machine        Off    Steps   State
-    shake machine  22:00  0 of 1  out of time
-
-    FOR THE MORNING CREW
-    Check a machine's temperature before you touch it.
-    shake machine
-      - wash the parts (2 min)
-
-    """
-  expect night_printed(kitchen, typed: typed) == stdout
 }
 
 test "a machine that stops on request is cleaned and recorded like any other" with scenarios {
@@ -565,19 +313,6 @@ test "a request to stop is heard before the planned stops of its time" with scen
   ])
 }
 
-test "a night file is refused for a stop with an unknown machine or a bad time" with scenarios {
-  (at, machine, fault) = each(
-    ("21:56", "wok", "is for a machine that isn't in the kitchen"),
-    ("21:54", "big grill", "is outside the night, 21:55 to 22:00"),
-  )
-  kitchen = small_kitchen([cool_machine("big grill", [])], starts: "21:55")
-  stderr = "closeup: night.json: the request to stop {machine} at {at} {fault}\n"
-  with_files(kitchen, Night { stops: [stop_at(at, machine)] }, () => {
-    expect run_command("run kitchen.json --night night.json")
-      == CommandResult { exit_code: 2, stderr }
-  })
-}
-
 test "with --manual, a typed request stops a machine" with scenarios {
   kitchen = small_kitchen(
     [cool_machine("shake machine", [hand("wash the parts", 2)])],
@@ -625,12 +360,6 @@ test "with --manual, what's typed after a stop finds the machine gone" with scen
     "21:56  order 1 served",
     "21:56  shake machine is off",
   ]
-}
-
-test "--help mentions keep and stop" with scenarios {
-  command = each("--help", "run --help")
-  request = each("keep ITEM until HH:MM", "stop MACHINE")
-  with_samples(() => { expect run_command(command).stdout.contains(request) })
 }
 
 test "with --manual, busy and pass both decline a job before its reminder" with scenarios {
@@ -744,14 +473,6 @@ test "all that was lost is reported, once, and nothing else" with scenarios {
   })
 }
 
-test "a speed outside the range is refused" with scenarios {
-  with_samples(() => {
-    for speed in [0, 3601] {
-      expect run_command("run kitchen.json --speed {speed}").exit_code == 2
-    }
-  })
-}
-
 test "a cycle that just fits before the night ends is run" with scenarios {
   kitchen = small_kitchen([cool_machine("dishwasher", [cycle("wash", 3)])], ends: "22:03")
   stdout = """
@@ -835,59 +556,6 @@ test "a job that takes the whole shift leaves no time for the next" with scenari
 
     """
   expect night_printed(kitchen) == stdout
-}
-
-test "keeping one item doesn't take another off the menu sooner" with scenarios {
-  kitchen = small_kitchen(
-    [
-      cool_machine("big fryer", [hand("scrub", 5)]),
-      cool_machine("small fryer", [hand("scrub", 4)]),
-    ],
-    menu: [
-      extra_item("fries", [["big fryer", "small fryer"]], until: "21:59"),
-      extra_item("chicken", [["big fryer"]]),
-      extra_item("donut", [["small fryer"]]),
-    ],
-    starts: "21:55",
-  )
-  night = Night {
-    orders: [order_at("21:57", ["donut"])],
-    keeps: [keep_at("21:55", "chicken", until: "21:57")],
-  }
-
-  stdout = """
-    21:55  chicken is promised until 21:57
-    21:57  order 1 accepted: donut
-    21:57  big fryer takes no more orders (off the menu: chicken)
-    21:57  big fryer is off
-    21:58  order 1 served
-    21:59  small fryer takes no more orders (off the menu: fries, donut)
-    21:59  small fryer is off
-    22:00  the restaurant is closed
-
-    CLOSING RECORD
-    Finished at 22:00, 0 min after closing.
-    Orders: 1 accepted, 1 served, 0 refused.
-    Hot water used: 0 L.
-
-    Machine      Off    Steps   State
-    big fryer    21:57  0 of 1  out of time
-    small fryer  21:59  0 of 1  out of time
-
-    OFF THE MENU EARLY
-    fries at 21:59, orders refused: 0
-    chicken at 21:57, orders refused: 0
-    donut at 21:59, orders refused: 0
-
-    FOR THE MORNING CREW
-    Check a machine's temperature before you touch it.
-    big fryer
-      - scrub (5 min)
-    small fryer
-      - scrub (4 min)
-
-    """
-  expect night_printed(kitchen, night) == stdout
 }
 
 test "a second request to stop doesn't make a third machine stop sooner" with scenarios {
