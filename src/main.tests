@@ -1,18 +1,14 @@
 // Runs the real main on a simulated computer. The sample nights are here, with the set-up that the
 // tests in end_to_end/ share. Those have a file for each subject.
 import json
-import random
-import sim
 import server/scenarios {
-  CommandResult, HostProcess, becomes_true, main_host, read_file, run_command, start_command,
-  write_file,
+  CommandResult, HostProcess, becomes_true, read_file, run_command, start_command, write_file,
 }
-import ./generated { any_kitchen, any_night }
 import ./kitchen { Machine, Step, Worker }
-import ./night { Trouble, TroubleKind }
+import ./night { Trouble }
 import ./samples {
-  clock, cool_machine, core_item, cycle, extra_item, hand, keep_at, kitchen_file, night_file,
-  order_at, rough_night_file, sample_kitchen, small_kitchen, stop_at,
+  clock, cool_machine, cycle, hand, kitchen_file, night_file, rough_night_file, sample_kitchen,
+  small_kitchen,
 }
 
 // Runs the scene on a computer that has the samples, as kitchen.json and night.json.
@@ -142,21 +138,6 @@ test "a rough night delays the cleaning, and doesn't hurry anyone" with scenario
   ])
 }
 
-// At the default speed, the sample night takes two minutes.
-type PauseMs = Int where 0 <= it <= 90_000
-
-test "the same orders are served, whenever the program is paused" (from: PauseMs, length: PauseMs)
-    with scenarios {
-  with_samples(() => {
-    process = start_command("run kitchen.json --night night.json")
-    expect prints(process, "shake machine is off")
-    _ = tasks.sleep(from * 1ms)
-    main_host().pause(length * 1ms)
-    expect process.wait_for_exit(5m) == 0
-    expect process.stdout().contains("Orders: 5 accepted, 5 served, 2 refused.")
-  })
-}
-
 test "with --manual, a job waits for a typed answer" with scenarios {
   with_samples(() => {
     process = start_command("run kitchen.json --manual")
@@ -177,189 +158,6 @@ test "with --manual, a job waits for a typed answer" with scenarios {
       == "closeup: type done JOB, busy JOB, pass JOB, order ITEM, ITEM, keep ITEM until HH:MM"
         + " or stop MACHINE\n"
   })
-}
-
-test "a machine that stops on request is cleaned and recorded like any other" with scenarios {
-  kitchen = small_kitchen(
-    [cool_machine("shake machine", [cycle("hot rinse", 1, liters: 20)])],
-    menu: [core_item("water", []), extra_item("shake", [["shake machine"]])],
-    starts: "21:55",
-  )
-  night = Night {
-    orders: [order_at("21:56", ["water"]), order_at("21:58", ["shake"])],
-    stops: [stop_at("21:56", "shake machine")],
-  }
-
-  stdout = """
-    21:56  order 1 accepted: water
-    21:56  order 1 served
-    21:56  shake machine takes no more orders (off the menu: shake)
-    21:56  shake machine is off
-    21:56  job 1 started: shake machine, hot rinse (1 min, 20 L hot water)
-    21:57  job 1 done: shake machine, hot rinse
-    21:57  shake machine is clean
-    21:58  order refused (shake): no more shake tonight
-    22:00  the restaurant is closed
-
-    CLOSING RECORD
-    Finished at 22:00, 0 min after closing.
-    Orders: 1 accepted, 1 served, 1 refused.
-    Hot water used: 20 L.
-
-    Machine        Off    Steps   State
-    shake machine  21:56  1 of 1  clean at 21:57
-
-    OFF THE MENU EARLY
-    shake at 21:56, orders refused: 1
-
-    FOR THE MORNING CREW
-    Nothing is left to do.
-
-    """
-  expect night_printed(kitchen, night) == stdout
-}
-
-test "a machine that stopped on request can't be kept, or stopped again" with scenarios {
-  kitchen = small_kitchen(
-    [cool_machine("shake machine", [hand("wash the parts", 2)])],
-    menu: [core_item("water", []), extra_item("shake", [["shake machine"]])],
-    starts: "21:55",
-  )
-  night = Night {
-    keeps: [keep_at("21:57", "shake", until: "21:59")],
-    stops: [stop_at("21:59", "shake machine"), stop_at("21:56", "shake machine")],
-  }
-
-  stdout = """
-    21:56  shake machine takes no more orders (off the menu: shake)
-    21:56  shake machine is off
-    21:57  can't keep shake: it's already off the menu
-    21:59  can't stop shake machine: it has already stopped
-    22:00  the restaurant is closed
-
-    CLOSING RECORD
-    Finished at 22:00, 0 min after closing.
-    Orders: 0 accepted, 0 served, 0 refused.
-    Hot water used: 0 L.
-
-    Machine        Off    Steps   State
-    shake machine  21:56  0 of 1  out of time
-
-    OFF THE MENU EARLY
-    shake at 21:56, orders refused: 0
-
-    FOR THE MORNING CREW
-    Check a machine's temperature before you touch it.
-    shake machine
-      - wash the parts (2 min)
-
-    """
-  expect night_printed(kitchen, night) == stdout
-}
-
-test "one grill stops on request, and the other takes the orders" with scenarios {
-  kitchen = small_kitchen(
-    [
-      cool_machine("big grill", [hand("scrape the plates", 2)]),
-      cool_machine("small grill", [hand("scrape the plates", 1)]),
-    ],
-    menu: [core_item("burger", [["big grill", "small grill"]])],
-    starts: "21:55",
-  )
-  night = Night { orders: [order_at("21:57", ["burger"])], stops: [stop_at("21:56", "big grill")] }
-  stdout = """
-    21:56  big grill takes no more orders
-    21:56  big grill is off
-    21:57  order 1 accepted: burger
-    21:58  order 1 served
-    22:00  the restaurant is closed
-    22:00  small grill takes no more orders
-    22:00  small grill is off
-
-    CLOSING RECORD
-    Finished at 22:00, 0 min after closing.
-    Orders: 1 accepted, 1 served, 0 refused.
-    Hot water used: 0 L.
-
-    Machine      Off    Steps   State
-    big grill    21:56  0 of 1  out of time
-    small grill  22:00  0 of 1  out of time
-
-    FOR THE MORNING CREW
-    Check a machine's temperature before you touch it.
-    big grill
-      - scrape the plates (2 min)
-    small grill
-      - scrape the plates (1 min)
-
-    """
-  expect night_printed(kitchen, night) == stdout
-}
-
-test "a request to stop is heard before the planned stops of its time" with scenarios {
-  speed = each(1, 3600)
-  kitchen = small_kitchen(
-    [
-      cool_machine("big grill", [hand("scrape the plates", 2)]),
-      cool_machine("small grill", [hand("scrape the plates", 1)]),
-    ],
-    menu: [core_item("burger", [["big grill", "small grill"]])],
-    starts: "21:55",
-  )
-  night = Night { stops: [stop_at("21:58", "small grill")] }
-  expect_in_order(night_printed(kitchen, night, speed), [
-    "21:58  small grill takes no more orders\n",
-    "22:00  big grill takes no more orders\n",
-  ])
-}
-
-test "with --manual, a typed request stops a machine" with scenarios {
-  kitchen = small_kitchen(
-    [cool_machine("shake machine", [hand("wash the parts", 2)])],
-    menu: [core_item("water", []), extra_item("shake", [["shake machine"]])],
-    starts: "21:55",
-  )
-  stdout = """
-    21:55  can't stop wok: there's no such machine
-    21:55  shake machine takes no more orders (off the menu: shake)
-    21:55  shake machine is off
-    22:00  the restaurant is closed
-
-    CLOSING RECORD
-    Finished at 22:00, 0 min after closing.
-    Orders: 0 accepted, 0 served, 0 refused.
-    Hot water used: 0 L.
-
-    Machine        Off    Steps   State
-    shake machine  21:55  0 of 1  out of time
-
-    OFF THE MENU EARLY
-    shake at 21:55, orders refused: 0
-
-    FOR THE MORNING CREW
-    Check a machine's temperature before you touch it.
-    shake machine
-      - wash the parts (2 min)
-
-    """
-  expect night_printed(kitchen, typed: "stop wok\nstop shake machine\n") == stdout
-}
-
-test "with --manual, what's typed after a stop finds the machine gone" with scenarios {
-  kitchen = small_kitchen(
-    [cool_machine("shake machine", [hand("wash the parts", 2)])],
-    menu: [core_item("water", []), extra_item("shake", [["shake machine"]])],
-    starts: "21:55",
-  )
-  typed = "order shake\nstop shake machine\norder shake\nkeep shake until 22:00\n"
-  expect night_printed(kitchen, typed: typed).lines()[..6] == [
-    "21:55  order 1 accepted: shake",
-    "21:55  shake machine takes no more orders (off the menu: shake)",
-    "21:55  order refused (shake): no more shake tonight",
-    "21:55  can't keep shake: it's already off the menu",
-    "21:56  order 1 served",
-    "21:56  shake machine is off",
-  ]
 }
 
 test "with --manual, busy and pass both decline a job before its reminder" with scenarios {
@@ -558,92 +356,6 @@ test "a job that takes the whole shift leaves no time for the next" with scenari
   expect night_printed(kitchen) == stdout
 }
 
-test "a second request to stop doesn't make a third machine stop sooner" with scenarios {
-  kitchen = small_kitchen(
-    [
-      cool_machine("oven", [cycle("rinse", 4)]),
-      cool_machine("big fryer", [cycle("rinse", 3)]),
-      cool_machine("small fryer", []),
-      cool_machine("grill", []),
-    ],
-    menu: [
-      extra_item("fries", [["oven", "big fryer", "small fryer"]], until: "21:59"),
-      extra_item("burger", [["oven", "grill"]], until: "21:58"),
-      extra_item("donut", [["big fryer"]]),
-    ],
-    starts: "21:54",
-  )
-  night = Night { stops: [stop_at("21:54", "small fryer"), stop_at("21:55", "grill")] }
-  stdout = """
-    21:54  small fryer takes no more orders
-    21:54  small fryer is off
-    21:54  small fryer is clean
-    21:55  grill takes no more orders
-    21:55  grill is off
-    21:55  grill is clean
-    21:58  oven takes no more orders (off the menu: burger)
-    21:58  oven is off
-    21:59  big fryer takes no more orders (off the menu: fries, donut)
-    21:59  big fryer is off
-    22:00  the restaurant is closed
-
-    CLOSING RECORD
-    Finished at 22:00, 0 min after closing.
-    Orders: 0 accepted, 0 served, 0 refused.
-    Hot water used: 0 L.
-
-    Machine      Off    Steps   State
-    oven         21:58  0 of 1  out of time
-    big fryer    21:59  0 of 1  out of time
-    small fryer  21:54  0 of 0  clean at 21:54
-    grill        21:55  0 of 0  clean at 21:55
-
-    OFF THE MENU EARLY
-    fries at 21:59, orders refused: 0
-    burger at 21:58, orders refused: 0
-    donut at 21:59, orders refused: 0
-
-    FOR THE MORNING CREW
-    Check a machine's temperature before you touch it.
-    oven
-      - rinse (4 min)
-    big fryer
-      - rinse (3 min)
-
-    """
-  expect night_printed(kitchen, night) == stdout
-}
-
-test "a stop that a core item can't do without is refused, and isn't remembered" with scenarios {
-  kitchen = small_kitchen(
-    [cool_machine("toaster", [hand("brush", 1)])],
-    menu: [core_item("burger", [["toaster"]])],
-    starts: "21:57",
-  )
-  night = Night { stops: [stop_at("21:58", "toaster")] }
-  stdout = """
-    21:58  can't stop toaster: burger needs it until 22:00
-    22:00  the restaurant is closed
-    22:00  toaster takes no more orders
-    22:00  toaster is off
-
-    CLOSING RECORD
-    Finished at 22:00, 0 min after closing.
-    Orders: 0 accepted, 0 served, 0 refused.
-    Hot water used: 0 L.
-
-    Machine  Off    Steps   State
-    toaster  22:00  0 of 1  out of time
-
-    FOR THE MORNING CREW
-    Check a machine's temperature before you touch it.
-    toaster
-      - brush (1 min)
-
-    """
-  expect night_printed(kitchen, night) == stdout
-}
-
 // Returns what's printed on a night when an oven stays hot between these times. Ana is the crew.
 fn staying_hot(oven: Machine, from: Str, until: Str) -> Text {
   trouble = Trouble { who: oven.name, what: :stays_hot, from: clock(from), until: clock(until) }
@@ -714,163 +426,4 @@ test "staying hot during a long cycle costs just as long as it lasts" with scena
   oven = Machine { name: "oven", working_c: 190, safe_c: 45, cools_per_minute: 5, steps }
   expect staying_hot(oven, from, until)
     .contains("{sent}  >> Ana, job 2: oven, wipe (1 min, reads 45°C)\n")
-}
-
-// A pause between two times of the night, and any line that's typed during it.
-data Pause { from: Duration, until: Duration, typed: Str? = none }
-
-// Runs the night in the scene's files, and returns what it printed. The night goes on to its end,
-// unless it's given a time to be interrupted at.
-fn printed_with_pauses(
-  pauses: [Pause],
-  speed: Speed = 60,
-  interrupted_at: Duration? = none,
-) -> Text {
-  manual = if pauses.any(pause => pause.typed is not none) { "--manual" } else { "" }
-  process = start_command("run kitchen.json --night night.json --speed {speed} {manual}")
-  var reached = 0s
-  for pause in pauses {
-    _ = tasks.sleep((pause.from - reached) / speed)
-    length = (pause.until - pause.from) / speed
-    main_host().pause(length)
-    if pause.typed is some(line) { process.type_text("{line}\n") }
-    _ = tasks.sleep(length)
-    reached = pause.until
-  }
-
-  if interrupted_at is some(time) {
-    _ = tasks.sleep((time - reached) / speed)
-    process.signal(:int)
-    expect process.wait_for_exit(1s) == 130
-  } else {
-    expect process.wait_for_exit(1m) == 0
-  }
-
-  expect process.stderr() == ""
-  process.stdout()
-}
-
-test "a cycle that ended during a pause is done" with scenarios {
-  kitchen = small_kitchen([cool_machine("dishwasher", [cycle("wash", 10)])], ends: "22:15")
-  with_files(kitchen, Night {}, () => {
-    stdout = printed_with_pauses([Pause { from: 4m, until: 23m + 30s }])
-    expect stdout.contains("22:23  job 1 done: dishwasher, wash\n")
-    expect stdout.ends_with("clean at 22:23\n\nFOR THE MORNING CREW\nNothing is left to do.\n")
-  })
-}
-
-test "a worker's job that ended during a pause is done once" with scenarios {
-  kitchen = small_kitchen(
-    [cool_machine("soda", [hand("soak", 3, liters: 5)])],
-    crew: [Worker { name: "Ana" }, Worker { name: "Ben", until: clock("22:05") }],
-    ends: "22:30",
-  )
-  with_files(kitchen, Night {}, () => {
-    stdout = printed_with_pauses([Pause { from: 2m, until: 11m + 30s }])
-    expect_in_order(stdout, [">> Ben, job 1", "22:11  job 1 done", "Hot water used: 5 L."])
-    expect not stdout.contains("Ana") and not stdout.contains("INCIDENTS")
-  })
-}
-
-// Checks how a job ended, from the minute that it began and the night's troubles. It's written from
-// NOTES.md's words.
-fn expect_right_ending(restaurant: Kitchen, troubles: [Trouble], line: Str, log: Str) {
-  hours = restaurant.hours
-  began = hours.elapsed_at(clock(line[..5]))
-  number = (line.cut_text("job ").1 else "").split_in(ascii_set(": ")).first() else ""
-  minutes = (line.cut('(').1 else "").cut(' ').0.to_int() else panic("a job has minutes")
-  worker = restaurant.crew.first_where(each => line.contains(">> {each.name},"))
-  machine = restaurant.machines.first_where(each => line.contains(": {each.name},"))
-  who = worker?.name else machine?.name else panic("a job is at a machine")
-  script = Night { troubles }
-  holdup: TroubleKind = if worker is none { :cycle_hangs } else { :distracted }
-  var ended = began + minutes * 1m
-  while ended < 3h and script.has_trouble(who, holdup, hours, ended) { ended += 1m }
-
-  ending = if script.has_trouble(who, :busy, hours, began) {
-    "declined"
-  } else if ended >= 3h {
-    "was never confirmed"
-  } else if ended > (worker?.leaves_at(hours) else hours.home_time()) + 5m {
-    return  // It's too late, unless the scheduler was later still.
-  } else if script.has_trouble(who, :cycle_fails, hours, ended) {
-    "failed"
-  } else {
-    "done"
-  }
-
-  expect log.count("  job {number} {ending}: ") == 1
-}
-
-test "a pause never changes how a simulated job ends" (seed: u32) with scenarios {
-  var rng = random.new(seed)
-  restaurant = any_kitchen(edit rng)
-  script = any_night(edit rng, restaurant)
-  var pauses = List<Pause>()
-  for _ in 0..3 {
-    from = (pauses.last()?.until else 0s) + rng.below(500) * 3s
-    length = rng.below(if rng.chance(0.5) { 200 } else { 1500 }) * 3s
-    pauses.push(Pause { from, until: from + length })
-  }
-
-  with_files(restaurant, script, () => {
-    // A minute of the night takes 20 ms, so a pause often comes just as a job begins or ends.
-    stdout = simulate(only: [], () => printed_with_pauses(pauses, speed: 3000))
-    log = stdout.cut_text("CLOSING RECORD").0
-    for line in log.lines() {
-      is_drying = restaurant.machines.any(machine => {
-        machine.steps.any(step => step.kind is :dry and line.contains(step.name))
-      })
-
-      if (line.contains(" started: ") or line.contains(", job ")) and not is_drying {
-        expect_right_ending(restaurant, script.troubles, line, log)
-      }
-    }
-  })
-}
-
-test "an order that's typed during a pause comes after the file's stop" with scenarios {
-  pause = Pause { from: 2m, until: 14m + 30s, typed: "order fried chicken" }
-  with_files(sample_kitchen(), Night { stops: [stop_at("20:50", "big fryer")] }, () => {
-    stdout = simulate(only: [], () => {
-      sim.set_max_delay(0ms)
-      printed_with_pauses([pause], interrupted_at: pause.until + 2m)
-    })
-
-    expect_in_order(stdout, [
-      "20:59  order refused (fried chicken): no more fried chicken tonight\n",
-      "fried chicken at 20:50, orders refused: 1\n",
-    ])
-  })
-}
-
-test "whatever is typed during a pause comes after all that fell due, and before the rest"
-    with scenarios {
-  (typed, answer) = each(
-    ("order burger", "accepted: burger"),
-    ("keep cola until 21:30", "cola is promised"),
-    ("stop soda dispenser", "can't stop soda dispenser"),
-    ("done 99", "job 99 isn't waiting"),
-  )
-  night = Night {
-    orders: [order_at("20:47", ["cola"]), order_at("20:51", ["fries"])],
-    keeps: [keep_at("20:48", "fries", until: "21:30")],
-    stops: [stop_at("20:49", "toaster")],
-  }
-
-  pause = Pause { from: 1m, until: 5m + 30s, typed }
-  with_files(sample_kitchen(), night, () => {
-    stdout = simulate(only: [], () => {
-      sim.set_max_delay(0ms)
-      printed_with_pauses([pause], interrupted_at: pause.until + 2m)
-    })
-
-    expect_in_order(stdout, [
-      "accepted: cola",
-      "fries is promised",
-      "can't stop toaster",
-      answer,
-      "accepted: fries",
-    ])
-  })
 }
