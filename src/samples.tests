@@ -44,13 +44,15 @@ pub fn cool_machine(name: Name, steps: [Step]) -> Machine {
   Machine { name, working_c: 20, safe_c: 40, steps }
 }
 
-pub fn hand(name: Str, minutes: Minutes, liters: Liters = 0) -> Step {
-  Step { kind: :hand, name, minutes, liters }
+pub fn hand(name: Str, minutes: Minutes, liters: Liters = 0, uses_sink: Bool = false) -> Step {
+  Step { kind: :hand, name, minutes, liters, uses_sink }
 }
 
 pub fn cycle(name: Str, minutes: Minutes, liters: Liters = 0) -> Step {
   Step { kind: :cycle, name, minutes, liters }
 }
+
+pub fn dry(name: Str, minutes: Minutes) -> Step { Step { kind: :dry, name, minutes } }
 
 pub fn core_item(name: Name, needs: List<List<Name>>) -> Item {
   Item { name, core: true, minutes: 1, needs }

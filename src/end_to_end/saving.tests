@@ -1,6 +1,8 @@
 // Saving and printing the record, however the night ends.
 import server/scenarios { CommandResult, read_file, run_command, start_command }
-import ../main { expect_in_order, prints, sample_record, with_samples }
+import ../main { expect_in_order, prints, sample_record, with_files, with_samples }
+import ../night { Night }
+import ../samples { cool_machine, cycle, hand, small_kitchen }
 
 test "--record saves what's printed at the end, and never over an input" with scenarios {
   with_samples(() => {
@@ -64,5 +66,15 @@ test "all that was lost is reported, once, and nothing else" with scenarios {
     expect is_saved == (folder == ".") and exit_code == if is_read and is_saved { 0 } else { 3 }
     expect process.stderr().count("the output is incomplete: ") == if is_read { 0 } else { 1 }
     expect process.stderr().count("the record wasn't saved: ") == if is_saved { 0 } else { 1 }
+  })
+}
+
+test "--record can't name the kitchen file, even with no night file" with scenarios {
+  dishwasher = cool_machine("dishwasher", [cycle("wash", 1, liters: 10), hand("wipe", 1)])
+  with_files(small_kitchen([dishwasher], ends: "22:10"), Night {}, () => {
+    expect run_command("run kitchen.json --record kitchen.json") == CommandResult {
+      exit_code: 2,
+      stderr: "closeup: the record would overwrite kitchen.json\n",
+    }
   })
 }

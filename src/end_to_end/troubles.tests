@@ -3,7 +3,9 @@ import server/scenarios
 import ../kitchen { Machine, Step, Worker }
 import ../main { expect_in_order, night_printed }
 import ../night { Night, Trouble }
-import ../samples { clock, cycle, hand, rough_night_file, sample_kitchen, small_kitchen }
+import ../samples {
+  clock, cool_machine, cycle, dry, hand, rough_night_file, sample_kitchen, small_kitchen,
+}
 
 test "a rough night delays the cleaning, and doesn't hurry anyone" with scenarios {
   var rough = night.parse(rough_night_file, sample_kitchen())
@@ -93,4 +95,138 @@ test "staying hot during a long cycle costs just as long as it lasts" with scena
   oven = Machine { name: "oven", working_c: 190, safe_c: 45, cools_per_minute: 5, steps }
   expect staying_hot(oven, from, until)
     .contains("{sent}  >> Ana, job 2: oven, wipe (1 min, reads 45°C)\n")
+}
+
+test "a busy worker's job goes to somebody else, and its water is only used once" with scenarios {
+  kitchen = small_kitchen(
+    [cool_machine("soda", [hand("soak", 1, liters: 5, uses_sink: true), dry("air-dry", 30)])],
+    crew: [Worker { name: "Ana" }, Worker { name: "Ben", until: clock("22:05") }],
+    ends: "22:10",
+  )
+  night = Night { troubles: [Trouble { who: "Ben", what: :busy }] }
+  stdout = """
+    22:00  the restaurant is closed
+    22:00  soda takes no more orders
+    22:00  soda is off
+    22:00  >> Ben, job 1: soda, soak (1 min, sink, 5 L hot water, reads 20°C)
+    22:00  job 1 declined: soda, soak
+    22:00  >> Ana, job 2: soda, soak (1 min, sink, 5 L hot water, reads 20°C)
+    22:01  job 2 done: soda, soak
+    22:01  job 3 started: soda, air-dry (30 min)
+
+    CLOSING RECORD
+    Finished at 22:01, 1 min after closing.
+    Orders: 0 accepted, 0 served, 0 refused.
+    Hot water used: 5 L.
+
+    Machine  Off    Steps   State
+    soda     22:00  1 of 2  drying
+
+    FOR THE MORNING CREW
+    Check a machine's temperature before you touch it.
+    soda
+      - air-dry (left drying: check that it's done, due at 22:31)
+
+    """
+  expect night_printed(kitchen, night) == stdout
+}
+
+test "nobody is sent to a machine whose probe is silent" with scenarios {
+  kitchen = small_kitchen(
+    [cool_machine("toaster", [hand("brush", 1)])],
+    crew: [Worker { name: "Ana", until: clock("22:03") }],
+    ends: "22:10",
+  )
+  night = Night { troubles: [Trouble { who: "toaster", what: :probe_silent }] }
+  stdout = """
+    22:00  the restaurant is closed
+    22:00  toaster takes no more orders
+    22:00  toaster is off
+    22:01  toaster is waiting for a fresh reading
+
+    CLOSING RECORD
+    Finished at 22:03, 3 min after closing.
+    Orders: 0 accepted, 0 served, 0 refused.
+    Hot water used: 0 L.
+
+    Machine  Off    Steps   State
+    toaster  22:00  0 of 1  left waiting for a fresh reading
+
+    FOR THE MORNING CREW
+    Check a machine's temperature before you touch it.
+    toaster
+      - brush (1 min)
+
+    """
+  expect night_printed(kitchen, night) == stdout
+}
+
+test "a cycle that fails twice is left for the morning, with all that follows it" with scenarios {
+  steps: List<Step> = [cycle("wash", 1, liters: 10), hand("wipe", 1)]
+  dishwasher = Machine { ..cool_machine("dishwasher", steps), morning: ["refill the soap"] }
+  kitchen = small_kitchen([dishwasher], crew: [Worker { name: "Ana" }], ends: "22:10")
+  night = Night { troubles: [Trouble { who: "dishwasher", what: :cycle_fails }] }
+  stdout = """
+    22:00  the restaurant is closed
+    22:00  dishwasher takes no more orders
+    22:00  dishwasher is off
+    22:00  job 1 started: dishwasher, wash (1 min, 10 L hot water)
+    22:01  job 1 failed: dishwasher, wash
+    22:01  job 2 started: dishwasher, wash (1 min, 10 L hot water)
+    22:02  job 2 failed: dishwasher, wash (left for the morning)
+
+    CLOSING RECORD
+    Finished at 22:02, 2 min after closing.
+    Orders: 0 accepted, 0 served, 0 refused.
+    Hot water used: 20 L.
+
+    Machine     Off    Steps   State
+    dishwasher  22:00  0 of 2  a step kept failing
+
+    INCIDENTS
+    22:01  job 1 failed: dishwasher, wash
+    22:02  job 2 failed: dishwasher, wash (left for the morning)
+
+    FOR THE MORNING CREW
+    Check a machine's temperature before you touch it.
+    dishwasher
+      - wash (1 min)
+      - wipe (1 min)
+      - refill the soap
+
+    """
+  expect night_printed(kitchen, night) == stdout
+}
+
+test "a cycle that hangs is given up on five minutes after the night ends" with scenarios {
+  dishwasher = cool_machine("dishwasher", [cycle("wash", 1, liters: 10), hand("wipe", 1)])
+  kitchen = small_kitchen([dishwasher], crew: [Worker { name: "Ana" }], ends: "22:01")
+  night = Night { troubles: [Trouble { who: "dishwasher", what: :cycle_hangs }] }
+  stdout = """
+    22:00  the restaurant is closed
+    22:00  dishwasher takes no more orders
+    22:00  dishwasher is off
+    22:00  job 1 started: dishwasher, wash (1 min, 10 L hot water)
+    22:06  job 1 was never confirmed: dishwasher, wash
+
+    CLOSING RECORD
+    Finished at 22:06, 6 min after closing.
+    Orders: 0 accepted, 0 served, 0 refused.
+    Hot water used: 10 L.
+
+    Machine     Off    Steps   State
+    dishwasher  22:00  0 of 2  MAY STILL BE HEATING
+
+    INCIDENTS
+    22:06  job 1 was never confirmed: dishwasher, wash
+
+    FOR THE MORNING CREW
+    Check a machine's temperature before you touch it.
+    dishwasher
+      - make sure that its cycle has stopped
+      - wash (1 min)
+      - wipe (1 min)
+
+    """
+  expect night_printed(kitchen, night) == stdout
 }
