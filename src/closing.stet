@@ -5,7 +5,7 @@ import tasks
 import ./cleaning { Cleaning, Job, Outcome }
 import ./dispatch { Dispatch, is_time_up }
 import ./floor { Floor, Report }
-import ./front { Front, is_core_order, is_promised_order }
+import ./front { Front, is_on_sale }
 import ./journal { Journal }
 import ./kitchen { Kitchen }
 import ./mail { Mail }
@@ -66,21 +66,22 @@ pub fn Closing.round(edit self, reports: [Report], now: Duration) -> Text {
   claim before Service.accept(service, _, _) { service.now == max((old @front).service.now, now) }
   claim @front.service.now == max((old @front).service.now, now) and @dispatch.now == now
 
-  // Rule 1: the first round after closing hears the last orders before it gives up a core machine.
-  claim before Closing.handle(closing, report, _) {
-    if report is :order(_, placed_at)
-        and placed_at < (old @front).service.closes
-        and (old @front).service.now < (old @front).service.closes {
-      has_core_machines(closing.front.service)
-    }
-  }
-
   // Rule 9: an order that was placed since the last round still finds the machines for all that
   // was promised then, however late this round is.
   claim before Closing.handle(closing, report, _) {
     if report is :order(_, placed_at)
         and (old @front).service.now <= placed_at < (old @front).service.closes {
       has_promised_machines(closing.front.service, placed_at)
+    }
+  }
+
+  // For core items, that holds even of an order that was placed before the last round, and is only
+  // reported now. The machine for another item may have gone by then, if its promise has ended.
+  claim before Closing.handle(closing, report, _) {
+    if report is :order(_, placed_at)
+        and placed_at < (old @front).service.closes
+        and (old @front).service.now < (old @front).service.closes {
+      has_core_machines(closing.front.service)
     }
   }
 
@@ -159,20 +160,11 @@ fn first_orders_placed(reports: [Report], now: Duration) -> List<Duration> {
 // judged no later than that, so it can't cost a promised order, even if it was reported out of
 // turn.
 fn Closing.handle(edit self, report: Report, first_placed: Duration) {
-  // Rule 1: core items that were ordered before closing are accepted, however late that's heard,
-  // as long as the machines for them are still taking orders.
+  // Rules 1 and 9: an order that was placed before closing is accepted, however late it's heard,
+  // as long as its items are on sale. `round` claims that core and promised items still are.
   claim if report is :order(names, placed_at)
       and placed_at < @front.service.closes
-      and is_core_order(@front.service.menu, names)
-      and has_core_machines((old @front).service) {
-    @front.service.accepted == (old @front).service.accepted + 1
-  }
-
-  // Rule 9: so are items that were ordered while all of their promises ran.
-  claim if report is :order(names, placed_at)
-      and placed_at < @front.service.closes
-      and is_promised_order((old @front).service, names, placed_at)
-      and has_promised_machines((old @front).service, placed_at) {
+      and is_on_sale((old @front).service, names) {
     @front.service.accepted == (old @front).service.accepted + 1
   }
 

@@ -4,7 +4,7 @@ import ./floor { Floor, Ticket }
 import ./journal { Journal }
 import ./kitchen { Item, Kitchen }
 import ./plan
-import ./service { Service, has_core_machines, has_promised_machines, needs_of, pairs_off }
+import ./service { Service, is_makeable, needs_of, pairs_off }
 import ./timetable { Timetable, is_no_earlier }
 
 // When an item went off the menu before closing, and how many orders have asked for it since.
@@ -40,32 +40,18 @@ spec fn items_named(menu: [Item], names: [Text]) -> [Item] {
   names.filter_map(name => menu.first_where(item => item.name == name))
 }
 
-pub spec fn is_core_order(menu: [Item], names: [Text]) -> Bool {
-  wanted = items_named(menu, names)
-  wanted.size == names.size and every item in wanted { item.core }
-}
-
-// A core item stands promised until closing, so an order may mix the two kinds.
-pub spec fn is_promised_order(service: Service, names: [Text], placed_at: Duration) -> Bool {
+// Each name is on the menu, and its item can still be made.
+pub spec fn is_on_sale(service: Service, names: [Text]) -> Bool {
   wanted = items_named(service.menu, names)
-  wanted.size == names.size and every item in wanted { placed_at < service.promised_until(item) }
+  wanted.size == names.size and every item in wanted { is_makeable(item, service.in_service) }
 }
 
 pub fn Front.take_order(edit self, names: [Text], placed_at: Duration, edit journal: Journal) {
   spec wanted = items_named((old @service).menu, names)
   spec latest = (old @service).accepted
 
-  // Rule 1: nobody who asks for core items before closing is turned away.
-  claim if placed_at < @service.closes
-      and is_core_order(@service.menu, names)
-      and has_core_machines(old @service) {
-    @service.accepted == latest + 1
-  }
-
-  // Rule 9: nor is anybody who asks for items while all of their promises run.
-  claim if placed_at < @service.closes
-      and is_promised_order(old @service, names, placed_at)
-      and has_promised_machines(old @service, placed_at) {
+  // Rules 1 and 9: nobody who comes before closing is turned away while their items are on sale.
+  claim if placed_at < @service.closes and is_on_sale(old @service, names) {
     @service.accepted == latest + 1
   }
 

@@ -29,13 +29,8 @@ pub type Service {
   kept_until: Map<Text, Duration> = Map(),  // The promises that were made during the night.
   busy_until: Map<Text, Duration> = Map(),  // An estimate, for sharing out the orders.
 }
-  // Rule 1: until closing time, every core item can be made on machines that take orders.
-  claim if @now < @closes {
-    every item in @menu {
-      if item.core { is_makeable(item, @in_service) }
-    }
-  }
-  // Rule 1: so can every other item, until its promised time.
+  // Rule 1: until its promised time, every item can be made on machines that take orders. For a
+  // core item, `promised_until` claims that this is closing time.
   claim if @now < @closes {
     every item in @menu {
       if @now < @promised_until(item) { is_makeable(item, @in_service) }
@@ -67,7 +62,7 @@ pub type Service {
     every machine in @switched_on { (old @switched_on).has(machine) }
   }
 
-spec fn is_makeable(item: Item, machines: Set<Text>) -> Bool {
+pub spec fn is_makeable(item: Item, machines: Set<Text>) -> Bool {
   every choices in item.needs {
     any machine in choices { machines.has(machine) }
   }
@@ -203,29 +198,16 @@ pub fn Service.needed_until(self, machine: Str) -> Duration {
 // Returns the new order's number, or none if it's refused. It goes by when the order was placed,
 // since the scheduler may have been held up, and only be hearing of it after closing time.
 pub fn Service.accept(edit self, items: [Item], placed_at: Duration) -> Int? {
+  // Nobody who comes before closing is turned away while their items can be made.
   claim (result is not none)
     == (placed_at < @closes and every item in items { is_makeable(item, @in_service) })
-
-  // Nobody who asks for core items before closing is turned away.
-  claim if placed_at < @closes
-      and has_core_machines(old self)
-      and every item in items { item.core and @menu.has(item) } {
-    result is not none
-  }
-
-  // Rule 9: nor is anybody who asks for items while all of their promises run.
-  claim if placed_at < @closes
-      and has_promised_machines(old self, placed_at)
-      and every item in items { placed_at < @promised_until(item) and @menu.has(item) } {
-    result is not none
-  }
+  claim identical(@in_service, old @in_service)
 
   // An accepted order is on record, with a machine for all that it needs.
   claim if result is some(number) {
     number == @accepted
       and number == old @accepted + 1
       and @open_orders.get(number) is some(order)
-      and covers(order.parts, items)
       and (every part in order.parts { @in_service.has(part.machine) })
       and pairs_off(order.parts, needs_of(items))
       and every at in 0..order.parts.size { order.uncooked.has(at) }
@@ -236,16 +218,6 @@ pub fn Service.accept(edit self, items: [Item], placed_at: Duration) -> Int? {
   @accepted += 1
   @open_orders[@accepted] = Order { uncooked: List.filled_by(parts.size, at => at), parts }
   @accepted
-}
-
-spec fn meets(parts: [Part], item: Name, choices: [Name]) -> Bool {
-  any part in parts { part.item == item and choices.has(part.machine) }
-}
-
-spec fn covers(parts: [Part], items: [Item]) -> Bool {
-  every item in items {
-    every choices in item.needs { meets(parts, item.name, choices) }
-  }
 }
 
 pub spec fn needs_of(items: [Item]) -> [(Name, [Name])] {
@@ -266,7 +238,7 @@ fn share_out(
   now: Duration,
 ) -> List<Part> {
   claim every part in result { machines.has(part.machine) }
-  claim covers(result, items) and pairs_off(result, needs_of(items))
+  claim pairs_off(result, needs_of(items))
 
   var parts = List<Part>()
   for at, item in items {
