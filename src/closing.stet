@@ -102,7 +102,8 @@ pub fn Closing.round(edit self, reports: [Report], now: Duration) -> Text {
 
   // A machine is only taken over for cleaning once it has said that it's off.
   claim every name, _ in @dispatch.cleaning.stations {
-    (old @dispatch).cleaning.stations.has(name) or reports.has(:switched_off(name))
+    (old @dispatch).cleaning.stations.has(name)
+      or any report in reports { report is :switched_off(machine) and machine == name }
   }
 
   // Rules 4 and 5: each job that the floor is given counts as under way.
