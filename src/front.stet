@@ -2,7 +2,7 @@
 import time { TimeOfDay }
 import ./floor { Floor, Ticket }
 import ./journal { Journal }
-import ./kitchen { Item, Kitchen }
+import ./kitchen { Item, Kitchen, Name }
 import ./plan
 import ./service { Service, is_makeable, needs_of, pairs_off }
 import ./timetable { Timetable, is_no_earlier }
@@ -151,23 +151,23 @@ pub fn Front.stop(edit self, machine: Str, asked_at: Duration, edit journal: Jou
   // Rule 12: a request that stops nothing changes nothing.
   claim if @service.in_service == (old @service).in_service { identical(self, old self) }
 
-  reason = match @service.stop(machine, asked_at) {
-    :stopped => {
-      served = @service.menu.filter(
-        item => item.needs.any(choices => choices.any(name => name == machine))
-      )
-      @timetable.hold_for(served, @service, asked_at)
-      return note_stop(@service, machine, asked_at, edit @losses, edit journal)
-    }
-    :needed(item, until) => "{item} needs it until {@service.hours.clock(until)}"
-    :not_in_service => if @timetable.stops.has(machine) {
-      "it has already stopped"
-    } else {
-      "there's no such machine"
-    }
+  verdict = @service.stop(machine, asked_at)
+  if verdict is :stopped {
+    served =
+      @service.menu.filter(item => item.needs.any(choices => choices.any(name => name == machine)))
+    @timetable.hold_for(served, @service, asked_at)
   }
 
-  journal.add(@service.now, "can't stop {machine}: {reason}")
+  line = match verdict {
+    :not_in_service if @timetable.stops.has(machine) =>
+      "can't stop {machine}: it has already stopped"
+    :not_in_service => "can't stop {machine}: there's no such machine"
+    :needed(promise) =>
+      "can't stop {machine}: {promise.item} needs it until {@service.hours.clock(promise.until)}"
+    :stopped => stop_line(machine, note_losses(@service, asked_at, edit @losses))
+  }
+
+  journal.add(@service.now, line)
 }
 
 pub fn Front.mark_cooked(edit self, order: Int, position: Int, edit journal: Journal) {
@@ -196,21 +196,16 @@ pub fn Front.wind_down(edit self, edit journal: Journal) {
     }
 
     if stop.at <= @service.now and @service.retire(stop.machine) {
-      note_stop(@service, stop.machine, @service.now, edit @losses, edit journal)
+      gone = note_losses(@service, @service.now, edit @losses)
+      journal.add(@service.now, stop_line(stop.machine, gone))
     }
 
     if @service.shut_down(stop.machine) { Floor.switch_off(stop.machine) }
   }
 }
 
-// Logs a machine's stop, and notes the items that went off the menu with it.
-fn note_stop(
-  service: Service,
-  machine: Str,
-  at: Duration,
-  edit losses: Map<Text, Loss>,
-  edit journal: Journal,
-) {
+// Notes the items that have just gone off the menu, with a stop at this time, and returns them.
+fn note_losses(service: Service, at: Duration, edit losses: Map<Text, Loss>) -> List<Name> {
   gone = service.menu
     .filter(
       item => at < service.closes
@@ -219,6 +214,10 @@ fn note_stop(
     )
     .map(item => copy item.name)
   for name in gone { losses[name] = Loss { at } }
+  gone
+}
+
+fn stop_line(machine: Str, gone: [Name]) -> Text {
   loss = if gone.is_empty() { "" } else { " (off the menu: {gone.join(", ")})" }
-  journal.add(service.now, "{machine} takes no more orders{loss}")
+  "{machine} takes no more orders{loss}"
 }

@@ -11,11 +11,13 @@ pub data Part { item: Name, machine: Name, takes: Duration }
 // `uncooked` has positions in `parts`.
 pub data Order { parts: List<Part>, uncooked: List<Int> }
 
+pub data Promise { item: Name, until: Duration }
+
 // What comes of a request to keep an item on the menu.
 pub type Verdict = unknown_item | bad_time | already_gone | promised(until: Duration)
 
 // What comes of a request to stop a machine.
-pub type StopVerdict = not_in_service | needed(item: Name, until: Duration) | stopped
+pub type StopVerdict = not_in_service | needed(Promise) | stopped
 
 pub type Service {
   pub readonly menu: List<Item>,
@@ -173,26 +175,31 @@ pub fn Service.keep(edit self, name: Str, until: Duration, asked_at: Duration) -
   :promised(@promised_until(item))
 }
 
-// Returns when the last promise ends that this machine's stop would break, or now if there's none.
-// Promises only grow and machines only leave, so nothing can free the machine any sooner.
-pub fn Service.needed_until(self, machine: Str) -> Duration {
+// Of the promises that run at this time, returns the longest that this machine's stop would break,
+// or the first of those on the menu. If there's none, the machine can be spared.
+fn Service.promise_needing(self, machine: Str, time: Duration) -> Promise? {
   claim every item in @menu {
-    @promised_until(item) <= result or is_makeable_without(item, @in_service, machine)
+    @promised_until(item) <= (result?.until else time)
+      or is_makeable_without(item, @in_service, machine)
   }
 
-  claim result == @now or any item in @menu {
-    result == @promised_until(item) and not is_makeable_without(item, @in_service, machine)
+  claim if result is some(promise) {
+    time < promise.until and any item in @menu {
+      promise.item == item.name
+        and promise.until == @promised_until(item)
+        and not is_makeable_without(item, @in_service, machine)
+    }
   }
 
-  claim result >= @now
-
-  var latest = @now
+  var longest: Promise? = none
   for item in @menu {
     until = @promised_until(item)
-    if until > latest and not can_make_without(item, @in_service, machine) { latest = until }
+    if until > (longest?.until else time) and not can_make_without(item, @in_service, machine) {
+      longest = Promise { item: item.name, until }
+    }
   }
 
-  latest
+  longest
 }
 
 // Returns the new order's number, or none if it's refused. It goes by when the order was placed,
@@ -289,7 +296,7 @@ pub fn Service.retire(edit self, machine: Str) -> Bool {
   }
 
   if not @in_service.has(machine) { return false }
-  if @is_open() and @now < @needed_until(machine) { return false }
+  if @is_open() and @promise_needing(machine, @now) is not none { return false }
   @in_service.swap_remove(machine)
   true
 }
@@ -322,15 +329,7 @@ pub fn Service.stop(edit self, machine: Str, asked_at: Duration) -> StopVerdict 
   }
 
   if not @in_service.has(machine) { return :not_in_service }
-  time = min(asked_at, @now)
-  needing = @menu.filter(item => {
-    time < @promised_until(item) and not can_make_without(item, @in_service, machine)
-  })
-
-  if needing.max_by(item => @promised_until(item)) is some(item) {
-    return :needed(item.name, @promised_until(item))
-  }
-
+  if @promise_needing(machine, min(asked_at, @now)) is some(promise) { return :needed(promise) }
   @in_service.swap_remove(machine)
   :stopped
 }

@@ -25,7 +25,9 @@ test "the last machine for a promised item stays until its time" {
   kitchen.menu[4].until = clock("21:30")
   var service = Service.new(kitchen)
   service.advance_to(45m - 1us)
-  expect not service.retire("shake machine") and service.needed_until("shake machine") == 45m
+  expect not service.retire("shake machine")
+  expect service.promise_needing("shake machine", service.now)
+    == Promise { item: "shake", until: 45m }
   service.advance_to(45m)
   expect service.retire("shake machine")
 }
