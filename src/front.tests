@@ -86,7 +86,7 @@ test "of two machines that are due, the slower stops, or else the first in the f
 }
 
 // Returns the answer to a request at 21:00, when shakes have gone and chicken is promised to 21:20.
-fn answer(name: Str, until: Str) -> Text {
+fn keep_answer(name: Str, until: Str) -> Text {
   var kitchen = sample_kitchen()
   kitchen.menu[3].until = clock("21:20")
   var scene = Scene.new(kitchen)
@@ -94,7 +94,7 @@ fn answer(name: Str, until: Str) -> Text {
   copy scene.keep(name, until).trim_prefix("21:00  ").trim()
 }
 
-test answer {
+test keep_answer {
   "pie", "22:10"           => "can't keep pie: it isn't on the menu"
   "shake", "22:01"         => "can't keep shake: 22:01 isn't between now and closing"
   "shake", "21:00"         => "can't keep shake: 21:00 isn't between now and closing"

@@ -4,7 +4,7 @@ import time { TimeOfDay }
 import ./floor { Report }
 import ./hours { Hours }
 import ./kitchen { HotWater, Item, Kitchen, Label, Machine, Name, Step, StepKind, Worker }
-import ./night { Arrival, Keep, Night, StopRequest, Trouble, TroubleKind }
+import ./night { Arrival, KeepRequest, Night, StopRequest, Trouble, TroubleKind }
 import ./samples { clock, cold_machine }
 
 // Every night crosses midnight.
@@ -136,7 +136,7 @@ pub fn any_night(edit rng: Rng, kitchen: Kitchen) -> Night {
   for _ in 0..rng.below(8) {
     at = if rng.chance(0.3) { 0 } else { rng.below(50) }
     item = pick(edit rng, kitchen.menu).name
-    night.keeps.push(Keep { at: after(at), item, until: after(at - 2 + rng.below(30)) })
+    night.keeps.push(KeepRequest { at: after(at), item, until: after(at - 2 + rng.below(30)) })
   }
 
   for _ in 0..pick(edit rng, [0, 0, 2, 8]) {

@@ -40,7 +40,7 @@ pub shared type Inspector {
   unprinted: Deque<(Job, Reading)> = Deque(),  // Prompts, each with the reading that allowed it.
   reminded: Set<Int> = Set(),
   retired: Set<Text> = Set(),
-  requests: Deque<Asked> = Deque(),  // Those that nothing has been printed about yet.
+  keep_requests: Deque<Asked> = Deque(),  // Those that nothing has been printed about yet.
   stop_requests: Deque<(Text, Duration)> = Deque(),  // Likewise.
   granted: List<Asked> = [],
   gone_at: Map<Text, Duration> = Map(),
@@ -136,7 +136,7 @@ fn Inspector.hear(edit self, report: Report) {
   match report {
     :order(names, at) => @unanswered.push_back(Placed { names, at })
     :keep(name, until, at) =>
-      @requests.push_back(Asked { name, until: @kitchen.hours.elapsed_at(until), at })
+      @keep_requests.push_back(Asked { name, until: @kitchen.hours.elapsed_at(until), at })
     :stop(machine, at) => @stop_requests.push_back((machine, at))
     :cooked(ticket) => @uncooked.retain(other => other != ticket)
     :switched_off(machine) => {
@@ -224,9 +224,9 @@ pub fn Inspector.read(edit self, lines: Str) {
       ["order", "refused", ..] => @check_refused(news)
       ["order", _, "accepted:", ..] => @check_accepted(news)
       ["order", number, "served"] => @check_served(number.to_int() else panic("not a number"))
-      ["can't", "keep", ..] => @check_request(news)
+      ["can't", "keep", ..] => @check_keep(news)
       ["can't", "stop", ..] => @check_refused_stop(news)
-      else => if news.contains(" is promised until ") { @check_request(news) }
+      else => if news.contains(" is promised until ") { @check_keep(news) }
     }
   }
 }
@@ -259,8 +259,8 @@ fn Inspector.check_refused_stop(edit self, news: Str) {
   expect news == "can't stop {machine}: {item.name} needs it until {@kitchen.hours.clock(until)}"
 }
 
-fn Inspector.check_request(edit self, news: Str) {
-  request = @requests.pop_front() else panic("nobody asked for that")
+fn Inspector.check_keep(edit self, news: Str) {
+  request = @keep_requests.pop_front() else panic("nobody asked for that")
   hours = @kitchen.hours
   item = @kitchen.item(request.name) else panic("not on the menu")
   if not (request.at < request.until <= hours.closing_time()) {
@@ -336,7 +336,7 @@ fn Inspector.check_served(edit self, number: Int) {
 // Checks the closing record against what was seen of the night, which may have been cut short.
 pub fn Inspector.check_record(self, text: Str) {
   open = Set.of(@uncooked.map(ticket => ticket.order))
-  expect @unprinted.is_empty() and @requests.is_empty() and @stop_requests.is_empty()
+  expect @unprinted.is_empty() and @keep_requests.is_empty() and @stop_requests.is_empty()
   expect @unanswered.is_empty() and @served.size == @accepted - open.size
   expect text.contains(
     "\nOrders: {@accepted} accepted, {@served.size} served, {@refused} refused.\n"

@@ -6,7 +6,7 @@ import ./kitchen { InvalidFile, Kitchen, Name, check, check_period, name_at_faul
 
 pub data Night {
   orders: List<Arrival> = [],
-  keeps: List<Keep> = [],
+  keeps: List<KeepRequest> = [],
   stops: List<StopRequest> = [],
   troubles: List<Trouble> = [],
 }
@@ -14,7 +14,7 @@ pub data Night {
 pub data Arrival { at: TimeOfDay, items: List<Name> }
 
 // A request to keep an item on the menu. A bad `until` is only refused when it's heard.
-pub data Keep { at: TimeOfDay, item: Name, until: TimeOfDay }
+pub data KeepRequest { at: TimeOfDay, item: Name, until: TimeOfDay }
 
 // `machine` is any text, so that one that's unknown can be refused by name.
 pub data StopRequest { at: TimeOfDay, machine: Text }
@@ -110,7 +110,7 @@ fn check_arrival(arrival: Arrival, kitchen: Kitchen) {
   }
 }
 
-fn check_keep(keep: Keep, kitchen: Kitchen) {
+fn check_keep(keep: KeepRequest, kitchen: Kitchen) {
   hours = kitchen.hours
   request = "the request to keep {keep.item} at {hours.clock(hours.elapsed_at(keep.at))}"
   check(hours.includes(keep.at), "{request} is outside the night, {hours.span()}")

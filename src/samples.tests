@@ -2,7 +2,7 @@
 import time { TimeOfDay }
 import ./hours { Hours }
 import ./kitchen { HotWater, Item, Kitchen, Liters, Machine, Minutes, Name, Step, Worker }
-import ./night { Arrival, Keep, StopRequest }
+import ./night { Arrival, KeepRequest, StopRequest }
 
 pub const kitchen_file: Str = embed "../examples/kitchen.json"
 pub const rough_night_file: Str = embed "../examples/rough-night.json"
@@ -65,8 +65,8 @@ pub fn extra_item(name: Name, needs: List<List<Name>>, until: Str? = none) -> It
 
 pub fn order_at(time: Str, items: List<Name>) -> Arrival { Arrival { at: clock(time), items } }
 
-pub fn keep_at(time: Str, item: Name, until: Str) -> Keep {
-  Keep { at: clock(time), item, until: clock(until) }
+pub fn keep_at(time: Str, item: Name, until: Str) -> KeepRequest {
+  KeepRequest { at: clock(time), item, until: clock(until) }
 }
 
 pub fn stop_at(time: Str, machine: Str) -> StopRequest { StopRequest { at: clock(time), machine } }

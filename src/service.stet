@@ -14,7 +14,7 @@ pub data Order { parts: List<Part>, uncooked: List<Int> }
 pub data Promise { item: Name, until: Duration }
 
 // What comes of a request to keep an item on the menu.
-pub type Verdict = unknown_item | bad_time | already_gone | promised(until: Duration)
+pub type KeepVerdict = unknown_item | bad_time | already_gone | promised(until: Duration)
 
 // What comes of a request to stop a machine.
 pub type StopVerdict = not_in_service | needed(Promise) | stopped
@@ -142,7 +142,7 @@ pub fn Service.promised_until(self, item: Item) -> Duration {
 }
 
 // Promises an item until this time. Like an order, a request goes by when it was made.
-pub fn Service.keep(edit self, name: Str, until: Duration, asked_at: Duration) -> Verdict {
+pub fn Service.keep(edit self, name: Str, until: Duration, asked_at: Duration) -> KeepVerdict {
   // A request for an item that's still on sale is granted, if its time is in range.
   claim (result is :promised(_))
     == (asked_at < until <= @closes

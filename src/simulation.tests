@@ -2,7 +2,7 @@ import random
 import sim
 import ./mail { Mailboxes }
 import ./samples { clock, sample_kitchen }
-import ./night { Arrival, Keep, StopRequest, Trouble }
+import ./night { Arrival, KeepRequest, StopRequest, Trouble }
 import ./service { Part }
 
 with Mail = Mailboxes.new()
@@ -39,11 +39,9 @@ test "customers arrive in order of time, however they're listed" {
 
 test "requests arrive in order of time, and then of the file" {
   until = clock("21:30")
-  keeps = [("20:47", "shake"), ("20:46", "fries"), ("20:46", "cola")].map(((at, item)) => Keep {
-    at: clock(at),
-    item,
-    until,
-  })
+  keeps = [("20:47", "shake"), ("20:46", "fries"), ("20:46", "cola")].map(
+    ((at, item)) => KeepRequest { at: clock(at), item, until }
+  )
 
   on_the_floor(Night { keeps }, _ => {
     expect reports_in(1m) == [:keep("fries", until, 1m), :keep("cola", until, 1m)]
@@ -55,7 +53,7 @@ test "requests to stop come after the orders and keeps of their time, in the fil
   (at, until) = (clock("20:46"), clock("21:30"))
   night = Night {
     orders: [Arrival { at, items: ["cola"] }],
-    keeps: [Keep { at, item: "shake", until }],
+    keeps: [KeepRequest { at, item: "shake", until }],
     stops: [
       StopRequest { at: clock("20:47"), machine: "small grill" },
       StopRequest { at, machine: "toaster" },
