@@ -84,7 +84,7 @@ test "every rule holds in any kitchen, whatever goes wrong" (seed: u32) {
   closing = inspected_night(kitchen, any_night(edit rng, kitchen), any_typing(edit rng))
 
   // The crew only stays more than five minutes late to finish the orders.
-  last_off = closing.dispatch.off_at.values().max() else 0s
+  last_off = closing.dispatch.progress.map((_, progress) => progress.off_at).max() else 0s
   expect closing.dispatch.now <= max(kitchen.hours.home_time() + 5m, last_off) + 10s
 }
 
@@ -149,7 +149,8 @@ test "a spare machine that never waits its turn is clean at about closing time" 
 
   // The plan rounds each wait for cooling up to a minute, and readings are 20 seconds apart.
   steps = machine.steps.size
-  clean_at = inspected_night(kitchen, Night {}).dispatch.cleaned_at[machine.name]
+  clean_at = inspected_night(kitchen, Night {}).dispatch.progress[machine.name].cleaned_at
+    else panic("it was never cleaned")
   expect steps * -1m <= clean_at - kitchen.hours.closing_time() <= steps * 30s
 }
 

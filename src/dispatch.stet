@@ -9,6 +9,14 @@ import ./station { Reading, Station }
 // What a machine is waiting for. Most waits are over in moments, and aren't worth a line.
 pub data Wait { what: Text, since: Duration, is_logged: Bool = false }
 
+// How the night has gone for a machine since it was switched off.
+pub data Progress {
+  off_at: Duration,
+  wait: Wait? = none,
+  failures: Int = 0,  // Of its current step.
+  cleaned_at: Duration? = none,
+}
+
 const quiet_wait = 1m
 const reminder_interval = 5m
 const grace = 5m  // How long past going-home time a confirmation is still waited for.
@@ -19,10 +27,7 @@ pub type Dispatch {
   pub readonly kitchen: Kitchen,
   pub readonly cleaning: Cleaning,
   pub readonly now: Duration = 0s,
-  pub readonly waits: Map<Text, Wait> = Map(),
-  pub readonly off_at: Map<Text, Duration> = Map(),
-  pub readonly cleaned_at: Map<Text, Duration> = Map(),
-  failures: Map<Text, Int> = Map(),  // Of each machine's current step.
+  pub readonly progress: Map<Text, Progress> = Map(),  // For each machine that has a station.
   reminded_at: Map<Int, Duration> = Map(),
   declined_at: Map<Text, Duration> = Map(),
 }
@@ -56,7 +61,9 @@ pub fn Dispatch.take_over(edit self, name: Str, edit journal: Journal) {
 
   machine = @kitchen.machine(name) else panic("only the kitchen's machines report")
   @cleaning.add_machine(machine, @now)
-  @off_at[name] = @now
+
+  // A machine that says twice that it's off doesn't start afresh.
+  @progress.get_or_insert(name, Progress { off_at: @now }).off_at = @now
   journal.add(@now, "{name} is off")
   @note_if_clean(name, edit journal)
 }
@@ -164,12 +171,12 @@ fn Dispatch.is_reminder_due(self, job: Job) -> Bool {
   @now >= (@reminded_at.get(job.number) else job.due()) + reminder_interval
 }
 
-spec fn Dispatch.failures_of(self, machine: Str) -> Int { @failures.get(machine) else 0 }
+spec fn Dispatch.failures_of(self, machine: Str) -> Int { @progress.get(machine)?.failures else 0 }
 
 pub fn Dispatch.has_given_up_on(self, machine: Str) -> Bool {
   claim result == (@failures_of(machine) >= 2)
 
-  @failures.get(machine) is some(count) and count >= tries_per_step
+  @progress.get(machine) is some(progress) and progress.failures >= tries_per_step
 }
 
 fn Dispatch.try_next_step(edit self, machine: Str, edit journal: Journal) {
@@ -204,7 +211,7 @@ fn Dispatch.try_next_step(edit self, machine: Str, edit journal: Journal) {
     :dry => {}
   }
 
-  @waits.swap_remove(machine)
+  @progress[machine].wait = none
   journal.add(@now, @announcement(job))
 }
 
@@ -265,7 +272,7 @@ fn Dispatch.end(edit self, number: Int, outcome: Outcome, edit journal: Journal)
       } else {
         match outcome {
           :done => 0
-          :failed => before.saturating_add(1)
+          :failed => before + 1
           :declined | :unconfirmed => before
         }
       }
@@ -274,7 +281,7 @@ fn Dispatch.end(edit self, number: Int, outcome: Outcome, edit journal: Journal)
   job = @cleaning.end(number, outcome, @now) else panic("the job was just seen under way")
   match outcome {
     :done => {
-      @failures.swap_remove(job.machine)
+      @progress[job.machine].failures = 0
       journal.add(@now, "job {number} done: {job.title()}")
       @note_if_clean(job.machine, edit journal)
     }
@@ -283,7 +290,7 @@ fn Dispatch.end(edit self, number: Int, outcome: Outcome, edit journal: Journal)
       journal.add(@now, "job {number} declined: {job.title()}")
     }
     :failed => {
-      @failures.increment(job.machine)
+      @progress[job.machine].failures += 1
       sequel = if @has_given_up_on(job.machine) { " (left for the morning)" } else { "" }
       journal.add_incident(@now, "job {number} failed: {job.title()}{sequel}")
     }
@@ -293,14 +300,14 @@ fn Dispatch.end(edit self, number: Int, outcome: Outcome, edit journal: Journal)
 
 fn Dispatch.note_if_clean(edit self, machine: Str, edit journal: Journal) {
   if not @cleaning.stations[machine].steps_left().is_empty() { return }
-  @cleaned_at[machine] = @now
+  @progress[machine].cleaned_at = @now
   journal.add(@now, "{machine} is clean")
 }
 
 fn Dispatch.note_wait(edit self, machine: Str, what: Str, edit journal: Journal) {
-  edit wait = @waits.get_or_insert(machine, Wait { what, since: @now })
-  if wait.what != what { wait = Wait { what, since: @now } }
-  if not wait.is_logged and @now - wait.since >= quiet_wait {
+  edit progress = @progress[machine]
+  if progress.wait?.what != what { progress.wait = Wait { what, since: @now } }
+  if edit progress.wait is some(wait) and not wait.is_logged and @now - wait.since >= quiet_wait {
     wait.is_logged = true
     journal.add(@now, "{machine} is waiting for {what}")
   }

@@ -39,7 +39,7 @@ fn machine_table(dispatch: Dispatch) -> Text {
   hours = dispatch.kitchen.hours
   var rows: List<List<Text>> = [["Machine", "Off", "Steps", "State"]]
   for machine in dispatch.kitchen.machines {
-    off = dispatch.off_at.get(machine.name).map(time => hours.clock(time)) else "-"
+    off = dispatch.progress.get(machine.name).map(progress => hours.clock(progress.off_at)) else "-"
     steps = "{steps_done(dispatch, machine)} of {machine.steps.size}"
     rows.push([machine.name, off, steps, state(dispatch, machine.name)])
   }
@@ -65,16 +65,14 @@ fn steps_done(dispatch: Dispatch, machine: Machine) -> Size {
 fn state(dispatch: Dispatch, machine: Str) -> Text {
   station = dispatch.cleaning.stations.get(machine) else return "STILL ON"
   if station.cooling_since is none { return "MAY STILL BE HEATING" }
-  if dispatch.cleaned_at.get(machine) is some(time) {
-    return "clean at {dispatch.kitchen.hours.clock(time)}"
-  }
-
+  progress = dispatch.progress[machine]
+  if progress.cleaned_at is some(time) { return "clean at {dispatch.kitchen.hours.clock(time)}" }
   if dispatch.cleaning.job_at(machine) is some(job) {
     return if job.step.kind is :dry { "drying" } else { "job {job.number} under way" }
   }
 
   if dispatch.has_given_up_on(machine) { return "a step kept failing" }
-  wait = dispatch.waits.get(machine) else return "out of time"
+  wait = progress.wait else return "out of time"
   "left waiting for {wait.what}"
 }
 
