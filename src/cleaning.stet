@@ -25,6 +25,7 @@ pub table Obstacle | awaited: Str {
   too_hot          | "a cooler reading"
   no_sink          | "a sink"
   no_hot_water     | "hot water"
+  no_worker        | "a worker"
 }
 
 pub type Cleaning {
@@ -113,6 +114,7 @@ pub fn Cleaning.job_at(self, machine: Str) -> read Job? {
 
 pub fn Cleaning.is_busy(self, worker: Str) -> Bool { @jobs.any(job => job.worker == worker) }
 
+// Returns what's in the way of this step, whoever is to do it.
 pub fn Cleaning.obstacle(self, station: Station, step: Step, now: Duration) -> Obstacle? {
   if @jobs.any(job => job.machine == station.machine.name) { return :busy }
   if station.cooling_since is none { return :not_off }
@@ -129,47 +131,52 @@ pub fn Cleaning.obstacle(self, station: Station, step: Step, now: Duration) -> O
   none
 }
 
-// Starts a machine's next step, if nothing is in the way. Name a worker just for a `hand` step.
-pub fn Cleaning.start(edit self, machine: Str, worker: Name?, now: Duration) -> Job? {
+// Starts a machine's next step, or fails with the Obstacle that's in its way. The machine has to
+// have a step left, and only a `hand` step takes a worker.
+pub fn Cleaning.start(edit self, machine: Str, worker: Name?, now: Duration) -> Job {
   // Rule 3: nobody is sent to a machine until a fresh reading shows that it has cooled enough.
-  claim if result is some(job) and job.worker is not none {
-    @stations.get(job.machine) is some(station)
+  claim if succeeds and result.worker is not none {
+    @stations.get(result.machine) is some(station)
       and has_cooled_to(station, station.machine.safe_c, now)
   }
 
   // Rule 3: nobody is sent to a machine that reads above 60°C, whatever its kitchen file says.
-  claim if result is some(job) and job.worker is not none {
-    @stations.get(job.machine)?.reading is some(reading) and reading.celsius <= 60
+  claim if succeeds and result.worker is not none {
+    @stations.get(result.machine)?.reading is some(reading) and reading.celsius <= 60
   }
 
   // Rule 7: no cycle puts water into a hot machine without a fresh reading of 100°C or less.
-  claim if result is some(job) and job.step.kind is :cycle and job.step.liters > 0 {
-    (old @stations).get(job.machine) is some(station)
+  claim if succeeds and result.step.kind is :cycle and result.step.liters > 0 {
+    (old @stations).get(result.machine) is some(station)
       and (not is_hot(station.machine) or has_cooled_to(station, 100, now))
   }
 
   // Nobody is sent into a running cycle, and no cycle starts while somebody is there.
-  claim if result is some(job) {
-    every other in old @jobs { other.machine != job.machine }
+  claim if succeeds {
+    every other in old @jobs { other.machine != result.machine }
   }
 
-  claim if result is some(job) {
-    @jobs == old @jobs + [job]
-      and job.worker == worker
-      and job.started_at == now
-      and (job.step.kind is :hand) == (worker is not none)
+  claim if succeeds {
+    @jobs == old @jobs + [result]
+      and result.worker == worker
+      and result.started_at == now
+      and (result.step.kind is :hand) == (worker is not none)
       and @stations.get(machine) is some(station)
-      and job.machine == machine
-      and station.machine.steps.get(station.steps_done) == job.step
+      and result.machine == machine
+      and station.machine.steps.get(station.steps_done) == result.step
   } else {
     @jobs == old @jobs
   }
 
-  station = try @stations.get(machine)
-  step = copy try station.steps_left().first()
-  if @obstacle(station, step, now) is not none { return none }
-  if (step.kind is :hand) != (worker is not none) { return none }
-  if worker is some(name) and @is_busy(name) { return none }
+  station = @stations.get(machine) else fail Obstacle.not_off
+  step = copy station.steps_left()[0]
+  if @obstacle(station, step, now) is some(obstacle) { fail obstacle }
+  if step.kind is :hand {
+    name = worker else fail Obstacle.no_worker
+    if @is_busy(name) { fail Obstacle.no_worker }
+  } else if worker is not none {
+    panic("only a hand step takes a worker")
+  }
 
   @started += 1
   job = Job { number: @started, machine: station.machine.name, step, worker, started_at: now }

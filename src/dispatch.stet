@@ -7,7 +7,7 @@ import ./kitchen { Kitchen, Name, Step, StepKind, Worker, without_last_drying }
 import ./station { Reading, Station }
 
 // What a machine is waiting for. Most waits are over in moments, and aren't worth a line.
-pub data Wait { what: Text, since: Duration, is_logged: Bool = false }
+pub data Wait { obstacle: Obstacle, since: Duration, is_logged: Bool = false }
 
 // How the night has gone for a machine since it was switched off.
 pub data Progress {
@@ -186,7 +186,7 @@ fn Dispatch.try_next_step(edit self, machine: Str, edit journal: Journal) {
 
   // A job that starts is sent to its worker or its machine, just once.
   claim Floor.prompt.calls.size <= 1 and Floor.run_cycle.calls.size <= 1
-  claim after Cleaning.start returned some(job) {
+  claim after Cleaning.start returned job {
     match job.step.kind {
       :hand => Floor.prompt(job) called
       :cycle => Floor.run_cycle(job) called
@@ -197,13 +197,16 @@ fn Dispatch.try_next_step(edit self, machine: Str, edit journal: Journal) {
   station = @cleaning.stations[machine]
   step = copy station.steps_left()[0]
   if not @has_time_for(step, @now) { return }
+
+  // `start` checks this too, but a search for a worker is slow in a large crew.
   if @cleaning.obstacle(station, step, @now) is some(obstacle) {
-    return @note_wait(machine, obstacle.awaited, edit journal)
+    return @note_wait(machine, obstacle, edit journal)
   }
 
   worker = if step.kind is :hand { @free_worker(step) } else { none }
-  job = @cleaning.start(machine, worker, @now)
-    else return @note_wait(machine, "a worker", edit journal)
+  job = @cleaning.start(machine, worker, @now) catch obstacle {
+    return @note_wait(machine, obstacle, edit journal)
+  }
 
   match job.step.kind {
     :hand => Floor.prompt(job)
@@ -304,12 +307,12 @@ fn Dispatch.note_if_clean(edit self, machine: Str, edit journal: Journal) {
   journal.add(@now, "{machine} is clean")
 }
 
-fn Dispatch.note_wait(edit self, machine: Str, what: Str, edit journal: Journal) {
+fn Dispatch.note_wait(edit self, machine: Str, obstacle: Obstacle, edit journal: Journal) {
   edit progress = @progress[machine]
-  if progress.wait?.what != what { progress.wait = Wait { what, since: @now } }
+  if progress.wait?.obstacle != obstacle { progress.wait = Wait { obstacle, since: @now } }
   if edit progress.wait is some(wait) and not wait.is_logged and @now - wait.since >= quiet_wait {
     wait.is_logged = true
-    journal.add(@now, "{machine} is waiting for {what}")
+    journal.add(@now, "{machine} is waiting for {obstacle.awaited}")
   }
 }
 

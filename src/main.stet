@@ -24,11 +24,11 @@ import ./station { Station }
 claim before Floor.switch_off(machine) { last Service.shut_down(_, machine) returned true }
 
 claim before Floor.prompt(job) {
-  job.step.kind is :hand and last Cleaning.start returned some(allowed) and allowed == job
+  job.step.kind is :hand and last Cleaning.start returned allowed and allowed == job
 }
 
 claim before Floor.run_cycle(job) {
-  job.step.kind is :cycle and last Cleaning.start returned some(allowed) and allowed == job
+  job.step.kind is :cycle and last Cleaning.start returned allowed and allowed == job
 }
 
 // Only one scheduler gives commands, and only in its rounds, so their claims cover the whole night.

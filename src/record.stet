@@ -73,7 +73,7 @@ fn state(dispatch: Dispatch, machine: Str) -> Text {
 
   if dispatch.has_given_up_on(machine) { return "a step kept failing" }
   wait = progress.wait else return "out of time"
-  "left waiting for {wait.what}"
+  "left waiting for {wait.obstacle.awaited}"
 }
 
 // One machine's part of the morning list, as it's printed.
