@@ -4,6 +4,7 @@ import ./floor { Floor }
 import ./generated {
   Stall, TypedAnswer, any_kitchen, any_night, any_promising_kitchen, any_stalls, any_typing,
 }
+import ./input_files
 import ./inspector { Inspector }
 import ./kitchen { HotWater, Step, Worker }
 import ./mail { Mailboxes }
@@ -156,7 +157,7 @@ test "a spare machine that never waits its turn is clean at about closing time" 
 
 test "every rule holds in whatever order the tasks run" {
   kitchen = sample_kitchen()
-  script = night.parse(rough_night_file, kitchen)
+  script = input_files.parse_night(rough_night_file, kitchen)
   _ = simulate(only: [], () => inspected_night(kitchen, script))
 }
 
@@ -237,7 +238,7 @@ test "a request to stop that's reported out of turn costs no core order" {
 test "orders that came before closing are taken, even if the output is held up until after it" {
   kitchen = sample_kitchen()
   pace = Pace.start(1)
-  simulation = Simulation { kitchen, night: night.parse(night_file, kitchen), pace }
+  simulation = Simulation { kitchen, night: input_files.parse_night(night_file, kitchen), pace }
   var closing = Closing.new(kitchen)
   with Mail = Mailboxes.new(), Floor = simulation {
     // Nobody reads the screen from 21:35 to 22:05.

@@ -10,7 +10,8 @@ import ./closing { Closing }
 import ./dispatch { Dispatch }
 import ./floor { Floor }
 import ./front { Front }
-import ./kitchen { InvalidFile, Kitchen }
+import ./input_files { InvalidFile }
+import ./kitchen { Kitchen }
 import ./mail { Mail, Mailboxes }
 import ./night { Night }
 import ./pace { Pace, Speed }
@@ -87,10 +88,12 @@ fn print(text: Str) {
   io.write_stdout(text) catch e { fail Failure.lost_output("the output is incomplete: {e}") }
 }
 
-fn load_kitchen(file: cli.File) -> Kitchen { load(file, source => kitchen.parse(source)) }
+fn load_kitchen(file: cli.File) -> Kitchen {
+  load(file, source => input_files.parse_kitchen(source))
+}
 
 fn load_night(file: cli.File?, restaurant: Kitchen) -> Night {
-  load(file else return Night {}, source => night.parse(source, restaurant))
+  load(file else return Night {}, source => input_files.parse_night(source, restaurant))
 }
 
 fn check_not_overwritten(input: cli.File, output: cli.File) {

@@ -2,7 +2,7 @@
 import json { Json }
 import time { TimeOfDay }
 import ./hours { Hours }
-import ./kitchen { InvalidFile, Kitchen, Name, check, check_period, name_at_fault }
+import ./kitchen { Name }
 
 pub data Night {
   orders: List<Arrival> = [],
@@ -84,56 +84,4 @@ pub fn Night.time_without(
   }
 
   total + max(until - reached, 0s)
-}
-
-// Reads a night file, and refuses one that doesn't fit the kitchen.
-pub fn parse(source: [u8], kitchen: Kitchen) -> Night {
-  night = json.decode_strict<Night>(source) catch e {
-    machine = name_at_fault(source, e, "stops", "at", named_by: "machine")
-    fail InvalidFile { message: if machine is some(name) { "{name}: {e}" } else { "{e}" } }
-  }
-
-  for arrival in night.orders { check_arrival(arrival, kitchen) }
-  for keep in night.keeps { check_keep(keep, kitchen) }
-  for stop in night.stops { check_stop(stop, kitchen) }
-  for trouble in night.troubles { check_trouble(trouble, kitchen) }
-  night
-}
-
-fn check_arrival(arrival: Arrival, kitchen: Kitchen) {
-  hours = kitchen.hours
-  order = "the order at {hours.clock(hours.elapsed_at(arrival.at))}"
-  check(hours.includes(arrival.at), "{order} is outside the night, {hours.span()}")
-  check(not arrival.items.is_empty(), "{order} is empty")
-  for name in arrival.items {
-    check(kitchen.item(name) is not none, "{order} has {name}, which isn't on the menu")
-  }
-}
-
-fn check_keep(keep: KeepRequest, kitchen: Kitchen) {
-  hours = kitchen.hours
-  request = "the request to keep {keep.item} at {hours.clock(hours.elapsed_at(keep.at))}"
-  check(hours.includes(keep.at), "{request} is outside the night, {hours.span()}")
-  check(kitchen.item(keep.item) is not none, "{request} is for an item that isn't on the menu")
-}
-
-fn check_stop(stop: StopRequest, kitchen: Kitchen) {
-  hours = kitchen.hours
-  request = "the request to stop {stop.machine} at {hours.clock(hours.elapsed_at(stop.at))}"
-  check(hours.includes(stop.at), "{request} is outside the night, {hours.span()}")
-  check(
-    kitchen.machine(stop.machine) is not none,
-    "{request} is for a machine that isn't in the kitchen",
-  )
-}
-
-fn check_trouble(trouble: Trouble, kitchen: Kitchen) {
-  Trouble { who, what, from, until } = trouble
-  if what.is_of_worker {
-    check(kitchen.crew.any(worker => worker.name == who), "{what.name}: {who} isn't in the crew")
-  } else {
-    check(kitchen.machine(who) is not none, "{what.name}: {who} isn't a machine")
-  }
-
-  check_period(kitchen.hours, from, until, "{who}'s {what.name}")
 }

@@ -1,6 +1,7 @@
 // Values that several modules' tests share.
 import time { TimeOfDay }
 import ./hours { Hours }
+import ./input_files
 import ./kitchen { HotWater, Item, Kitchen, Liters, Machine, Minutes, Name, Step, Worker }
 import ./night { Arrival, KeepRequest, StopRequest }
 
@@ -9,7 +10,7 @@ pub const rough_night_file: Str = embed "../examples/rough-night.json"
 pub const night_file: Str = embed "../examples/night.json"
 
 pub fn sample_kitchen() -> Kitchen {
-  kitchen.parse(kitchen_file) catch e { panic("{e.message}") }
+  input_files.parse_kitchen(kitchen_file) catch e { panic("{e.message}") }
 }
 
 // Returns the kitchen with an `until` on this item.

@@ -1,5 +1,6 @@
 // What comes of a night file's troubles.
 import server/scenarios
+import ../input_files
 import ../kitchen { Machine, Step, Worker }
 import ../main { expect_in_order, night_printed }
 import ../night { Night, Trouble }
@@ -8,7 +9,7 @@ import ../samples {
 }
 
 test "a rough night delays the cleaning, and doesn't hurry anyone" with scenarios {
-  var rough = night.parse(rough_night_file, sample_kitchen())
+  var rough = input_files.parse_night(rough_night_file, sample_kitchen())
 
   // The fryer is cool at 21:25, so its probe has to be silent for longer to delay anyone.
   for edit trouble in rough.troubles {
