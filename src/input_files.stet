@@ -1,5 +1,5 @@
 // Reads the kitchen file and the night file, and says what's wrong with one that's refused.
-import json
+import json { Json }
 import time { TimeOfDay }
 import ./hours { Hours }
 import ./kitchen { Item, Kitchen, Name, Step }
@@ -7,17 +7,19 @@ import ./night { Arrival, KeepRequest, Night, StopRequest, Trouble }
 
 pub data InvalidFile { message: Text }
 
+// A JSON error only gives an entry's position in its list. If it's about this `field` of an entry
+// in `list`, the message begins with that entry's name, which is in `named_by`.
+data NamedField { list: Str, field: Str, named_by: Str }
+
 // Reads a kitchen file, and refuses one that contradicts itself.
 pub fn parse_kitchen(source: [u8]) -> Kitchen {
-  kitchen = json.decode_strict<Kitchen>(source) catch e {
-    entry =
-      name_at_fault(source, e, "machines", "safe_c") else name_at_fault(source, e, "menu", "until")
-    message = if entry is some(name) { "{name}: {e}" } else { "{e}" }
-    fail InvalidFile { message }
-  }
+  kitchen = decode<Kitchen>(source, [
+    NamedField { list: "machines", field: "safe_c", named_by: "name" },
+    NamedField { list: "menu", field: "until", named_by: "name" },
+  ])
 
   hours = kitchen.hours
-  check(hours.includes(hours.closes), "closing time is outside the night, {hours.span()}")
+  check_in_night(hours, hours.closes, "closing time")
   check_unique("workers", kitchen.crew.map(worker => copy worker.name))
   check_unique("machines", kitchen.machines.map(machine => copy machine.name))
   check_unique("menu items", kitchen.menu.map(item => copy item.name))
@@ -66,11 +68,7 @@ fn check_item(kitchen: Kitchen, item: Item) {
 
 // Reads a night file, and refuses one that doesn't fit the kitchen.
 pub fn parse_night(source: [u8], kitchen: Kitchen) -> Night {
-  night = json.decode_strict<Night>(source) catch e {
-    machine = name_at_fault(source, e, "stops", "at", named_by: "machine")
-    fail InvalidFile { message: if machine is some(name) { "{name}: {e}" } else { "{e}" } }
-  }
-
+  night = decode<Night>(source, [NamedField { list: "stops", field: "at", named_by: "machine" }])
   for arrival in night.orders { check_arrival(arrival, kitchen) }
   for keep in night.keeps { check_keep(keep, kitchen) }
   for stop in night.stops { check_stop(stop, kitchen) }
@@ -79,9 +77,7 @@ pub fn parse_night(source: [u8], kitchen: Kitchen) -> Night {
 }
 
 fn check_arrival(arrival: Arrival, kitchen: Kitchen) {
-  hours = kitchen.hours
-  order = "the order at {hours.clock(hours.elapsed_at(arrival.at))}"
-  check(hours.includes(arrival.at), "{order} is outside the night, {hours.span()}")
+  order = check_event(kitchen.hours, arrival.at, "the order")
   check(not arrival.items.is_empty(), "{order} is empty")
   for name in arrival.items {
     check(kitchen.item(name) is not none, "{order} has {name}, which isn't on the menu")
@@ -89,16 +85,12 @@ fn check_arrival(arrival: Arrival, kitchen: Kitchen) {
 }
 
 fn check_keep(keep: KeepRequest, kitchen: Kitchen) {
-  hours = kitchen.hours
-  request = "the request to keep {keep.item} at {hours.clock(hours.elapsed_at(keep.at))}"
-  check(hours.includes(keep.at), "{request} is outside the night, {hours.span()}")
+  request = check_event(kitchen.hours, keep.at, "the request to keep {keep.item}")
   check(kitchen.item(keep.item) is not none, "{request} is for an item that isn't on the menu")
 }
 
 fn check_stop(stop: StopRequest, kitchen: Kitchen) {
-  hours = kitchen.hours
-  request = "the request to stop {stop.machine} at {hours.clock(hours.elapsed_at(stop.at))}"
-  check(hours.includes(stop.at), "{request} is outside the night, {hours.span()}")
+  request = check_event(kitchen.hours, stop.at, "the request to stop {stop.machine}")
   check(
     kitchen.machine(stop.machine) is not none,
     "{request} is for a machine that isn't in the kitchen",
@@ -116,29 +108,42 @@ fn check_trouble(trouble: Trouble, kitchen: Kitchen) {
   check_period(kitchen.hours, from, until, "{who}'s {what.name}")
 }
 
-// Returns the name of the entry in `list` whose `field` was refused, which the error only gives by
-// its position.
-fn name_at_fault(
-  source: [u8],
-  error: json.Error,
-  list: Str,
-  field: Str,
-  named_by: Str = "name",
-) -> Name? {
-  digits = try (try error.path.strip_prefix("{list}[")).strip_suffix("].{field}")
+fn decode<T: Json + Owned>(source: [u8], named_fields: [NamedField]) -> T {
+  json.decode_strict<T>(source) catch e {
+    names = named_fields.filter_map(field => field.name_at_fault(source, e))
+    fail InvalidFile { message: if names.first() is some(name) { "{name}: {e}" } else { "{e}" } }
+  }
+}
+
+// Returns none if the error is about another field, or the entry's name is bad too.
+fn NamedField.name_at_fault(self, source: [u8], error: json.Error) -> Name? {
+  digits = try (try error.path.strip_prefix("{@list}[")).strip_suffix("].{@field}")
   file = json.parse(source) catch _ { return none }
-  Name.of(try file.at(list).item(try digits.to_int()).at(named_by).as_text())
+  Name.of(try file.at(@list).item(try digits.to_int()).at(@named_by).as_text())
 }
 
 fn check(is_fine: Bool, take message: Text) {
   if not is_fine { fail InvalidFile { message } }
 }
 
+fn check_in_night(hours: Hours, time: TimeOfDay, what: Str) {
+  if not hours.includes(time) {
+    fail InvalidFile { message: "{what} is outside the night, {hours.span()}" }
+  }
+}
+
+// Checks the time of an order or a request, and returns what to call it in any other message.
+fn check_event(hours: Hours, time: TimeOfDay, what: Str) -> Text {
+  event = "{what} at {hours.clock(hours.elapsed_at(time))}"
+  check_in_night(hours, time, event)
+  event
+}
+
 // Checks a period whose ends default to the night's own.
 fn check_period(hours: Hours, from: TimeOfDay?, until: TimeOfDay?, what: Str) {
   first = from else hours.starts
   last = until else hours.ends
-  is_inside = hours.includes(first) and hours.includes(last)
-  check(is_inside, "{what} is outside the night, {hours.span()}")
+  check_in_night(hours, first, what)
+  check_in_night(hours, last, what)
   check(hours.elapsed_at(first) <= hours.elapsed_at(last), "{what} ends before it begins")
 }
