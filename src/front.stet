@@ -28,7 +28,7 @@ pub type Front {
 
 pub fn Front.new(kitchen: Kitchen) -> Front {
   service = Service.new(kitchen)
-  Front { service, timetable: Timetable.new(plan.stops(kitchen), service) }
+  Front { service, timetable: Timetable.new(plan.stops_before_holding(kitchen), service) }
 }
 
 pub fn Front.advance_to(edit self, now: Duration) { @service.advance_to(now) }

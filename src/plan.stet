@@ -40,8 +40,9 @@ fn shared_work(kitchen: Kitchen, machine: Machine) -> Duration {
 }
 
 // Returns when every machine's stop is due, earliest first. The slowest machines that the core menu
-// can spare go early, but only as early as they must to be clean at about closing time.
-pub fn stops(kitchen: Kitchen) -> List<Stop> {
+// can spare go early, but only as early as they must to be clean at about closing time. The
+// Timetable then holds any that a promise needs.
+pub fn stops_before_holding(kitchen: Kitchen) -> List<Stop> {
   closes = kitchen.hours.closing_time()
   var trial = Service.new(kitchen), result = List<Stop>(), spared = List<(Int, Machine)>()
 
@@ -75,7 +76,7 @@ fn on_sale_until(item: Item, held: Timetable, closes: Duration) -> Duration {
 }
 
 pub fn describe(kitchen: Kitchen) -> Text {
-  due = stops(kitchen)
+  due = stops_before_holding(kitchen)
   held = Timetable.new(due, Service.new(kitchen))
   machines = machine_table(kitchen, due, held)
   if kitchen.menu.all(item => item.core) { return machines }

@@ -88,7 +88,7 @@ test "a boil-out waits for cooling, a fan doesn't, and a rack that only dries ta
 test "long drying doesn't make a machine the one that goes early" {
   var kitchen = sample_kitchen()
   kitchen.machines[1].steps[3].minutes = 480
-  expect stops(kitchen) == stops(sample_kitchen())
+  expect stops_before_holding(kitchen) == stops_before_holding(sample_kitchen())
 }
 
 // Plays one machine's cleaning a minute at a time, with the real tank, and returns when its last
@@ -124,33 +124,35 @@ test "any spare machine takes as long as playing it does, and stops that early" 
     kitchen = Kitchen { ..small_kitchen(1, [machine]), hot_water: drawn.hot_water }
     minutes = minutes_played(machine, kitchen.hot_water)
     expect describe(kitchen).ends_with(" {minutes} min\n")
-    expect stops(kitchen)[0].at == max(2h - minutes * 1m, 0s)
+    expect stops_before_holding(kitchen)[0].at == max(2h - minutes * 1m, 0s)
   }
 }
 
 test "of two machines that can stand in for each other, the slower to clean goes early" {
-  early = stops(sample_kitchen()).filter(stop => stop.at < 75m).map(stop => "{stop.machine}")
+  early = stops_before_holding(sample_kitchen())
+    .filter(stop => stop.at < 75m)
+    .map(stop => "{stop.machine}")
   expect early == ["shake machine", "big fryer", "big grill"]
 }
 
 test "waiting for hot water can make a machine the one that goes early" {
   var kitchen = sample_kitchen()
   for at in 0..3 { kitchen.machines[1].steps[at].liters = 40 }
-  early = stops(kitchen).filter(stop => stop.at < 75m).map(stop => "{stop.machine}")
+  early = stops_before_holding(kitchen).filter(stop => stop.at < 75m).map(stop => "{stop.machine}")
   expect early.sorted() == ["big grill", "shake machine", "small fryer"]
 }
 
 test "with no core menu every machine goes early, and none before the night starts" {
   var kitchen = sample_kitchen()
   for edit item in kitchen.menu { item.core = false }
-  planned = stops(kitchen)
+  planned = stops_before_holding(kitchen)
   expect planned.size == 7 and planned.all(stop => 0s <= stop.at < 75m)
 }
 
 test "a night that starts at closing time stops everything at once" {
   var kitchen = sample_kitchen()
   kitchen.hours.starts = clock("22:00")
-  expect stops(kitchen).map(stop => stop.at) == List.filled(7, 0s)
+  expect stops_before_holding(kitchen).map(stop => stop.at) == List.filled(7, 0s)
 }
 
 test "with plenty of hands, machines don't stop long before they must" {
@@ -159,16 +161,17 @@ test "with plenty of hands, machines don't stop long before they must" {
   kitchen.machines = List.filled_by(11, n => Machine { ..kitchen.machines[4], name: "toaster {n}" })
 
   // A toaster takes 8 minutes, and the other ten keep 30 workers busy for one more.
-  expect stops(kitchen)[0].at == 75m - 9m
+  expect stops_before_holding(kitchen)[0].at == 75m - 9m
 }
 
 test "only a promise until closing counts as core" {
   var promised = sample_kitchen(), core = sample_kitchen()
   promised.menu[3].until = clock("21:59:59.999")
-  expect stops(promised) == stops(sample_kitchen())
+  expect stops_before_holding(promised) == stops_before_holding(sample_kitchen())
   promised.menu[3].until = clock("22:00")
   core.menu[3].core = true
-  expect stops(promised) == stops(core) and stops(core) != stops(sample_kitchen())
+  expect stops_before_holding(promised) == stops_before_holding(core)
+    and stops_before_holding(core) != stops_before_holding(sample_kitchen())
 }
 
 test "only one of two machines is held for a promise, on a night that crosses midnight" {
@@ -204,7 +207,7 @@ test "only one of two machines is held for a promise, on a night that crosses mi
 test "rows that tie keep the order that they had before holding" {
   var kitchen = two_urns(80, 90)
   kitchen.menu[0].needs = [["first urn"], ["second urn"]]
-  expect stops(kitchen).map(stop => "{stop.machine}") == ["first urn", "second urn"]
+  expect stops_before_holding(kitchen).map(stop => "{stop.machine}") == ["first urn", "second urn"]
   expect describe(kitchen).lines()[1..3]
     == ["21:30  first urn        80 min", "21:30  second urn       90 min"]
 }
@@ -222,7 +225,7 @@ fn holding_played(kitchen: Kitchen) -> Map<Text, Duration> {
     item = Item { ..item, core: item.core or item.until == hours.closes, until: none }
   }
 
-  due = Map.of(stops(unpromised), stop => ("{stop.machine}", stop.at))
+  due = Map.of(stops_before_holding(unpromised), stop => ("{stop.machine}", stop.at))
   slowest_first = kitchen.machines.sorted_by(each => -minutes_played(each, kitchen.hot_water))
   var stopped = List<Text>(), times = Map<Text, Duration>()
   for minute in 0..=hours.closing_time() / 1m {
