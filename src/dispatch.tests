@@ -1,7 +1,8 @@
 import random
 import ./hours { Hours }
-import ./kitchen { Machine }
-import ./samples { clock, cold_machine, sample_kitchen }
+import ./samples {
+  clock, cool_machine, cycle, dry, hand, machine_named, sample_kitchen, step_named,
+}
 
 type Scene { dispatch: Dispatch, journal: Journal }
 
@@ -54,7 +55,7 @@ test "a worker is prompted once the machine has cooled" {
 // Returns a kitchen whose big fryer is off, and begins with its boil-out.
 fn boil_out_first() -> Scene {
   var kitchen = sample_kitchen()
-  _ = kitchen.machines[0].steps.remove(0)
+  machine_named(edit kitchen, "big fryer").steps.retain(step => step.name != "drain the oil")
   Scene.new(["big fryer"], kitchen)
 }
 
@@ -89,9 +90,9 @@ test "the machines with most left to do go first, to the workers who are free" {
 test "drying only earns the first pick if another kind of step comes after it" {
   var kitchen = sample_kitchen()
   expect Scene.new(["soda dispenser", "big grill"], kitchen).first_pick().contains("big grill")
-  kitchen.machines[6].steps.push(Step { kind: :dry, name: "air overnight", minutes: 480 })
+  machine_named(edit kitchen, "soda dispenser").steps.push(dry("air overnight", 480))
   expect Scene.new(["soda dispenser", "big grill"], kitchen).first_pick().contains("big grill")
-  kitchen.machines[6].steps.push(Step { kind: :hand, name: "refit", minutes: 1 })
+  machine_named(edit kitchen, "soda dispenser").steps.push(hand("refit", 1))
   expect Scene.new(["big grill", "soda dispenser"], kitchen).first_pick().contains("soda")
 }
 
@@ -143,10 +144,8 @@ test "a step is waited for and started just when it fits, by the minute in the l
   drying = rng.below(3)
   step = Step { kind: each(:hand, :cycle), name: "wash", minutes: 1 + rng.below(10) }
 
-  var machine = Machine { ..cold_machine("urn", 1), steps: [step] }
-  if drying > 0 {
-    machine.steps.insert(0, Step { kind: :dry, name: "drip", minutes: drying })
-  }
+  var machine = cool_machine("urn", [step])
+  if drying > 0 { machine.steps.insert(0, dry("drip", drying)) }
 
   base = clock("23:55")
   var scene = Scene.new(["urn"], Kitchen {
@@ -157,8 +156,8 @@ test "a step is waited for and started just when it fits, by the minute in the l
     menu: [],
   })
 
-  dry = off + drying * 1m
-  (ready, limit) = if step.kind is :hand { (max(dry, from), until) } else { (dry, ends) }
+  dry_at = off + drying * 1m
+  (ready, limit) = if step.kind is :hand { (max(dry_at, from), until) } else { (dry_at, ends) }
   fits = (ready / 1m + step.minutes) * 1m <= limit
   _ = scene.at(off - starts)
   expect scene.dispatch.has_work_tonight() == fits
@@ -225,7 +224,12 @@ test "a cycle that fails is tried once more, and then left for the morning" {
 
 test "each step has its own two tries" {
   var kitchen = sample_kitchen()
-  kitchen.machines[5].steps.insert(1, Step { kind: :cycle, name: "sanitize", minutes: 1 })
+  edit shaker = machine_named(edit kitchen, "shake machine")
+  shaker.steps = [
+    step_named(shaker, "hot rinse"),
+    cycle("sanitize", 1),
+    step_named(shaker, "wash the parts"),
+  ]
   var scene = Scene.new(["shake machine"], kitchen)
   _ = (scene.at(1m), scene.hear(:cycle, 1, :failed), scene.at(11m), scene.hear(:cycle, 2, :done))
   expect scene.at(12m) == ["20:57  job 3 started: shake machine, sanitize (1 min)"]

@@ -1,4 +1,6 @@
-import ./samples { clock, cold_machine, sample_kitchen, two_urns }
+import ./samples {
+  clock, cold_machine, extra_item, item_named, promising, sample_kitchen, two_urns,
+}
 
 type Scene { front: Front, journal: Journal }
 
@@ -66,9 +68,7 @@ test "an order that needs no machine is served at once" {
 }
 
 test "a held machine takes orders until the promise ends, and the other stops don't move" {
-  var kitchen = sample_kitchen()
-  kitchen.menu[3].until = clock("21:45")
-  var scene = Scene.new(kitchen)
+  var scene = Scene.new(promising("fried chicken", "21:45"))
   _ = scene.at(0m)
   expect scene.at(40m - 1us) == "" and scene.at(40m) == "21:25  big grill takes no more orders\n"
   expect scene.at(60m - 1us) == ""
@@ -87,9 +87,7 @@ test "of two machines that are due, the slower stops, or else the first in the f
 
 // Returns the answer to a request at 21:00, when shakes have gone and chicken is promised to 21:20.
 fn keep_answer(name: Str, until: Str) -> Text {
-  var kitchen = sample_kitchen()
-  kitchen.menu[3].until = clock("21:20")
-  var scene = Scene.new(kitchen)
+  var scene = Scene.new(promising("fried chicken", "21:20"))
   _ = scene.at(15m)
   copy scene.keep(name, until).trim_prefix("21:00  ").trim()
 }
@@ -139,10 +137,9 @@ test "a machine that's asked for stops at once, and is switched off when its ord
 
 // Returns the answer to a request at this time, when two items are promised on the big fryer.
 fn stop_answer(now: Duration, machine: Str) -> Text {
-  var kitchen = sample_kitchen()
-  kitchen.menu[3].until = clock("21:00")
+  var kitchen = promising("fried chicken", "21:00")
   for name in ["wings", "nuggets"] {
-    kitchen.menu.push(Item { ..kitchen.menu[3], name, until: clock("21:05") })
+    kitchen.menu.push(extra_item(name, [["big fryer"]], until: "21:05"))
   }
 
   var scene = Scene.new(kitchen)
@@ -183,7 +180,7 @@ test "the machine that was to go early stands in for the one that was asked for"
 test "a request that's heard late holds the machine that was to go last when it was made" {
   (asked_at, stopped) = each<(Duration, Str)>((5m, "second"), (25m, "first"))
   var kitchen = two_urns(90, 80)
-  kitchen.menu[0].until = none
+  item_named(edit kitchen, "coffee").until = none
   tea = Item { name: "tea", core: false, minutes: 1, needs: [["first urn"]], until: clock("21:05") }
   kitchen.menu.push(tea)
   var scene = Scene.new(kitchen)
@@ -196,9 +193,9 @@ test "a held machine isn't let go sooner because a request keeps another one on"
   var kitchen = two_urns(90, 80)
   kitchen.machines.push(cold_machine("kettle", 1))
   kitchen.menu.push(Item { name: "tea", core: true, minutes: 1, needs: [["first urn", "kettle"]] })
-  if each(true, false) { kitchen.menu[0].until = none }
+  if each(true, false) { item_named(edit kitchen, "coffee").until = none }
   var scene = Scene.new(kitchen)
-  if kitchen.menu[0].until is none { _ = scene.keep("coffee", "21:30") }
+  if item_named(kitchen, "coffee").until is none { _ = scene.keep("coffee", "21:30") }
 
   // The first urn was to stop now, and the second to be held for coffee.
   expect scene.stop("kettle") == "20:45  kettle takes no more orders\n"

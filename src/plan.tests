@@ -2,17 +2,20 @@ import random
 import ./generated { any_kitchen }
 import ./hours { Hours }
 import ./kitchen { Rate, Step, Worker }
-import ./samples { clock, cold_machine, sample_kitchen, two_urns }
+import ./samples {
+  clock, cold_machine, dry, item_named, machine_named, promising, sample_kitchen, sample_machine,
+  step_named, two_urns,
+}
 import ./tank { Tank }
 
 test "cooling is counted before a worker's step, and again after a hot cycle" {
   // 175°C to 45°C takes 17 minutes and 95°C to 45°C takes 7, at 8°C a minute.
-  expect minutes_to_clean(sample_kitchen().machines[0], sample_kitchen().hot_water)
+  expect minutes_to_clean(sample_machine("big fryer"), sample_kitchen().hot_water)
     == 17 + 4 + 10 + 7 + 6
 }
 
 test "a warm rinse doesn't cool a machine that's hotter" {
-  var grill = copy sample_kitchen().machines[2]
+  var grill = sample_machine("big grill")
   grill.steps.insert(0, Step { kind: :cycle, name: "rinse", minutes: 2, heats_to_c: 60 })
 
   // 220°C to 50°C takes 22 minutes at 8°C a minute, and the rinse is the first two of them.
@@ -20,8 +23,8 @@ test "a warm rinse doesn't cool a machine that's hotter" {
 }
 
 test "cooling is counted before a cycle that puts water into a hot machine" {
-  var fryer = Machine { ..sample_kitchen().machines[0], cools_per_minute: 5 }
-  fryer.steps = copy fryer.steps[1..3]
+  var fryer = Machine { ..sample_machine("big fryer"), cools_per_minute: 5 }
+  fryer.steps = [step_named(fryer, "boil-out"), step_named(fryer, "wash the baskets")]
 
   // 175°C to 100°C takes 15 minutes, and after the boil-out, 95°C to 45°C takes 10.
   expect minutes_to_clean(fryer, sample_kitchen().hot_water) == 15 + 10 + 10 + 6
@@ -48,18 +51,21 @@ test "cooling and refilling go on together" {
 }
 
 test "drying only counts if another kind of step comes after it" {
-  var shaker = copy sample_kitchen().machines[5]
+  var shaker = sample_machine("shake machine")
   expect minutes_to_clean(shaker, sample_kitchen().hot_water) == 12 + 6 + 10 + 90 + 5
-  shaker.steps.truncate(2)
-  shaker.steps.push(Step { kind: :dry, name: "drip", minutes: 20 })
-  shaker.steps.push(Step { kind: :dry, name: "air-dry", minutes: 480 })
+  shaker.steps = [
+    step_named(shaker, "hot rinse"),
+    step_named(shaker, "wash the parts"),
+    dry("drip", 20),
+    dry("air-dry", 480),
+  ]
   expect describe(small_kitchen(2, [shaker]))
     == "Stops  Machine        Takes about\n21:32  shake machine       28 min\n"
 }
 
 test "a boil-out waits for cooling, a fan doesn't, and a rack that only dries takes no time" {
-  var fryer = Machine { ..sample_kitchen().machines[0], name: "fryer", cools_per_minute: 5 }
-  fryer.steps = copy fryer.steps[1..3]
+  var fryer = Machine { ..sample_machine("big fryer"), name: "fryer", cools_per_minute: 5 }
+  fryer.steps = [step_named(fryer, "boil-out"), step_named(fryer, "wash the baskets")]
   oven = Machine {
     name: "oven",
     working_c: 200,
@@ -85,7 +91,8 @@ test "a boil-out waits for cooling, a fan doesn't, and a rack that only dries ta
 
 test "long drying doesn't make a machine the one that goes early" {
   var kitchen = sample_kitchen()
-  kitchen.machines[1].steps[3].minutes = 480
+  edit fryer = machine_named(edit kitchen, "small fryer")
+  step_named(edit fryer, "air-dry").minutes = 480
   expect stops_before_holding(kitchen) == stops_before_holding(sample_kitchen())
 }
 
@@ -135,7 +142,10 @@ test "of two machines that can stand in for each other, the slower to clean goes
 
 test "waiting for hot water can make a machine the one that goes early" {
   var kitchen = sample_kitchen()
-  for at in 0..3 { kitchen.machines[1].steps[at].liters = 40 }
+  for edit step in machine_named(edit kitchen, "small fryer").steps {
+    if step.kind is not :dry { step.liters = 40 }
+  }
+
   early = stops_before_holding(kitchen).filter(stop => stop.at < 75m).map(stop => "{stop.machine}")
   expect early.sorted() == ["big grill", "shake machine", "small fryer"]
 }
@@ -156,20 +166,20 @@ test "a night that starts at closing time stops everything at once" {
 test "with plenty of hands, machines don't stop long before they must" {
   var kitchen = Kitchen { ..sample_kitchen(), menu: [] }
   kitchen.crew = List.filled_by(30, n => Worker { name: "worker {n}" })
-  kitchen.machines = List.filled_by(11, n => Machine { ..kitchen.machines[4], name: "toaster {n}" })
+  kitchen.machines =
+    List.filled_by(11, n => Machine { ..sample_machine("toaster"), name: "toaster {n}" })
 
   // A toaster takes 8 minutes, and the other ten keep 30 workers busy for one more.
   expect stops_before_holding(kitchen)[0].at == 75m - 9m
 }
 
 test "only a promise until closing counts as core" {
-  var promised = sample_kitchen(), core = sample_kitchen()
-  promised.menu[3].until = clock("21:59:59.999")
-  expect stops_before_holding(promised) == stops_before_holding(sample_kitchen())
-  promised.menu[3].until = clock("22:00")
-  core.menu[3].core = true
-  expect stops_before_holding(promised) == stops_before_holding(core)
-    and stops_before_holding(core) != stops_before_holding(sample_kitchen())
+  var core = sample_kitchen()
+  item_named(edit core, "fried chicken").core = true
+  unpromised = stops_before_holding(sample_kitchen())
+  expect stops_before_holding(promising("fried chicken", "21:59:59.999")) == unpromised
+  expect stops_before_holding(promising("fried chicken", "22:00")) == stops_before_holding(core)
+  expect stops_before_holding(core) != unpromised
 }
 
 test "only one of two machines is held for a promise, on a night that crosses midnight" {
@@ -204,7 +214,7 @@ test "only one of two machines is held for a promise, on a night that crosses mi
 
 test "rows that tie keep the order that they had before holding" {
   var kitchen = two_urns(80, 90)
-  kitchen.menu[0].needs = [["first urn"], ["second urn"]]
+  item_named(edit kitchen, "coffee").needs = [["first urn"], ["second urn"]]
   expect stops_before_holding(kitchen).map(stop => "{stop.machine}") == ["first urn", "second urn"]
   expect describe(kitchen).lines()[1..3]
     == ["21:30  first urn        80 min", "21:30  second urn       90 min"]

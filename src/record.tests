@@ -1,6 +1,6 @@
 import ./floor { Report }
 import ./kitchen { Kitchen }
-import ./samples { sample_kitchen }
+import ./samples { machine_named, sample_kitchen, sample_machine }
 
 test "a night that's cut short says what's still on, and leaves every step" {
   var closing = Closing.new(sample_kitchen())
@@ -10,9 +10,9 @@ test "a night that's cut short says what's still on, and leaves every step" {
   expect text.starts_with("CLOSING RECORD\nInterrupted at 20:46.\nOrders: 1 accepted, 0 served,")
   expect text.contains("toaster         -      0 of 1  STILL ON\n")
   expect text.contains("shake machine   20:46  0 of 4  MAY STILL BE HEATING\n")
-  expect morning_tasks(closing.dispatch, sample_kitchen().machines[4])
+  expect morning_tasks(closing.dispatch, sample_machine("toaster"))
     == ["switch it off, once its orders are served", "brush out the crumbs (3 min)"]
-  expect morning_tasks(closing.dispatch, sample_kitchen().machines[5])[..2]
+  expect morning_tasks(closing.dispatch, sample_machine("shake machine"))[..2]
     == ["make sure that its cycle has stopped", "hot rinse (12 min)"]
 }
 
@@ -27,11 +27,11 @@ test "a machine that time ran out for says what it was waiting for" {
 
 test "a step that kept failing is left with all that comes after it" {
   var kitchen = sample_kitchen()
-  kitchen.machines[5].morning = ["fill with mix"]
+  machine_named(edit kitchen, "shake machine").morning = ["fill with mix"]
   var closing = Closing.new(kitchen)
   _ = (closing.round([], 0m), closing.round([:switched_off("shake machine")], 0m))
   for job in 1..=2 { _ = closing.round([:cycle_ended(job, :failed)], job * 1m) }
-  expect morning_tasks(closing.dispatch, kitchen.machines[5]) == [
+  expect morning_tasks(closing.dispatch, machine_named(kitchen, "shake machine")) == [
     "hot rinse (12 min)",
     "wash the parts (10 min)",
     "air-dry (90 min)",

@@ -13,10 +13,23 @@ pub fn sample_kitchen() -> Kitchen {
   input_files.parse_kitchen(kitchen_file) catch e { panic("{e.message}") }
 }
 
+pub fn machine_named(kitchen: Kitchen, name: Str) -> edit Machine {
+  kitchen.machines.first_where(machine => machine.name == name) else panic("no such machine")
+}
+
+pub fn item_named(kitchen: Kitchen, name: Str) -> edit Item {
+  kitchen.menu.first_where(item => item.name == name) else panic("not on the menu")
+}
+
+pub fn step_named(machine: Machine, name: Str) -> edit Step {
+  machine.steps.first_where(step => step.name == name) else panic("no such step")
+}
+
+pub fn sample_machine(name: Str) -> Machine { machine_named(sample_kitchen(), name) }
+
 // Returns the kitchen with an `until` on this item.
-pub fn promising(name: Str, until: Str, take kitchen: Kitchen = sample_kitchen()) -> Kitchen {
-  edit item = kitchen.menu.first_where(each => each.name == name) else panic("not on the menu")
-  item.until = clock(until)
+pub fn promising(item: Str, until: Str, take kitchen: Kitchen = sample_kitchen()) -> Kitchen {
+  item_named(edit kitchen, item).until = clock(until)
   kitchen
 }
 

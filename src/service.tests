@@ -1,4 +1,4 @@
-import ./samples { clock, sample_kitchen }
+import ./samples { promising, sample_kitchen }
 
 fn Service.order(edit self, names: [Str]) -> Int? {
   kitchen = sample_kitchen()
@@ -21,9 +21,7 @@ test "the last machine for a core item stays until closing time" {
 }
 
 test "the last machine for a promised item stays until its time" {
-  var kitchen = sample_kitchen()
-  kitchen.menu[4].until = clock("21:30")
-  var service = Service.new(kitchen)
+  var service = Service.new(promising("shake", "21:30"))
   service.advance_to(45m - 1us)
   expect not service.retire("shake machine")
   expect service.promise_needing("shake machine", service.now)

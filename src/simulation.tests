@@ -1,7 +1,7 @@
 import random
 import sim
 import ./mail { Mailboxes }
-import ./samples { clock, sample_kitchen }
+import ./samples { clock, sample_kitchen, sample_machine, step_named }
 import ./night { Arrival, KeepRequest, StopRequest, Trouble }
 import ./service { Part }
 
@@ -24,9 +24,8 @@ fn readings_in(time: Duration) -> List<Int> {
   reports_in(time).filter_map(report => if report is :reading(_, it) { it.celsius } else { none })
 }
 
-fn job_for(machine: Name, step: Int, worker: Name?, started_at: Duration = 0s) -> Job {
-  steps = copy (sample_kitchen().machine(machine) else panic("no such machine")).steps
-  Job { number: 1, machine, step: steps[step], worker, started_at }
+fn job_for(machine: Name, step: Str, worker: Name?, started_at: Duration = 0s) -> Job {
+  Job { number: 1, machine, step: step_named(sample_machine(machine), step), worker, started_at }
 }
 
 test "customers arrive in order of time, however they're listed" {
@@ -94,7 +93,7 @@ test "a machine cooks one ticket at a time, while a worker does something else" 
 
   on_the_floor(Night {}, floor => {
     for _ in 0..2 { floor.cook(ticket) }
-    floor.prompt(job_for("big fryer", 0, "Ana"))
+    floor.prompt(job_for("big fryer", "drain the oil", "Ana"))
     expect reports_in(5m) == [:cooked(ticket), :worker_answered(1, :done)]
     expect reports_in(1m) == [:cooked(ticket)]
   })
@@ -104,7 +103,7 @@ test "a machine cools to the room's temperature, and a cycle heats it again" {
   on_the_floor(Night {}, floor => {
     floor.switch_off("small fryer")
     expect readings_in(1m) == [172, 169, 165] and readings_in(20m).last() == 22
-    floor.run_cycle(job_for("small fryer", 1, none, floor.pace.now()))
+    floor.run_cycle(job_for("small fryer", "boil-out", none, floor.pace.now()))
     expect reports_in(8m) == [:cycle_ended(1, :done)] and readings_in(1m) == [92, 89, 85]
   })
 }
@@ -169,7 +168,7 @@ test "a machine cools just while it doesn't stay hot, whatever it's doing" (seed
   on_the_floor(night, floor => {
     floor.switch_off("small fryer")
     _ = tasks.sleep(boil_out_at)
-    floor.run_cycle(job_for("small fryer", 1, none, boil_out_at))
+    floor.run_cycle(job_for("small fryer", "boil-out", none, boil_out_at))
     reports = reports_in(1h - boil_out_at)
     expect reports.last() is some(:reading(_, _))
     for report in reports {
@@ -186,7 +185,7 @@ test "a machine that only hears of its cycle after a pause still has that cycle'
 
         // Its wait for the next reading runs out just now, and its rinse ended two minutes ago.
         _ = (tasks.sleep(14m), Mail.take_reports(0s))
-        floor.run_cycle(job_for("shake machine", 0, none))
+        floor.run_cycle(job_for("shake machine", "hot rinse", none))
         expect readings_in(20s) == [59]
       })
     }
@@ -200,7 +199,7 @@ test "a cycle may fail or hang" {
   )
   on_the_floor(until_2100("small fryer", what), floor => {
     floor.switch_off("small fryer")
-    floor.run_cycle(job_for("small fryer", 1, none))
+    floor.run_cycle(job_for("small fryer", "boil-out", none))
     expect reports_in(8m).first_where(report => report is :cycle_ended(_, _)) == at_8m
     expect reports_in(7m).first_where(report => report is :cycle_ended(_, _)) == at_15m
   })
@@ -208,14 +207,14 @@ test "a cycle may fail or hang" {
 
 test "a busy worker declines" {
   on_the_floor(until_2100("Ana", :busy), floor => {
-    floor.prompt(job_for("toaster", 0, "Ana"))
+    floor.prompt(job_for("toaster", "brush out the crumbs", "Ana"))
     expect reports_in(0s) == [:worker_answered(1, :declined)]
   })
 }
 
 test "a distracted worker confirms late" {
   on_the_floor(until_2100("Ana", :distracted), floor => {
-    floor.prompt(job_for("toaster", 0, "Ana"))
+    floor.prompt(job_for("toaster", "brush out the crumbs", "Ana"))
     expect reports_in(14m) == [] and reports_in(1m) == [:worker_answered(1, :done)]
   })
 }

@@ -1,8 +1,8 @@
-import ./samples { sample_kitchen }
+import ./samples { sample_machine }
 
 // Returns the big fryer, shut down at 10m, after these readings have arrived at 20m.
 fn fryer_after(readings: [(Int, Duration)]) -> Station {
-  var station = Station.new(sample_kitchen().machines[0], 10m)
+  var station = Station.new(sample_machine("big fryer"), 10m)
   for (celsius, taken_at) in readings { station.note(Reading { celsius, taken_at }, 20m) }
   station
 }
