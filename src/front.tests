@@ -1,5 +1,5 @@
 import ./samples {
-  clock, cold_machine, extra_item, item_named, promising, sample_kitchen, two_urns,
+  clock, machine_taking, extra_item, item_named, promising, sample_kitchen, two_urns,
 }
 
 type Scene { front: Front, journal: Journal }
@@ -191,7 +191,7 @@ test "a request that's heard late holds the machine that was to go last when it 
 
 test "a held machine isn't let go sooner because a request keeps another one on" {
   var kitchen = two_urns(90, 80)
-  kitchen.machines.push(cold_machine("kettle", 1))
+  kitchen.machines.push(machine_taking("kettle", 1))
   kitchen.menu.push(Item { name: "tea", core: true, minutes: 1, needs: [["first urn", "kettle"]] })
   if each(true, false) { item_named(edit kitchen, "coffee").until = none }
   var scene = Scene.new(kitchen)

@@ -5,7 +5,7 @@ import ./floor { Report }
 import ./hours { Hours }
 import ./kitchen { HotWater, Item, Kitchen, Label, Machine, Name, Step, StepKind, Worker }
 import ./night { Arrival, KeepRequest, Night, StopRequest, Trouble, TroubleKind }
-import ./samples { clock, cold_machine }
+import ./samples { clock, machine_taking }
 
 // Every night crosses midnight.
 fn after(minutes: Int) -> TimeOfDay { clock("23:40").plus(minutes * 1m) }
@@ -92,7 +92,7 @@ pub fn any_tangled_kitchen(edit rng: Rng) -> Kitchen {
   var kitchen = Kitchen { ..any_kitchen(edit rng), machines: [], menu: [] }
   kitchen.hours.closes = after(15)
   for at in 0..3 + rng.below(6) {
-    kitchen.machines.push(cold_machine("machine {at}", 1 + rng.below(12)))
+    kitchen.machines.push(machine_taking("machine {at}", 1 + rng.below(12)))
   }
 
   names = kitchen.machines.map(machine => copy machine.name)

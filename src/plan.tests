@@ -1,10 +1,10 @@
 import random
 import ./generated { any_kitchen }
 import ./hours { Hours }
-import ./kitchen { Rate, Step, Worker }
+import ./kitchen { Step, Worker }
 import ./samples {
-  clock, cold_machine, dry, item_named, machine_named, promising, sample_kitchen, sample_machine,
-  step_named, two_urns,
+  clock, cool_machine, core_item, dry, extra_item, item_named, machine_named, machine_taking,
+  promising, sample_kitchen, sample_machine, small_kitchen, step_named, two_urns,
 }
 import ./tank { Tank }
 
@@ -30,14 +30,6 @@ test "cooling is counted before a cycle that puts water into a hot machine" {
   expect minutes_to_clean(fryer, sample_kitchen().hot_water) == 15 + 10 + 10 + 6
 }
 
-// Returns a kitchen that's cleaned from 20:00 and closes at 22:00, with Ana and a 40 L tank.
-fn small_kitchen(refill_per_minute: Rate, take machines: List<Machine>) -> Kitchen {
-  var kitchen = Kitchen { ..sample_kitchen(), crew: [Worker { name: "Ana" }], machines, menu: [] }
-  kitchen.hours.starts = clock("20:00")
-  kitchen.hot_water = HotWater { liters: 40, refill_per_minute }
-  kitchen
-}
-
 test "cooling and refilling go on together" {
   steps: List<Step> = [
     Step { kind: :cycle, name: "hot rinse", minutes: 10, liters: 40, heats_to_c: 95 },
@@ -46,7 +38,7 @@ test "cooling and refilling go on together" {
 
   // The 10 minutes of cooling are within the 15 that it takes to heat 30 L.
   shaker = Machine { name: "shake machine", working_c: 4, safe_c: 45, steps }
-  expect describe(small_kitchen(2, [shaker]))
+  expect describe(small_kitchen([shaker], starts: "20:00"))
     == "Stops  Machine        Takes about\n21:30  shake machine       30 min\n"
 }
 
@@ -59,7 +51,7 @@ test "drying only counts if another kind of step comes after it" {
     dry("drip", 20),
     dry("air-dry", 480),
   ]
-  expect describe(small_kitchen(2, [shaker]))
+  expect describe(small_kitchen([shaker], starts: "20:00"))
     == "Stops  Machine        Takes about\n21:32  shake machine       28 min\n"
 }
 
@@ -76,10 +68,9 @@ test "a boil-out waits for cooling, a fan doesn't, and a rack that only dries ta
     ],
   }
 
-  air = Step { kind: :dry, name: "air", minutes: 30 }
-  rack = Machine { name: "rack", working_c: 20, safe_c: 40, steps: [air] }
-  var kitchen = small_kitchen(2, [fryer, oven, rack])
-  kitchen.menu = [Item { name: "pie", core: true, minutes: 3, needs: [["oven"], ["rack"]] }]
+  rack = cool_machine("rack", [dry("air", 30)])
+  pie = core_item("pie", [["oven"], ["rack"]])
+  kitchen = small_kitchen([fryer, oven, rack], menu: [pie], starts: "20:00")
   expect describe(kitchen) == """
     Stops  Machine  Takes about
     21:19  fryer         41 min
@@ -126,7 +117,7 @@ test "any spare machine takes as long as playing it does, and stops that early" 
   var rng = random.new(seed)
   drawn = any_kitchen(edit rng)
   for machine in drawn.machines {
-    kitchen = Kitchen { ..small_kitchen(1, [machine]), hot_water: drawn.hot_water }
+    kitchen = Kitchen { ..small_kitchen([machine], starts: "20:00"), hot_water: drawn.hot_water }
     minutes = minutes_played(machine, kitchen.hot_water)
     expect describe(kitchen).ends_with(" {minutes} min\n")
     expect stops_before_holding(kitchen)[0].at == max(2h - minutes * 1m, 0s)
@@ -183,20 +174,21 @@ test "only a promise until closing counts as core" {
 }
 
 test "only one of two machines is held for a promise, on a night that crosses midnight" {
-  var kitchen = small_kitchen(2, [
-    cold_machine("small urn", 70),
-    cold_machine("big urn", 80),
-    cold_machine("waffle iron", 10),
-  ])
+  var kitchen = small_kitchen(
+    [
+      machine_taking("small urn", 70),
+      machine_taking("big urn", 80),
+      machine_taking("waffle iron", 10),
+    ],
+    menu: [
+      extra_item("coffee", [["small urn", "big urn"]], until: "00:15"),
+      extra_item("waffle", [["waffle iron"]], until: "23:45"),
+      extra_item("iced coffee", [["big urn"]]),
+      extra_item("cookie", []),
+    ],
+    crew: [Worker { name: "Ana" }, Worker { name: "Ben" }],
+  )
   kitchen.hours = Hours { starts: clock("23:30"), closes: clock("00:30"), ends: clock("02:00") }
-  kitchen.crew.push(Worker { name: "Ben" })
-  cookie = Item { name: "cookie", core: false, minutes: 1, needs: [] }
-  kitchen.menu = [
-    Item { ..cookie, name: "coffee", needs: [["small urn", "big urn"]], until: clock("00:15") },
-    Item { ..cookie, name: "waffle", needs: [["waffle iron"]], until: clock("23:45") },
-    Item { ..cookie, name: "iced coffee", needs: [["big urn"]] },
-    cookie,
-  ]
   expect describe(kitchen) == """
     Stops  Machine      Takes about
     23:30  big urn           80 min

@@ -58,6 +58,11 @@ pub fn cool_machine(name: Name, steps: [Step]) -> Machine {
   Machine { name, working_c: 20, safe_c: 40, steps }
 }
 
+// Returns a machine that takes just this long to clean.
+pub fn machine_taking(name: Name, minutes: Minutes) -> Machine {
+  cool_machine(name, [hand("wash", minutes)])
+}
+
 pub fn hand(name: Str, minutes: Minutes, liters: Liters = 0, uses_sink: Bool = false) -> Step {
   Step { kind: :hand, name, minutes, liters, uses_sink }
 }
@@ -85,21 +90,15 @@ pub fn keep_at(time: Str, item: Name, until: Str) -> KeepRequest {
 
 pub fn stop_at(time: Str, machine: Str) -> StopRequest { StopRequest { at: clock(time), machine } }
 
-// Returns a cold machine that takes just this long to clean.
-pub fn cold_machine(name: Name, minutes: Minutes) -> Machine {
-  Machine { name, working_c: 4, safe_c: 40, steps: [Step { kind: :hand, name: "wash", minutes }] }
-}
-
 // Returns a kitchen with the sample's hours, whose coffee is promised until 21:30, and can be made
 // in either urn. Both are due to stop at the start.
 pub fn two_urns(first_minutes: Minutes, second_minutes: Minutes) -> Kitchen {
-  needs: List<List<Name>> = [["first urn", "second urn"]]
   Kitchen {
     ..sample_kitchen(),
     machines: [
-      cold_machine("first urn", first_minutes),
-      cold_machine("second urn", second_minutes),
+      machine_taking("first urn", first_minutes),
+      machine_taking("second urn", second_minutes),
     ],
-    menu: [Item { name: "coffee", core: false, minutes: 1, needs, until: clock("21:30") }],
+    menu: [extra_item("coffee", [["first urn", "second urn"]], until: "21:30")],
   }
 }
