@@ -1,8 +1,8 @@
-// Runs the real main on a simulated computer. The sample night is here, with the set-up that the
+// Runs the real main on a simulated computer. The sample nights are here, with the set-up that the
 // tests in end_to_end/ share. Those have a file for each subject.
 import json
 import server/scenarios { CommandResult, HostProcess, becomes_true, run_command, write_file }
-import ./samples { kitchen_file, night_file }
+import ./samples { kitchen_file, night_file, requests_night_file }
 
 // Runs the scene on a computer that has the samples, as kitchen.json and night.json.
 pub fn with_samples(scene: fn()) {
@@ -110,5 +110,29 @@ test "the sample night is served and cleaned" with scenarios {
       "small grill is clean\n",
     ])
     expect result.stdout.ends_with(sample_record)
+  })
+}
+
+test "the sample night with requests goes as README.md shows" with scenarios {
+  log = """
+    20:45  shake is promised until 21:30
+    21:00  big fryer takes no more orders (off the menu: fried chicken)
+    21:00  big fryer is off
+    21:01  big fryer is waiting for a cooler reading
+    21:02  can't stop small fryer: fries needs it until 22:00
+    21:10  order 1 accepted: shake
+    21:12  order 1 served
+
+    """
+  losses = """
+    OFF THE MENU EARLY
+    fried chicken at 21:00, orders refused: 1
+    shake at 21:30, orders refused: 0
+
+    """
+  with_samples(() => {
+    write_file("night.json", requests_night_file)
+    stdout = run_command("run kitchen.json --night night.json --speed 600").stdout
+    expect stdout.starts_with(log) and stdout.contains(losses)
   })
 }

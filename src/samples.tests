@@ -8,6 +8,7 @@ import ./night { Arrival, KeepRequest, StopRequest }
 pub const kitchen_file: Str = embed "../examples/kitchen.json"
 pub const rough_night_file: Str = embed "../examples/rough-night.json"
 pub const night_file: Str = embed "../examples/night.json"
+pub const requests_night_file: Str = embed "../examples/night-with-requests.json"
 
 pub fn sample_kitchen() -> Kitchen {
   input_files.parse_kitchen(kitchen_file) catch e { panic("{e.message}") }
